@@ -1,0 +1,71 @@
+// Reads the rows of a CSV file whose first row names its columns, and says where a mistake is.
+import csv
+import ./geo
+
+// Something wrong in a file. It has no line if it's about the file as a whole.
+pub data Mistake { line: Size?, message: Text }
+
+pub type Row { pub readonly line: Size, cells: Map<Text, Text> }
+
+// Returns the rows, of which there's at least one. They have only the columns that are asked for,
+// in whatever order and case the file gives them.
+pub fn rows(text: Str, columns: [Str]) -> List<Row> {
+  claim if succeeds { result.size > 0 }
+
+  found = read_rows(text, columns) catch csv.ParseError(error) {
+    fail Mistake { line: error.line, message: "{error.kind.message()}" }
+  }
+
+  if found.is_empty() {
+    fail Mistake { line: none, message: "it has no rows below its headings" }
+  }
+
+  found
+}
+
+fn read_rows(text: Str, columns: [Str]) -> List<Row> {
+  var reader = csv.named_reader(text, ',')
+  reader.rename_columns(name => name.trim().lower_ascii())
+  for column in columns {
+    if not reader.names.any(name => name == column) {
+      message = "there's no {column} column (it needs {columns.join(", ")})"
+      fail Mistake { line: reader.line, message }
+    }
+  }
+
+  var found = List<Row>()
+  while reader.next() {
+    // A spreadsheet writes an empty row as a line of commas.
+    if reader.row.all(cell => cell.is_blank()) { continue }
+
+    var cells = Map<Text, Text>()
+    for column in columns {
+      cell = reader.get(column) else panic("each row has a cell for every heading")
+      cells[column] = cell.trim()
+    }
+
+    found.push(Row { line: reader.line, cells })
+  }
+
+  found
+}
+
+pub fn Row.text(self, column: Str) -> Str {
+  @cells.get(column) else panic("a row is only asked for the columns that it was read with")
+}
+
+pub fn Row.number(self, column: Str, low: F64, high: F64) -> F64 {
+  if @text(column).to_float() is some(number) and low <= number <= high { return number }
+  fail @wrong_cell(column, "a number from {low} to {high}")
+}
+
+// Reads the columns lat and lon. Some agencies count longitude on past 180°E.
+pub fn Row.place(self) -> geo.Point {
+  geo.point(@number("lat", -90.0, 90.0), @number("lon", -180.0, 360.0))
+}
+
+pub fn Row.wrong_cell(self, column: Str, expected: Str) -> Mistake {
+  @mistake("{column} should be {expected}, but it's \"{@text(column)}\"")
+}
+
+pub fn Row.mistake(self, message: Str) -> Mistake { Mistake { line: @line, message } }

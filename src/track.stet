@@ -1,0 +1,68 @@
+// The storm's reported positions, strength and size.
+import time
+import zone
+import ./geo { Point }
+import ./sheet { Row }
+
+// This is far above any real storm, so it only catches a slip of the keyboard.
+const max_wind_kmh = 1000.0
+
+// The storm at one moment. `radius_km` is how far from the center its wind is strongest.
+pub data Fix { time: Moment, center: Point, wind_kmh: F64, radius_km: F64 }
+
+pub type Track {
+  // Each is later than the one before.
+  pub readonly reports: List<Fix> where it.size >= 2,
+  // How far ahead of UTC the first report's clock is. Every time is shown by that clock.
+  clock_offset: Duration,
+}
+
+pub fn parse(text: Str) -> Track {
+  rows = sheet.rows(text, ["time", "lat", "lon", "wind_kmh", "radius_km"])
+  var reports = List<Fix>()
+  for row in rows {
+    report = Fix {
+      time: read_time(row).0,
+      center: row.place(),
+      wind_kmh: row.number("wind_kmh", 0.0, max_wind_kmh),
+      radius_km: row.number("radius_km", 0.1, 10_000.0),
+    }
+
+    if reports.last() is some(previous) {
+      if report.time <= previous.time { fail row.wrong_cell("time", "later than the row above") }
+      if geo.are_opposite(previous.center, report.center) {
+        fail row.mistake("it's on the other side of the Earth from the row above")
+      }
+    }
+
+    reports.push(report)
+  }
+
+  if reports.size < 2 { fail rows[0].mistake("a track needs at least two reports") }
+  Track { reports, clock_offset: read_time(rows[0]).1 }
+}
+
+// Returns the time, and the offset from UTC that it was written with.
+fn read_time(row: Row) -> (Moment, Duration) {
+  mistake = row.wrong_cell("time", "like 2026-11-03 14:00 or 2026-11-03T14:00+08:00")
+  var parsed = zone.parse_iso8601(row.text("time")) else fail mistake
+  offset = parsed.offset else 0  // Weather agencies report in UTC.
+  parsed.offset = offset
+  (parsed.moment() else fail mistake, Duration.from_seconds(offset))
+}
+
+// Returns a time as in "3 Nov 14:00", to the nearest minute.
+pub fn Track.time_text(self, moment: Moment) -> Text {
+  local = moment + @clock_offset + 30s
+  (date, clock) = (time.date(local), time.time_of_day(local))
+  month = time.month_names[date.month - 1].first_bytes(3)
+  "{date.day} {month} {clock.hour.zero_pad(2)}:{clock.minute.zero_pad(2)}"
+}
+
+// Names the clock that `time_text` uses, as in "UTC+08:00".
+pub fn Track.clock_name(self) -> Text {
+  if @clock_offset == 0s { return "UTC" }
+  minutes = @clock_offset.abs() / 1m
+  sign = if @clock_offset < 0s { "-" } else { "+" }
+  "UTC{sign}{(minutes / 60).zero_pad(2)}:{(minutes % 60).zero_pad(2)}"
+}
