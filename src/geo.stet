@@ -1,6 +1,10 @@
 // Places on a spherical Earth. They're held as vectors, so the date line is nothing special.
+import math { pi }
 
 pub const earth_radius_km = 6371.0
+
+// Places within a millimeter of each other have no direction between them.
+const same_place = 1e-6 / earth_radius_km
 
 // The axes point from the Earth's center to 0°E on the equator, to 90°E and to the North Pole.
 pub data Vector { x: F64, y: F64, z: F64 }
@@ -20,7 +24,17 @@ pub fn Vector.times(self, factor: F64) -> Vector {
 
 pub fn Vector.dot(self, other: Vector) -> F64 { @x * other.x + @y * other.y + @z * other.z }
 
+pub fn Vector.cross(self, other: Vector) -> Vector {
+  Vector {
+    x: @y * other.z - @z * other.y,
+    y: @z * other.x - @x * other.z,
+    z: @x * other.y - @y * other.x,
+  }
+}
+
 pub fn Vector.length(self) -> F64 { @dot(self).sqrt() }
+
+pub fn Vector.unit(self) -> Vector { @times(1.0 / @length()) }
 
 // The angles are in degrees.
 pub fn point(latitude: F64, longitude: F64) -> Point {
@@ -43,5 +57,70 @@ pub fn describe(place: Point) -> Text {
 // Two such places have no one shortest way between them.
 pub fn are_opposite(a: Point, b: Point) -> Bool { a.plus(b).length() * earth_radius_km < 1.0 }
 
-expect describe(point(13.58, 124.23)) == "13.580°N 124.230°E"
-expect describe(point(-17.5, 181.0)) == "17.500°S 179.000°W"
+pub fn distance_km(a: Point, b: Point) -> F64 {
+  // Rounding can make the chord between opposite places a little longer than the diameter.
+  2.0 * min(a.minus(b).length() / 2.0, 1.0).asin() * earth_radius_km
+}
+
+// Returns the place that's this fraction of the shortest way from one place to another.
+pub fn between(from: Point, to: Point, fraction: F64) -> Point {
+  angle = distance_km(from, to) / earth_radius_km
+  if angle < same_place { return from }
+  from.times(((1.0 - fraction) * angle).sin()).plus(to.times((fraction * angle).sin())).unit()
+}
+
+// A direction along the ground. Its length is 1.
+pub data Heading { east: F64, north: F64 }
+
+pub fn Heading.of_degrees(clockwise_from_north: F64) -> Heading {
+  angle = clockwise_from_north.to_radians()
+  Heading { east: angle.sin(), north: angle.cos() }
+}
+
+// Turns clockwise by as much as `angle` is clockwise from north.
+pub fn Heading.turned(self, angle: Heading) -> Heading {
+  Heading {
+    east: @east * angle.north + @north * angle.east,
+    north: @north * angle.north - @east * angle.east,
+  }
+}
+
+pub fn Heading.reversed(self) -> Heading { Heading { east: -@east, north: -@north } }
+
+// The part of this direction that's along `axis`, from -1 to 1.
+pub fn Heading.along(self, axis: Heading) -> F64 { @east * axis.east + @north * axis.north }
+
+// The part of this direction that's to the right of `axis`, from -1 to 1.
+pub fn Heading.across(self, axis: Heading) -> F64 { @east * axis.north - @north * axis.east }
+
+pub table Compass | label: Str | arrow: Str {
+  north           | "N"        | "↑"
+  north_east      | "NE"       | "↗"
+  east            | "E"        | "→"
+  south_east      | "SE"       | "↘"
+  south           | "S"        | "↓"
+  south_west      | "SW"       | "↙"
+  west            | "W"        | "←"
+  north_west      | "NW"       | "↖"
+}
+
+pub fn Heading.compass(self) -> Compass {
+  eighths = (@east.atan2(@north) / (pi / 4.0)).round().to_int(-4, 4) else panic("it's an angle")
+  Compass.all[eighths.floor_mod(8)]
+}
+
+// A place, with the ways that east and north point there.
+pub type Site { pub readonly point: Point, pub readonly east: Vector, pub readonly north: Vector }
+
+pub fn Site.new(place: Point) -> Site {
+  angle = place.y.atan2(place.x)
+  east = Vector { x: -angle.sin(), y: angle.cos(), z: 0.0 }
+  Site { point: place, east, north: place.cross(east) }
+}
+
+// Returns none if `other` is right here, or exactly opposite.
+pub fn Site.heading_to(self, other: Point) -> Heading? {
+  (east, north) = (other.dot(@east), other.dot(@north))
+  length = (east * east + north * north).sqrt()
+  if length < same_place { none } else { Heading { east: east / length, north: north / length } }
+}

@@ -51,6 +51,28 @@ fn read_time(row: Row) -> (Moment, Duration) {
   (parsed.moment() else fail mistake, Duration.from_seconds(offset))
 }
 
+pub fn Track.start(self) -> Moment { @reports[0].time }
+
+pub fn Track.end(self) -> Moment { @reports[@reports.size - 1].time }
+
+// Between two reports, the storm takes the shortest way at a steady speed, and its strength and
+// size change steadily too.
+pub fn Track.at(self, moment: Moment) -> Fix {
+  require @start() <= moment <= @end()
+
+  next = @reports.partition_point(report => report.time < moment)
+  if @reports[next].time == moment { return @reports[next] }
+
+  (from, to) = (@reports[next - 1], @reports[next])
+  fraction = (moment - from.time).float_seconds() / (to.time - from.time).float_seconds()
+  Fix {
+    time: moment,
+    center: geo.between(from.center, to.center, fraction),
+    wind_kmh: from.wind_kmh + (to.wind_kmh - from.wind_kmh) * fraction,
+    radius_km: from.radius_km + (to.radius_km - from.radius_km) * fraction,
+  }
+}
+
 // Returns a time as in "3 Nov 14:00", to the nearest minute.
 pub fn Track.time_text(self, moment: Moment) -> Text {
   local = moment + @clock_offset + 30s

@@ -32,3 +32,12 @@ test "a report that can't be right is refused with its line" {
 }
 
 expect parse(first_rows) fails Mistake { message: "a track needs at least two reports", .. }
+
+test "the storm moves, strengthens and grows steadily between reports" {
+  track = parse("{first_rows}2026-11-03 04:00,14,125,200,40\n2026-11-03 16:00,14,125,80,40")
+  early = track.at(track.start() + 1h)
+  expect geo.describe(early.center) == "11.000°N 125.000°E"
+  expect early.wind_kmh == 125.0 and early.radius_km == 25.0
+  expect track.at(track.start() + 10h).wind_kmh == 140.0
+  for report in track.reports { expect track.at(report.time) == report }
+}
