@@ -1,0 +1,42 @@
+// The table of wind by distance from the storm's center.
+import ./sheet
+
+// A table may pass 100%, to turn a sustained wind into gusts.
+const max_percent = 200.0
+
+// `radii` is a distance in multiples of the storm's radius, and `share` is the part of the storm's
+// strength that blows there.
+data Step { radii: F64, share: F64 }
+
+// The first step is at the center, and each is farther out than the one before.
+pub type Profile { steps: List<Step> }
+
+pub fn parse(text: Str) -> Profile {
+  rows = sheet.rows(text, ["radii", "percent"])
+  var steps = List<Step>()
+  for row in rows {
+    radii = row.number("radii", 0.0, 100_000.0)
+    if steps.last() is some(previous) and radii <= previous.radii {
+      fail row.wrong_cell("radii", "more than in the row above")
+    }
+
+    steps.push(Step { radii, share: row.number("percent", 0.0, max_percent) / 100.0 })
+  }
+
+  if steps.size < 2 {
+    fail rows[0].mistake("the table needs at least two distances")
+  }
+
+  if steps[0].radii > 0.0 { steps.insert(0, Step { radii: 0.0, share: 0.0 }) }
+  Profile { steps }
+}
+
+// The wind changes steadily between rows, and there's none beyond the last.
+pub fn Profile.share_at(self, radii: F64) -> F64 {
+  next = @steps.partition_point(step => step.radii < radii)
+  outer = @steps.get(next) else return 0.0
+  if next == 0 { return outer.share }
+
+  inner = @steps[next - 1]
+  inner.share + (outer.share - inner.share) * ((radii - inner.radii) / (outer.radii - inner.radii))
+}

@@ -1,0 +1,24 @@
+import ./sheet { Mistake }
+
+test "the wind rises from a calm center, is steady between rows and ends with the table" {
+  profile = parse("radii,percent\n1,100\n3,50\n5,20")
+  for (radii, share) in [
+    (0.0, 0.0),
+    (0.25, 0.25),
+    (1.0, 1.0),
+    (2.0, 0.75),
+    (5.0, 0.2),
+    (5.01, 0.0),
+  ] {
+    expect profile.share_at(radii).is_near(share, 1e-12)
+  }
+}
+
+expect parse("radii,percent\n0,80\n2,40").share_at(0.0) == 0.8
+
+test "a row that can't be right is refused with its line" {
+  row = each("1,50", "0.5,50", "2,-1", "2,201")
+  expect parse("radii,percent\n1,100\n{row}") fails Mistake { line: some(3), .. }
+}
+
+expect parse("radii,percent\n1,100") fails Mistake { line: some(2), .. }

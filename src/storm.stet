@@ -1,0 +1,41 @@
+// The wind that a storm brings to a place.
+import ./geo { Heading, Site }
+import ./profile { Profile }
+import ./track { Fix, Track }
+
+// Near the ground, friction turns the wind this far in from a circle around the center.
+pub const inflow_degrees = 20.0
+
+pub type Storm {
+  pub readonly track: Track,
+  profile: Profile,
+  // The turn from facing the center to facing downwind.
+  downwind: Heading,
+}
+
+// A storm spins counterclockwise if it starts north of the equator, and clockwise if south.
+pub fn Storm.new(take track: Track, take profile: Profile) -> Storm {
+  turn = 90.0 - inflow_degrees
+  is_northern = geo.latitude(track.reports[0].center) >= 0.0
+  Storm { track, profile, downwind: Heading.of_degrees(if is_northern { turn } else { -turn }) }
+}
+
+// The wind at one place and time. At the storm's very center it has no direction.
+pub data Wind { time: Moment, kmh: F64, toward: Heading? }
+
+// Returns the part of the wind that blows across a span which runs along `axis`. A wind with no
+// direction could be from any side, so all of it counts.
+pub fn Wind.across(self, axis: Heading) -> F64 {
+  if @toward is some(heading) { @kmh * heading.across(axis).abs() } else { @kmh }
+}
+
+pub fn Storm.wind(self, site: Site, moment: Moment) -> Wind { @wind_from(@track.at(moment), site) }
+
+fn Storm.wind_from(self, fix: Fix, site: Site) -> Wind {
+  radii = geo.distance_km(site.point, fix.center) / fix.radius_km
+  Wind {
+    time: fix.time,
+    kmh: fix.wind_kmh * @profile.share_at(radii),
+    toward: site.heading_to(fix.center).map(inward => inward.turned(@downwind)),
+  }
+}
