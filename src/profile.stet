@@ -40,3 +40,14 @@ pub fn Profile.share_at(self, radii: F64) -> F64 {
   inner = @steps[next - 1]
   inner.share + (outer.share - inner.share) * ((radii - inner.radii) / (outer.radii - inner.radii))
 }
+
+// Returns the largest share at any distance from `near` to `far`.
+pub fn Profile.most_between(self, near: F64, far: F64) -> F64 {
+  var most = max(@share_at(near), @share_at(far))
+  for step in @steps[@steps.partition_point(step => step.radii < near)..] {
+    if step.radii > far { break }
+    most = max(most, step.share)
+  }
+
+  most
+}

@@ -1,7 +1,9 @@
 // The wind that a storm brings to a place.
+part peak
+
 import ./geo { Heading, Site }
 import ./profile { Profile }
-import ./track { Fix, Track }
+import ./track { Fix, Period, Track }
 
 // Near the ground, friction turns the wind this far in from a circle around the center.
 pub const inflow_degrees = 20.0
@@ -29,13 +31,20 @@ pub fn Wind.across(self, axis: Heading) -> F64 {
   if @toward is some(heading) { @kmh * heading.across(axis).abs() } else { @kmh }
 }
 
-pub fn Storm.wind(self, site: Site, moment: Moment) -> Wind { @wind_from(@track.at(moment), site) }
+pub fn Storm.wind(self, site: Site, moment: Moment) -> Wind {
+  @sample(site, @track.at(moment)).wind
+}
 
-fn Storm.wind_from(self, fix: Fix, site: Site) -> Wind {
-  radii = geo.distance_km(site.point, fix.center) / fix.radius_km
-  Wind {
+// The storm at one moment, as it's felt at one site.
+data Sample { fix: Fix, distance_km: F64, wind: Wind }
+
+fn Storm.sample(self, site: Site, fix: Fix) -> Sample {
+  distance_km = geo.distance_km(site.point, fix.center)
+  wind = Wind {
     time: fix.time,
-    kmh: fix.wind_kmh * @profile.share_at(radii),
+    kmh: fix.wind_kmh * @profile.share_at(distance_km / fix.radius_km),
     toward: site.heading_to(fix.center).map(inward => inward.turned(@downwind)),
   }
+
+  Sample { fix, distance_km, wind }
 }

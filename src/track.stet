@@ -10,6 +10,8 @@ const max_wind_kmh = 1000.0
 // The storm at one moment. `radius_km` is how far from the center its wind is strongest.
 pub data Fix { time: Moment, center: Point, wind_kmh: F64, radius_km: F64 }
 
+pub data Period { start: Moment, end: Moment } where start <= end
+
 pub type Track {
   // Each is later than the one before.
   pub readonly reports: List<Fix> where it.size >= 2,
@@ -55,6 +57,8 @@ pub fn Track.start(self) -> Moment { @reports[0].time }
 
 pub fn Track.end(self) -> Moment { @reports[@reports.size - 1].time }
 
+pub fn Track.period(self) -> Period { Period { start: @start(), end: @end() } }
+
 // Between two reports, the storm takes the shortest way at a steady speed, and its strength and
 // size change steadily too.
 pub fn Track.at(self, moment: Moment) -> Fix {
@@ -70,6 +74,16 @@ pub fn Track.at(self, moment: Moment) -> Fix {
     center: geo.between(from.center, to.center, fraction),
     wind_kmh: from.wind_kmh + (to.wind_kmh - from.wind_kmh) * fraction,
     radius_km: from.radius_km + (to.radius_km - from.radius_km) * fraction,
+  }
+}
+
+// For two fixes with no report between them, this is what `Track.at` gives halfway, but quicker.
+pub fn halfway(from: Fix, to: Fix) -> Fix {
+  Fix {
+    time: from.time + (to.time - from.time) / 2,
+    center: from.center.plus(to.center).unit(),
+    wind_kmh: (from.wind_kmh + to.wind_kmh) / 2.0,
+    radius_km: (from.radius_km + to.radius_km) / 2.0,
   }
 }
 
