@@ -1,0 +1,115 @@
+// The poles, the spans between them, and who lies beyond each span.
+//
+// Each pole is fed by at most one span, so a span is known by the index of the pole that it feeds.
+part network_proofs
+
+import ./geo { Point }
+
+pub const max_rating_kmh = 2000
+
+pub type Rating = Int where 1 <= it <= max_rating_kmh
+
+// The span that feeds a pole. `from` is the index of the pole at its other end.
+pub data Feed { from: Size, rating_kmh: Rating }
+
+// A pole with no feed is a source, such as a substation. Its customers are those connected right
+// there.
+pub data Pole { name: Text, place: Point, customers: u32, feed: Feed? }
+
+pub type Network { pub readonly poles: List<Pole> = [] }
+  // Each pole comes after the one that feeds it, so there are no loops.
+  claim is_in_feeding_order(@poles)
+
+spec fn is_in_feeding_order(poles: [Pole]) -> Bool {
+  every i in 0..poles.size {
+    if poles[i].feed is some(feed) { feed.from < i }
+  }
+}
+
+// Whether a pole's power comes through a span.
+spec fn is_beyond(poles: [Pole], pole: Int, span: Int) -> Bool {
+  decreases pole
+
+  if not 0 <= pole < poles.size { return false }
+  feed = poles[pole].feed else return false
+  pole == span or (feed.from < pole and is_beyond(poles, feed.from, span))
+}
+
+spec fn is_beyond_any(poles: [Pole], pole: Int, is_chosen: [Bool]) -> Bool {
+  any span in 0..is_chosen.size { is_chosen[span] and is_beyond(poles, pole, span) }
+}
+
+spec fn customers_beyond(poles: [Pole], span: Int) -> Int {
+  range_list(0, poles.size).sum(pole => {
+    if is_beyond(poles, pole, span) { Int(poles[pole].customers) } else { 0 }
+  })
+}
+
+pub fn Network.new() -> Network { Network {} }
+
+pub fn Network.add(edit self, take pole: Pole) {
+  require if pole.feed is some(feed) { feed.from < @poles.size }
+
+  @poles.push(pole)
+}
+
+pub fn Network.customers(self) -> Int { @poles.sum(pole => Int(pole.customers)) }
+
+// Returns how many customers lie beyond each span, by its index. A source has no span, and its
+// entry is all that it supplies.
+pub fn Network.customers_beyond_each(self) -> List<Int> {
+  claim result.size == @poles.size
+  claim every span in 0..@poles.size {
+    if @poles[span].feed is not none { result[span] == customers_beyond(@poles, span) }
+  }
+
+  var totals = @poles.map(pole => Int(pole.customers))
+  prove every at in 0..@poles.size { totals[at] == held(@poles, at, @poles.size) } by {
+    each_starts_with_its_own(@poles, at, @poles.size)
+  }
+
+  for index in reverse 0..@poles.size {
+    invariant totals.size == @poles.size
+    invariant every at in 0..index { totals[at] == held(@poles, at, index) }
+    invariant every span in index..@poles.size {
+      if @poles[span].feed is not none { totals[span] == customers_beyond(@poles, span) }
+    }
+
+    proof holds_all_beyond(@poles, index, @poles.size)
+    if @poles[index].feed is some(feed) { totals[feed.from] += totals[index] }
+    prove every at in 0..index { totals[at] == held(@poles, at, index) } by {
+      passes_up(@poles, at, index, @poles.size)
+    }
+  }
+
+  totals
+}
+
+// Returns how many customers lie beyond at least one of the chosen spans.
+pub fn Network.customers_beyond_any(self, is_chosen: [Bool]) -> Int {
+  require is_chosen.size == @poles.size
+
+  // Each pole's customers count once if they're beyond a chosen span, and otherwise not at all.
+  claim result == range_list(0, @poles.size).sum(pole => {
+    if is_beyond_any(@poles, pole, is_chosen) { Int(@poles[pole].customers) } else { 0 }
+  })
+
+  // So a total never has more customers than there are.
+  claim 0 <= result <= @poles.sum(pole => Int(pole.customers))
+
+  var is_cut_off = List<Bool>(), total = 0
+  for index, pole in @poles {
+    invariant is_cut_off.size == index
+    invariant every done in 0..index { is_cut_off[done] == is_beyond_any(@poles, done, is_chosen) }
+    invariant total == range_list(0, index).sum(done => {
+      if is_beyond_any(@poles, done, is_chosen) { Int(@poles[done].customers) } else { 0 }
+    })
+
+    is_counted = pole.feed is some(feed) and (is_chosen[index] or is_cut_off[feed.from])
+    proof is_cut_off_with_its_feeder(@poles, index, is_chosen)
+    is_cut_off.push(is_counted)
+    if is_counted { total += pole.customers }
+  }
+
+  total
+}
