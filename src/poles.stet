@@ -1,0 +1,103 @@
+// Reads the file of poles, whose rows may come in any order.
+import ./geo
+import ./network { Feed, Network, Pole, Rating }
+import ./sheet { Row }
+
+// Poles within 10 cm are one spot that was written down twice.
+const same_spot_km = 0.0001
+
+pub fn parse(text: Str) -> Network {
+  rows = sheet.rows(text, ["pole", "fed_from", "lat", "lon", "rating_kmh", "customers"])
+  feeders = find_feeders(rows)
+  if feeders.all(feeder => feeder is none) {
+    fail sheet.Mistake { line: none, message: "no pole is fed from another, so there are no spans" }
+  }
+
+  var grid = Network.new(), index_of_row = Map<Size, Size>()
+  for at in feeding_order(rows, feeders) {
+    feeder = feeders[at].map(row => index_of_row.get(row) else panic("a feeder comes first"))
+    index_of_row[at] = grid.poles.size
+    grid.add(read_pole(rows[at], feeder, grid))
+  }
+
+  grid
+}
+
+// Returns, for each row, the row of the pole that feeds it.
+fn find_feeders(rows: [Row]) -> List<Size?> {
+  var row_of_name = Map<Text, Size>()
+  for at, row in rows {
+    name = row.text("pole")
+    if name.is_empty() { fail row.mistake("the pole has no name") }
+    if row_of_name.get(name) is some(first) {
+      fail row.mistake("pole {name} is already on line {rows[first].line}")
+    }
+
+    row_of_name[name] = at
+  }
+
+  rows.map(row => {
+    name = row.text("fed_from")
+    if name.is_empty() { return none }
+    some(row_of_name.get(name) else fail row.wrong_cell("fed_from", "a pole in this file"))
+  })
+}
+
+type Progress = unseen | waiting | placed
+
+// Returns the rows in the file's order, except that each comes after the one that feeds it.
+fn feeding_order(rows: [Row], feeders: [Size?]) -> List<Size> {
+  var order = List<Size>(), progress = List.filled(rows.size, Progress.unseen)
+  for first in 0..rows.size {
+    var chain = List<Size>(), next: Size? = first
+    while next is some(at) and progress[at] != :placed {
+      if progress[at] == :waiting {
+        fail rows[at].mistake("pole {rows[at].text("pole")} is fed from itself, through a loop")
+      }
+
+      progress[at] = :waiting
+      chain.push(at)
+      next = feeders[at]
+    }
+
+    while chain.pop() is some(at) {
+      progress[at] = :placed
+      order.push(at)
+    }
+  }
+
+  order
+}
+
+fn read_pole(row: Row, feeder: Size?, grid: Network) -> Pole {
+  (name, place, customers) = (row.text("pole"), row.place(), read_customers(row))
+  from = feeder else {
+    // This is likelier to be a forgotten fed_from, which would drop a span and its customers.
+    if not row.text("rating_kmh").is_empty() {
+      fail row.mistake("it has a rating but no fed_from (for a source, leave both empty)")
+    }
+
+    return Pole { name, place, customers, feed: none }
+  }
+
+  other = grid.poles[from]
+  if geo.distance_km(place, other.place) < same_spot_km or geo.are_opposite(place, other.place) {
+    fail row.mistake("the span from {other.name} to {name} has no direction, so check their places")
+  }
+
+  Pole { name, place, customers, feed: Feed { from, rating_kmh: read_rating(row) } }
+}
+
+fn read_customers(row: Row) -> u32 {
+  if row.text("customers").to_int() is some(number) and u32.of(number) is some(count) {
+    return count
+  }
+
+  fail row.wrong_cell("customers", "a whole number from 0 to {u32.max_value()}")
+}
+
+// Winds are ranked in whole km/h. Rounding a rating down can't hide a suspect span.
+fn read_rating(row: Row) -> Rating {
+  kmh = row.number("rating_kmh", 1.0, F64(network.max_rating_kmh))
+  kmh.floor().to_int(1, network.max_rating_kmh) else panic("its range was checked")
+}

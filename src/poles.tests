@@ -1,0 +1,63 @@
+import ./sheet { Mistake }
+
+fn read(rows: Str) -> Network { parse("pole,fed_from,lat,lon,rating_kmh,customers\n{rows}") }
+
+test "a pole may be listed before the one that feeds it" {
+  grid = read("C,B,1,2,160.9,5\nD,A,1,3,120,0\nA,,1,0,,2\nB,A,1,1,150,3")
+  expect grid.poles.map(pole => pole.name) == ["A", "B", "C", "D"]
+  expect grid.poles[2].feed == Feed { from: 1, rating_kmh: 160 }
+  expect grid.poles[3].feed == Feed { from: 0, rating_kmh: 120 }
+  expect grid.customers_beyond_each() == [10, 8, 5, 0]
+}
+
+test "a pole that can't be right is refused with its line" {
+  (row, words) = each(
+    ("B,A,1,2,150,3", "pole B is already on line 3"),
+    (",A,1,2,150,3", "no name"),
+    ("C,Z,1,2,150,3", "fed_from should be a pole in this file"),
+    ("C,C,1,2,150,3", "loop"),
+    ("C,D,1,2,150,3\nD,C,1,3,150,3", "loop"),
+    ("C,,1,2,150,3", "a rating but no fed_from"),
+    ("C,B,1,1,150,3", "no direction"),
+    ("C,B,-1,-179,150,3", "no direction"),
+    ("C,B,1,2,,3", "rating_kmh should be"),
+    ("C,B,1,2,0,3", "rating_kmh should be"),
+    ("C,B,1,2,150,-3", "customers should be"),
+    ("C,B,1,2,150,2.5", "customers should be"),
+    ("C,B,1,2,150,", "customers should be"),
+  )
+  _ = read("A,,1,0,,0\nB,A,1,1,150,3\n{row}") catch mistake {
+    expect mistake.line == 4 and mistake.message.contains(words)
+    return
+  }
+
+  panic("it was accepted")
+}
+
+expect read("A,,1,0,,0") fails Mistake { line: none, .. }
+
+// Pole i is fed from an earlier one, and the rows are written in the order of their keys.
+data Branch { feeder: u8, customers: u8, key: u8 }
+
+test "the order of the rows changes nothing" (branches: List<Branch>) {
+  var rows: List<(u8, Text)> = [(128, "S,,0,0,,0"), (128, "P0,S,0,1,99,0")]
+  var beyond = List.filled(branches.size + 1, 0)
+  for at, branch in branches {
+    row = "P{at + 1},P{branch.feeder % (at + 1)},{F64(at + 1) / 1000.0},1,99,{branch.customers}"
+    rows.push((branch.key, row))
+
+    var pole = at + 1
+    loop {
+      beyond[pole] += branch.customers
+      if pole == 0 { break }
+      pole = branches[pole - 1].feeder % pole
+    }
+  }
+
+  grid = read(rows.sorted_by(row => row.0).map(row => row.1).join("\n"))
+  totals = grid.customers_beyond_each()
+  expect grid.poles.size == rows.size
+  for at, customers in beyond {
+    expect grid.poles.find_where(pole => pole.name == "P{at}").map(i => totals[i]) == customers
+  }
+}
