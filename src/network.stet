@@ -27,7 +27,7 @@ spec fn is_in_feeding_order(poles: [Pole]) -> Bool {
 }
 
 // Whether a pole's power comes through a span.
-spec fn is_beyond(poles: [Pole], pole: Int, span: Int) -> Bool {
+pub spec fn is_beyond(poles: [Pole], pole: Int, span: Int) -> Bool {
   decreases pole
 
   if not 0 <= pole < poles.size { return false }
@@ -35,11 +35,11 @@ spec fn is_beyond(poles: [Pole], pole: Int, span: Int) -> Bool {
   pole == span or (feed.from < pole and is_beyond(poles, feed.from, span))
 }
 
-spec fn is_beyond_any(poles: [Pole], pole: Int, is_chosen: [Bool]) -> Bool {
+pub spec fn is_beyond_any(poles: [Pole], pole: Int, is_chosen: [Bool]) -> Bool {
   any span in 0..is_chosen.size { is_chosen[span] and is_beyond(poles, pole, span) }
 }
 
-spec fn customers_beyond(poles: [Pole], span: Int) -> Int {
+pub spec fn customers_beyond(poles: [Pole], span: Int) -> Int {
   range_list(0, poles.size).sum(pole => {
     if is_beyond(poles, pole, span) { Int(poles[pole].customers) } else { 0 }
   })

@@ -1,0 +1,83 @@
+// Which spans to inspect first, which are suspect, and how many customers that puts at risk.
+//
+// These rules go by the whole numbers that the screen shows, so anyone can check them from it.
+import ./network { Network, Rating }
+
+// A span is suspect once its crosswind reaches this percentage of its rating.
+pub type Threshold = Int where 10 <= it <= 300
+
+// `span` is the span's index in the network.
+pub data Load { span: Size, crosswind_kmh: u16, rating_kmh: Rating, customers_beyond: Int }
+
+// This rounds down, so a span never shows 100% while it's under its rating.
+pub fn Load.percent(self) -> Int { Int(@crosswind_kmh) * 100 / @rating_kmh }
+
+pub fn Load.is_suspect(self, threshold: Threshold) -> Bool {
+  claim result == (@crosswind_kmh * 100 >= threshold * @rating_kmh)
+
+  // Unless the user raises the threshold, a span that met its rating is never passed as sound.
+  claim if threshold <= 100 and @crosswind_kmh >= @rating_kmh { result }
+
+  @percent() >= threshold
+}
+
+// Puts the span with the most crosswind for its rating first. Of two that tie, the one with more
+// customers beyond it goes first.
+pub fn rank(edit loads: [Load]) {
+  claim is_permutation(loads, old loads)
+  claim is_worst_first(loads)
+
+  loads.sort_with(goes_before)
+}
+
+pub spec fn is_worst_first(loads: [Load]) -> Bool {
+  every i in 0..loads.size {
+    every j in i + 1..loads.size {
+      loads[i].crosswind_kmh * loads[j].rating_kmh >= loads[j].crosswind_kmh * loads[i].rating_kmh
+    }
+  }
+}
+
+fn goes_before(a: Load, b: Load) -> Bool {
+  (first, second) = (Int(a.crosswind_kmh) * b.rating_kmh, Int(b.crosswind_kmh) * a.rating_kmh)
+  first > second or (first == second and a.customers_beyond > b.customers_beyond)
+}
+
+// A crew that works down the list reaches every suspect span before any other.
+pub proof fn suspects_come_first(loads: [Load], threshold: Threshold, above: Size, below: Size) {
+  require is_worst_first(loads) and above < below < loads.size
+
+  claim if loads[below].is_suspect(threshold) { loads[above].is_suspect(threshold) }
+}
+
+// Returns how many customers lie beyond at least one suspect span.
+pub fn customers_at_risk(grid: Network, loads: [Load], threshold: Threshold) -> Int {
+  require every load in loads { load.span < grid.poles.size }
+
+  claim result == range_list(0, grid.poles.size).sum(pole => {
+    if is_at_risk(grid, loads, threshold, pole) { Int(grid.poles[pole].customers) } else { 0 }
+  })
+
+  var is_suspect = List.filled(grid.poles.size, false)
+  for at, load in loads {
+    invariant is_suspect.size == grid.poles.size
+    invariant every span in 0..is_suspect.size {
+      is_suspect[span]
+        == any done in loads[..at] { done.span == span and done.is_suspect(threshold) }
+    }
+
+    if load.is_suspect(threshold) { is_suspect[load.span] = true }
+  }
+
+  prove every pole in 0..grid.poles.size {
+    is_at_risk(grid, loads, threshold, pole) == network.is_beyond_any(grid.poles, pole, is_suspect)
+  }
+
+  grid.customers_beyond_any(is_suspect)
+}
+
+spec fn is_at_risk(grid: Network, loads: [Load], threshold: Threshold, pole: Int) -> Bool {
+  any load in loads {
+    load.is_suspect(threshold) and network.is_beyond(grid.poles, pole, load.span)
+  }
+}
