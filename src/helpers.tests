@@ -1,6 +1,8 @@
 // Storms and lines for the tests, which give only the rows of each file.
+import ./poles
 import ./profile
 import ./storm { Storm }
+import ./survey { Survey }
 import ./track
 
 // With the radius in `westbound`, this is 100% at 0.2° from the center, and 50% at 0.6°.
@@ -15,3 +17,16 @@ pub fn storm_of(reports: Str, steps: Str = plain_table) -> Storm {
     profile.parse("radii,percent\n{steps}"),
   )
 }
+
+pub fn survey_of(rows: Str, reports: Str = westbound) -> Survey {
+  Survey.new(storm_of(reports), poles.parse("pole,fed_from,lat,lon,rating_kmh,customers\n{rows}"))
+}
+
+// Three spans in a row lead away from a source, 0.6° north of the track of `westbound`. The wind
+// there peaks at 100 km/h from 70°, so it's nearly square to S–A and B–C, and nearly along A–B.
+pub const short_line = """
+  S,,0.599,125,,1
+  A,S,0.601,125,90,20
+  B,A,0.601,125.002,90,300
+  C,B,0.599,125.002,50,4000
+  """

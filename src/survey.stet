@@ -1,0 +1,78 @@
+// What the storm is estimated to have done to every span. It's worked out once, at the start.
+import parallel
+import ./geo { Heading, Point, Site }
+import ./network { Network, Pole }
+import ./ranking { Load }
+import ./storm { Storm, Wind }
+
+// A longer span is tried in pieces, since the wind isn't the same all along it.
+const longest_piece_km = 0.25
+
+// A span's strongest crosswind: where it blew, the way that the span runs there, and the wind.
+pub data Crossing { site: Site, axis: Heading, wind: Wind }
+
+pub fn Crossing.kmh(self) -> F64 { @wind.across(@axis) }
+
+pub type Survey {
+  pub readonly storm: Storm,
+  pub readonly grid: Network,
+  // Every span, with the worst first.
+  pub readonly ranked: List<Load>,
+  // By the index of the pole that the span feeds.
+  crossings: List<Crossing?>,
+}
+
+pub fn Survey.new(take storm: Storm, take grid: Network) -> Survey {
+  crossings = parallel.map(grid.poles, pole => {
+    pole.feed.map(feed => worst_crossing(storm, grid.poles[feed.from].place, pole.place))
+  })
+
+  beyond = grid.customers_beyond_each()
+  var ranked = List<Load>()
+  for span, pole in grid.poles {
+    feed = pole.feed else continue
+    crossing = crossings[span] else panic("each feed has a crossing")
+    ranked.push(Load {
+      span,
+      crosswind_kmh: whole_kmh(crossing.kmh()),
+      rating_kmh: feed.rating_kmh,
+      customers_beyond: beyond[span],
+    })
+  }
+
+  ranking.rank(edit ranked)
+  Survey { storm, grid, ranked, crossings }
+}
+
+fn worst_crossing(storm: Storm, from: Point, to: Point) -> Crossing {
+  pieces = (geo.distance_km(from, to) / longest_piece_km).ceil().to_int()
+    else panic("a distance on Earth is finite")
+  var worst: Crossing? = none
+  for piece in 0..pieces {
+    site = Site.new(geo.between(from, to, (F64(piece) + 0.5) / F64(pieces)))
+    axis = site.heading_to(to) else panic("a span's poles are apart")
+    crossing = Crossing { site, axis, wind: storm.peak(site, :across(axis), storm.track.period()) }
+    if not (worst is some(so_far) and so_far.kmh() >= crossing.kmh()) { worst = crossing }
+  }
+
+  worst else panic("a span's poles are apart")
+}
+
+pub fn whole_kmh(kmh: F64) -> u16 {
+  u16(kmh.round().to_int(0, 65_535) else panic("the track and the table limit the wind"))
+}
+
+pub fn Survey.crossing(self, load: Load) -> Crossing {
+  @crossings[load.span] else panic("only spans are ranked")
+}
+
+// Returns the pole on the source's side of a span, and then the pole on the far side.
+pub fn Survey.ends(self, load: Load) -> (read Pole, read Pole) {
+  feed = @grid.poles[load.span].feed else panic("only spans are ranked")
+  (@grid.poles[feed.from], @grid.poles[load.span])
+}
+
+pub fn Survey.name(self, load: Load) -> Text {
+  (from, to) = @ends(load)
+  "{from.name}–{to.name}"
+}

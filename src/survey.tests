@@ -1,0 +1,36 @@
+import ./helpers { short_line, survey_of }
+
+fn summary(survey: Survey) -> List<Text> {
+  survey.ranked.map(load => "{survey.name(load)} {load.crosswind_kmh} {load.customers_beyond}")
+}
+
+test "spans are ranked by the wind across them, against their own ratings" {
+  expect summary(survey_of(short_line)) == ["B–C 98 4000", "S–A 98 4320", "A–B 75 4300"]
+}
+
+test "customers beyond two suspect spans are at risk once" {
+  survey = survey_of(short_line)
+  expect ranking.customers_at_risk(survey.grid, survey.ranked, 100) == 4320
+  expect ranking.customers_at_risk(survey.grid, survey.ranked, 150) == 4000
+  expect ranking.customers_at_risk(survey.grid, survey.ranked, 200) == 0
+}
+
+test "the wind that's kept for a span is the one that it had at that moment" {
+  survey = survey_of(short_line)
+  for load in survey.ranked {
+    crossing = survey.crossing(load)
+    then = survey.storm.wind(crossing.site, crossing.wind.time)
+    (some(kept), some(real)) = (crossing.wind.toward, then.toward) else panic("it's off the center")
+    expect then.kmh.is_near(crossing.wind.kmh, 0.001) and kept.along(real).is_near(1.0, 1e-9)
+  }
+}
+
+test "a long span is judged where it had the most wind, even if its ends and middle had none" {
+  survey = survey_of("S,,-2.5,125,,0\nA,S,9,125,100,1")
+  expect survey.ranked[0].crosswind_kmh >= 190
+  expect geo.latitude(survey.crossing(survey.ranked[0]).site.point).abs() < 0.3
+}
+
+test "a span that the storm never reached is still listed" {
+  expect summary(survey_of("S,,40,10,,0\nA,S,40.000001,10,100,7")) == ["S–A 0 7"]
+}
