@@ -3,4 +3,4 @@
 A terminal map that turns a storm's track into estimated peak winds along power lines.
 
     stet build -o tmp/swath
-    tmp/swath sample/track.csv
+    tmp/swath sample/track.csv sample/profile.csv sample/poles.csv

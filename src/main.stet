@@ -1,4 +1,4 @@
-// swath TRACK
+// swath TRACK PROFILE POLES
 //
 // Reads the files, and then shows them on the terminal until the user quits.
 import cli
@@ -7,16 +7,23 @@ import screen_io { ScreenIo }
 import system
 import terminal
 import extra/term_ui as ui
+import ./app { App }
+import ./poles
+import ./profile
 import ./sheet
-import ./track { Track }
+import ./storm { Storm }
+import ./survey { Survey }
+import ./track
 import ./view
 
 // Maps a typhoon's estimated peak winds along power lines. The files are CSV, with headings.
 data Options {
-  track: cli.File,  // time, lat, lon, wind_kmh, radius_km
+  track: cli.File,    // the storm's reports: time, lat, lon, wind_kmh, radius_km
+  profile: cli.File,  // its wind by distance from the center: radii, percent
+  poles: cli.File,    // the lines: pole, fed_from, lat, lon, rating_kmh, customers
 }
 
-Options is cli.Cli { track as "TRACK" }
+Options is cli.Cli { track as "TRACK", profile as "PROFILE", poles as "POLES" }
 
 // How long the program has to finish after a signal such as SIGTERM.
 const time_to_stop = 5s
@@ -25,19 +32,24 @@ type BadFile { message: Text }
 
 fn load<T: Owned>(file: cli.File, parse: fn(Str) -> T fails sheet.Mistake) -> T {
   contents = io.read(file.path()) catch e { fail BadFile { message: e.unquoted() } }
-  text = contents.utf8() else fail BadFile { message: "{file.text()}: save it as UTF-8 CSV" }
-  parse(text) catch mistake {
+  parse(sheet.text_of(contents)) catch mistake {
     place = if mistake.line is some(line) { "{file.text()}, line {line}" } else { file.text() }
     fail BadFile { message: "{place}: {mistake.message}" }
   }
 }
 
+fn load_survey(options: Options) -> Survey {
+  typhoon = Storm.new(load(options.track, track.parse), load(options.profile, profile.parse))
+  Survey.new(typhoon, load(options.poles, poles.parse))
+}
+
 // Takes over the terminal, runs the view until it ends, and then puts the terminal back.
-fn run_on_screen(track: Track) -> ui.Ending {
+fn run_on_screen(survey: Survey) -> ui.Ending {
+  var state = App.new()
   (ending, received) = terminal.full_screen(time_to_stop, screen => with ScreenIo = screen.io() {
     // With the mouse off, the terminal lets people select a pole's name and copy it.
-    ui.run_without_undo(ui.Options { uses_mouse: false }, (edit provider) => {
-      with ui.View = edit provider { view.show(track) }
+    ui.run(edit state, ui.Options { uses_mouse: false }, (edit draft, edit provider) => {
+      with ui.View = edit provider { view.show(edit draft, survey) }
     })
   })
 
@@ -48,7 +60,7 @@ fn run_on_screen(track: Track) -> ui.Ending {
 
 fn main() -> u8 {
   options = cli.read<Options>("swath") catch e { return cli.report(e) }
-  loaded = load(options.track, track.parse) catch e {
+  loaded = load_survey(options) catch e {
     return io.report(1, "swath: {system.unquoted_line(e.message)}")
   }
 

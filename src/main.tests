@@ -3,19 +3,15 @@ import sockets { FakeSignals }
 import system { FakeDisk, FakeEnv, FakeLog, FakeStdin, FakeStdout }
 import unix { FakeTerminal }
 
-const track_file = """
-  time,lat,lon,wind_kmh,radius_km
-  2026-11-03 00:00,10,126,200,20
-  2026-11-03 06:00,10,124,200,20
-  """
+const sample = embed "../sample/"
 
 fn disk_with_files() -> FakeDisk {
   var disk = FakeDisk.new()
-  disk.files["track.csv"] = copy track_file.bytes
+  for (name, contents) in sample { disk.files[name] = copy contents }
   disk
 }
 
-with Env = FakeEnv { vars: Map(), arguments: ["track.csv"] },
+with Env = FakeEnv { vars: Map(), arguments: ["track.csv", "profile.csv", "poles.csv"] },
   Fs, Disk = disk_with_files(),
   Log = FakeLog.new(),
   Signals = FakeSignals.new(),
@@ -27,7 +23,7 @@ test "q quits, and the terminal is put back" {
   run_as_written()  // If the q were lost, the program would rightly keep running.
   Stdin.after(1s, "q")
   expect main() == 0 and Terminal.mode is :normal
-  expect Stdout.out.contains("126.000°E")
+  expect Stdout.out.contains("ESTIMATE")
 }
 
 test "Ctrl-C isn't a success" {
@@ -49,13 +45,19 @@ test "it says so if there's no terminal" {
 }
 
 test "a mistake is reported with its file and line" {
-  Fs.files["track.csv"] = copy track_file.replace("10,124", "north,124").bytes
+  Fs.files["profile.csv"] = copy "radii,percent\n1,100\n2,half".bytes
   expect main() == 1
   expect Log.lines
-    == [`swath: track.csv, line 3: lat should be a number from -90 to 90, but it's "north"`]
+    == [`swath: profile.csv, line 3: percent should be a number from 0 to 200, but it's "half"`]
 }
 
 test "a missing file is named" {
   _ = Fs.files.swap_remove("track.csv")
   expect main() == 1 and Log.lines == ["swath: track.csv: no such file or folder"]
+}
+
+test "a file that isn't UTF-8 is refused with the line" {
+  Fs.files["poles.csv"] = concat(["pole\nA\nPe", [u8(0xf1)], "a"])
+  expect main() == 1
+  expect Log.lines == ["swath: poles.csv, line 3: it isn't UTF-8, so save the file as CSV UTF-8"]
 }

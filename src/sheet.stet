@@ -7,6 +7,13 @@ pub data Mistake { line: Size?, message: Text }
 
 pub type Row { pub readonly line: Size, cells: Map<Text, Text> }
 
+pub fn text_of(contents: [u8]) -> Str {
+  contents.utf8() else {
+    line = contents.split('\n').list().find_where(line => line.utf8() is none).map(at => at + 1)
+    fail Mistake { line, message: "it isn't UTF-8, so save the file as CSV UTF-8" }
+  }
+}
+
 // Returns the rows, of which there's at least one. They have only the columns that are asked for,
 // in whatever order and case the file gives them.
 pub fn rows(text: Str, columns: [Str]) -> List<Row> {

@@ -31,6 +31,11 @@ pub fn Wind.across(self, axis: Heading) -> F64 {
   if @toward is some(heading) { @kmh * heading.across(axis).abs() } else { @kmh }
 }
 
+// Returns an arrow that points the way the wind blew, or a dot if it was calm or had no direction.
+pub fn Wind.arrow(self) -> Str {
+  if @kmh >= 0.5 and @toward is some(heading) { heading.compass().arrow } else { "·" }
+}
+
 pub fn Storm.wind(self, site: Site, moment: Moment) -> Wind {
   @sample(site, @track.at(moment)).wind
 }

@@ -1,15 +1,68 @@
 // What the screen shows, and what each key does.
 import extra/term_ui as ui
-import ./geo
-import ./track { Track }
+import extra/tui { Style }
+import ./app { App }
+import ./ranking
+import ./survey { Survey }
 
-pub fn show(track: Track) {
-  ui.panel("Reports, in {track.clock_name()}", height: :fill, () => {
-    for report in track.reports {
-      ui.label("{track.time_text(report.time)}  {geo.describe(report.center)}")
-    }
+const ranking_columns = [
+  ui.TableColumn { title: "#", width: :fit, align: :right },
+  ui.TableColumn { title: "Span" },
+  ui.TableColumn { title: "Est/rated", width: :fit, align: :right },
+  ui.TableColumn { title: "Load", width: :fit, align: :right },
+  ui.TableColumn { title: "Beyond", width: :fit, align: :right },
+]
+
+// This runs again after every key, so it changes the state only inside a handler.
+pub fn show(edit state: App, survey: Survey) {
+  header(state, survey)
+  ranking_panel(edit state, survey)
+
+  if ui.is_pressed(:char('[')) { state.change_threshold(-app.threshold_step) }
+  if ui.is_pressed(:char(']')) { state.change_threshold(app.threshold_step) }
+  if ui.is_pressed(:char('q')) { ui.quit() }
+  ui.label("↑↓ span  [ ] threshold  q quit", style: Style { dim: true })
+}
+
+fn header(state: App, survey: Survey) {
+  suspects = survey.ranked.count(load => load.is_suspect(state.threshold))
+  at_risk = ranking.customers_at_risk(survey.grid, survey.ranked, state.threshold)
+  ui.row(() => {
+    ui.label(" ESTIMATE ", style: Style { reverse: true, bold: true })
+    ui.label(" Typhoon wind swath: every wind is estimated, none is measured", width: :fill)
   })
 
-  if ui.is_pressed(:char('q'), help: "quit") { ui.quit() }
-  ui.key_help()
+  ui.text(
+    "{suspects.with_commas()} of {survey.ranked.size.with_commas()} spans suspect "
+      + "(load ≥ {state.threshold}%) · {at_risk.with_commas()} of "
+      + "{survey.grid.customers().with_commas()} customers beyond them",
+    style: Style { bold: true },
+  )
+}
+
+fn ranking_panel(edit state: App, survey: Survey) {
+  ui.panel("Estimated crosswind, km/h", height: :fill, () => {
+    state.selected = ui.table_list(
+      "ranking",
+      ranking_columns,
+      survey.ranked.size,
+      state.selected,
+      (row, column) => ranking_cell(state, survey, row, column),
+    )
+  })
+}
+
+fn ranking_cell(state: App, survey: Survey, row: Size, column: Size) {
+  load = survey.ranked[row]
+  is_suspect = load.is_suspect(state.threshold)
+  text = match column {
+    0 => "{row + 1}"
+    1 => survey.name(load)
+    2 => survey.crossing(load).wind.arrow() + "{load.crosswind_kmh}/{load.rating_kmh}".pad_start(8)
+    3 => "{load.percent()}%{if is_suspect { "!" } else { " " }}"
+    else => load.customers_beyond.with_commas()
+  }
+
+  style = Style { color: if is_suspect and column == 3 { :red } else { :usual } }
+  ui.label(text, style: style, align: if column == 1 { :left } else { :right })
 }

@@ -29,10 +29,11 @@ fn main() {
   }
 
   for (name, contents) in sample { io.save("./{name}", contents) }
-  :started(child) = exec.start("{program} track.csv", options) else panic("it didn't start")
+  :started(child) =
+    exec.start("{program} track.csv profile.csv poles.csv", options) else panic("it didn't start")
   terminal = Exec.stream(child, :input) else panic("it has no terminal")
   var screen = tui.Pane.new(80, 24, 0)
-  wait_for(terminal, edit screen, "2 Nov 08:00")
+  wait_for(terminal, edit screen, "spans suspect")
   terminal.add("q".bytes)
 
   // Read to the end, since it can't end while the terminal's buffer is full.

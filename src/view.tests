@@ -1,0 +1,36 @@
+// A Session runs the view with no terminal.
+import ./helpers { short_line, survey_of }
+
+const down = "\x1b[B"
+
+fn frame_after(keys: Str, survey: Survey, size: (Int, Int) = (80, 24)) -> tui.Frame {
+  var state = App.new(), session = ui.Session.new(size)
+  session.send_keys(keys)
+  session.render((edit provider) => with ui.View = edit provider { show(edit state, survey) })
+}
+
+// Returns the text on the screen, with each run of spaces made one.
+fn screen_after(keys: Str) -> Text {
+  frame_after(keys, survey_of(short_line))
+    .text()
+    .lines()
+    .map(line => line.words().list().join(" "))
+    .join("\n")
+}
+
+test "the ranking shows each span's wind, rating, load and customers" {
+  screen = screen_after("")
+  expect screen.contains("1 B–C ← 98/50 196%! 4,000")
+  expect screen.contains("2 S–A ← 98/90 108%! 4,320")
+  expect screen.contains("3 A–B ↙ 75/90 83% 4,300")
+}
+
+test "the total counts each customer once, and follows the threshold" {
+  expect screen_after("").contains("2 of 3 spans suspect (load ≥ 100%) · 4,320 of 4,321 customers")
+  expect screen_after("]]").contains("1 of 3 spans suspect (load ≥ 110%) · 4,000 of 4,321")
+  expect screen_after("[".repeat(30)).contains("3 of 3 spans suspect (load ≥ 10%) · 4,320 of 4,321")
+}
+
+test "Down selects the next span" {
+  expect ui.highlighted_text(frame_after(down, survey_of(short_line))).contains("S–A")
+}
