@@ -45,11 +45,14 @@ fn load_survey(options: Options) -> Survey {
 
 // Takes over the terminal, runs the view until it ends, and then puts the terminal back.
 fn run_on_screen(survey: Survey) -> ui.Ending {
-  var state = App.new()
+  var state = App.new(survey, has_color: terminal.palette(:output) is :ansi256 | :true_color)
   (ending, received) = terminal.full_screen(time_to_stop, screen => with ScreenIo = screen.io() {
     // With the mouse off, the terminal lets people select a pole's name and copy it.
-    ui.run(edit state, ui.Options { uses_mouse: false }, (edit draft, edit provider) => {
-      with ui.View = edit provider { view.show(edit draft, survey) }
+    options = ui.Options { uses_mouse: false }
+
+    // Under `ui.run`, the map would be worked out on one core. There's no unsaved work to protect.
+    ui.run_without_undo(options, (edit provider) => {
+      with ui.View = edit provider { view.show(edit state, survey) }
     })
   })
 

@@ -22,6 +22,10 @@ pub fn Storm.new(take track: Track, take profile: Profile) -> Storm {
   Storm { track, profile, downwind: Heading.of_degrees(if is_northern { turn } else { -turn }) }
 }
 
+pub fn whole_kmh(kmh: F64) -> u16 {
+  u16(kmh.round().to_int(0, 65_535) else panic("the track and the table limit the wind"))
+}
+
 // The wind at one place and time. At the storm's very center it has no direction.
 pub data Wind { time: Moment, kmh: F64, toward: Heading? }
 
@@ -33,7 +37,7 @@ pub fn Wind.across(self, axis: Heading) -> F64 {
 
 // Returns an arrow that points the way the wind blew, or a dot if it was calm or had no direction.
 pub fn Wind.arrow(self) -> Str {
-  if @kmh >= 0.5 and @toward is some(heading) { heading.compass().arrow } else { "·" }
+  if whole_kmh(@kmh) > 0 and @toward is some(heading) { heading.compass().arrow } else { "·" }
 }
 
 pub fn Storm.wind(self, site: Site, moment: Moment) -> Wind {

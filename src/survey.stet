@@ -22,9 +22,9 @@ pub type Survey {
   crossings: List<Crossing?>,
 }
 
-pub fn Survey.new(take storm: Storm, take grid: Network) -> Survey {
+pub fn Survey.new(take typhoon: Storm, take grid: Network) -> Survey {
   crossings = parallel.map(grid.poles, pole => {
-    pole.feed.map(feed => worst_crossing(storm, grid.poles[feed.from].place, pole.place))
+    pole.feed.map(feed => worst_crossing(typhoon, grid.poles[feed.from].place, pole.place))
   })
 
   beyond = grid.customers_beyond_each()
@@ -34,32 +34,33 @@ pub fn Survey.new(take storm: Storm, take grid: Network) -> Survey {
     crossing = crossings[span] else panic("each feed has a crossing")
     ranked.push(Load {
       span,
-      crosswind_kmh: whole_kmh(crossing.kmh()),
+      crosswind_kmh: storm.whole_kmh(crossing.kmh()),
       rating_kmh: feed.rating_kmh,
       customers_beyond: beyond[span],
     })
   }
 
   ranking.rank(edit ranked)
-  Survey { storm, grid, ranked, crossings }
+  Survey { storm: typhoon, grid, ranked, crossings }
 }
 
-fn worst_crossing(storm: Storm, from: Point, to: Point) -> Crossing {
+fn worst_crossing(typhoon: Storm, from: Point, to: Point) -> Crossing {
   pieces = (geo.distance_km(from, to) / longest_piece_km).ceil().to_int()
     else panic("a distance on Earth is finite")
   var worst: Crossing? = none
   for piece in 0..pieces {
     site = Site.new(geo.between(from, to, (F64(piece) + 0.5) / F64(pieces)))
     axis = site.heading_to(to) else panic("a span's poles are apart")
-    crossing = Crossing { site, axis, wind: storm.peak(site, :across(axis), storm.track.period()) }
+    crossing = Crossing {
+      site,
+      axis,
+      wind: typhoon.peak(site, :across(axis), typhoon.track.period()),
+    }
+
     if not (worst is some(so_far) and so_far.kmh() >= crossing.kmh()) { worst = crossing }
   }
 
   worst else panic("a span's poles are apart")
-}
-
-pub fn whole_kmh(kmh: F64) -> u16 {
-  u16(kmh.round().to_int(0, 65_535) else panic("the track and the table limit the wind"))
 }
 
 pub fn Survey.crossing(self, load: Load) -> Crossing {

@@ -2,8 +2,12 @@
 import extra/term_ui as ui
 import extra/tui { Style }
 import ./app { App }
+import ./map_view
 import ./ranking
 import ./survey { Survey }
+
+const zoom_step = 1.5
+const side_width: ui.Length = :fixed(44)
 
 const ranking_columns = [
   ui.TableColumn { title: "#", width: :fit, align: :right },
@@ -16,12 +20,32 @@ const ranking_columns = [
 // This runs again after every key, so it changes the state only inside a handler.
 pub fn show(edit state: App, survey: Survey) {
   header(state, survey)
-  ranking_panel(edit state, survey)
+  ui.row(height: :fill, () => {
+    map_view.show(edit state, survey)
+    if not state.is_map_alone { ranking_panel(edit state, survey) }
+  })
 
+  map_view.legend(state)
+  map_keys(edit state, survey)
   if ui.is_pressed(:char('[')) { state.change_threshold(-app.threshold_step) }
   if ui.is_pressed(:char(']')) { state.change_threshold(app.threshold_step) }
   if ui.is_pressed(:char('q')) { ui.quit() }
-  ui.label("↑↓ span  [ ] threshold  q quit", style: Style { dim: true })
+  ui.label(
+    "↑↓ span  wasd move  + - zoom  l lines  t track  m map  [ ] threshold  q quit",
+    style: Style { dim: true },
+  )
+}
+
+fn map_keys(edit state: App, survey: Survey) {
+  if ui.is_pressed(:char('w')) { state.viewport.pan(0, 1) }
+  if ui.is_pressed(:char('a')) { state.viewport.pan(-1, 0) }
+  if ui.is_pressed(:char('s')) { state.viewport.pan(0, -1) }
+  if ui.is_pressed(:char('d')) { state.viewport.pan(1, 0) }
+  if ui.is_pressed(:char('+')) or ui.is_pressed(:char('=')) { state.viewport.zoom(zoom_step) }
+  if ui.is_pressed(:char('-')) { state.viewport.zoom(1.0 / zoom_step) }
+  if ui.is_pressed(:char('l')) { state.show_lines(survey) }
+  if ui.is_pressed(:char('t')) { state.show_storm(survey) }
+  if ui.is_pressed(:char('m')) { state.is_map_alone = not state.is_map_alone }
 }
 
 fn header(state: App, survey: Survey) {
@@ -41,7 +65,7 @@ fn header(state: App, survey: Survey) {
 }
 
 fn ranking_panel(edit state: App, survey: Survey) {
-  ui.panel("Estimated crosswind, km/h", height: :fill, () => {
+  ui.panel("Estimated crosswind, km/h", width: side_width, height: :fill, () => {
     state.selected = ui.table_list(
       "ranking",
       ranking_columns,

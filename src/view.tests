@@ -4,7 +4,7 @@ import ./helpers { short_line, survey_of }
 const down = "\x1b[B"
 
 fn frame_after(keys: Str, survey: Survey, size: (Int, Int) = (80, 24)) -> tui.Frame {
-  var state = App.new(), session = ui.Session.new(size)
+  var state = App.new(survey, has_color: true), session = ui.Session.new(size)
   session.send_keys(keys)
   session.render((edit provider) => with ui.View = edit provider { show(edit state, survey) })
 }
@@ -33,4 +33,16 @@ test "the total counts each customer once, and follows the threshold" {
 
 test "Down selects the next span" {
   expect ui.highlighted_text(frame_after(down, survey_of(short_line))).contains("S–A")
+}
+
+test "the map gives the peak wind at its middle, as it moves" {
+  expect screen_after("").contains("+ est. 100 km/h, 0.600°N 125.001°E")
+  expect screen_after("tsl") == screen_after("")
+
+  // The table gives 187.51 km/h here.
+  expect screen_after("-".repeat(12) + "sss").contains("+ est. 188 km/h, 0.250°N 125.001°E")
+}
+
+test "m gives the map the whole width, and gives the ranking back" {
+  expect not screen_after("m").contains("Est/rated") and screen_after("mm") == screen_after("")
 }

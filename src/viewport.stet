@@ -72,6 +72,11 @@ pub fn Viewport.pan(edit self, east: Int, north: Int) {
 // A position on the screen, in cells from the map's top left corner.
 pub data Spot { column: F64, row: F64 }
 
+// Returns the column and row of the cell that the spot is in.
+pub fn Spot.cell(self) -> (Int, Int) {
+  (@column.floor().to_int_clamped(), @row.floor().to_int_clamped())
+}
+
 // A viewport on a map of a certain size. A cell is taken to be twice as tall as it's wide.
 pub type Projection {
   pub readonly columns: Size,

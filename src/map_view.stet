@@ -1,0 +1,119 @@
+// Draws the map.
+import extra/term_ui as ui
+import extra/tui { Color, Frame, Run, Style }
+import ./app { App }
+import ./geo { Point, Site }
+import ./storm
+import ./survey { Survey }
+import ./swath { Swath }
+
+const band_kmh = 25
+
+// A color for each band of wind, from calm up. They're all dark enough for lines to stand out.
+const band_colors: [u8; 11] = [233, 17, 24, 30, 28, 100, 130, 160, 125, 91, 57]
+
+const bright: Color = :numbered(231)
+
+fn band(kmh: u16) -> Size { min(Int(kmh) / band_kmh, band_colors.size - 1) }
+
+pub fn show(edit state: App, survey: Survey) {
+  ui.panel("Estimated peak wind", width: :fill, height: :fill, () => {
+    ui.canvas((edit frame) => {
+      if frame.columns == 0 or frame.rows == 0 { return }
+      swath = state.swath_for(survey, frame.columns, frame.rows)
+      var canvas = Canvas {
+        frame: Frame.new((frame.columns, frame.rows)),
+        swath,
+        has_color: state.has_color,
+      }
+
+      canvas.paint_swath()
+      canvas.draw_scale()
+      canvas.write_at(state.viewport.center(), "+", Style { color: bright, bold: true })
+      frame = canvas.frame
+    })
+
+    center = Site.new(state.viewport.center())
+    peak = survey.storm.peak(center, :speed, survey.storm.track.period())
+    ui.label("+ est. {storm.whole_kmh(peak.kmh)} km/h, {geo.describe(center.point)}")
+  })
+}
+
+pub fn legend(state: App) {
+  if not state.has_color {
+    return ui.label("Est. peak wind in km/h, with a contour every {band_kmh}")
+  }
+
+  var runs: List<Run> = [Run { text: "Est. peak wind, km/h " }]
+  for index, color in band_colors {
+    text = "{index * band_kmh}{if index == band_colors.size - 1 { "+" } else { "" }}".pad_end(5)
+    runs.push(Run { text, style: Style { color: bright, background: :numbered(color) } })
+  }
+
+  ui.styled_text(runs, wraps: false)
+}
+
+// A frame on which everything is drawn over the color of the wind.
+type Canvas { frame: Frame, swath: Frozen<Swath>, has_color: Bool }
+
+fn Canvas.paint_swath(edit self) {
+  if not @has_color { return @draw_contours() }
+
+  for row in 0..@frame.rows {
+    for column in 0..@frame.columns {
+      (upper, lower) = @swath.cell(column, row)
+      (color, background) = (band_colors[band(upper)], band_colors[band(lower)])
+      style = Style { color: :numbered(color), background: :numbered(background) }
+      @frame.put(column, row, if color == background { " " } else { "▀" }, style)
+    }
+  }
+}
+
+// Without color, dots mark where the band changes, and numbers give the wind here and there.
+fn Canvas.draw_contours(edit self) {
+  for row in 1..@frame.rows {
+    for column in 1..@frame.columns {
+      here = band(@swath.cell(column, row).0)
+      if here != band(@swath.cell(column - 1, row).0)
+          or here != band(@swath.cell(column, row - 1).0) {
+        @frame.put(column, row, "·", Style { dim: true })
+      }
+    }
+  }
+
+  for row in 1..@frame.rows by 3 {
+    for column in 3..@frame.columns - 1 by 12 {
+      @frame.put(column - 1, row, "{@swath.cell(column, row).0}", Style { dim: true })
+    }
+  }
+}
+
+// Draws a bar of a round length in the bottom left corner.
+fn Canvas.draw_scale(edit self) {
+  km_per_column = @swath.projection.km_per_column
+  most_km = km_per_column * 12.0
+  power = 10.0.pow(most_km.log10().floor())
+  km = power * if most_km >= power * 5.0 { 5.0 } else if most_km >= power * 2.0 { 2.0 } else { 1.0 }
+  cells = (km / km_per_column).round().to_int_clamped(2, 12)
+  length = if km < 1.0 { "{(km * 1000.0).round_to(2)} m" } else { "{km.round()} km" }
+  @write(1, @frame.rows - 1, "└{"─".repeat(cells - 2)}┘ {length}", Style { color: bright })
+}
+
+fn Canvas.write_at(edit self, place: Point, text: Str, style: Style) {
+  if @swath.projection.spot(place) is some(spot) {
+    (column, row) = spot.cell()
+    @write(column, row, text, style)
+  }
+}
+
+// The text's background is the color of the wind where it starts.
+fn Canvas.write(edit self, column: Int, row: Int, text: Str, style: Style) {
+  if not (0 <= column < @frame.columns and 0 <= row < @frame.rows) { return }
+  if not @has_color {
+    return @frame.put(column, row, text, Style { ..style, color: :usual })
+  }
+
+  (upper, lower) = @swath.cell(column, row)
+  background: Color = :numbered(band_colors[band(max(upper, lower))])
+  @frame.put(column, row, text, Style { ..style, background })
+}
