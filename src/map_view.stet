@@ -2,7 +2,9 @@
 import extra/term_ui as ui
 import extra/tui { Color, Frame, Run, Style }
 import ./app { App }
+import ./dots { Dots, Ink }
 import ./geo { Point, Site }
+import ./ranking { Load }
 import ./storm
 import ./survey { Survey }
 import ./swath { Swath }
@@ -10,9 +12,19 @@ import ./swath { Swath }
 const band_kmh = 25
 
 // A color for each band of wind, from calm up. They're all dark enough for lines to stand out.
-const band_colors: [u8; 11] = [233, 17, 24, 30, 28, 100, 130, 160, 125, 91, 57]
+const band_colors: [u8; 11] = [233, 17, 24, 29, 64, 94, 130, 124, 89, 54, 57]
 
 const bright: Color = :numbered(231)
+
+table ink_style(ink: Ink) -> Style {
+  :track    => Style { color: :numbered(250) }
+  :sound    => Style { color: bright }
+  :suspect  => Style { color: :numbered(226), bold: true }
+  :selected => Style { color: :numbered(51), bold: true }
+}
+
+// A span has its wind's arrow and its poles' names once it's this many columns long.
+const columns_for_details = 8.0
 
 fn band(kmh: u16) -> Size { min(Int(kmh) / band_kmh, band_colors.size - 1) }
 
@@ -28,8 +40,11 @@ pub fn show(edit state: App, survey: Survey) {
       }
 
       canvas.paint_swath()
-      canvas.draw_scale()
+      canvas.draw_lines(state, survey)
+      canvas.mark_reports(survey)
       canvas.write_at(state.viewport.center(), "+", Style { color: bright, bold: true })
+      canvas.mark_spans(state, survey)
+      canvas.draw_scale()
       frame = canvas.frame
     })
 
@@ -86,6 +101,77 @@ fn Canvas.draw_contours(edit self) {
       @frame.put(column - 1, row, "{@swath.cell(column, row).0}", Style { dim: true })
     }
   }
+}
+
+fn Canvas.draw_lines(edit self, state: App, survey: Survey) {
+  var dots = Dots.new(@frame.columns, @frame.rows)
+  (projection, reports) = (@swath.projection, survey.storm.track.reports)
+  for leg in 1..reports.size {
+    if projection.line(reports[leg - 1].center, reports[leg].center) is some((from, to)) {
+      dots.line(from, to, :track)
+    }
+  }
+
+  for position, load in survey.ranked {
+    (near, far) = survey.ends(load)
+    (from, to) = projection.line(near.place, far.place) else continue
+    is_suspect = load.is_suspect(state.threshold)
+    ink: Ink = if position == state.selected {
+      :selected
+    } else if is_suspect {
+      :suspect
+    } else {
+      :sound
+    }
+
+    dots.line(from, to, ink, is_thick: is_suspect)
+  }
+
+  for row in 0..@frame.rows {
+    for column in 0..@frame.columns {
+      if dots.glyph(column, row) is some((char, ink)) {
+        @write(column, row, "{char}", ink_style(ink))
+      }
+    }
+  }
+}
+
+fn Canvas.mark_reports(edit self, survey: Survey) {
+  for report in survey.storm.track.reports { @write_at(report.center, "○", ink_style(:track)) }
+}
+
+fn Canvas.mark_spans(edit self, state: App, survey: Survey) {
+  for load in survey.ranked {
+    if @is_long_enough(survey, load) {
+      @mark_ends(survey, load, ink_style(:sound))
+      @mark_wind(survey, load, Style { color: bright, bold: true })
+    }
+  }
+
+  for pole in survey.grid.poles {
+    if pole.feed is none { @write_at(pole.place, "■", ink_style(:sound)) }
+  }
+
+  // This shows where the selected span is, however small it's drawn.
+  selected = state.selected_load(survey)
+  if @is_long_enough(survey, selected) { @mark_ends(survey, selected, ink_style(:selected)) }
+  @mark_wind(survey, selected, Style { ..ink_style(:selected), reverse: true })
+}
+
+fn Canvas.is_long_enough(self, survey: Survey, load: Load) -> Bool {
+  (near, far) = survey.ends(load)
+  geo.distance_km(near.place, far.place) >= columns_for_details * @swath.projection.km_per_column
+}
+
+fn Canvas.mark_ends(edit self, survey: Survey, load: Load, style: Style) {
+  (near, far) = survey.ends(load)
+  @write_at(near.place, "●{near.name}", style)
+  @write_at(far.place, "●{far.name}", style)
+}
+
+fn Canvas.mark_wind(edit self, survey: Survey, load: Load, style: Style) {
+  (near, far) = survey.ends(load)
+  @write_at(geo.between(near.place, far.place, 0.5), survey.crossing(load).wind.arrow(), style)
 }
 
 // Draws a bar of a round length in the bottom left corner.

@@ -46,3 +46,11 @@ test "the map gives the peak wind at its middle, as it moves" {
 test "m gives the map the whole width, and gives the ranking back" {
   expect not screen_after("m").contains("Est/rated") and screen_after("mm") == screen_after("")
 }
+
+test "the map has the lines, and when it's close enough, the poles and each span's wind" {
+  map = screen_after("m++")
+  for part in ["■S", "●A", "●B", "●C", "←", "↙", "⣿"] { expect map.contains(part) }
+
+  far = screen_after("mt")
+  expect far.contains("○") and far.contains("←") and not far.contains("●")
+}
