@@ -1,4 +1,5 @@
 // The state of the interface, and what the user can do to it.
+import ./geo
 import ./ranking { Load, Threshold }
 import ./survey { Survey }
 import ./swath { Swath }
@@ -6,11 +7,15 @@ import ./viewport { Viewport }
 
 pub const threshold_step = 5
 
+// The user has zoomed to the selected span. `overview` is the map to go back to.
+pub data Closeup { overview: Viewport }
+
 pub data App {
   // A position in the ranking.
   selected: Size = 0,
   threshold: Threshold = 100,
   viewport: Viewport,
+  closeup: Closeup? = none,
   is_map_alone: Bool = false,
   // Whether the terminal has enough colors to paint the wind.
   has_color: Bool,
@@ -43,6 +48,34 @@ pub fn App.swath_for(edit self, survey: Survey, columns: Size, rows: Size) -> Fr
 }
 
 pub fn App.selected_load(self, survey: Survey) -> Load { survey.ranked[@selected] }
+
+// The map follows the selection, if it would be out of sight.
+pub fn App.select(edit self, survey: Survey, position: Int) {
+  if position == @selected or not 0 <= position < survey.ranked.size { return }
+  @selected = position
+  if @closeup is not none { return @zoom_to_span(survey) }
+
+  place = survey.middle(@selected_load(survey))
+  if @swath is some(drawn)
+      and @viewport.projection(drawn.projection.columns, drawn.projection.rows).spot(place)
+        is none {
+    @viewport.move_to(place)
+  }
+}
+
+pub fn App.zoom_to_span(edit self, survey: Survey) {
+  (near, far) = survey.ends(@selected_load(survey))
+  @closeup = Closeup { overview: @closeup?.overview else @viewport }
+  @is_map_alone = false
+
+  // This leaves room for the spans on each side.
+  @viewport =
+    Viewport.around([near.place, far.place], least_km: geo.distance_km(near.place, far.place) * 2.0)
+}
+
+pub fn App.go_back(edit self) {
+  if @closeup.take() is some(closeup) { @viewport = closeup.overview }
+}
 
 // At either end of its range, the threshold stays where it is.
 pub fn App.change_threshold(edit self, points: Int) {

@@ -54,6 +54,11 @@ pub fn describe(place: Point) -> Text {
   "{north.abs().to_fixed(3)}°{north_sign} {east.abs().to_fixed(3)}°{east_sign}"
 }
 
+// Returns a length as in "80 m", "2.4 km" or "50 km".
+pub fn describe_length(km: F64) -> Text {
+  if km < 0.9995 { "{(km * 1000.0).round()} m" } else { "{km.round_to(1)} km" }
+}
+
 // Two such places have no one shortest way between them.
 pub fn are_opposite(a: Point, b: Point) -> Bool { a.plus(b).length() * earth_radius_km < 1.0 }
 

@@ -170,8 +170,7 @@ fn Canvas.mark_ends(edit self, survey: Survey, load: Load, style: Style) {
 }
 
 fn Canvas.mark_wind(edit self, survey: Survey, load: Load, style: Style) {
-  (near, far) = survey.ends(load)
-  @write_at(geo.between(near.place, far.place, 0.5), survey.crossing(load).wind.arrow(), style)
+  @write_at(survey.middle(load), survey.crossing(load).wind.arrow(), style)
 }
 
 // Draws a bar of a round length in the bottom left corner.
@@ -181,7 +180,7 @@ fn Canvas.draw_scale(edit self) {
   power = 10.0.pow(most_km.log10().floor())
   km = power * if most_km >= power * 5.0 { 5.0 } else if most_km >= power * 2.0 { 2.0 } else { 1.0 }
   cells = (km / km_per_column).round().to_int_clamped(2, 12)
-  length = if km < 1.0 { "{(km * 1000.0).round_to(2)} m" } else { "{km.round()} km" }
+  length = geo.describe_length(km)
   @write(1, @frame.rows - 1, "└{"─".repeat(cells - 2)}┘ {length}", Style { color: bright })
 }
 

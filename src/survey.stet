@@ -2,7 +2,7 @@
 import parallel
 import ./geo { Heading, Point, Site }
 import ./network { Network, Pole }
-import ./ranking { Load }
+import ./ranking { Load, Threshold }
 import ./storm { Storm, Wind }
 
 // A longer span is tried in pieces, since the wind isn't the same all along it.
@@ -73,7 +73,24 @@ pub fn Survey.ends(self, load: Load) -> (read Pole, read Pole) {
   (@grid.poles[feed.from], @grid.poles[load.span])
 }
 
+pub fn Survey.middle(self, load: Load) -> Point {
+  (near, far) = @ends(load)
+  geo.between(near.place, far.place, 0.5)
+}
+
 pub fn Survey.name(self, load: Load) -> Text {
   (from, to) = @ends(load)
   "{from.name}–{to.name}"
+}
+
+// Counts the suspect spans between this one and its source. Until those are sound, repairing this
+// one restores nobody's power.
+pub fn Survey.suspects_upstream(self, load: Load, threshold: Threshold) -> Size {
+  var upstream = Set<Size>(), pole = load.span
+  while @grid.poles[pole].feed is some(feed) {
+    pole = feed.from
+    upstream.add(pole)
+  }
+
+  @ranked.count(other => other.is_suspect(threshold) and upstream.has(other.span))
 }

@@ -4,10 +4,12 @@ import extra/tui { Style }
 import ./app { App }
 import ./map_view
 import ./ranking
+import ./span_view
 import ./survey { Survey }
 
 const zoom_step = 1.5
 const side_width: ui.Length = :fixed(44)
+const rows_for_both_panels = 15
 
 const ranking_columns = [
   ui.TableColumn { title: "#", width: :fit, align: :right },
@@ -22,18 +24,27 @@ pub fn show(edit state: App, survey: Survey) {
   header(state, survey)
   ui.row(height: :fill, () => {
     map_view.show(edit state, survey)
-    if not state.is_map_alone { ranking_panel(edit state, survey) }
+    if not state.is_map_alone { side_panels(edit state, survey) }
   })
 
   map_view.legend(state)
+  span_keys(edit state, survey)
   map_keys(edit state, survey)
   if ui.is_pressed(:char('[')) { state.change_threshold(-app.threshold_step) }
   if ui.is_pressed(:char(']')) { state.change_threshold(app.threshold_step) }
   if ui.is_pressed(:char('q')) { ui.quit() }
   ui.label(
-    "↑↓ span  wasd move  + - zoom  l lines  t track  m map  [ ] threshold  q quit",
+    "↑↓ span  Enter zoom to it  Esc back  wasd move  + - zoom  [ ] threshold  q quit",
     style: Style { dim: true },
   )
+}
+
+fn span_keys(edit state: App, survey: Survey) {
+  // The ranking takes these two first, when it's on the screen.
+  if ui.is_pressed(:up) { state.select(survey, state.selected - 1) }
+  if ui.is_pressed(:down) { state.select(survey, state.selected + 1) }
+  if ui.is_pressed(:enter) { state.zoom_to_span(survey) }
+  if ui.is_pressed(:escape) or ui.is_pressed(:backspace) { state.go_back() }
 }
 
 fn map_keys(edit state: App, survey: Survey) {
@@ -64,15 +75,23 @@ fn header(state: App, survey: Survey) {
   )
 }
 
+fn side_panels(edit state: App, survey: Survey) {
+  ui.with_size(width: side_width, (_, rows) => {
+    if state.closeup is not none { span_view.facts(state, survey) }
+    if state.closeup is none or rows >= rows_for_both_panels { ranking_panel(edit state, survey) }
+  })
+}
+
 fn ranking_panel(edit state: App, survey: Survey) {
-  ui.panel("Estimated crosswind, km/h", width: side_width, height: :fill, () => {
-    state.selected = ui.table_list(
+  ui.panel("Estimated crosswind, km/h", height: :fill, () => {
+    position = ui.table_list(
       "ranking",
       ranking_columns,
       survey.ranked.size,
       state.selected,
       (row, column) => ranking_cell(state, survey, row, column),
     )
+    state.select(survey, position)
   })
 }
 

@@ -54,3 +54,24 @@ test "the map has the lines, and when it's close enough, the poles and each span
   far = screen_after("mt")
   expect far.contains("○") and far.contains("←") and not far.contains("●")
 }
+
+test "Enter zooms to the span, and says what the wind did and who's beyond it" {
+  screen = screen_after("\r")
+  for line in [
+    "#1 B–C",
+    "Suspect: est. 196% of its rating",
+    "Est. crosswind 98 km/h, rated 50",
+    "at 3 Nov 03:09, pushing it W",
+    "in a wind of 99 km/h ← from the E",
+    "4,000 customers beyond it",
+    "1 suspect span nearer the source",
+    "Runs S for 222 m",
+  ] {
+    expect screen.contains(line)
+  }
+}
+
+test "a close-up moves on with the selection, and Esc brings the map back as it was" {
+  expect screen_after("\r{down}{down}{down}").contains("Not suspect: est. 83% of its rating")
+  expect screen_after("-d\r{down}+w\x1b") == screen_after("-d{down}")
+}

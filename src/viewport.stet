@@ -4,7 +4,7 @@
 // a span or a leg of the track is a straight line, and north is up in the middle.
 import ./geo { Point, Site, earth_radius_km }
 
-const closest_km = 0.02
+const closest_km = 0.05
 const widest_km = 30_000.0
 
 // What has to fit on the map, whatever its size on the screen. The kilometers are on the plane.
@@ -25,8 +25,8 @@ pub fn Viewport.around(places: [Point], least_km: F64) -> Viewport {
   Viewport {
     latitude: geo.latitude(site.point),
     longitude: geo.longitude(site.point),
-    width_km: min(max(size.0 * 1.15, least_km), widest_km),
-    height_km: min(max(size.1 * 1.15, least_km), widest_km),
+    width_km: max(size.0 * 1.15, least_km).clamp(closest_km, widest_km),
+    height_km: max(size.1 * 1.15, least_km).clamp(closest_km, widest_km),
   }
 }
 
@@ -60,6 +60,10 @@ pub fn Viewport.zoom(edit self, factor: F64) {
   if closest_km <= @extent_km() / factor <= widest_km {
     (@width_km, @height_km) = (@width_km / factor, @height_km / factor)
   }
+}
+
+pub fn Viewport.move_to(edit self, place: Point) {
+  (@latitude, @longitude) = (geo.latitude(place), geo.longitude(place))
 }
 
 // Moves by steps of a tenth of the view, and stops short of the Earth's poles.
