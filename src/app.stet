@@ -1,14 +1,24 @@
 // The state of the interface, and what the user can do to it.
 import ./geo
+import ./history
 import ./ranking { Load, Threshold }
 import ./survey { Survey }
 import ./swath { Swath }
+import ./track { Period }
 import ./viewport { Viewport }
 
 pub const threshold_step = 5
 
-// The user has zoomed to the selected span. `overview` is the map to go back to.
-pub data Closeup { overview: Viewport }
+const time_step = 15m
+
+// The user has zoomed to the selected span.
+pub data Closeup {
+  // The map to go back to.
+  overview: Viewport,
+  // What the history covers, and the moment in it that's being looked at.
+  period: Period,
+  time: Moment,
+}
 
 pub data App {
   // A position in the ranking.
@@ -64,13 +74,21 @@ pub fn App.select(edit self, survey: Survey, position: Int) {
 }
 
 pub fn App.zoom_to_span(edit self, survey: Survey) {
-  (near, far) = survey.ends(@selected_load(survey))
-  @closeup = Closeup { overview: @closeup?.overview else @viewport }
+  load = @selected_load(survey)
+  (crossing, (near, far)) = (survey.crossing(load), survey.ends(load))
+  period = history.windy_period(survey.storm, crossing)
+  time = period.nearest(crossing.wind.time)
+  @closeup = Closeup { overview: @closeup?.overview else @viewport, period, time }
   @is_map_alone = false
 
-  // This leaves room for the spans on each side.
+  // This leaves room to see the spans on each side.
   @viewport =
-    Viewport.around([near.place, far.place], least_km: geo.distance_km(near.place, far.place) * 2.0)
+    Viewport.around([near.place, far.place], least_km: geo.distance_km(near.place, far.place) * 1.4)
+}
+
+pub fn App.step_time(edit self, steps: Int) {
+  edit closeup = @closeup else return
+  closeup.time = closeup.period.nearest(closeup.time + time_step * steps)
 }
 
 pub fn App.go_back(edit self) {

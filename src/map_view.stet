@@ -5,9 +5,10 @@ import ./app { App }
 import ./dots { Dots, Ink }
 import ./geo { Point, Site }
 import ./ranking { Load }
-import ./storm
+import ./storm { Storm }
 import ./survey { Survey }
 import ./swath { Swath }
+import ./viewport { Spot }
 
 const band_kmh = 25
 
@@ -29,7 +30,13 @@ const columns_for_details = 8.0
 fn band(kmh: u16) -> Size { min(Int(kmh) / band_kmh, band_colors.size - 1) }
 
 pub fn show(edit state: App, survey: Survey) {
-  ui.panel("Estimated peak wind", width: :fill, height: :fill, () => {
+  title = if state.closeup is some(closeup) {
+    "Est. peak; arrows {survey.storm.track.time_text(closeup.time)}"
+  } else {
+    "Estimated peak wind"
+  }
+
+  ui.panel(title, width: :fill, height: :fill, () => {
     ui.canvas((edit frame) => {
       if frame.columns == 0 or frame.rows == 0 { return }
       swath = state.swath_for(survey, frame.columns, frame.rows)
@@ -40,8 +47,9 @@ pub fn show(edit state: App, survey: Survey) {
       }
 
       canvas.paint_swath()
+      if state.closeup is some(closeup) { canvas.draw_wind_field(survey.storm, closeup.time) }
       canvas.draw_lines(state, survey)
-      canvas.mark_reports(survey)
+      canvas.mark_storm(state, survey.storm)
       canvas.write_at(state.viewport.center(), "+", Style { color: bright, bold: true })
       canvas.mark_spans(state, survey)
       canvas.draw_scale()
@@ -50,7 +58,7 @@ pub fn show(edit state: App, survey: Survey) {
 
     center = Site.new(state.viewport.center())
     peak = survey.storm.peak(center, :speed, survey.storm.track.period())
-    ui.label("+ est. {storm.whole_kmh(peak.kmh)} km/h, {geo.describe(center.point)}")
+    ui.label("+ est. {storm.whole_kmh(peak.kmh)} km/h {geo.describe(center.point)}")
   })
 }
 
@@ -103,6 +111,16 @@ fn Canvas.draw_contours(edit self) {
   }
 }
 
+// Shows which way the wind blew all over the map at one moment.
+fn Canvas.draw_wind_field(edit self, typhoon: Storm, time: Moment) {
+  for row in 1..@frame.rows by 3 {
+    for column in 2..@frame.columns by 6 {
+      place = @swath.projection.place(Spot { column: F64(column) + 0.5, row: F64(row) + 0.5 })
+      @write(column, row, typhoon.wind(Site.new(place), time).arrow(), ink_style(:track))
+    }
+  }
+}
+
 fn Canvas.draw_lines(edit self, state: App, survey: Survey) {
   var dots = Dots.new(@frame.columns, @frame.rows)
   (projection, reports) = (@swath.projection, survey.storm.track.reports)
@@ -136,15 +154,18 @@ fn Canvas.draw_lines(edit self, state: App, survey: Survey) {
   }
 }
 
-fn Canvas.mark_reports(edit self, survey: Survey) {
-  for report in survey.storm.track.reports { @write_at(report.center, "○", ink_style(:track)) }
+fn Canvas.mark_storm(edit self, state: App, typhoon: Storm) {
+  for report in typhoon.track.reports { @write_at(report.center, "○", ink_style(:track)) }
+  if state.closeup is some(closeup) {
+    @write_at(typhoon.track.at(closeup.time).center, "◉", ink_style(:selected))
+  }
 }
 
 fn Canvas.mark_spans(edit self, state: App, survey: Survey) {
   for load in survey.ranked {
     if @is_long_enough(survey, load) {
       @mark_ends(survey, load, ink_style(:sound))
-      @mark_wind(survey, load, Style { color: bright, bold: true })
+      @mark_wind(state, survey, load, Style { color: bright, bold: true })
     }
   }
 
@@ -155,7 +176,7 @@ fn Canvas.mark_spans(edit self, state: App, survey: Survey) {
   // This shows where the selected span is, however small it's drawn.
   selected = state.selected_load(survey)
   if @is_long_enough(survey, selected) { @mark_ends(survey, selected, ink_style(:selected)) }
-  @mark_wind(survey, selected, Style { ..ink_style(:selected), reverse: true })
+  @mark_wind(state, survey, selected, Style { ..ink_style(:selected), reverse: true })
 }
 
 fn Canvas.is_long_enough(self, survey: Survey, load: Load) -> Bool {
@@ -169,8 +190,16 @@ fn Canvas.mark_ends(edit self, survey: Survey, load: Load, style: Style) {
   @write_at(far.place, "●{far.name}", style)
 }
 
-fn Canvas.mark_wind(edit self, survey: Survey, load: Load, style: Style) {
-  @write_at(survey.middle(load), survey.crossing(load).wind.arrow(), style)
+// The arrow is for the span's strongest crosswind, or in a close-up, for the moment that's shown.
+fn Canvas.mark_wind(edit self, state: App, survey: Survey, load: Load, style: Style) {
+  crossing = survey.crossing(load)
+  wind = if state.closeup is some(closeup) {
+    survey.storm.wind(crossing.site, closeup.time)
+  } else {
+    crossing.wind
+  }
+
+  @write_at(survey.middle(load), wind.arrow(), style)
 }
 
 // Draws a bar of a round length in the bottom left corner.

@@ -36,7 +36,7 @@ pub fn facts(state: App, survey: Survey) {
   })
 }
 
-fn describe(wind: Wind) -> Text {
+pub fn describe(wind: Wind) -> Text {
   kmh = storm.whole_kmh(wind.kmh)
   if kmh == 0 { return "0 km/h" }
   toward = wind.toward else return "{kmh} km/h from any side"

@@ -12,6 +12,8 @@ pub data Fix { time: Moment, center: Point, wind_kmh: F64, radius_km: F64 }
 
 pub data Period { start: Moment, end: Moment } where start <= end
 
+pub fn Period.nearest(self, moment: Moment) -> Moment { min(max(moment, @start), @end) }
+
 pub type Track {
   // Each is later than the one before.
   pub readonly reports: List<Fix> where it.size >= 2,

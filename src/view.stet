@@ -2,6 +2,7 @@
 import extra/term_ui as ui
 import extra/tui { Style }
 import ./app { App }
+import ./history_view
 import ./map_view
 import ./ranking
 import ./span_view
@@ -27,6 +28,7 @@ pub fn show(edit state: App, survey: Survey) {
     if not state.is_map_alone { side_panels(edit state, survey) }
   })
 
+  if state.closeup is some(closeup) { history_view.show(state, closeup, survey) }
   map_view.legend(state)
   span_keys(edit state, survey)
   map_keys(edit state, survey)
@@ -43,6 +45,8 @@ fn span_keys(edit state: App, survey: Survey) {
   // The ranking takes these two first, when it's on the screen.
   if ui.is_pressed(:up) { state.select(survey, state.selected - 1) }
   if ui.is_pressed(:down) { state.select(survey, state.selected + 1) }
+  if ui.is_pressed(:left) { state.step_time(-1) }
+  if ui.is_pressed(:right) { state.step_time(1) }
   if ui.is_pressed(:enter) { state.zoom_to_span(survey) }
   if ui.is_pressed(:escape) or ui.is_pressed(:backspace) { state.go_back() }
 }

@@ -2,6 +2,8 @@
 import ./helpers { short_line, survey_of }
 
 const down = "\x1b[B"
+const right = "\x1b[C"
+const left = "\x1b[D"
 
 fn frame_after(keys: Str, survey: Survey, size: (Int, Int) = (80, 24)) -> tui.Frame {
   var state = App.new(survey, has_color: true), session = ui.Session.new(size)
@@ -36,11 +38,11 @@ test "Down selects the next span" {
 }
 
 test "the map gives the peak wind at its middle, as it moves" {
-  expect screen_after("").contains("+ est. 100 km/h, 0.600°N 125.001°E")
+  expect screen_after("").contains("+ est. 100 km/h 0.600°N 125.001°E")
   expect screen_after("tsl") == screen_after("")
 
   // The table gives 187.51 km/h here.
-  expect screen_after("-".repeat(12) + "sss").contains("+ est. 188 km/h, 0.250°N 125.001°E")
+  expect screen_after("-".repeat(12) + "sss").contains("+ est. 188 km/h 0.250°N 125.001°E")
 }
 
 test "m gives the map the whole width, and gives the ranking back" {
@@ -74,4 +76,23 @@ test "Enter zooms to the span, and says what the wind did and who's beyond it" {
 test "a close-up moves on with the selection, and Esc brings the map back as it was" {
   expect screen_after("\r{down}{down}{down}").contains("Not suspect: est. 83% of its rating")
   expect screen_after("-d\r{down}+w\x1b") == screen_after("-d{down}")
+}
+
+test "the history starts at the peak, and Left and Right step through the storm" {
+  expect screen_after("\r").contains("3 Nov 03:09 est. 99 km/h ← from the E, 98 km/h across")
+  expect screen_after("\r{left}{right}") == screen_after("\r")
+  expect screen_after("\r{left.repeat(4)}")
+    .contains("3 Nov 02:09 est. 68 km/h ↓ from the N, 18 km/h across")
+  expect screen_after("\r{right.repeat(20)}").contains("3 Nov 06:00 est. 0 km/h, 0 km/h across")
+}
+
+test "the chart shows the rating, and the wind turning as the storm goes by" {
+  screen = screen_after("\r")
+  expect screen.contains("│ 50 ┄┄┄") and screen.contains("3 Nov 00:00 3 Nov 06:00 UTC")
+
+  arrows =
+    screen.lines().first_where(line => line.starts_with("│wind")) else panic("there's no row")
+  var turns = arrows.char_list().filter(char => "↓↙←↖↑↗→↘".char_list().has(char))
+  turns.dedup()
+  expect turns == ['↓', '↙', '←', '↖']
 }
