@@ -27,6 +27,7 @@ pub data App {
   viewport: Viewport,
   closeup: Closeup? = none,
   is_map_alone: Bool = false,
+  is_help_open: Bool = false,
   // Whether the terminal has enough colors to paint the wind.
   has_color: Bool,
   // The last one that was drawn. It takes a while to work out, and most keys don't change it.

@@ -74,6 +74,13 @@ pub fn between(from: Point, to: Point, fraction: F64) -> Point {
   from.times(((1.0 - fraction) * angle).sin()).plus(to.times((fraction * angle).sin())).unit()
 }
 
+// Returns about how far a place is from the line between two others, which have to be apart.
+pub fn distance_to_line_km(place: Point, from: Point, to: Point) -> F64 {
+  way = to.minus(from)
+  fraction = (place.minus(from).dot(way) / way.dot(way)).clamp(0.0, 1.0)
+  distance_km(place, from.plus(way.times(fraction)).unit())
+}
+
 // A direction along the ground. Its length is 1.
 pub data Heading { east: F64, north: F64 }
 

@@ -78,6 +78,14 @@ pub fn Survey.middle(self, load: Load) -> Point {
   geo.between(near.place, far.place, 0.5)
 }
 
+// Returns the position in the ranking of the span that's nearest to a place.
+pub fn Survey.nearest(self, place: Point) -> Size {
+  @ranked.find_min_by(load => {
+    (near, far) = @ends(load)
+    geo.distance_to_line_km(place, near.place, far.place)
+  }) else panic("a file of poles has at least one span")
+}
+
 pub fn Survey.name(self, load: Load) -> Text {
   (from, to) = @ends(load)
   "{from.name}–{to.name}"

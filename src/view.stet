@@ -2,6 +2,7 @@
 import extra/term_ui as ui
 import extra/tui { Style }
 import ./app { App }
+import ./help
 import ./history_view
 import ./map_view
 import ./ranking
@@ -9,7 +10,7 @@ import ./span_view
 import ./survey { Survey }
 
 const zoom_step = 1.5
-const side_width: ui.Length = :fixed(44)
+const least_side_columns = 44
 const rows_for_both_panels = 15
 
 const ranking_columns = [
@@ -23,22 +24,39 @@ const ranking_columns = [
 // This runs again after every key, so it changes the state only inside a handler.
 pub fn show(edit state: App, survey: Survey) {
   header(state, survey)
-  ui.row(height: :fill, () => {
+  if state.is_help_open { help_page(edit state) } else { main_page(edit state, survey) }
+  if ui.is_pressed(:char('?')) { state.is_help_open = not state.is_help_open }
+  if ui.is_pressed(:char('q')) { ui.quit() }
+  ui.label(key_hints(state), style: Style { dim: true })
+}
+
+fn key_hints(state: App) -> Str {
+  if state.is_help_open {
+    "↑↓ scroll  Esc back  q quit"
+  } else if state.closeup is none {
+    "↑↓ span  Enter zoom to it  wasd move  +- zoom  t track  l lines  ? help  q quit"
+  } else {
+    "←→ time  ↑↓ span  Esc back  wasd move  +- zoom  ? help  q quit"
+  }
+}
+
+fn help_page(edit state: App) {
+  help.show()
+  if ui.is_pressed(:escape) { state.is_help_open = false }
+}
+
+fn main_page(edit state: App, survey: Survey) {
+  ui.with_size((columns, _) => ui.row(height: :fill, () => {
     map_view.show(edit state, survey)
-    if not state.is_map_alone { side_panels(edit state, survey) }
-  })
+    if not state.is_map_alone {
+      side_panels(edit state, survey, max(least_side_columns, columns * 2 / 5))
+    }
+  }))
 
   if state.closeup is some(closeup) { history_view.show(state, closeup, survey) }
   map_view.legend(state)
   span_keys(edit state, survey)
   map_keys(edit state, survey)
-  if ui.is_pressed(:char('[')) { state.change_threshold(-app.threshold_step) }
-  if ui.is_pressed(:char(']')) { state.change_threshold(app.threshold_step) }
-  if ui.is_pressed(:char('q')) { ui.quit() }
-  ui.label(
-    "↑↓ span  Enter zoom to it  Esc back  wasd move  + - zoom  [ ] threshold  q quit",
-    style: Style { dim: true },
-  )
 }
 
 fn span_keys(edit state: App, survey: Survey) {
@@ -49,6 +67,12 @@ fn span_keys(edit state: App, survey: Survey) {
   if ui.is_pressed(:right) { state.step_time(1) }
   if ui.is_pressed(:enter) { state.zoom_to_span(survey) }
   if ui.is_pressed(:escape) or ui.is_pressed(:backspace) { state.go_back() }
+  if ui.is_pressed(:char('n')) {
+    state.select(survey, survey.nearest(state.viewport.center()))
+  }
+
+  if ui.is_pressed(:char('[')) { state.change_threshold(-app.threshold_step) }
+  if ui.is_pressed(:char(']')) { state.change_threshold(app.threshold_step) }
 }
 
 fn map_keys(edit state: App, survey: Survey) {
@@ -79,8 +103,8 @@ fn header(state: App, survey: Survey) {
   )
 }
 
-fn side_panels(edit state: App, survey: Survey) {
-  ui.with_size(width: side_width, (_, rows) => {
+fn side_panels(edit state: App, survey: Survey, columns: Size) {
+  ui.with_size(width: :fixed(columns), (_, rows) => {
     if state.closeup is not none { span_view.facts(state, survey) }
     if state.closeup is none or rows >= rows_for_both_panels { ranking_panel(edit state, survey) }
   })

@@ -96,3 +96,19 @@ test "the chart shows the rating, and the wind turning as the storm goes by" {
   turns.dedup()
   expect turns == ['↓', '↙', '←', '↖']
 }
+
+test "n selects the span that's nearest the middle of the map" {
+  for (moves, name) in [("aa", "S–A"), ("dd", "B–C"), ("w", "A–B")] {
+    expect ui.highlighted_text(frame_after("{moves}n", survey_of(short_line))).contains(name)
+  }
+}
+
+test "the map follows the selection only when it's out of sight" {
+  expect screen_after("d{down}").contains("0.600°N 125.002°E")
+  expect screen_after("{"d".repeat(20)}{down}").contains("0.600°N 125.000°E")
+}
+
+test "? opens the help, and Esc closes it" {
+  expect screen_after("?").contains("step through that history")
+  expect screen_after("\r?\x1b") == screen_after("\r")
+}
