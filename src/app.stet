@@ -79,8 +79,8 @@ pub fn App.zoom_to_span(edit self, survey: Survey) {
   (crossing, (near, far)) = (survey.crossing(load), survey.ends(load))
   period = history.windy_period(survey.storm, crossing)
   time = period.nearest(crossing.wind.time)
+  if @closeup is none { @is_map_alone = false }
   @closeup = Closeup { overview: @closeup?.overview else @viewport, period, time }
-  @is_map_alone = false
 
   // This leaves room to see the spans on each side.
   @viewport =

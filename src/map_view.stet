@@ -40,26 +40,27 @@ pub fn show(edit state: App, survey: Survey) {
     ui.canvas((edit frame) => {
       if frame.columns == 0 or frame.rows == 0 { return }
       swath = state.swath_for(survey, frame.columns, frame.rows)
-      var canvas = Canvas {
-        frame: Frame.new((frame.columns, frame.rows)),
-        swath,
-        has_color: state.has_color,
-      }
-
-      canvas.paint_swath()
-      if state.closeup is some(closeup) { canvas.draw_wind_field(survey.storm, closeup.time) }
-      canvas.draw_lines(state, survey)
-      canvas.mark_storm(state, survey.storm)
-      canvas.write_at(state.viewport.center(), "+", Style { color: bright, bold: true })
-      canvas.mark_spans(state, survey)
-      canvas.draw_scale()
-      frame = canvas.frame
+      frame = draw(state, survey, swath)
     })
 
     center = Site.new(state.viewport.center())
     peak = survey.storm.peak(center, :speed, survey.storm.track.period())
     ui.label("+ est. {storm.whole_kmh(peak.kmh)} km/h {geo.describe(center.point)}")
   })
+}
+
+fn draw(state: App, survey: Survey, swath: Frozen<Swath>) -> Frame {
+  frame = Frame.new((swath.projection.columns, swath.projection.rows))
+  var canvas = Canvas { frame, swath, has_color: state.has_color }
+  if state.has_color { canvas.paint_swath() } else { canvas.draw_contours() }
+  if state.closeup is some(closeup) { canvas.draw_wind_field(survey.storm, closeup.time) }
+  canvas.draw_lines(state, survey)
+  canvas.mark_storm(state, survey.storm)
+  canvas.write_at(state.viewport.center(), "+", Style { color: bright, bold: true })
+  canvas.mark_spans(state, survey)
+  canvas.draw_scale()
+  if not state.has_color { canvas.write_winds() }
+  canvas.frame
 }
 
 pub fn legend(state: App) {
@@ -77,11 +78,15 @@ pub fn legend(state: App) {
 }
 
 // A frame on which everything is drawn over the color of the wind.
-type Canvas { frame: Frame, swath: Frozen<Swath>, has_color: Bool }
+type Canvas {
+  frame: Frame,
+  swath: Frozen<Swath>,
+  has_color: Bool,
+  // Without color, the cells that have a line or a mark in them.
+  written: Set<(Int, Int)> = Set(),
+}
 
 fn Canvas.paint_swath(edit self) {
-  if not @has_color { return @draw_contours() }
-
   for row in 0..@frame.rows {
     for column in 0..@frame.columns {
       (upper, lower) = @swath.cell(column, row)
@@ -92,7 +97,7 @@ fn Canvas.paint_swath(edit self) {
   }
 }
 
-// Without color, dots mark where the band changes, and numbers give the wind here and there.
+// Without color, dots mark where the band changes.
 fn Canvas.draw_contours(edit self) {
   for row in 1..@frame.rows {
     for column in 1..@frame.columns {
@@ -103,10 +108,15 @@ fn Canvas.draw_contours(edit self) {
       }
     }
   }
+}
 
+// Without color, numbers give the wind here and there. They go in last, where there's room, since
+// one that had lost a digit would be misread.
+fn Canvas.write_winds(edit self) {
   for row in 1..@frame.rows by 3 {
-    for column in 3..@frame.columns - 1 by 12 {
-      @frame.put(column - 1, row, "{@swath.cell(column, row).0}", Style { dim: true })
+    for column in 3..@frame.columns - 2 by 12 {
+      if List.filled_by(5, i => (column - 2 + i, row)).any(cell => @written.has(cell)) { continue }
+      @write(column - 1, row, "{@swath.cell(column, row).0}", Style { dim: true })
     }
   }
 }
@@ -224,6 +234,7 @@ fn Canvas.write_at(edit self, place: Point, text: Str, style: Style) {
 fn Canvas.write(edit self, column: Int, row: Int, text: Str, style: Style) {
   if not (0 <= column < @frame.columns and 0 <= row < @frame.rows) { return }
   if not @has_color {
+    for offset in 0..tui.display_width(text) { @written.add((column + offset, row)) }
     return @frame.put(column, row, text, Style { ..style, color: :usual })
   }
 

@@ -112,3 +112,72 @@ test "? opens the help, and Esc closes it" {
   expect screen_after("?").contains("step through that history")
   expect screen_after("\r?\x1b") == screen_after("\r")
 }
+
+test "without color, the map has contours and numbers" {
+  survey = survey_of(short_line)
+  var state = App.new(survey, has_color: false), session = ui.Session.new((80, 24))
+  session.send_keys("mt")
+  screen = session
+    .render((edit provider) => with ui.View = edit provider { show(edit state, survey) })
+    .text()
+  expect screen.contains("··120··") and not screen.contains("▀")
+
+  // All along the track the wind is 200 km/h, and the dashes mustn't turn that into 2 or 20.
+  row = screen.lines().first_where(line => line.contains("○")) else panic("there's no track")
+  expect not row.replace("200", "").bytes.any(byte => byte.is_digit())
+}
+
+const every_key = [
+  "\r",
+  "\x1b",
+  "\x1b[A",
+  down,
+  left,
+  right,
+  "\x1b[F",
+  "w",
+  "a",
+  "s",
+  "d",
+  "+",
+  "-",
+  "l",
+  "t",
+  "m",
+  "n",
+  "[",
+  "]",
+  "?",
+]
+
+// The lines are an ordinary one, one that's out of the storm's reach and one that rings the Earth.
+const odd_lines = [
+  short_line,
+  "S,,90,0,,0\nA,S,89.999998,0,1,4294967295\nB,A,89.99,170,2000,4294967295",
+  "S,,0,125,,0\nA,S,0,125.001,1,1\nT,,0,-55,,0\nB,T,0.001,-55,1,1\nU,,-90,0,,0",
+]
+
+type Presses = List<(u8, u8)> where it.size <= 8
+
+test "whatever is pressed, on a screen of any size, the winds are labeled as estimates" (
+  presses: Presses,
+  line: u8,
+  size: (u8, u8),
+  has_color: Bool,
+) {
+  survey = survey_of(odd_lines[line % odd_lines.size])
+  (columns, rows) = (Int(size.0) % 90 + 1, Int(size.1) % 30 + 1)
+  var state = App.new(survey, has_color), session = ui.Session.new((columns, rows))
+  for (key, repeats) in presses {
+    for _ in 0..=repeats % 3 { session.send_keys(every_key[key % every_key.size]) }
+    frame =
+      session.render((edit provider) => with ui.View = edit provider { show(edit state, survey) })
+    if columns >= 10 { expect frame.text().starts_with(" ESTIMATE") }
+  }
+}
+
+test "the map can be zoomed and moved as far as it goes" {
+  survey = survey_of(odd_lines[each(0, 1, 2)])
+  keys = "{each("", "\r", "t")}m{each("+", "-").repeat(40)}{each("w", "s", "d").repeat(12)}n"
+  expect frame_after(keys, survey, (40, 16)).text().contains("+ est. ")
+}
