@@ -23,10 +23,16 @@ pub type Track {
 
 pub fn parse(text: Str) -> Track {
   rows = sheet.rows(text, ["time", "lat", "lon", "wind_kmh", "radius_km"])
+  (_, first_offset) = read_time(rows[0])
   var reports = List<Fix>()
   for row in rows {
+    (moment, offset) = read_time(row)
+    if (offset is none) != (first_offset is none) {
+      fail row.mistake("give every time an offset from UTC, or none of them")
+    }
+
     report = Fix {
-      time: read_time(row).0,
+      time: moment,
       center: row.place(),
       wind_kmh: row.number("wind_kmh", 0.0, max_wind_kmh),
       radius_km: row.number("radius_km", 0.1, 10_000.0),
@@ -43,16 +49,16 @@ pub fn parse(text: Str) -> Track {
   }
 
   if reports.size < 2 { fail rows[0].mistake("a track needs at least two reports") }
-  Track { reports, clock_offset: read_time(rows[0]).1 }
+  Track { reports, clock_offset: first_offset else 0s }
 }
 
-// Returns the time, and the offset from UTC that it was written with.
-fn read_time(row: Row) -> (Moment, Duration) {
+// Returns the time, and the offset from UTC that it was written with, if any.
+fn read_time(row: Row) -> (Moment, Duration?) {
   mistake = row.wrong_cell("time", "like 2026-11-03 14:00 or 2026-11-03T14:00+08:00")
   var parsed = zone.parse_iso8601(row.text("time")) else fail mistake
-  offset = parsed.offset else 0  // Weather agencies report in UTC.
-  parsed.offset = offset
-  (parsed.moment() else fail mistake, Duration.from_seconds(offset))
+  offset = parsed.offset.map(seconds => Duration.from_seconds(seconds))
+  if offset is none { parsed.offset = 0 }  // Weather agencies report in UTC.
+  (parsed.moment() else fail mistake, offset)
 }
 
 pub fn Track.start(self) -> Moment { @reports[0].time }

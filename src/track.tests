@@ -3,7 +3,7 @@ import ./sheet { Mistake }
 const first_rows = "time,lat,lon,wind_kmh,radius_km\n2026-11-03 00:00,10,125,100,20\n"
 
 test "a time with no offset is in UTC" {
-  track = parse("{first_rows}2026-11-03T14:00+08:00,11,124,200,30")
+  track = parse("{first_rows}2026-11-03T06:00,11,124,200,30")
   expect track.reports[1].time - track.reports[0].time == 6h
   expect track.time_text(track.reports[1].time) == "3 Nov 06:00" and track.clock_name() == "UTC"
 }
@@ -15,13 +15,14 @@ test "times are shown by the first report's clock" {
     2027-01-01T06:00Z,11,124,200,30
     """)
   expect track.time_text(track.reports[1].time) == "1 Jan 02:30"
-  expect track.clock_name() == "UTC-03:30"
+  expect track.clock_name() == "UTC-03:30" and track.end() - track.start() == 390m
 }
 
 test "a report that can't be right is refused with its line" {
   row = each(
-    "2026-11-03 00:00,11,124,200,30",  // at the same time
-    "2026-11-02 00:00,11,124,200,30",  // earlier
+    "2026-11-03 00:00,11,124,200,30",        // at the same time
+    "2026-11-02 00:00,11,124,200,30",        // earlier
+    "2026-11-03T14:00+08:00,11,124,200,30",  // with an offset, when the first has none
     "3/11/2026 06:00,11,124,200,30",
     "2026-11-03 06:00,124,11,200,30",   // with its coordinates swapped
     "2026-11-03 06:00,-10,-55,200,30",  // opposite the first
