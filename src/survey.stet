@@ -23,6 +23,16 @@ pub type Survey {
 }
 
 pub fn Survey.new(take typhoon: Storm, take grid: Network) -> Survey {
+  claim ranking.is_worst_first(result.ranked)
+
+  // Every span is listed once, with its own rating and its own customers.
+  claim every span in 0..result.grid.poles.size {
+    result.ranked.count(load => load.span == span)
+      == if result.grid.poles[span].feed is none { 0 } else { 1 }
+  }
+
+  claim every load in result.ranked { is_true_of(result.grid, load) }
+
   crossings = parallel.map(grid.poles, pole => {
     pole.feed.map(feed => worst_crossing(typhoon, grid.poles[feed.from].place, pole.place))
   })
@@ -30,6 +40,11 @@ pub fn Survey.new(take typhoon: Storm, take grid: Network) -> Survey {
   beyond = grid.customers_beyond_each()
   var ranked = List<Load>()
   for span, pole in grid.poles {
+    invariant every load in ranked { is_true_of(grid, load) and load.span < span }
+    invariant every done in 0..span {
+      ranked.count(load => load.span == done) == if grid.poles[done].feed is none { 0 } else { 1 }
+    }
+
     feed = pole.feed else continue
     crossing = crossings[span] else panic("each feed has a crossing")
     ranked.push(Load {
@@ -42,6 +57,13 @@ pub fn Survey.new(take typhoon: Storm, take grid: Network) -> Survey {
 
   ranking.rank(edit ranked)
   Survey { storm: typhoon, grid, ranked, crossings }
+}
+
+spec fn is_true_of(grid: Network, load: Load) -> Bool {
+  load.span < grid.poles.size
+    and grid.poles[load.span].feed is some(feed)
+    and load.rating_kmh == feed.rating_kmh
+    and load.customers_beyond == network.customers_beyond(grid.poles, load.span)
 }
 
 fn worst_crossing(typhoon: Storm, from: Point, to: Point) -> Crossing {
