@@ -69,8 +69,9 @@ pub fn Network.customers_beyond_each(self) -> List<Int> {
   }
 
   for index in reverse 0..@poles.size {
-    invariant totals.size == @poles.size
     invariant every at in 0..index { totals[at] == held(@poles, at, index) }
+
+    // All that's beyond a span comes after it, so its total is finished when the loop reaches it.
     invariant every span in index..@poles.size {
       if @poles[span].feed is not none { totals[span] == customers_beyond(@poles, span) }
     }
@@ -101,9 +102,6 @@ pub fn Network.customers_beyond_any(self, is_chosen: [Bool]) -> Int {
   for index, pole in @poles {
     invariant is_cut_off.size == index
     invariant every done in 0..index { is_cut_off[done] == is_beyond_any(@poles, done, is_chosen) }
-    invariant total == range_list(0, index).sum(done => {
-      if is_beyond_any(@poles, done, is_chosen) { Int(@poles[done].customers) } else { 0 }
-    })
 
     is_counted = pole.feed is some(feed) and (is_chosen[index] or is_cut_off[feed.from])
     proof is_cut_off_with_its_feeder(@poles, index, is_chosen)

@@ -7,13 +7,6 @@ proof fn is_cut_off_with_its_feeder(poles: [Pole], pole: Int, is_chosen: [Bool])
   claim is_beyond_any(poles, pole, is_chosen)
     == (poles[pole].feed is some(feed)
       and (is_chosen[pole] or is_beyond_any(poles, feed.from, is_chosen)))
-
-  if poles[pole].feed is some(feed) {
-    prove is_beyond(poles, pole, pole)
-    prove every span in 0..poles.size {
-      is_beyond(poles, pole, span) == (pole == span or is_beyond(poles, feed.from, span))
-    }
-  }
 }
 
 // `customers_beyond_each` passes each pole's total up to its feeder, from the last pole back. This

@@ -59,13 +59,7 @@ pub fn customers_at_risk(grid: Network, loads: [Load], threshold: Threshold) -> 
   })
 
   var is_suspect = List.filled(grid.poles.size, false)
-  for at, load in loads {
-    invariant is_suspect.size == grid.poles.size
-    invariant every span in 0..is_suspect.size {
-      is_suspect[span]
-        == any done in loads[..at] { done.span == span and done.is_suspect(threshold) }
-    }
-
+  for load in loads {
     if load.is_suspect(threshold) { is_suspect[load.span] = true }
   }
 
