@@ -23,3 +23,31 @@
 5. **An estimate never passes for a measurement.** Every screen that shows a wind says that it's an
    estimate.
 6. **A mistake in a file is never guessed around.** It's refused, with the file and the line.
+
+## Other rules
+- Between reports, the storm takes the shortest way at a steady speed, and its strength and size
+  change steadily. There's no wind before the first report or after the last.
+- It spins counterclockwise if its first report is on or north of the equator, and otherwise
+  clockwise.
+- The wind changes steadily between the table's rows, and there's none beyond the last row. A table
+  that doesn't start at 0 has a calm center. Wind at the very center counts as across every span.
+- A span's peak is searched for until it's within 0.05 km/h, and a map pixel's within 0.5, or until
+  the storm has been followed to a tenth of a second.
+- A span is judged at the middle of each piece of up to 250 m, and its worst piece gives its rank
+  and its history.
+- Crosswinds are rounded to whole km/h, and ratings are rounded down, before they're compared. The
+  load is a ratio of speeds, not of forces.
+- Of spans that tie, the one with more customers beyond it comes first.
+- The threshold for a suspect span goes from 10% to 300%, in steps of 5.
+- Customers at a source are beyond no span, but count among all customers.
+- A history leaves out the legs of the track at each end that brought the span no wind. Each bar is
+  the peak of the time that it covers, and is red if that reached the rating.
+- Times are shown with the first report's offset from UTC. Either every time has an offset, or none.
+- These are refused as mistakes: a pole named twice, an unknown feeder, a loop, a rating with no
+  feeder, a span under 10 cm, a file of poles with no span, and neighboring poles or reports on
+  opposite sides of the Earth.
+- So is a number outside its range: wind from 0 to 1,000 km/h, radius from 0.1 to 10,000 km, radii
+  from 0 to 100,000, percent from 0 to 200, rating from 1 to 2,000 km/h, and longitude from -180 to
+  360. Customers are a whole number below 2^32, and can't be left empty.
+- With fewer than 256 colors, the map has contours and numbers in place of colors.
+- It exits with 1 for a bad file or no terminal, 2 for a bad command line, and 130 at Ctrl-C.

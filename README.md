@@ -1,6 +1,84 @@
 # Typhoon wind swath map
 
-A terminal map that turns a storm's track into estimated peak winds along power lines.
+A terminal map for deciding which power lines to inspect first after a typhoon. It follows the storm
+between its reported positions, paints the strongest wind everywhere, and ranks spans by the wind
+that blew across them against their own ratings. Zoom to a span to see its history through the storm
+and the customers beyond it. **Every wind is an estimate,** so a span that isn't suspect may still be
+down.
 
     stet build -o tmp/swath
     tmp/swath sample/track.csv sample/profile.csv sample/poles.csv
+
+The sample's storm and province are made up. The program looks best in 256 colors, from 80×24 up.
+
+| Key | What it does |
+|-|-|
+| ↑ ↓ | Selects a span in the ranking |
+| Enter, Esc | Zooms to that span and its history, and goes back |
+| ← → | Steps through the history by 15 minutes |
+| w a s d, + - | Moves and zooms the map |
+| l, t | Shows all the lines, or the whole track |
+| n | Selects the span nearest the middle of the map |
+| m | Hides or shows the ranking |
+| [ ] | Lowers or raises the load at which a span is suspect, from 100% of its rating |
+| ?, q | Explains the screen, and quits |
+
+## The files
+They're CSV in UTF-8, with headings. Columns may come in any order, and others are ignored. Places
+are in degrees, with south and west negative.
+
+**The track** has two or more reports, oldest first. `wind_kmh` is the storm's strongest wind, and
+`radius_km` is how far from the center that blows. Times with no offset are in UTC.
+
+    time,lat,lon,wind_kmh,radius_km
+    2026-11-03T14:00+08:00,13.5,124.8,215,20
+    2026-11-03T20:00+08:00,13.7,123.6,185,22
+
+**The profile** is the table of wind by distance. `radii` is in multiples of `radius_km`, and
+`percent` is of `wind_kmh`. If your ratings are for gusts and the track has sustained winds, multiply
+the percentages by your gust factor.
+
+    radii,percent
+    0,0
+    1,100
+    3,60
+    20,0
+
+**The poles** may come in any order. Each names the pole that feeds it, the crosswind that the span
+between them is rated for, and the customers connected right there. A source, such as a substation,
+leaves `fed_from` and `rating_kmh` empty.
+
+    pole,fed_from,lat,lon,rating_kmh,customers
+    East,,13.580,124.200,,0
+    A1,East,13.581,124.201,180,40
+    A2,A1,13.582,124.201,150,12
+
+NOTES.md has the assumptions behind the estimate.
+
+## What's proved
+For any lines of poles, and whatever crosswinds were estimated:
+- The ranking has every span once, in order of its crosswind against its own rating, and every
+  suspect span comes before any other.
+- A span is suspect exactly when its crosswind reaches the chosen percentage of its rating.
+- The customers beyond a span are exactly those whose power comes through it.
+- The total at risk has each customer who's beyond a suspect span once, and nobody else.
+
+## What's only tested
+- **The winds.** On generated storms, peaks and crosswinds are compared with a separate model that
+  tries every half minute. Examples cover small, fast and stationary storms, both hemispheres and the
+  date line.
+- Reading the files, and refusing their mistakes.
+- All that's drawn, including the numbers and the label that calls them estimates, which is tried
+  with generated keys and screen sizes.
+- Size: test/run.stet runs 200,000 poles under 240 reports. On four cores that starts in about 3
+  seconds, takes 200 MB, and answers a key within about 0.2 seconds.
+
+## The code
+| In src/ | What it has |
+|-|-|
+| sheet, track, profile, poles | The three files |
+| geo, storm, peak | The wind at a place, and the search for its peak |
+| network, network_proofs, ranking | The proved rules on customers and order |
+| survey, history, swath | The estimates for every span, for one span over time, and for the map |
+| app, viewport | The state of the interface |
+| view, map_view, span_view, history_view, help, dots | The screen and its keys |
