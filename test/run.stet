@@ -77,6 +77,13 @@ fn main() {
     ("\r", "1,062 customers beyond it"),
   ])
 
+  // A mistyped longitude makes spans that cross continents, each in some 55,000 pieces.
+  io.save(
+    "poles.csv",
+    "pole,fed_from,lat,lon,rating_kmh,customers\nS,,0,1,,1\nA,S,1,125,9,0\nB,A,1,0,5,4",
+  )
+  play([("", "of 2 spans suspect"), ("\r", "Estimated history")])
+
   io.save("track.csv", long_track())
   io.save("poles.csv", long_line())
   play([
