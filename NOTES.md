@@ -42,6 +42,8 @@
 - Customers at a source are beyond no span, but count among all customers.
 - A history leaves out the legs of the track at each end that brought the span no wind. Each bar is
   the peak of the time that it covers, and is red if that reached the rating.
+- A close-up leaves out the ranking if there's no room for it. The keys that select a span still
+  work while it's hidden, and a page is then ten spans.
 - Times are shown with the first report's offset from UTC. Either every time has an offset, or none.
 - These are refused as mistakes: a pole named twice, an unknown feeder, a loop, a rating with no
   feeder, a span under 10 cm, a file of poles with no span, and neighboring poles or reports on

@@ -13,7 +13,7 @@ The sample's storm and province are made up. The program looks best in 256 color
 
 | Key | What it does |
 |-|-|
-| ↑ ↓ | Selects a span in the ranking |
+| ↑ ↓, Page Up, Page Down, Home, End | Selects a span in the ranking |
 | Enter, Esc | Zooms to that span and its history, and goes back |
 | ← → | Steps through the history by 15 minutes |
 | w a s d, + - | Moves and zooms the map |

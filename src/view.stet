@@ -13,6 +13,9 @@ const zoom_step = 1.5
 const least_side_columns = 44
 const rows_for_both_panels = 15
 
+// How many spans Page Up and Page Down move by, while the ranking isn't on the screen.
+const hidden_page = 10
+
 const ranking_columns = [
   ui.TableColumn { title: "#", width: :fit, align: :right },
   ui.TableColumn { title: "Span" },
@@ -60,9 +63,18 @@ fn main_page(edit state: App, survey: Survey) {
 }
 
 fn span_keys(edit state: App, survey: Survey) {
-  // The ranking takes these two first, when it's on the screen.
+  // The ranking takes these six first, when it's on the screen.
+  last = survey.ranked.size - 1
   if ui.is_pressed(:up) { state.select(survey, state.selected - 1) }
   if ui.is_pressed(:down) { state.select(survey, state.selected + 1) }
+  if ui.is_pressed(:page_up) { state.select(survey, max(state.selected - hidden_page, 0)) }
+  if ui.is_pressed(:page_down) {
+    state.select(survey, min(state.selected + hidden_page, last))
+  }
+
+  if ui.is_pressed(:home) { state.select(survey, 0) }
+  if ui.is_pressed(:end) { state.select(survey, last) }
+
   if ui.is_pressed(:left) { state.step_time(-1) }
   if ui.is_pressed(:right) { state.step_time(1) }
   if ui.is_pressed(:enter) { state.zoom_to_span(survey) }

@@ -1,9 +1,14 @@
 // A Session runs the view with no terminal.
 import ./helpers { short_line, survey_of }
 
+const up = "\x1b[A"
 const down = "\x1b[B"
 const right = "\x1b[C"
 const left = "\x1b[D"
+const home = "\x1b[H"
+const end = "\x1b[F"
+const page_up = "\x1b[5~"
+const page_down = "\x1b[6~"
 
 fn frame_after(keys: Str, survey: Survey, size: (Int, Int) = (80, 24)) -> tui.Frame {
   var state = App.new(survey, has_color: true), session = ui.Session.new(size)
@@ -35,6 +40,34 @@ test "the total counts each customer once, and follows the threshold" {
 
 test "Down selects the next span" {
   expect ui.highlighted_text(frame_after(down, survey_of(short_line))).contains("S–A")
+}
+
+// Returns the rank of the span that's selected after these keys, on a line of 25 spans.
+fn rank_after(keys: Str) -> Int {
+  spans = List.filled_by(25, i => "P{i + 1},P{i},0.6,125.{(i + 1).zero_pad(3)},{50 + i},1")
+  survey = survey_of("P0,,0.6,125,,0\n{spans.join("\n")}")
+  var state = App.new(survey, has_color: true), session = ui.Session.new((80, 24))
+  session.send_keys(keys)
+  _ = session.render((edit provider) => with ui.View = edit provider { show(edit state, survey) })
+  state.selected + 1
+}
+
+test "the keys that select a span work whether or not the ranking is on the screen" {
+  start = each("", "m", "\r", "\rm")
+  expect rank_after("{start}{end}") == 25 and rank_after("{start}{end}{home}") == 1
+  expect rank_after("{start}{end}{down}{up}") == 24 and rank_after("{start}{up}{down}") == 2
+  expect rank_after("{start}{page_down.repeat(3)}") == 25
+  expect rank_after("{start}{end}{page_up.repeat(3)}") == 1
+}
+
+test "while the ranking is hidden, a page is ten spans" {
+  start = each("m", "\r")
+  expect rank_after("{start}{page_down}") == 11 and rank_after("{start}{end}{page_up}") == 15
+}
+
+test "a close-up that has no room for the ranking follows End to the last span" {
+  screen = screen_after("\r{end}")
+  expect screen.contains("#3 A–B") and not screen.contains("Est/rated")
 }
 
 test "the map gives the peak wind at its middle, as it moves" {
@@ -130,11 +163,14 @@ test "without color, the map has contours and numbers" {
 const every_key = [
   "\r",
   "\x1b",
-  "\x1b[A",
+  up,
   down,
   left,
   right,
-  "\x1b[F",
+  home,
+  end,
+  page_up,
+  page_down,
   "w",
   "a",
   "s",
