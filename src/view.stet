@@ -9,6 +9,7 @@ import ./ranking
 import ./span_view
 import ./survey { Survey }
 
+const estimate_label = " ESTIMATE "
 const zoom_step = 1.5
 const least_side_columns = 44
 const rows_for_both_panels = 15
@@ -26,10 +27,18 @@ const ranking_columns = [
 
 // This runs again after every key, so it changes the state only inside a handler.
 pub fn show(edit state: App, survey: Survey) {
+  // No wind is shown without the label that calls it an estimate.
+  ui.with_size((columns, _) => {
+    if columns < estimate_label.size { ui.text("Too narrow") } else { page(edit state, survey) }
+  })
+
+  if ui.is_pressed(:char('q')) { ui.quit() }
+}
+
+fn page(edit state: App, survey: Survey) {
   header(state, survey)
   if state.is_help_open { help_page(edit state) } else { main_page(edit state, survey) }
   if ui.is_pressed(:char('?')) { state.is_help_open = not state.is_help_open }
-  if ui.is_pressed(:char('q')) { ui.quit() }
   ui.label(key_hints(state), style: Style { dim: true })
 }
 
@@ -103,7 +112,7 @@ fn header(state: App, survey: Survey) {
   suspects = survey.ranked.count(load => load.is_suspect(state.threshold))
   at_risk = ranking.customers_at_risk(survey.grid, survey.ranked, state.threshold)
   ui.row(() => {
-    ui.label(" ESTIMATE ", style: Style { reverse: true, bold: true })
+    ui.label(estimate_label, style: Style { reverse: true, bold: true })
     ui.label(" Typhoon wind swath: every wind is estimated, none is measured", width: :fill)
   })
 

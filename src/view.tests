@@ -208,8 +208,20 @@ test "whatever is pressed, on a screen of any size, the winds are labeled as est
     for _ in 0..=repeats % 3 { session.send_keys(every_key[key % every_key.size]) }
     frame =
       session.render((edit provider) => with ui.View = edit provider { show(edit state, survey) })
-    if columns >= 10 { expect frame.text().starts_with(" ESTIMATE") }
+    expect is_labeled(frame)
   }
+}
+
+// A screen that doesn't say it's an estimate may have no number and no arrow on it.
+fn is_labeled(frame: tui.Frame) -> Bool {
+  text = frame.text()
+  text.starts_with(" ESTIMATE")
+    or not text.char_list().any(char => char.is_digit() or "↓↙←↖↑↗→↘".char_list().has(char))
+}
+
+test "a screen that's too narrow for the label shows no wind" {
+  frame = frame_after(each("", "m", "\r", "?"), survey_of(short_line), (each(1..=12), 24))
+  expect is_labeled(frame)
 }
 
 test "the map can be zoomed and moved as far as it goes" {
