@@ -23,6 +23,7 @@ pub type Survey {
 }
 
 pub fn Survey.new(take typhoon: Storm, take grid: Network) -> Survey {
+  claim identical(result.storm, typhoon) and identical(result.grid, grid)
   claim ranking.is_worst_first(result.ranked)
 
   // Every span is listed once, with its own rating and its own customers.
@@ -32,6 +33,15 @@ pub fn Survey.new(take typhoon: Storm, take grid: Network) -> Survey {
   }
 
   claim every load in result.ranked { is_true_of(result.grid, load) }
+
+  // A span's crosswind is the one that was estimated between its own two poles. It's ranked by the
+  // same wind whose place, time and direction are kept for it.
+  claim every load in result.ranked {
+    (pole, crossing) = (grid.poles[load.span], result.crossing(load))
+    pole.feed is some(feed)
+      and identical(crossing, worst_crossing(typhoon, grid.poles[feed.from].place, pole.place))
+      and load.crosswind_kmh == storm.whole_kmh(crossing.kmh())
+  }
 
   crossings = parallel.map(grid.poles, pole => {
     pole.feed.map(feed => worst_crossing(typhoon, grid.poles[feed.from].place, pole.place))
@@ -67,22 +77,33 @@ spec fn is_true_of(grid: Network, load: Load) -> Bool {
 }
 
 fn worst_crossing(typhoon: Storm, from: Point, to: Point) -> Crossing {
-  pieces = (geo.distance_km(from, to) / longest_piece_km).ceil().to_int()
-    else panic("a distance on Earth is finite")
-  var worst: Crossing? = none
-  for piece in 0..pieces {
-    site = Site.new(geo.between(from, to, (F64(piece) + 0.5) / F64(pieces)))
-    axis = site.heading_to(to) else panic("a span's poles are apart")
-    crossing = Crossing {
-      site,
-      axis,
-      wind: typhoon.peak(site, :across(axis), typhoon.track.period()),
-    }
-
-    if not (worst is some(so_far) and so_far.kmh() >= crossing.kmh()) { worst = crossing }
+  // It's the crossing of one of the span's pieces, and no piece had more crosswind.
+  claim any piece in 0..piece_count(from, to) {
+    identical(result, piece_crossing(typhoon, from, to, piece))
   }
 
-  worst else panic("a span's poles are apart")
+  claim every piece in 0..piece_count(from, to) {
+    not piece_crossing(typhoon, from, to, piece).kmh() > result.kmh()
+  }
+
+  var worst = piece_crossing(typhoon, from, to, 0)
+  for piece in 1..piece_count(from, to) {
+    crossing = piece_crossing(typhoon, from, to, piece)
+    if crossing.kmh() > worst.kmh() { worst = crossing }
+  }
+
+  worst
+}
+
+fn piece_count(from: Point, to: Point) -> Int {
+  (geo.distance_km(from, to) / longest_piece_km).ceil().to_int(1, Int.max_value())
+    else panic("a span's poles are apart")
+}
+
+fn piece_crossing(typhoon: Storm, from: Point, to: Point, piece: Int) -> Crossing {
+  site = Site.new(geo.between(from, to, (F64(piece) + 0.5) / F64(piece_count(from, to))))
+  axis = site.heading_to(to) else panic("a span's poles are apart")
+  Crossing { site, axis, wind: typhoon.peak(site, :across(axis), typhoon.track.period()) }
 }
 
 pub fn Survey.crossing(self, load: Load) -> Crossing {
