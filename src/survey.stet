@@ -137,10 +137,25 @@ pub fn Survey.name(self, load: Load) -> Text {
 // Counts the suspect spans between this one and its source. Until those are sound, repairing this
 // one restores nobody's power.
 pub fn Survey.suspects_upstream(self, load: Load, threshold: Threshold) -> Size {
+  require load.span < @grid.poles.size
+
+  // They're the other suspect spans that this one's power comes through.
+  claim result == @ranked.count(other => {
+    other.is_suspect(threshold)
+      and other.span != load.span
+      and network.is_beyond(@grid.poles, load.span, other.span)
+  })
+
   var upstream = Set<Size>(), pole = load.span
   while @grid.poles[pole].feed is some(feed) {
+    invariant pole <= load.span
+    invariant every span: Size {
+      (upstream.has(span) or (span != load.span and network.is_beyond(@grid.poles, pole, span)))
+        == (span != load.span and network.is_beyond(@grid.poles, load.span, span))
+    }
+
+    if pole != load.span { upstream.add(pole) }
     pole = feed.from
-    upstream.add(pole)
   }
 
   @ranked.count(other => other.is_suspect(threshold) and upstream.has(other.span))

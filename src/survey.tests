@@ -34,3 +34,22 @@ test "a long span is judged where it had the most wind, even if its ends and mid
 test "a span that the storm never reached is still listed" {
   expect summary(survey_of("S,,40,10,,0\nA,S,40.000001,10,100,7")) == ["S–A 0 7"]
 }
+
+// S ─ A ┬ B ─ C    T ─ U
+//       └ D ─ E
+const branches = """
+  T,,0.599,125.01,,0
+  U,T,0.601,125.01,50,1
+  S,,0.599,125,,0
+  A,S,0.601,125,50,1
+  B,A,0.603,125,50,1
+  C,B,0.605,125,50,1
+  D,A,0.603,125.0001,500,1
+  E,D,0.605,125.0001,50,1
+  """
+
+test "only suspect spans on a span's own way to its source are upstream of it" {
+  survey = survey_of(branches)
+  counts = survey.ranked.map(load => "{survey.name(load)} {survey.suspects_upstream(load, 100)}")
+  expect counts.sorted() == ["A–B 1", "A–D 1", "B–C 2", "D–E 1", "S–A 0", "T–U 0"]
+}
