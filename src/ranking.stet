@@ -26,6 +26,7 @@ pub fn Load.is_suspect(self, threshold: Threshold) -> Bool {
 pub fn rank(edit loads: [Load]) {
   claim is_permutation(loads, old loads)
   claim is_worst_first(loads)
+  claim ties_go_by_customers(loads)
 
   loads.sort_with(goes_before)
 }
@@ -34,6 +35,17 @@ pub spec fn is_worst_first(loads: [Load]) -> Bool {
   every i in 0..loads.size {
     every j in i + 1..loads.size {
       loads[i].crosswind_kmh * loads[j].rating_kmh >= loads[j].crosswind_kmh * loads[i].rating_kmh
+    }
+  }
+}
+
+pub spec fn ties_go_by_customers(loads: [Load]) -> Bool {
+  every i in 0..loads.size {
+    every j in i + 1..loads.size {
+      (above, below) = (loads[i], loads[j])
+      if above.crosswind_kmh * below.rating_kmh == below.crosswind_kmh * above.rating_kmh {
+        above.customers_beyond >= below.customers_beyond
+      }
     }
   }
 }

@@ -24,7 +24,7 @@ pub type Survey {
 
 pub fn Survey.new(take typhoon: Storm, take grid: Network) -> Survey {
   claim identical(result.storm, typhoon) and identical(result.grid, grid)
-  claim ranking.is_worst_first(result.ranked)
+  claim ranking.is_worst_first(result.ranked) and ranking.ties_go_by_customers(result.ranked)
 
   // Every span is listed once, with its own rating and its own customers.
   claim every span in 0..result.grid.poles.size {
