@@ -7,14 +7,30 @@ import ./sheet { Row }
 const same_spot_km = 0.0001
 
 pub fn parse(text: Str) -> Network {
-  rows = sheet.rows(text, ["pole", "fed_from", "lat", "lon", "rating_kmh", "customers"])
+  network_of(sheet.rows(text, ["pole", "fed_from", "lat", "lon", "rating_kmh", "customers"]))
+}
+
+fn network_of(rows: [Row]) -> Network {
+  // No row is dropped or read twice, and each pole keeps its own customers, feeder and rating.
+  claim if succeeds { result.poles.size == rows.size }
+  claim if succeeds {
+    every row in rows {
+      any at in 0..result.poles.size { is_read_from(result.poles, at, row) }
+    }
+  }
+
   feeders = find_feeders(rows)
   if feeders.all(feeder => feeder is none) {
     fail sheet.Mistake { line: none, message: "no pole is fed from another, so there are no spans" }
   }
 
   var grid = Network.new(), index_of_row = Map<Size, Size>()
-  for at in feeding_order(rows, feeders) {
+  order = feeding_order(rows, feeders)
+  for done, at in order {
+    invariant grid.poles.size == done
+    invariant every i in 0..done { is_read_from(grid.poles, i, rows[order[i]]) }
+    invariant every row, index in index_of_row { index < done and order[index] == row }
+
     feeder = feeders[at].map(row => index_of_row.get(row) else panic("a feeder comes first"))
     index_of_row[at] = grid.poles.size
     grid.add(read_pole(rows[at], feeder, grid))
@@ -23,10 +39,39 @@ pub fn parse(text: Str) -> Network {
   grid
 }
 
+spec fn is_read_from(poles: [Pole], at: Int, row: Row) -> Bool {
+  pole = poles.get(at) else return false
+  pole.name == row.text("pole")
+    and row.text("customers").to_int() == Int(pole.customers)
+    and if pole.feed is some(feed) {
+      feed.from < at
+        and poles[feed.from].name == row.text("fed_from")
+        and row.text("rating_kmh").to_float() is some(kmh)
+        and kmh.floor().to_int() == feed.rating_kmh
+    } else {
+      row.text("fed_from").is_empty()
+    }
+}
+
 // Returns, for each row, the row of the pole that feeds it.
 fn find_feeders(rows: [Row]) -> List<Size?> {
+  claim if succeeds { result.size == rows.size }
+  claim if succeeds {
+    every at, row in rows {
+      if result[at] is some(feeder) {
+        feeder < rows.size and rows[feeder].text("pole") == row.text("fed_from")
+      } else {
+        row.text("fed_from").is_empty()
+      }
+    }
+  }
+
   var row_of_name = Map<Text, Size>()
   for at, row in rows {
+    invariant every name, row_at in row_of_name {
+      row_at < at and rows[row_at].text("pole") == name
+    }
+
     name = row.text("pole")
     if name.is_empty() { fail row.mistake("the pole has no name") }
     if row_of_name.get(name) is some(first) {
@@ -47,10 +92,31 @@ type Progress = unseen | waiting | placed
 
 // Returns the rows in the file's order, except that each comes after the one that feeds it.
 fn feeding_order(rows: [Row], feeders: [Size?]) -> List<Size> {
+  claim if succeeds {
+    result.size == rows.size and every at in 0..rows.size { result.has(at) }
+  }
+
   var order = List<Size>(), progress = List.filled(rows.size, Progress.unseen)
   for first in 0..rows.size {
+    invariant progress.size == rows.size and order.size == progress.count(p => p != :unseen)
+    invariant every at in 0..rows.size {
+      if progress[at] != :unseen { order.has(at) }
+    }
+
+    invariant every at in 0..first { progress[at] != :unseen }
+
     var chain = List<Size>(), next: Size? = first
     while next is some(at) and progress[at] != :placed {
+      invariant progress.size == rows.size
+        and order.size + chain.size == progress.count(p => p != :unseen)
+      invariant every i in 0..rows.size {
+        if progress[i] != :unseen { order.has(i) or chain.has(i) }
+      }
+
+      invariant every i in 0..first { progress[i] != :unseen }
+      invariant next == first or progress[first] != :unseen
+      invariant every i in chain { i < rows.size and progress[i] != :unseen }
+
       if progress[at] == :waiting {
         fail rows[at].mistake("pole {rows[at].text("pole")} is fed from itself, through a loop")
       }
@@ -61,6 +127,15 @@ fn feeding_order(rows: [Row], feeders: [Size?]) -> List<Size> {
     }
 
     while chain.pop() is some(at) {
+      invariant progress.size == rows.size
+        and order.size + chain.size == progress.count(p => p != :unseen)
+      invariant every i in 0..rows.size {
+        if progress[i] != :unseen { order.has(i) or chain.has(i) }
+      }
+
+      invariant every i in 0..first + 1 { progress[i] != :unseen }
+      invariant every i in chain { i < rows.size and progress[i] != :unseen }
+
       progress[at] = :placed
       order.push(at)
     }
