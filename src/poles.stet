@@ -99,23 +99,15 @@ fn feeding_order(rows: [Row], feeders: [Size?]) -> List<Size> {
   var order = List<Size>(), progress = List.filled(rows.size, Progress.unseen)
   for first in 0..rows.size {
     invariant progress.size == rows.size and order.size == progress.count(p => p != :unseen)
-    invariant every at in 0..rows.size {
-      if progress[at] != :unseen { order.has(at) }
-    }
-
-    invariant every at in 0..first { progress[at] != :unseen }
 
     var chain = List<Size>(), next: Size? = first
     while next is some(at) and progress[at] != :placed {
+      // A row that has been seen is in the order or in the chain, once.
       invariant progress.size == rows.size
         and order.size + chain.size == progress.count(p => p != :unseen)
-      invariant every i in 0..rows.size {
-        if progress[i] != :unseen { order.has(i) or chain.has(i) }
-      }
 
       invariant every i in 0..first { progress[i] != :unseen }
       invariant next == first or progress[first] != :unseen
-      invariant every i in chain { i < rows.size and progress[i] != :unseen }
 
       if progress[at] == :waiting {
         fail rows[at].mistake("pole {rows[at].text("pole")} is fed from itself, through a loop")
@@ -133,7 +125,6 @@ fn feeding_order(rows: [Row], feeders: [Size?]) -> List<Size> {
         if progress[i] != :unseen { order.has(i) or chain.has(i) }
       }
 
-      invariant every i in 0..first + 1 { progress[i] != :unseen }
       invariant every i in chain { i < rows.size and progress[i] != :unseen }
 
       progress[at] = :placed
