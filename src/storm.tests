@@ -1,4 +1,5 @@
 import ./helpers { storm_of, westbound }
+import ./model
 
 fn wind_at_three(north: F64, east: F64) -> Wind {
   storm = storm_of(westbound)
@@ -75,84 +76,25 @@ test "the peak in a period leaves out the rest of the storm" {
   expect peak.time == start + 216m and peak.kmh.is_near(100.0, 0.01)
 }
 
-// The rest compares the search with a plain model, which tries every half minute. The model uses a
-// navigator's formulas on latitudes and longitudes, and none of the program's code.
-type Tenths = Int where -15 <= it <= 15
-type Percent = Int where 0 <= it <= 100
-data Report { north: Tenths, east: Tenths, kmh: u8, size: Percent }
-data Case { reports: [Report; 3], percents: [Percent; 4], is_southern: Bool, span_degrees: u8 }
-
-const model_radii = [0.0, 0.5, 1.0, 3.0, 8.0]
-
-// The site is on the date line, and the reports are an hour apart.
-fn Case.site(self) -> (F64, F64) {
-  (if @is_southern { -25.0 } else { 25.0 }, 180.0)
-}
-
-fn Case.center(self, report: Report) -> (F64, F64) {
-  (@site().0 + F64(report.north) / 10.0, @site().1 + F64(report.east) / 10.0 + 0.003)
-}
-
-fn Case.storm(self) -> Storm {
-  var reports = "", steps = ""
-  for hour, report in @reports {
-    (north, east) = @center(report)
-    reports.add("2026-11-03 0{hour}:00,{north},{east},{report.kmh},{report.size + 5}\n")
-  }
-
-  for i, percent in @percents { steps.add("{model_radii[i + 1]},{percent}\n") }
-  storm_of(reports, steps)
-}
-
-// Returns the angle at the Earth's center between two places, and the bearing of the second.
-fn course(from: (F64, F64), to: (F64, F64)) -> (F64, F64) {
-  (a, b, turn) = (from.0.to_radians(), to.0.to_radians(), (to.1 - from.1).to_radians())
-  haversine = ((b - a) / 2.0).sin().powi(2) + a.cos() * b.cos() * (turn / 2.0).sin().powi(2)
-  bearing = (turn.sin() * b.cos()).atan2(a.cos() * b.sin() - a.sin() * b.cos() * turn.cos())
-  (2.0 * haversine.sqrt().asin(), bearing)
-}
-
-fn sail(from: (F64, F64), angle: F64, bearing: F64) -> (F64, F64) {
-  a = from.0.to_radians()
-  b = (a.sin() * angle.cos() + a.cos() * angle.sin() * bearing.cos()).asin()
-  turn = (bearing.sin() * angle.sin() * a.cos()).atan2(angle.cos() - a.sin() * b.sin())
-  (b.to_degrees(), from.1 + turn.to_degrees())
-}
-
-// Returns the wind and the crosswind.
-fn Case.model(self, hours: F64) -> (F64, F64) {
-  (leg, part) = if hours < 1.0 { (0, hours) } else { (1, hours - 1.0) }
-  (from, to) = (@reports[leg], @reports[leg + 1])
-  (length, way) = course(@center(from), @center(to))
-  (angle, bearing) = course(@site(), sail(@center(from), length * part, way))
-  radii = angle * 6371.0 / (F64(from.size) * (1.0 - part) + F64(to.size) * part + 5.0)
-
-  var percent = 0.0
-  for i in 0..4 {
-    if not (model_radii[i] <= radii <= model_radii[i + 1]) { continue }
-    outward = (radii - model_radii[i]) / (model_radii[i + 1] - model_radii[i])
-    inner = if i == 0 { 0.0 } else { F64(@percents[i - 1]) }
-    percent = inner * (1.0 - outward) + F64(@percents[i]) * outward
-  }
-
-  kmh = (F64(from.kmh) * (1.0 - part) + F64(to.kmh) * part) * percent / 100.0
-  toward = bearing.to_degrees() + if @is_southern { -70.0 } else { 70.0 }
-  (kmh, kmh * (toward - F64(@span_degrees)).to_radians().sin().abs())
-}
-
-test "a peak is a wind that the model has, and the model has none stronger" (case: Case) {
-  storm = case.storm()
-  axis = Heading.of_degrees(F64(case.span_degrees))
-  strongest = peak_at(storm, case.site().0, case.site().1)
-  crossing = peak_at(storm, case.site().0, case.site().1, :across(axis))
+test "a peak is a wind that the model has, and the model has none stronger" (
+  weather: model.Weather,
+  span_degrees: u8,
+) {
+  storm = storm_of(weather.track_rows(), weather.table_rows())
+  (home, bearing) = (weather.home(), F64(span_degrees))
+  axis = Heading.of_degrees(bearing)
+  strongest = peak_at(storm, home.0, home.1)
+  crossing = peak_at(storm, home.0, home.1, :across(axis))
 
   for peak in [strongest, crossing] {
-    (kmh, across) = case.model((peak.time - storm.track.start()).float_seconds() / 3600.0)
-    expect peak.kmh.is_near(kmh, 0.001) and peak.across(axis).is_near(across, 0.001)
+    wind = weather.wind(home, (peak.time - storm.track.start()).float_seconds() / 3600.0)
+    expect peak.kmh.is_near(wind.kmh, 0.001)
+      and peak.across(axis).is_near(wind.across(bearing), 0.001)
   }
 
-  for step in 0..=240 {
-    (kmh, across) = case.model(F64(step) / 120.0)
-    expect kmh <= strongest.kmh + 0.051 and across <= crossing.across(axis) + 0.051
+  for hours in model.half_minutes {
+    wind = weather.wind(home, hours)
+    expect wind.kmh <= strongest.kmh + 0.051
+      and wind.across(bearing) <= crossing.across(axis) + 0.051
   }
 }

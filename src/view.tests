@@ -1,29 +1,9 @@
-// A Session runs the view with no terminal.
 import ./helpers { short_line, survey_of }
-
-const up = "\x1b[A"
-const down = "\x1b[B"
-const right = "\x1b[C"
-const left = "\x1b[D"
-const home = "\x1b[H"
-const end = "\x1b[F"
-const page_up = "\x1b[5~"
-const page_down = "\x1b[6~"
-
-fn frame_after(keys: Str, survey: Survey, size: (Int, Int) = (80, 24)) -> tui.Frame {
-  var state = App.new(survey, has_color: true), session = ui.Session.new(size)
-  session.send_keys(keys)
-  session.render((edit provider) => with ui.View = edit provider { show(edit state, survey) })
+import ./screens {
+  down, end, frame_after, home, left, page_down, page_up, play, right, up, words_on,
 }
 
-// Returns the text on the screen, with each run of spaces made one.
-fn screen_after(keys: Str) -> Text {
-  frame_after(keys, survey_of(short_line))
-    .text()
-    .lines()
-    .map(line => line.words().list().join(" "))
-    .join("\n")
-}
+fn screen_after(keys: Str) -> Text { words_on(frame_after(keys, survey_of(short_line))) }
 
 test "the ranking shows each span's wind, rating, load and customers" {
   screen = screen_after("")
@@ -46,10 +26,7 @@ test "Down selects the next span" {
 fn rank_after(keys: Str) -> Int {
   spans = List.filled_by(25, i => "P{i + 1},P{i},0.6,125.{(i + 1).zero_pad(3)},{50 + i},1")
   survey = survey_of("P0,,0.6,125,,0\n{spans.join("\n")}")
-  var state = App.new(survey, has_color: true), session = ui.Session.new((80, 24))
-  session.send_keys(keys)
-  _ = session.render((edit provider) => with ui.View = edit provider { show(edit state, survey) })
-  state.selected + 1
+  play(keys, survey).0.selected + 1
 }
 
 test "the keys that select a span work whether or not the ranking is on the screen" {
@@ -147,12 +124,7 @@ test "? opens the help, and Esc closes it" {
 }
 
 test "without color, the map has contours and numbers" {
-  survey = survey_of(short_line)
-  var state = App.new(survey, has_color: false), session = ui.Session.new((80, 24))
-  session.send_keys("mt")
-  screen = session
-    .render((edit provider) => with ui.View = edit provider { show(edit state, survey) })
-    .text()
+  screen = play("mt", survey_of(short_line), has_color: false).1.text()
   expect screen.contains("··120··") and not screen.contains("▀")
 
   // All along the track the wind is 200 km/h, and the dashes mustn't turn that into 2 or 20.
