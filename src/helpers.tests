@@ -18,8 +18,11 @@ pub fn storm_of(reports: Str, steps: Str = plain_table) -> Storm {
   )
 }
 
-pub fn survey_of(rows: Str, reports: Str = westbound) -> Survey {
-  Survey.new(storm_of(reports), poles.parse("pole,fed_from,lat,lon,rating_kmh,customers\n{rows}"))
+pub fn survey_of(rows: Str, reports: Str = westbound, steps: Str = plain_table) -> Survey {
+  Survey.new(
+    storm_of(reports, steps),
+    poles.parse("pole,fed_from,lat,lon,rating_kmh,customers\n{rows}"),
+  )
 }
 
 // Three spans in a row lead away from a source, 0.6° north of the track of `westbound`. The wind

@@ -79,3 +79,91 @@ pub fn Weather.wind(self, place: Place, hours: F64) -> Wind {
     toward: bearing + if @is_southern { -70.0 } else { 70.0 },
   }
 }
+
+// Returns the arrow that's nearest to a bearing.
+pub fn arrow(degrees: F64) -> Text {
+  eighth = (degrees / 45.0).round().to_int() else panic("it's an angle")
+  "{"↑↗→↘↓↙←↖".char_list()[eighth.floor_mod(8)]}"
+}
+
+pub type Thousandths = Int where -6 <= it <= 6
+
+// A pole, placed this far from an earlier one that feeds it. Rows are written in order of `key`.
+pub data Branch {
+  feeder: u8,
+  north: Thousandths,
+  east: Thousandths,
+  rating: Percent,
+  customers: u16,
+  key: u8,
+}
+
+pub type Branches = List<Branch> where 1 <= it.size <= 7
+
+pub data Pole { place: Place, feeder: Size?, rating: Int, customers: Int, key: u8 }
+
+// Pole i is named Pi, and span i is the one that feeds it.
+pub data Lines { poles: List<Pole> }
+
+// The branches grow from two sources near `home`.
+pub fn Lines.new(home: Place, branches: Branches) -> Lines {
+  var poles: List<Pole> = [
+    Pole { place: home, feeder: none, rating: 0, customers: 3, key: 100 },
+    Pole { place: (home.0 + 0.1, home.1 - 0.2), feeder: none, rating: 0, customers: 5, key: 1 },
+  ]
+
+  for branch in branches {
+    feeder = branch.feeder % poles.size
+    (north, east) = poles[feeder].place
+    poles.push(Pole {
+      place: (north + F64(branch.north) / 1000.0 + 0.0003, east + F64(branch.east) / 1000.0),
+      feeder,
+      rating: branch.rating + 1,
+      customers: branch.customers,
+      key: branch.key,
+    })
+  }
+
+  Lines { poles }
+}
+
+pub fn Lines.rows(self) -> Text {
+  var rows = List<(u8, Text)>()
+  for i, pole in @poles {
+    (feeder, rating) = if pole.feeder is some(from) {
+      ("P{from}", "{pole.rating}")
+    } else {
+      ("", "")
+    }
+
+    rows.push((pole.key, "P{i},{feeder},{pole.place.0},{pole.place.1},{rating},{pole.customers}"))
+  }
+
+  rows.sorted_by(row => row.0).map(row => row.1).join("\n")
+}
+
+// Returns the middle of each of a span's equal pieces of up to 250 m, and its bearing there.
+pub fn Lines.pieces(self, span: Size) -> List<(Place, F64)> {
+  feeder = @poles[span].feeder else panic("a source has no span")
+  (from, to) = (@poles[feeder].place, @poles[span].place)
+  (km, bearing) = course(from, to)
+  var count = 1
+  while km / F64(count) > 0.25 { count += 1 }
+  List.filled_by(count, piece => {
+    middle = sail(from, km * F64(2 * piece + 1) / F64(2 * count), bearing)
+    (middle, course(middle, to).1)
+  })
+}
+
+// Returns how many customers have no way to a source once these spans are down.
+pub fn Lines.cut_off(self, spans: [Size]) -> Int {
+  var has_power = List<Bool>(), total = 0
+  for i, pole in @poles {
+    has_power.push(
+      if pole.feeder is some(from) { has_power[from] and not spans.has(i) } else { true }
+    )
+    if not has_power[i] { total += pole.customers }
+  }
+
+  total
+}

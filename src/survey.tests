@@ -1,4 +1,6 @@
 import ./helpers { short_line, survey_of }
+import ./model { Branches, Lines, Weather }
+import ./screens { frame_after, words_on }
 
 fn summary(survey: Survey) -> List<Text> {
   survey.ranked.map(load => "{survey.name(load)} {load.crosswind_kmh} {load.customers_beyond}")
@@ -37,7 +39,7 @@ test "a span that the storm never reached is still listed" {
 
 // S ─ A ┬ B ─ C    T ─ U
 //       └ D ─ E
-const branches = """
+const forked_lines = """
   T,,0.599,125.01,,0
   U,T,0.601,125.01,50,1
   S,,0.599,125,,0
@@ -49,7 +51,77 @@ const branches = """
   """
 
 test "only suspect spans on a span's own way to its source are upstream of it" {
-  survey = survey_of(branches)
+  survey = survey_of(forked_lines)
   counts = survey.ranked.map(load => "{survey.name(load)} {survey.suspects_upstream(load, 100)}")
   expect counts.sorted() == ["A–B 1", "A–D 1", "B–C 2", "D–E 1", "S–A 0", "T–U 0"]
+}
+
+// Checks that the model has the crossing's wind at one of the span's pieces, and no more crosswind
+// at any of them. Returns that wind, and the part of it that's across the span.
+fn confirmed(
+  weather: Weather,
+  pieces: [(model.Place, F64)],
+  crossing: Crossing,
+  hours: F64,
+) -> (model.Wind, F64) {
+  kept = (geo.latitude(crossing.site.point), geo.longitude(crossing.site.point))
+  (middle, bearing) = pieces.first_where(piece => model.course(piece.0, kept).0 < 1e-5)
+    else panic("it wasn't judged at the middle of a piece")
+  wind = weather.wind(middle, hours)
+  for (place, way) in pieces {
+    for other in model.half_minutes {
+      expect weather.wind(place, other).across(way) <= wind.across(bearing) + 0.051
+    }
+  }
+
+  (wind, wind.across(bearing))
+}
+
+test "from the files to the screen, the ranking and the total are the model's" (
+  weather: Weather,
+  branches: Branches,
+  lowerings: u8,
+) {
+  lines = Lines.new(weather.home(), branches)
+  survey = survey_of(lines.rows(), weather.track_rows(), weather.table_rows())
+  threshold = 100 - 5 * (Int(lowerings) % 19)
+  screen = words_on(frame_after("[".repeat(lowerings % 19), survey))
+
+  var spans = List<Size>(), suspects = List<Size>(), order = List<(F64, Int)>()
+  for position, load in survey.ranked {
+    span = survey.grid.poles[load.span].name[1..].to_int() else panic("it's named by its number")
+    (pole, crossing) = (lines.poles[span], survey.crossing(load))
+    hours = (crossing.wind.time - survey.storm.track.start()).float_seconds() / 3600.0
+    (wind, across) = confirmed(weather, lines.pieces(span), crossing, hours)
+    kmh = Int(load.crosswind_kmh)
+    expect F64(kmh).is_near(across, 0.501)
+
+    (percent, beyond) = (kmh * 100 / pole.rating, lines.cut_off([span]))
+    arrow = if crossing.wind.kmh < 0.5 { "·" } else { model.arrow(wind.toward) }
+    mark = if percent >= threshold { "!" } else { "" }
+    expect screen.contains(
+      "│{position + 1} P{pole.feeder else panic("a source is ranked")}–P{span} "
+        + "{arrow} {kmh}/{pole.rating} {percent}%{mark} {beyond.with_commas()} │"
+    )
+
+    spans.push(span)
+    order.push((-F64(kmh) / F64(pole.rating), -beyond))
+    if percent >= threshold { suspects.push(span) }
+  }
+
+  expect spans.sorted() == List.filled_by(branches.size, i => i + 2)
+  expect order == order.sorted_by(key => key)
+  expect screen.contains(
+    "\n{suspects.size} of {spans.size} spans suspect (load ≥ {threshold}%) · "
+      + "{lines.cut_off(suspects).with_commas()} of "
+      + "{lines.poles.sum(pole => pole.customers).with_commas()} customers"
+  )
+}
+
+test "a span is judged at the middle of each piece of up to 250 m" {
+  // These spans are 249.1 m and 251.3 m long, and have the most wind at their south ends.
+  for (north, worst) in [("0.60224", 0.60112), ("0.60226", 0.600565)] {
+    survey = survey_of("S,,0.6,125,,0\nA,S,{north},125,100,1")
+    expect geo.latitude(survey.crossing(survey.ranked[0]).site.point).is_near(worst, 1e-7)
+  }
 }
