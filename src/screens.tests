@@ -1,6 +1,6 @@
 // Runs the view with no terminal, for the tests of what's drawn.
 import extra/term_ui as ui
-import extra/tui { Frame }
+import extra/tui { Frame, Style }
 import ./app { App }
 import ./survey { Survey }
 import ./view
@@ -38,3 +38,23 @@ pub fn frame_after(keys: Str, survey: Survey, size: (Int, Int) = (80, 24)) -> Fr
 pub fn words_on(frame: Frame) -> Text {
   frame.text().lines().map(line => line.words().list().join(" ")).join("\n")
 }
+
+pub data Cell { char: Char, style: Style }
+
+// Returns the screen's rows, without the blanks at their ends.
+pub fn cells_of(frame: Frame) -> List<List<Cell>> {
+  frame.runs().map(runs => runs.flat_map(run => run.text.char_list()
+    .map(char => Cell { char, style: run.style })))
+}
+
+// Returns the cells inside the panel at the screen's left edge whose title starts like this.
+pub fn panel_of(frame: Frame, title: Str) -> List<List<Cell>> {
+  rows = cells_of(frame)
+  top = rows.find_where(row => text_of(row).starts_with("╭ {title}"))
+    else panic("there's no {title}")
+  edge = rows[top].find_where(cell => cell.char == '╮') else panic("it has no right edge")
+  height = rows[top..].find_where(row => row[0].char == '╰') else panic("it has no bottom edge")
+  rows[top + 1..top + height].map(row => copy row[1..edge])
+}
+
+pub fn text_of(cells: [Cell]) -> Text { cells.map(cell => "{cell.char}").join("") }

@@ -1,0 +1,129 @@
+// These read the map off the screen, as a user would, and compare it with a model.
+import ./helpers { short_line, survey_of }
+import ./model { Place }
+import ./screens { Cell, cells_of, panel_of, play, text_of }
+import ./viewport { Projection }
+
+data Chart { cells: List<List<Cell>>, projection: Projection }
+
+// The projection comes from the viewport, so a swath that's left over from another won't match.
+fn Chart.new(state: App, frame: Frame) -> Chart {
+  var cells = panel_of(frame, "Est")
+  _ = cells.pop()  // This is the line about the middle of the map.
+  projection = state.viewport.projection(cells[0].size, cells.size)
+  Chart { cells, projection }
+}
+
+// `down` is how far down the cell the place is, from 0 to 1.
+fn Chart.place(self, column: Int, row: Int, down: F64 = 0.5) -> Place {
+  point = @projection.place(Spot { column: F64(column) + 0.5, row: F64(row) + down })
+  (geo.latitude(point), geo.longitude(point))
+}
+
+// It's strong enough to need every color.
+const strong_storm = "2026-11-03 00:00,0,128,300,22.239\n2026-11-03 06:00,0,122,300,22.239"
+
+// That storm doesn't change as it goes, so a place's peak depends only on how near the track it is.
+fn strong_peak(place: Place) -> F64 {
+  radii = model.course(place, (0.0, place.1.clamp(122.0, 128.0))).0 / 22.239
+  if radii <= 3.0 {
+    300.0 - 75.0 * max(radii - 1.0, 0.0)
+  } else {
+    150.0 * max(10.0 - radii, 0.0) / 7.0
+  }
+}
+
+// Returns each color in the legend, with the wind that's written on it.
+fn legend_of(frame: Frame) -> List<(Color, F64)> {
+  row = cells_of(frame).first_where(row => text_of(row).starts_with("Est. peak wind, km/h"))
+    else panic("there's no legend")
+  var bands = List<(Color, F64)>()
+  for swatch in row.chunks_by(cell => cell.style.background) {
+    if text_of(swatch).trim_chars(ascii_set(" +")).to_float() is some(kmh) {
+      bands.push((swatch[0].style.background, kmh))
+    }
+  }
+
+  bands
+}
+
+test "each color on the map is the legend's for the peak wind there" {
+  keys = each("mtdw", "tsm", "t+aa")
+  (state, frame) = play(keys, survey_of(short_line, strong_storm))
+  (chart, bands) = (Chart.new(state, frame), legend_of(frame))
+  expect bands.map(band => band.1) == List.filled_by(11, i => 25.0 * F64(i))
+
+  var seen = Set<Size>()
+  for row, cells in chart.cells[..chart.cells.size - 1] {  // The last row has the scale.
+    for column, cell in cells {
+      (upper, lower) =
+        (strong_peak(chart.place(column, row, 0.25)), strong_peak(chart.place(column, row, 0.75)))
+      painted: List<(Color, F64)> = match cell.char {
+        '▀' => [(cell.style.color, upper), (cell.style.background, lower)]
+        ' ' => [(cell.style.background, upper), (cell.style.background, lower)]
+        else => [(cell.style.background, max(upper, lower))]
+      }
+
+      for (color, kmh) in painted {
+        at = bands.find_where(band => band.0 == color) else panic("it isn't in the legend")
+
+        // A pixel's peak is found to within 0.5, and then rounded.
+        expect kmh >= bands[at].1 - 0.501
+        if bands.get(at + 1) is some(next) { expect kmh < next.1 + 0.001 }
+        seen.add(at)
+      }
+    }
+  }
+
+  // Where the wind falls steeply, a band can lie between two rows. This view has them all.
+  if keys == "mtdw" { expect seen.size == bands.size }
+}
+
+test "without color, each number is the peak wind there, and contours mark where a band ends" {
+  (state, frame) = play("mtdw", survey_of(short_line, strong_storm), has_color: false)
+  chart = Chart.new(state, frame)
+  var numbers = 0, contours = 0
+  for row in 1..chart.cells.size - 1 {
+    cells = chart.cells[row]
+    for column in 1..cells.size - 1 {
+      peaks = [(column, row), (column - 1, row), (column, row - 1)].map(
+        at => strong_peak(chart.place(at.0, at.1, 0.25))
+      )
+
+      // Whether the band changes here, for a pixel that's found exactly and one that's 0.5 low.
+      changes = [0.5, 0.0].map(slack => {
+        bands = peaks.map(kmh => min(((kmh + slack) / 25.0).floor(), 10.0))
+        bands[0] != bands[1] or bands[0] != bands[2]
+      })
+
+      if cells[column].char == ' ' { expect changes.has(false) }
+      if cells[column].char == '·' {
+        expect changes.has(true)
+        contours += 1
+      }
+
+      // A number starts one cell to the left of its place.
+      if cells[column].char.is_digit() and not cells[column - 1].char.is_digit() {
+        digits =
+          cells[column..].chunks_by(cell => cell.char.is_digit()).first() else panic("it has one")
+        peak = strong_peak(chart.place(column + 1, row, 0.25))
+        expect text_of(digits).to_float() is some(kmh) and peak - 1.001 <= kmh <= peak + 0.501
+        numbers += 1
+      }
+    }
+  }
+
+  expect numbers >= 20 and contours >= 200
+}
+
+test "the scale's bar is as long as it says" {
+  (state, frame) = play("m{"-".repeat(each(0..16))}", survey_of(short_line), (40, 12))
+  chart = Chart.new(state, frame)
+  row = chart.cells[chart.cells.size - 1]
+  last = row.find_where(cell => cell.char == '┘') else panic("there's no scale")
+  (number, some(unit)) = text_of(row[last + 2..]).cut(' ') else panic("it has no unit")
+  km = (number.to_float() else panic("it has no length"))
+    / if unit.starts_with("km") { 1.0 } else { 1000.0 }
+  cell_km = model.course(chart.place(10, 2), chart.place(11, 2)).0
+  expect row[1].char == '└' and F64(last).is_near(km / cell_km, 0.51)
+}
