@@ -1,4 +1,5 @@
 // Storms and lines for the tests, which give only the rows of each file.
+import ./model
 import ./poles
 import ./profile
 import ./storm { Storm }
@@ -33,3 +34,12 @@ pub const short_line = """
   B,A,0.601,125.002,90,300
   C,B,0.599,125.002,50,4000
   """
+
+pub fn survey_under(weather: model.Weather, lines: model.Lines) -> Survey {
+  survey_of(lines.rows(), weather.track_rows(), weather.table_rows())
+}
+
+// The model's clock, which counts hours from the first report.
+pub fn hours_at(survey: Survey, time: Moment) -> F64 {
+  (time - survey.storm.track.start()).float_seconds() / 3600.0
+}

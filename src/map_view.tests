@@ -1,7 +1,7 @@
 // These read the map off the screen, as a user would, and compare it with a model.
-import ./helpers { short_line, survey_of }
+import ./helpers { hours_at, short_line, survey_of, survey_under }
 import ./model { Place }
-import ./screens { Cell, cells_of, panel_of, play, text_of }
+import ./screens { Cell, cells_of, down, left, panel_of, play, right, text_of }
 import ./viewport { Projection }
 
 data Chart { cells: List<List<Cell>>, projection: Projection }
@@ -14,10 +14,16 @@ fn Chart.new(state: App, frame: Frame) -> Chart {
   Chart { cells, projection }
 }
 
-// `down` is how far down the cell the place is, from 0 to 1.
-fn Chart.place(self, column: Int, row: Int, down: F64 = 0.5) -> Place {
-  point = @projection.place(Spot { column: F64(column) + 0.5, row: F64(row) + down })
+// `depth` is how far down the cell the place is, from 0 to 1.
+fn Chart.place(self, column: Int, row: Int, depth: F64 = 0.5) -> Place {
+  point = @projection.place(Spot { column: F64(column) + 0.5, row: F64(row) + depth })
   (geo.latitude(point), geo.longitude(point))
+}
+
+fn Chart.cell_at(self, place: Place) -> Cell {
+  spot = @projection.spot(geo.point(place.0, place.1)) else panic("it's off the map")
+  (column, row) = spot.cell()
+  @cells[row][column]
 }
 
 // It's strong enough to need every color.
@@ -126,4 +132,74 @@ test "the scale's bar is as long as it says" {
     / if unit.starts_with("km") { 1.0 } else { 1000.0 }
   cell_km = model.course(chart.place(10, 2), chart.place(11, 2)).0
   expect row[1].char == '└' and F64(last).is_near(km / cell_km, 0.51)
+}
+
+test "a close-up's field of arrows and its center are for the time that's shown" {
+  weather = model.passing_storm(each(false, true))
+  survey = survey_under(weather, model.crooked_line(weather.home()))
+  steps = each("", left.repeat(2), right.repeat(9))
+  (state, frame) = play("\rmt-{steps}", survey, (80, 40))
+  closeup = state.closeup else panic("Enter zooms in")
+  (chart, hours) = (Chart.new(state, frame), hours_at(survey, closeup.time))
+  expect frame.text().contains("arrows {survey.storm.track.time_text(closeup.time)}")
+  expect chart.cell_at(weather.center_at(hours)).char == '◉'
+
+  var seen = Set<Char>()
+  for row, cells in chart.cells {
+    for column, cell in cells {
+      // A span's own arrow is bold.
+      if cell.style.bold or not "↑↗→↘↓↙←↖·".char_list().has(cell.char) { continue }
+      wind = weather.wind(chart.place(column, row), hours)
+      expect "{cell.char}" == if wind.kmh < 0.5 { "·" } else { model.arrow(wind.toward) }
+      seen.add(cell.char)
+    }
+  }
+
+  expect seen.size >= 8
+}
+
+test "a span's arrow is for its strongest crosswind, or in a close-up, for the time that's shown" {
+  weather = model.passing_storm(each(false, true))
+  lines = model.crooked_line(weather.home())
+  survey = survey_under(weather, lines)
+  (state, frame) = play(each("m++", "\rm---", "\rm---{left.repeat(3)}"), survey, (120, 60))
+  chart = Chart.new(state, frame)
+  for span in 1..=3 {
+    [(middle, bearing)] = lines.pieces(span) else panic("it has one piece")
+    wind = if state.closeup is some(closeup) {
+      weather.wind(middle, hours_at(survey, closeup.time))
+    } else {
+      weather.most_across(middle, bearing, 0.0, 2.0).1
+    }
+
+    expect "{chart.cell_at(middle).char}" == model.arrow(wind.toward)
+  }
+}
+
+// Returns how S–A, A–B and B–C are drawn, a quarter of the way along each.
+fn inks_after(keys: Str) -> List<Text> {
+  (state, frame) = play("m+{keys}", survey_of(short_line), (120, 60))
+  chart = Chart.new(state, frame)
+  [(0.5995, 125.0), (0.601, 125.0005), (0.6005, 125.002)].map(place => {
+    match chart.cell_at(place).style.color {
+      :numbered(231) => "white"
+      :numbered(226) => "yellow"
+      :numbered(51) => "cyan"
+      else => "other"
+    }
+  })
+}
+
+test "a suspect span is yellow, by the threshold that's chosen, and the selected one is cyan" {
+  expect inks_after("") == ["yellow", "white", "cyan"]
+  expect inks_after("]]") == ["white", "white", "cyan"]
+  expect inks_after("[[[[{down}") == ["cyan", "yellow", "yellow"]
+}
+
+test "without color, a suspect span is thick" {
+  for (keys, dots) in [("m+", 2), ("m+[[[[", 4)] {
+    (state, frame) = play(keys, survey_of(short_line), (120, 60), has_color: false)
+    braille = Int(Chart.new(state, frame).cell_at((0.601, 125.0005)).char) - 0x2800
+    expect u8(braille).count_ones() == dots
+  }
 }

@@ -62,8 +62,7 @@ pub fn Weather.table_rows(self) -> Text {
 pub fn Weather.wind(self, place: Place, hours: F64) -> Wind {
   (leg, part) = if hours < 1.0 { (0, hours) } else { (1, hours - 1.0) }
   (from, to) = (@reports[leg], @reports[leg + 1])
-  (length, way) = course(@center(from), @center(to))
-  (km, bearing) = course(place, sail(@center(from), length * part, way))
+  (km, bearing) = course(place, @center_at(hours))
   radii = km / (F64(from.size) * (1.0 - part) + F64(to.size) * part + 5.0)
 
   var percent = 0.0
@@ -100,7 +99,7 @@ pub data Branch {
 
 pub type Branches = List<Branch> where 1 <= it.size <= 7
 
-pub data Pole { place: Place, feeder: Size?, rating: Int, customers: Int, key: u8 }
+pub data Pole { place: Place, feeder: Size?, rating: Int, customers: Int, key: u8 = 0 }
 
 // Pole i is named Pi, and span i is the one that feeds it.
 pub data Lines { poles: List<Pole> }
@@ -166,4 +165,44 @@ pub fn Lines.cut_off(self, spans: [Size]) -> Int {
   }
 
   total
+}
+
+// A storm that passes south of `home`, changing as it goes.
+pub fn passing_storm(is_southern: Bool) -> Weather {
+  reports = [
+    Report { north: -8, east: 12, kmh: 180, size: 25 },
+    Report { north: -4, east: 0, kmh: 220, size: 20 },
+    Report { north: 3, east: -12, kmh: 150, size: 35 },
+  ]
+
+  Weather { reports, percents: [40, 100, 50, 20], is_southern }
+}
+
+// Three spans in a row, of one piece each, which run north, southeast and east.
+pub fn crooked_line(home: Place) -> Lines {
+  (north, east) = home
+  Lines {
+    poles: [
+      Pole { place: home, feeder: none, rating: 0, customers: 1 },
+      Pole { place: (north + 0.0013, east), feeder: 0, rating: 100, customers: 20 },
+      Pole { place: (north, east + 0.0013), feeder: 1, rating: 95, customers: 300 },
+      Pole { place: (north, east + 0.003), feeder: 2, rating: 80, customers: 4000 },
+    ],
+  }
+}
+
+// Returns where the center is, this long after the first report.
+pub fn Weather.center_at(self, hours: F64) -> Place {
+  (leg, part) = if hours < 1.0 { (0, hours) } else { (1, hours - 1.0) }
+  (length, way) = course(@center(@reports[leg]), @center(@reports[leg + 1]))
+  sail(@center(@reports[leg]), length * part, way)
+}
+
+// Returns the time of the most crosswind between two others, and the wind then.
+pub fn Weather.most_across(self, place: Place, bearing: F64, from: F64, to: F64) -> (F64, Wind) {
+  List
+      .filled_by(481, step => from + (to - from) * F64(step) / 480.0)
+      .map(hours => (hours, @wind(place, hours)))
+      .max_by(tried => tried.1.across(bearing))
+    else panic("some times were tried")
 }

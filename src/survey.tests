@@ -1,4 +1,4 @@
-import ./helpers { short_line, survey_of }
+import ./helpers { hours_at, short_line, survey_of, survey_under }
 import ./model { Branches, Lines, Weather }
 import ./screens { frame_after, words_on }
 
@@ -83,7 +83,7 @@ test "from the files to the screen, the ranking and the total are the model's" (
   lowerings: u8,
 ) {
   lines = Lines.new(weather.home(), branches)
-  survey = survey_of(lines.rows(), weather.track_rows(), weather.table_rows())
+  survey = survey_under(weather, lines)
   threshold = 100 - 5 * (Int(lowerings) % 19)
   screen = words_on(frame_after("[".repeat(lowerings % 19), survey))
 
@@ -91,7 +91,7 @@ test "from the files to the screen, the ranking and the total are the model's" (
   for position, load in survey.ranked {
     span = survey.grid.poles[load.span].name[1..].to_int() else panic("it's named by its number")
     (pole, crossing) = (lines.poles[span], survey.crossing(load))
-    hours = (crossing.wind.time - survey.storm.track.start()).float_seconds() / 3600.0
+    hours = hours_at(survey, crossing.wind.time)
     (wind, across) = confirmed(weather, lines.pieces(span), crossing, hours)
     kmh = Int(load.crosswind_kmh)
     expect F64(kmh).is_near(across, 0.501)
