@@ -79,10 +79,20 @@ pub fn Weather.wind(self, place: Place, hours: F64) -> Wind {
   }
 }
 
-// Returns the arrow that's nearest to a bearing.
-pub fn arrow(degrees: F64) -> Text {
-  eighth = (degrees / 45.0).round().to_int() else panic("it's an angle")
-  "{"↑↗→↘↓↙←↖".char_list()[eighth.floor_mod(8)]}"
+fn nearest_eighth(degrees: F64) -> Size {
+  ((degrees / 45.0).round().to_int() else panic("it's an angle")).floor_mod(8)
+}
+
+pub fn arrow(degrees: F64) -> Text { "{"↑↗→↘↓↙←↖".char_list()[nearest_eighth(degrees)]}" }
+
+pub fn compass(degrees: F64) -> Text {
+  ["N", "NE", "E", "SE", "S", "SW", "W", "NW"][nearest_eighth(degrees)]
+}
+
+// Returns the time that's this long after a Weather's first report.
+pub fn clock(hours: F64) -> Text {
+  minutes = (hours * 60.0).round().to_int() else panic("it's finite")
+  "3 Nov {(minutes / 60).zero_pad(2)}:{(minutes % 60).zero_pad(2)}"
 }
 
 pub type Thousandths = Int where -6 <= it <= 6
@@ -198,11 +208,17 @@ pub fn Weather.center_at(self, hours: F64) -> Place {
   sail(@center(@reports[leg]), length * part, way)
 }
 
+fn times_between(from: F64, to: F64) -> List<F64> {
+  List.filled_by(481, step => from + (to - from) * F64(step) / 480.0)
+}
+
+pub fn Weather.strongest(self, place: Place, from: F64, to: F64) -> F64 {
+  speeds = times_between(from, to).map(hours => @wind(place, hours).kmh)
+  speeds.max() else panic("some times were tried")
+}
+
 // Returns the time of the most crosswind between two others, and the wind then.
 pub fn Weather.most_across(self, place: Place, bearing: F64, from: F64, to: F64) -> (F64, Wind) {
-  List
-      .filled_by(481, step => from + (to - from) * F64(step) / 480.0)
-      .map(hours => (hours, @wind(place, hours)))
-      .max_by(tried => tried.1.across(bearing))
-    else panic("some times were tried")
+  winds = times_between(from, to).map(hours => (hours, @wind(place, hours)))
+  winds.max_by(tried => tried.1.across(bearing)) else panic("some times were tried")
 }

@@ -1,0 +1,88 @@
+// These read the chart off the screen, as a user would, and compare it with a model.
+import extra/tui { Color }
+import ./helpers { hours_at, survey_under }
+import ./model
+import ./screens { Cell, down, left, panel_of, play, right, text_of }
+
+// Returns how many eighths of a cell a character fills.
+fn fill_of(cell: Cell) -> Int {
+  "▁▂▃▄▅▆▇█".char_list().find(cell.char).map(at => at + 1) else 0
+}
+
+test "each bar is the peak crosswind of its time, and is red if that reached the rating" {
+  weather = model.passing_storm(each(false, true))
+  lines = model.crooked_line(weather.home())
+  survey = survey_under(weather, lines)
+  (state, frame) = play("\r{down.repeat(each(0, 1, 2))}", survey, (60, 50))
+  span = state.selected_load(survey).span
+  [(middle, bearing)] = lines.pieces(span) else panic("it has one piece")
+  rating = F64(lines.poles[span].rating)
+
+  // Below the plot are the arrows, the times and the line about the time that's shown.
+  panel = panel_of(frame, "Estimated history")
+  (plot, arrows) = (panel[..panel.size - 3], panel[panel.size - 3])
+  top = text_of(plot[0][..5]).trim().to_float() else panic("the scale has no top")
+  (row_kmh, count) = (top / F64(plot.size), plot[0].size - 5)
+
+  // The rating's line is in the row that the rating falls in.
+  rated_row =
+    plot.find_where(row => row.any(cell => cell.char == '┄')) else panic("there's no line")
+  expect text_of(plot[rated_row][..5]).trim().to_float() == rating
+  expect F64(plot.size - rated_row) == (rating / row_kmh).ceil()
+
+  var reds = 0, spared = 0, strongest = 0.0
+  for bar in 0..count {
+    (from, to) = (2.0 * F64(bar) / F64(count), 2.0 * F64(bar + 1) / F64(count))
+    wind = weather.most_across(middle, bearing, from, to).1
+    (across, whole) = (wind.across(bearing).round(), weather.strongest(middle, from, to).round())
+    cells = plot.map(row => row[5 + bar])
+    expect F64(cells.sum(fill_of)) == (across * 8.0 * F64(plot.size) / top).floor()
+    for row, cell in cells {
+      if fill_of(cell) > 0 {
+        expect cell.style.color == if across >= rating { Color.red } else { :blue }
+      } else if row != rated_row {
+        // The shade covers the rows whose middle the whole wind passed.
+        expect (cell.char == '░') == (whole > (F64(plot.size - row) - 0.5) * row_kmh)
+      }
+    }
+
+    arrow = arrows[5 + bar].char
+    if bar % 2 == 0 and arrow != '▲' { expect "{arrow}" == model.arrow(wind.toward) }
+    if across >= rating { reds += 1 } else if whole >= rating { spared += 1 }
+    strongest = max(strongest, whole)
+  }
+
+  // Some bars are blue only because their wind was along the wires.
+  expect top == strongest and reds > 0 and spared > 0
+}
+
+test "the mark under the chart, and the line below it, are for the time that's shown" {
+  weather = model.passing_storm(false)
+  lines = model.crooked_line(weather.home())
+  survey = survey_under(weather, lines)
+  (steps, keys) =
+    each((0, ""), (-2, left.repeat(2)), (1, right), (-9, left.repeat(9)), (9, right.repeat(9)))
+  (state, frame) = play("\r{keys}", survey)
+  load = state.selected_load(survey)
+  hours = (hours_at(survey, survey.crossing(load).wind.time) + F64(steps) / 4.0).clamp(0.0, 2.0)
+
+  panel = panel_of(frame, "Estimated history")
+  arrows = panel[panel.size - 3][5..]
+  mark = arrows.find_where(cell => cell.char == '▲') else panic("there's no mark")
+  expect F64(mark) <= hours / 2.0 * F64(arrows.size) <= F64(mark + 1)
+
+  [(middle, bearing)] = lines.pieces(load.span) else panic("it has one piece")
+  wind = weather.wind(middle, hours)
+  expect text_of(panel[panel.size - 1]).trim()
+    == "{model.clock(hours)}  est. {wind.kmh.round()} km/h {model.arrow(wind.toward)} from the "
+      + "{model.compass(wind.toward + 180.0)}, {wind.across(bearing).round()} km/h across"
+}
+
+test "a bar that just reaches the rating is red" {
+  // The crosswind peaks at 98 km/h.
+  for (rating, is_red) in [(98, true), (99, false)] {
+    frame = play("\r", helpers.survey_of("S,,0.599,125,,0\nA,S,0.601,125,{rating},1")).1
+    cells = panel_of(frame, "Estimated history").flat_map(row => copy row)
+    expect cells.any(cell => cell.style.color == :red) == is_red
+  }
+}
