@@ -1,0 +1,59 @@
+import ./helpers { hours_at, survey_of, survey_under }
+import ./model { Branch, Lines, Weather }
+import ./screens { frame_after, words_on }
+
+// `span` has the two poles' places. The storm goes west along the equator.
+fn pushed(span: (Str, Str)) -> Text {
+  screen = frame_after("\r", survey_of("S,,{span.0},,0\nA,S,{span.1},100,1")).text()
+  (_, some(rest)) = screen.cut_text("pushing it ") else panic("it doesn't say")
+  rest.cut_text("│").0.trim()
+}
+
+test "the side that a span was pushed toward doesn't depend on which end feeds it" {
+  for (one, other, side) in [("0.6,125", "0.601,125", "W"), ("-0.6,125", "-0.601,125", "E")] {
+    expect pushed((one, other)) == side and pushed((other, one)) == side
+  }
+}
+
+test "a close-up tells of the model's wind, and the side that it blew toward" (
+  weather: Weather,
+  branch: Branch,
+) {
+  lines = Lines.new(weather.home(), [branch])
+  survey = survey_under(weather, lines)
+  (load, screen) = (survey.ranked[0], words_on(frame_after("\r", survey)))
+  crossing = survey.crossing(load)
+  place = (geo.latitude(crossing.site.point), geo.longitude(crossing.site.point))
+  bearing = model.course(place, lines.poles[2].place).1
+  expect screen.contains("Est. crosswind {load.crosswind_kmh} km/h, rated {lines.poles[2].rating} ")
+  expect screen.contains("Runs {model.compass(bearing)} for ")
+  expect screen.contains("Worst at {geo.describe(crossing.site.point)}")
+  if load.crosswind_kmh == 0 {
+    expect not screen.contains("pushing")
+    return
+  }
+
+  wind = weather.wind(place, hours_at(survey, crossing.wind.time))
+  side = [bearing - 90.0, bearing + 90.0].first_where(
+    side => (wind.toward - side).to_radians().cos() > 0.0
+  ) else panic("a crosswind blows toward one side")
+  time = survey.storm.track.time_text(crossing.wind.time)
+  expect screen.contains("at {time}, pushing it {model.compass(side)} │")
+  expect screen.contains(
+    "in a wind of {crossing.wind.kmh.round()} km/h {model.arrow(wind.toward)} "
+      + "from the {model.compass(wind.toward + 180.0)} │"
+  )
+}
+
+test "a wind at the storm's very center is given no direction" {
+  reports = "2026-11-03 00:00,0,125,200,20\n2026-11-03 06:00,0,125,100,20"
+  survey = survey_of("S,,-0.001,125,,0\nA,S,0.001,125,100,1", reports, "0,100\n3,50")
+  screen = frame_after("\r", survey).text()
+  expect screen.contains("pushing it either way") and screen.contains("200 km/h from any side")
+}
+
+test "a close-up follows the threshold" {
+  survey = survey_of(helpers.short_line)
+  expect frame_after("\r]]", survey).text().contains("0 suspect spans nearer the source")
+  expect frame_after("\r{screens.down}]]", survey).text().contains("Not suspect: est. 108%")
+}
