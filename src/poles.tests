@@ -34,6 +34,17 @@ test "a pole that can't be right is refused with its line" {
   panic("it was accepted")
 }
 
+test "each number is read up to the end of its range, and refused past it" {
+  (last, past) = each(
+    ("1,1,1,0", "1,1,0.99,0"),
+    ("1,1,2000,0", "1,1,2000.01,0"),
+    ("1,1,150,4294967295", "1,1,150,4294967296"),
+    ("1.00000095,0,150,0", "1.00000085,0,150,0"),  // 10.6 cm and 9.5 cm from A
+  )
+  expect read("A,,1,0,,0\nB,A,{last}") succeeds
+  expect read("A,,1,0,,0\nB,A,{past}") fails Mistake { line: some(3), .. }
+}
+
 expect read("A,,1,0,,0") fails Mistake { line: none, .. }
 
 // Pole i is fed from an earlier one, and the rows are written in the order of their keys.

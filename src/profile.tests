@@ -22,3 +22,9 @@ test "a row that can't be right is refused with its line" {
 }
 
 expect parse("radii,percent\n1,100") fails Mistake { line: some(2), .. }
+
+test "each number is read up to the end of its range, and refused past it" {
+  expect parse("radii,percent\n0,0\n100000,200").share_at(100_000.0) == 2.0
+  expect parse("radii,percent\n-0.01,0\n1,100") fails Mistake { line: some(2), .. }
+  expect parse("radii,percent\n0,0\n100000.01,100") fails Mistake { line: some(3), .. }
+}

@@ -23,3 +23,19 @@ test "a cell that isn't a number in range is refused with its line" {
 test "a row with a cell too few or too many is refused with its line" {
   expect numbers("a,b\n1,2\n{each("1", "1,2,5")}") fails Mistake { line: some(3), .. }
 }
+
+test "a row with only some of its cells isn't skipped as empty" {
+  expect numbers("a,b,note\n1,2,\n{each(",,x", "1,,")}") fails Mistake { line: some(3), .. }
+}
+
+test "of two columns with one name, neither is chosen" {
+  expect numbers("a,b,{each("b", " B")}\n1,2,3") fails Mistake { line: some(1), .. }
+}
+
+test "a quote that isn't closed doesn't swallow the rows below it" {
+  expect numbers("a,b,note\n1,2,\"x\n1,3,y") fails Mistake { line: some(2), .. }
+}
+
+test "a mistake's line counts the line breaks inside cells" {
+  expect numbers("a,b,note\n1,2,\"x\ny\"\n1,77,") fails Mistake { line: some(4), .. }
+}
