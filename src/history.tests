@@ -15,6 +15,21 @@ test "the history leaves out the calm before and after" {
   expect period == Period { start: start + 6h, end: start + 12h }
 }
 
+test "the history keeps a leg that brought only a breath of wind" {
+  // At 12:00 the span is just within the storm's reach, and has under 1 km/h.
+  found = survey_of(
+    "S,,0,125,,0\nA,S,0.001,125,100,7",
+    """
+      2026-11-03 00:00,0,120,200,22.239
+      2026-11-03 06:00,0,120,200,22.239
+      2026-11-03 12:00,0,123.01,200,22.239
+      2026-11-03 18:00,0,125,200,22.239
+      """,
+  )
+  period = windy_period(found.storm, found.crossing(found.ranked[0]))
+  expect period == Period { start: found.storm.track.start() + 6h, end: found.storm.track.end() }
+}
+
 test "a span that had no wind has the whole track as its history" {
   found = survey_of("S,,40,10,,0\nA,S,40.001,10,100,7", long_track)
   expect windy_period(found.storm, found.crossing(found.ranked[0])) == found.storm.track.period()

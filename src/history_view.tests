@@ -86,3 +86,15 @@ test "a bar that just reaches the rating is red" {
     expect cells.any(cell => cell.style.color == :red) == is_red
   }
 }
+
+test "the chart covers the times that are written under it" {
+  longer =
+    "2026-11-02 18:00,0,134,200,22.239\n{helpers.westbound}\n2026-11-03 18:00,0,116,200,22.239"
+  charts = [longer, helpers.westbound].map(reports => {
+    frame = play("\r", helpers.survey_of(helpers.short_line, reports)).1
+    panel_of(frame, "Estimated history").map(row => text_of(row))
+  })
+
+  // The legs that were added bring no wind.
+  expect charts[0] == charts[1]
+}

@@ -203,3 +203,24 @@ test "without color, a suspect span is thick" {
     expect u8(braille).count_ones() == dots
   }
 }
+
+test "the track is drawn through each report, and along every leg" {
+  survey = survey_of(short_line, """
+    2026-11-03 00:00,0,128,200,20
+    2026-11-03 06:00,0,122,200,20
+    2026-11-03 12:00,3,122,200,20
+    """)
+  (state, frame) = play("mt", survey, (120, 60))
+  chart = Chart.new(state, frame)
+  for place in [(0.0, 128.0), (0.0, 122.0), (3.0, 122.0)] {
+    expect chart.cell_at(place).char == '○'
+  }
+
+  // It's dashed, so some cells on the way are empty.
+  for way in [
+    List.filled_by(9, i => (0.0, 126.0 + F64(i) * 0.05)),
+    List.filled_by(9, i => (1.0 + F64(i) * 0.05, 122.0)),
+  ] {
+    expect way.any(place => chart.cell_at(place).char is '⠁'..='⣿')
+  }
+}

@@ -25,6 +25,16 @@ test "south of the equator, it circles clockwise" {
   expect wind.toward is some(toward) and toward.along(Heading.of_degrees(110.0)).is_near(1.0, 1e-9)
 }
 
+test "a storm that crosses the equator keeps the spin that it started with" {
+  for (first, degrees) in [(0.1, 250.0), (-0.1, 110.0)] {
+    storm =
+      storm_of("2026-02-01 00:00,{first},125,200,20\n2026-02-01 06:00,{-first * 50.0},125,200,20")
+    wind = storm.wind(Site.new(geo.point(0.2 - first * 50.0, 125.0)), storm.track.end())
+    expect wind.toward is some(toward)
+      and toward.along(Heading.of_degrees(degrees)).is_near(1.0, 1e-9)
+  }
+}
+
 test "only the part of the wind that's across a span counts" {
   wind = wind_at_three(0.2, 125.0)  // It blows toward 250°.
   for (axis, kmh) in [(250.0, 0.0), (70.0, 0.0), (160.0, 200.0), (340.0, 200.0), (100.0, 100.0)] {

@@ -2,6 +2,7 @@ import ./helpers { short_line, survey_of }
 import ./screens {
   down, end, frame_after, home, left, page_down, page_up, play, right, up, words_on,
 }
+import ./geo
 
 fn screen_after(keys: Str) -> Text { words_on(frame_after(keys, survey_of(short_line))) }
 
@@ -16,6 +17,24 @@ test "the total counts each customer once, and follows the threshold" {
   expect screen_after("").contains("2 of 3 spans suspect (load ≥ 100%) · 4,320 of 4,321 customers")
   expect screen_after("]]").contains("1 of 3 spans suspect (load ≥ 110%) · 4,000 of 4,321")
   expect screen_after("[".repeat(30)).contains("3 of 3 spans suspect (load ≥ 10%) · 4,320 of 4,321")
+}
+
+test "the threshold goes up to 300%, and the total follows it all the way" {
+  expect screen_after("]".repeat(19)).contains("1 of 3 spans suspect (load ≥ 195%) · 4,000 of")
+  expect screen_after("]".repeat(20)).contains("0 of 3 spans suspect (load ≥ 200%) · 0 of")
+  expect screen_after("]".repeat(50)).contains("(load ≥ 300%)")
+}
+
+test "totals hold the most customers that poles can have" {
+  screen = words_on(
+    frame_after("", survey_of("S,,0.6,125,,4294967295\nA,S,0.601,125,1,4294967295"), (120, 24))
+  )
+  expect screen.contains("4,294,967,295 of 8,589,934,590 customers")
+}
+
+test "only a suspect span's load is red" {
+  cells = screens.cells_of(frame_after("", survey_of(short_line))).flat_map(row => copy row)
+  expect screens.text_of(cells.filter(cell => cell.style.color == :red)) == "196%!108%!"
 }
 
 test "Down selects the next span" {
@@ -83,9 +102,13 @@ test "Enter zooms to the span, and says what the wind did and who's beyond it" {
   }
 }
 
+test "Enter says what the wind did even if the ranking was hidden" {
+  expect screen_after("m\r") == screen_after("\r")
+}
+
 test "a close-up moves on with the selection, and Esc brings the map back as it was" {
   expect screen_after("\r{down}{down}{down}").contains("Not suspect: est. 83% of its rating")
-  expect screen_after("-d\r{down}+w\x1b") == screen_after("-d{down}")
+  expect screen_after("-d\r{down}+w{each("\x1b", "\x7f")}") == screen_after("-d{down}")
 }
 
 test "the history starts at the peak, and Left and Right step through the storm" {
@@ -113,6 +136,11 @@ test "n selects the span that's nearest the middle of the map" {
   }
 }
 
+test "n doesn't select a span that only points at the middle of the map" {
+  survey = survey_of("S,,0,125,,0\nA,S,0,125.001,1,1\nB,A,0.02,125.001,1,1\nC,B,0.02,125.002,1,1")
+  expect survey.name(survey.ranked[survey.nearest(geo.point(0.0001, 125.01))]) == "A–B"
+}
+
 test "the map follows the selection only when it's out of sight" {
   expect screen_after("d{down}").contains("0.600°N 125.002°E")
   expect screen_after("{"d".repeat(20)}{down}").contains("0.600°N 125.000°E")
@@ -126,6 +154,7 @@ test "? opens the help, and Esc closes it" {
 test "without color, the map has contours and numbers" {
   screen = play("mt", survey_of(short_line), has_color: false).1.text()
   expect screen.contains("··120··") and not screen.contains("▀")
+  expect screen.contains("Est. peak wind in km/h, with a contour every 25")
 
   // All along the track the wind is 200 km/h, and the dashes mustn't turn that into 2 or 20.
   row = screen.lines().first_where(line => line.contains("○")) else panic("there's no track")
@@ -194,6 +223,22 @@ fn is_labeled(frame: tui.Frame) -> Bool {
 test "a screen that's too narrow for the label shows no wind" {
   frame = frame_after(each("", "m", "\r", "?"), survey_of(short_line), (each(1..=12), 24))
   expect is_labeled(frame)
+}
+
+// These last a millisecond, last 10,000 years, stand still over a span, and are as large and as
+// strong as a track may be.
+const odd_tracks = [
+  "2026-11-03 00:00:00,0,128,200,20\n2026-11-03 00:00:00.001,0,122,200,20",
+  "0000-01-01T23:00+23:00,0,128,200,20\n9999-12-31T23:59Z,0,122,200,20",
+  "2026-11-03 00:00,0.6,125,200,0.1\n2026-11-03 06:00,0.6,125,200,0.1",
+  "2026-11-03 00:00,90,0,1000,10000\n2026-11-03 06:00,-89,0,1000,10000",
+]
+
+test "a history can be stepped to each end under any track" {
+  survey = survey_of(short_line, odd_tracks[each(0..odd_tracks.size)], "0,200\n1,200\n9,10")
+  keys = "\r{each("", left.repeat(30), right.repeat(30))}t"
+  screen = frame_after(keys, survey, (60, 24)).text()
+  expect screen.starts_with(" ESTIMATE") and screen.contains("▲")
 }
 
 test "the map can be zoomed and moved as far as it goes" {
