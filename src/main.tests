@@ -26,6 +26,27 @@ test "q quits, and the terminal is put back" {
   expect Stdout.out.contains("ESTIMATE")
 }
 
+test "End reaches the sample's last span from a close-up" {
+  run_as_written()
+  Stdin.after(1s, "\r")
+  Stdin.after(2s, "\x1b[F")
+  Stdin.after(3s, "q")
+  expect main() == 0 and Stdout.out.contains("#175 ")
+}
+
+test "the map has contours only if the terminal has fewer than 256 colors" {
+  run_as_written()
+  (name, has_contours) = each(("xterm-256color", false), ("xterm", true))
+  Env.vars["TERM"] = name
+  Stdin.after(1s, "q")
+  expect main() == 0 and Stdout.out.contains("contour") == has_contours
+}
+
+test "a bad command line exits with 2" {
+  Env.arguments = ["track.csv"]
+  expect main() == 2
+}
+
 test "Ctrl-C isn't a success" {
   run_as_written()
   Stdin.after(1s, "\x03")
