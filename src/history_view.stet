@@ -83,6 +83,10 @@ fn draw_arrows(edit frame: Frame, bars: [Bar], cursor: Moment) {
 fn draw_times(edit frame: Frame, track: Track, period: Period) {
   row = frame.rows - 1
   last = "{track.time_text(period.end)} {track.clock_name()}"
-  frame.put(scale_columns, row, track.time_text(period.start), muted)
+  first = track.time_text(period.start)
+  if scale_columns + first.size + last.size < frame.columns {
+    frame.put(scale_columns, row, first, muted)
+  }
+
   frame.put(frame.columns - last.size, row, last, muted)
 }

@@ -98,3 +98,11 @@ test "the chart covers the times that are written under it" {
   // The legs that were added bring no wind.
   expect charts[0] == charts[1]
 }
+
+test "on a narrow screen, one time isn't written over the other" {
+  survey = helpers.survey_of(helpers.short_line)
+  for (columns, times) in [(34, "3 Nov 00:00 3 Nov 06:00 UTC"), (33, "3 Nov 06:00 UTC")] {
+    panel = panel_of(play("\r", survey, (columns, 24)).1, "Estimated history")
+    expect text_of(panel[panel.size - 2]).trim() == times
+  }
+}
