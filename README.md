@@ -56,22 +56,36 @@ leaves `fed_from` and `rating_kmh` empty.
 NOTES.md has the assumptions behind the estimate.
 
 ## What's proved
-For any lines of poles, and whatever crosswinds were estimated:
+For any storm and any lines of poles, whenever the program gets as far as an answer:
+- If a file of poles is accepted, there are as many poles as rows, and each row has a pole with its
+  name, customers, feeder and rating. Splitting the file into rows, reading each pole's place, and
+  which files are accepted are only tested.
 - The ranking has every span once, in order of its crosswind against its own rating, and every
-  suspect span comes before any other.
+  suspect span comes before any other. Of spans that tie, the one with more customers is first.
+- A span is ranked by the crosswind that was estimated between its own two poles, at the worst of
+  its pieces. The place, time and direction that are kept for it are that wind's. Cutting a span
+  into pieces, and estimating and rounding a piece's crosswind, are only tested.
 - A span is suspect exactly when its crosswind reaches the chosen percentage of its rating.
 - The customers beyond a span are exactly those whose power comes through it.
 - The total at risk has each customer who's beyond a suspect span once, and nobody else.
+- The suspect spans "nearer the source" are exactly the others that a span's power comes through.
+
+The proofs stop at these numbers, before they're drawn. Nor is it proved that the program never
+panics: its indexes, sums and assumptions are proved safe or else checked as it runs.
 
 ## What's only tested
 - **The winds.** On generated storms, peaks and crosswinds are compared with a separate model that
   tries every half minute. Examples cover small, fast and stationary storms, both hemispheres and the
-  date line.
-- Reading the files, and refusing their mistakes.
-- All that's drawn, including the numbers and the label that calls them estimates, which is tried
-  with generated keys and screen sizes.
-- Size: test/run.stet runs 200,000 poles under 240 reports. On four cores that starts in about 3
-  seconds, takes 200 MB, and answers a key within about 0.2 seconds.
+  date line. Nothing has been compared with a real storm's measurements.
+- **From the files to the screen.** On generated storms and lines of up to seven spans, each row of
+  the ranking and the total are compared with that model, and so is the close-up of a single span.
+- **The map and the history** are read off the screen and compared with a model, on a few chosen
+  storms: each color against the legend, the arrows, and each bar's height and color.
+- The label that calls the winds estimates, with generated keys and screen sizes.
+- The keys, reading the files, and refusing their mistakes, by examples.
+- Size: test/run.stet runs 200,000 poles under 240 reports. Measured by hand on four shared cores,
+  that starts in 3 to 9 seconds and takes 200 MB. A change of threshold takes 0.1 seconds, and
+  zooming to a span about 0.5.
 
 ## The code
 | In src/ | What it has |
@@ -82,3 +96,4 @@ For any lines of poles, and whatever crosswinds were estimated:
 | survey, history, swath | The estimates for every span, for one span over time, and for the map |
 | app, viewport | The state of the interface |
 | view, map_view, span_view, history_view, help, dots | The screen and its keys |
+| model.tests, screens.tests, helpers.tests | The tests' model, their way to read a screen, and their storms |
