@@ -106,3 +106,12 @@ test "on a narrow screen, one time isn't written over the other" {
     expect text_of(panel[panel.size - 2]).trim() == times
   }
 }
+
+test "a time that has no room isn't cut down to another day's" {
+  reports = "2026-11-13 00:00,0,128,200,22.239\n2026-11-13 06:00,0,122,200,22.239"
+  survey = helpers.survey_of(helpers.short_line, reports)
+  for (columns, times) in [(18, "13 Nov 06:00 UTC"), (17, "")] {
+    panel = panel_of(play("\r", survey, (columns, 24)).1, "Estimated")
+    expect text_of(panel[panel.size - 2]).trim() == times
+  }
+}

@@ -224,3 +224,15 @@ test "the track is drawn through each report, and along every leg" {
     expect way.any(place => chart.cell_at(place).char is '⠁'..='⣿')
   }
 }
+
+test "a pole's name isn't cut down to another pole's" {
+  survey =
+    survey_of("104,,0.6,125,,0\n104228,104,0.6,125.0007,500,1\n104229,104228,0.6,125.0014,50,1")
+  map = panel_of(play("\r", survey).1, "Est. peak").map(row => text_of(row)).join("\n")
+  expect map.contains("104228") and map.contains("104229")
+}
+
+test "a scale that has no room isn't cut down to a shorter length" {
+  rows = panel_of(play("t", survey_of(short_line), (61, 24)).1, "Est").map(row => text_of(row))
+  expect rows.all(row => not row.contains("└") or row.contains(" km"))
+}
