@@ -115,3 +115,12 @@ test "a time that has no room isn't cut down to another day's" {
     expect text_of(panel[panel.size - 2]).trim() == times
   }
 }
+
+test "at any width, the times under the chart are whole" {
+  reports = "2026-11-13T08:00+08:00,0,128,200,22.239\n2026-11-13T14:00+08:00,0,122,200,22.239"
+  frame = play("\r", helpers.survey_of(helpers.short_line, reports), (each(10..=45), 30)).1
+  rows = screens.cells_of(frame)
+  bottom = rows.find_last_where(row => row[0].char == '╰') else panic("there's no chart")
+  times = text_of(rows[bottom - 2]).replace("│", "").words().list().join(" ")
+  expect ["", "13 Nov 14:00 UTC+08:00", "13 Nov 08:00 13 Nov 14:00 UTC+08:00"].has(times)
+}

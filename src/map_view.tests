@@ -236,3 +236,58 @@ test "a scale that has no room isn't cut down to a shorter length" {
   rows = panel_of(play("t", survey_of(short_line), (61, 24)).1, "Est").map(row => text_of(row))
   expect rows.all(row => not row.contains("└") or row.contains(" km"))
 }
+
+// Returns the column and the text of each run of capitals in a row.
+fn names_in(cells: [Cell]) -> List<(Int, Text)> {
+  var names = List<(Int, Text)>(), column = 0
+  for run in cells.chunks_by(cell => cell.char is 'A'..='Z') {
+    if run[0].char is 'A'..='Z' { names.push((column, text_of(run))) }
+    column += run.size
+  }
+
+  names
+}
+
+type Moves = List<u8> where it.size <= 5
+
+test "whatever the map has room for, each name is whole and at its own pole, and so is the scale" (
+  branches: model.Branches,
+  lengths: [u8; 9],
+  moves: Moves,
+  size: (u8, u8),
+  is_closeup: Bool,
+  has_color: Bool,
+) {
+  weather = model.passing_storm(false)
+  lines = model.Lines.new(weather.home(), branches)
+
+  // Each name is a letter of its own, repeated, so a part of it can't pass for a whole one.
+  names = List.filled_by(lines.poles.size, i => "ABCDEFGHI"[i..i + 1].repeat(lengths[i] % 14 + 1))
+  survey = survey_of(lines.rows_named(names), weather.track_rows(), weather.table_rows())
+  keys = moves.map(key => ["+", "-", "w", "a", "s", "d", "m", down][key % 8]).join("")
+  (state, frame) = play(
+    if is_closeup { "\r{keys}" } else { keys },
+    survey,
+    (Int(size.0) % 50 + 56, Int(size.1) % 12 + 22),
+    has_color,
+  )
+
+  chart = Chart.new(state, frame)
+  for row, cells in chart.cells {
+    for (column, name) in names_in(cells) {
+      pole = names.find(name) else panic("{name} is no pole's name")
+      (north, east) = lines.poles[pole].place
+      spot = chart.projection.spot(geo.point(north, east)) else panic("it's off the map")
+      (pole_column, pole_row) = spot.cell()
+      expect pole_row == row and [column - 1, column + name.size].has(pole_column)
+      expect cells[pole_column].char is '●' | '■'
+    }
+
+    if text_of(cells).cut_text("└") is (_, some(scale)) {
+      (bar, some(length)) = scale.cut_text("┘ ") else panic("the scale has no length")
+      (number, some(unit)) = length.cut(' ') else panic("the scale has no unit")
+      expect bar.char_list().all(char => char == '─') and number.to_int() is not none
+      expect unit.starts_with("km") or unit.starts_with("m")
+    }
+  }
+}

@@ -111,7 +111,7 @@ pub type Branches = List<Branch> where 1 <= it.size <= 7
 
 pub data Pole { place: Place, feeder: Size?, rating: Int, customers: Int, key: u8 = 0 }
 
-// Pole i is named Pi, and span i is the one that feeds it.
+// Pole i is named Pi unless a test names it, and span i is the one that feeds it.
 pub data Lines { poles: List<Pole> }
 
 // The branches grow from two sources near `home`.
@@ -136,16 +136,19 @@ pub fn Lines.new(home: Place, branches: Branches) -> Lines {
   Lines { poles }
 }
 
-pub fn Lines.rows(self) -> Text {
+pub fn Lines.rows(self) -> Text { @rows_named(List.filled_by(@poles.size, i => "P{i}")) }
+
+pub fn Lines.rows_named(self, names: [Text]) -> Text {
   var rows = List<(u8, Text)>()
   for i, pole in @poles {
     (feeder, rating) = if pole.feeder is some(from) {
-      ("P{from}", "{pole.rating}")
+      ("{names[from]}", "{pole.rating}")
     } else {
       ("", "")
     }
 
-    rows.push((pole.key, "P{i},{feeder},{pole.place.0},{pole.place.1},{rating},{pole.customers}"))
+    (north, east) = pole.place
+    rows.push((pole.key, "{names[i]},{feeder},{north},{east},{rating},{pole.customers}"))
   }
 
   rows.sorted_by(row => row.0).map(row => row.1).join("\n")
