@@ -51,7 +51,9 @@
 - So is a number outside its range: wind from 0 to 1,000 km/h, radius from 0.1 to 10,000 km, radii
   from 0 to 100,000, percent from 0 to 200, rating from 1 to 2,000 km/h, and longitude from -180 to
   360. Customers are a whole number below 2^32, and can't be left empty.
-- A history that's too narrow for both of its times shows only the last.
+- A pole's name goes to its right on the map, or else above or below it, and the selected span's go
+  first. A name, the scale or a history's time is left out if there's no room for the whole of it. A
+  history with room for one time shows the last.
 - A terminal under 10 columns wide has no room to call a wind an estimate, so it shows none.
 - With fewer than 256 colors, the map has contours and numbers in place of colors.
 - It exits with 1 for a bad file or no terminal, 2 for a bad command line, and 130 at Ctrl-C.

@@ -88,5 +88,5 @@ fn draw_times(edit frame: Frame, track: Track, period: Period) {
     frame.put(scale_columns, row, first, muted)
   }
 
-  frame.put(frame.columns - last.size, row, last, muted)
+  if last.size <= frame.columns { frame.put(frame.columns - last.size, row, last, muted) }
 }

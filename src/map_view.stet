@@ -4,6 +4,7 @@ import extra/tui { Color, Frame, Run, Style }
 import ./app { App }
 import ./dots { Dots, Ink }
 import ./geo { Point, Site }
+import ./network { Pole }
 import ./ranking { Load }
 import ./storm { Storm }
 import ./survey { Survey }
@@ -59,6 +60,7 @@ fn draw(state: App, survey: Survey, swath: Frozen<Swath>) -> Frame {
   canvas.write_at(state.viewport.center(), "+", Style { color: bright, bold: true })
   canvas.mark_spans(state, survey)
   canvas.draw_scale()
+  canvas.name_poles(state, survey)
   if not state.has_color { canvas.write_winds() }
   canvas.frame
 }
@@ -77,13 +79,16 @@ pub fn legend(state: App) {
   ui.styled_text(runs, wraps: false)
 }
 
+// What a cell has over the color of the wind. A name may cover only a backdrop, which is a line or
+// one of a close-up's field of arrows.
+type Layer = backdrop | pole | mark
+
 // A frame on which everything is drawn over the color of the wind.
 type Canvas {
   frame: Frame,
   swath: Frozen<Swath>,
   has_color: Bool,
-  // Without color, the cells that have a line or a mark in them.
-  written: Set<(Int, Int)> = Set(),
+  written: Map<(Int, Int), Layer> = Map(),
 }
 
 fn Canvas.paint_swath(edit self) {
@@ -126,7 +131,8 @@ fn Canvas.draw_wind_field(edit self, typhoon: Storm, time: Moment) {
   for row in 1..@frame.rows by 3 {
     for column in 2..@frame.columns by 6 {
       place = @swath.projection.place(Spot { column: F64(column) + 0.5, row: F64(row) + 0.5 })
-      @write(column, row, typhoon.wind(Site.new(place), time).arrow(), ink_style(:track))
+      arrow = typhoon.wind(Site.new(place), time).arrow()
+      @write(column, row, arrow, ink_style(:track), :backdrop)
     }
   }
 }
@@ -158,7 +164,7 @@ fn Canvas.draw_lines(edit self, state: App, survey: Survey) {
   for row in 0..@frame.rows {
     for column in 0..@frame.columns {
       if dots.glyph(column, row) is some((char, ink)) {
-        @write(column, row, "{char}", ink_style(ink))
+        @write(column, row, "{char}", ink_style(ink), :backdrop)
       }
     }
   }
@@ -180,7 +186,7 @@ fn Canvas.mark_spans(edit self, state: App, survey: Survey) {
   }
 
   for pole in survey.grid.poles {
-    if pole.feed is none { @write_at(pole.place, "■", ink_style(:sound)) }
+    if pole.feed is none { @write_at(pole.place, "■", ink_style(:sound), :pole) }
   }
 
   // This shows where the selected span is, however small it's drawn.
@@ -196,8 +202,48 @@ fn Canvas.is_long_enough(self, survey: Survey, load: Load) -> Bool {
 
 fn Canvas.mark_ends(edit self, survey: Survey, load: Load, style: Style) {
   (near, far) = survey.ends(load)
-  @write_at(near.place, "●{near.name}", style)
-  @write_at(far.place, "●{far.name}", style)
+  @write_at(near.place, "●", style, :pole)
+  @write_at(far.place, "●", style, :pole)
+}
+
+// Names go in after the marks, and the selected span's get the first choice of room.
+fn Canvas.name_poles(edit self, state: App, survey: Survey) {
+  var named = Set<Text>()
+  @name_ends(survey, state.selected_load(survey), ink_style(:selected), edit named)
+  for load in survey.ranked { @name_ends(survey, load, ink_style(:sound), edit named) }
+}
+
+fn Canvas.name_ends(edit self, survey: Survey, load: Load, style: Style, edit named: Set<Text>) {
+  if not @is_long_enough(survey, load) { return }
+  (near, far) = survey.ends(load)
+  @name_pole(near, style, edit named)
+  @name_pole(far, style, edit named)
+}
+
+// A name goes to the right of its pole, or else just above or below it. If there's no room there,
+// it's left out, since a part of it could be another pole's name.
+fn Canvas.name_pole(edit self, pole: Pole, style: Style, edit named: Set<Text>) {
+  spot = @swath.projection.spot(pole.place) else return
+  (column, row) = spot.cell()
+  if @written.get((column, row)) != :pole or not named.add(pole.name) { return }
+
+  // It needs a gap around it, so that it can't run into another name or seem to be another pole's.
+  last = column + tui.display_width(pole.name)
+  if last >= @frame.columns { return }
+  if @are_free(column + 1, last + 1, row) { return @write(column + 1, row, pole.name, style) }
+  for (next, corner) in [(row - 1, "╭"), (row + 1, "╰")] {
+    if 0 <= next < @frame.rows and @are_free(column - 1, last + 1, next) {
+      return @write(column, next, "{corner}{pole.name}", style)
+    }
+  }
+}
+
+fn Canvas.are_free(self, first: Int, last: Int, row: Int) -> Bool {
+  for column in first..=last {
+    if @written.get((column, row)) is some(:pole | :mark) { return false }
+  }
+
+  true
 }
 
 // The arrow is for the span's strongest crosswind, or in a close-up, for the moment that's shown.
@@ -212,29 +258,31 @@ fn Canvas.mark_wind(edit self, state: App, survey: Survey, load: Load, style: St
   @write_at(survey.middle(load), wind.arrow(), style)
 }
 
-// Draws a bar of a round length in the bottom left corner.
+// Draws a bar of a round length in the bottom left corner, if the whole of it fits.
 fn Canvas.draw_scale(edit self) {
   km_per_column = @swath.projection.km_per_column
   most_km = km_per_column * 12.0
   power = 10.0.pow(most_km.log10().floor())
   km = power * if most_km >= power * 5.0 { 5.0 } else if most_km >= power * 2.0 { 2.0 } else { 1.0 }
   cells = (km / km_per_column).round().to_int_clamped(2, 12)
-  length = geo.describe_length(km)
-  @write(1, @frame.rows - 1, "└{"─".repeat(cells - 2)}┘ {length}", Style { color: bright })
+  scale = "└{"─".repeat(cells - 2)}┘ {geo.describe_length(km)}"
+  if tui.display_width(scale) < @frame.columns {
+    @write(1, @frame.rows - 1, scale, Style { color: bright })
+  }
 }
 
-fn Canvas.write_at(edit self, place: Point, text: Str, style: Style) {
+fn Canvas.write_at(edit self, place: Point, text: Str, style: Style, layer: Layer = :mark) {
   if @swath.projection.spot(place) is some(spot) {
     (column, row) = spot.cell()
-    @write(column, row, text, style)
+    @write(column, row, text, style, layer)
   }
 }
 
 // The text's background is the color of the wind where it starts.
-fn Canvas.write(edit self, column: Int, row: Int, text: Str, style: Style) {
+fn Canvas.write(edit self, column: Int, row: Int, text: Str, style: Style, layer: Layer = :mark) {
   if not (0 <= column < @frame.columns and 0 <= row < @frame.rows) { return }
+  for offset in 0..tui.display_width(text) { @written[(column + offset, row)] = layer }
   if not @has_color {
-    for offset in 0..tui.display_width(text) { @written.add((column + offset, row)) }
     return @frame.put(column, row, text, Style { ..style, color: :usual })
   }
 

@@ -279,8 +279,15 @@ test "whatever the map has room for, each name is whole and at its own pole, and
       (north, east) = lines.poles[pole].place
       spot = chart.projection.spot(geo.point(north, east)) else panic("it's off the map")
       (pole_column, pole_row) = spot.cell()
-      expect pole_row == row and [column - 1, column + name.size].has(pole_column)
-      expect cells[pole_column].char is '●' | '■'
+      expect chart.cells[pole_row][pole_column].char is '●' | '■'
+
+      // A name follows its pole, or a corner that points at it.
+      expect pole_column == column - 1
+      expect pole_row == match cells[pole_column].char {
+        '╭' => row + 1
+        '╰' => row - 1
+        else => row
+      }
     }
 
     if text_of(cells).cut_text("└") is (_, some(scale)) {
