@@ -57,3 +57,22 @@ test "a close-up follows the threshold" {
   expect frame_after("\r]]", survey).text().contains("0 suspect spans nearer the source")
   expect frame_after("\r{screens.down}]]", survey).text().contains("Not suspect: est. 108%")
 }
+
+test "a close-up gives both poles' names in full, even if they're long" {
+  survey = survey_of("""
+    FICELCO-VIRAC-F2-00028,,0.6,125,,0
+    FICELCO-VIRAC-F2-00029,FICELCO-VIRAC-F2-00028,0.6,125.0007,50,1
+    """)
+  screen = frame_after("\r", survey).text()
+  expect screen.contains("FICELCO-VIRAC-F2-00028") and screen.contains("FICELCO-VIRAC-F2-00029")
+}
+
+test "a close-up says where the span is, even if the total takes two rows" {
+  survey = survey_of("S,,0.599,125,,0\nA,S,0.601,125,50,1250000")
+  expect frame_after("\r", survey).text().contains("Worst at 0.600°N 125.000°E")
+}
+
+test "a close-up on a short screen still says how many customers are beyond the span" {
+  screen = frame_after("\r", survey_of(helpers.short_line), (80, 17)).text()
+  expect screen.contains("4,000 customers beyond it")
+}
