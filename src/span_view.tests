@@ -76,3 +76,33 @@ test "a close-up on a short screen still says how many customers are beyond the 
   screen = frame_after("\r", survey_of(helpers.short_line), (80, 17)).text()
   expect screen.contains("4,000 customers beyond it")
 }
+
+test "from 80×24 up, a close-up has both names, every fact and the history" (
+  branch: Branch,
+  lengths: [u8; 3],
+  customers: u32,
+  extra: (u8, u8),
+) {
+  weather = model.passing_storm(false)
+  var lines = Lines.new(weather.home(), [branch])
+  lines.poles[2].customers = customers
+  names = List.filled_by(3, i => "P{"x".repeat(lengths[i] % 36)}{i}")
+  survey = survey_of(lines.rows_named(names), weather.track_rows(), weather.table_rows())
+  size = each((80, 24), (80 + Int(extra.0) % 60, 24 + Int(extra.1) % 16))
+  screen = frame_after("\r", survey, size).text()
+  for part in [
+    names[branch.feeder % 2],
+    names[2],
+    "% of its rating",
+    "km/h, rated {lines.poles[2].rating}",
+    "pushing it ",
+    "in a wind of ",
+    "{Int(customers).with_noun("customer", "customers")} beyond it",
+    "0 suspect spans nearer the source",
+    "Runs ",
+    "Worst at {geo.describe(survey.crossing(survey.ranked[0]).site.point)}",
+    "▲",
+  ] {
+    expect screen.contains(part)
+  }
+}
