@@ -42,6 +42,8 @@
 - Customers at a source are beyond no span, but count among all customers.
 - A history leaves out the legs of the track at each end that brought the span no wind. Each bar is
   the peak of the time that it covers, and is red if that reached the rating.
+- The ranking cuts a long name short, with an ellipsis. A close-up gives both poles' names in full,
+  and its history shrinks to make room for its facts.
 - A close-up leaves out the ranking if there's no room for it. The keys that select a span still
   work while it's hidden, and a page is then ten spans.
 - Times are shown with the first report's offset from UTC. Either every time has an offset, or none.

@@ -13,15 +13,18 @@ import ./track { Period, Track }
 const scale_columns = 5
 const rows_below = 2
 
+// This is one row of bars, the rows below them, the line about the time that's shown and a border.
+pub const least_rows = 6
+
 const eighths = [" ", "▁", "▂", "▃", "▄", "▅", "▆", "▇", "█"]
 const muted = Style { dim: true }
 const cursor_style = Style { color: :cyan, bold: true }
 
-pub fn show(state: App, closeup: Closeup, survey: Survey) {
+pub fn show(state: App, closeup: Closeup, survey: Survey, rows: Size) {
   load = state.selected_load(survey)
   crossing = survey.crossing(load)
   title = "Estimated history, km/h:  █ crosswind  ░ whole wind  ┄ rating"
-  ui.panel(title, height: :percent(42), () => {
+  ui.panel(title, height: :fixed(rows), () => {
     ui.canvas((edit frame) => {
       if frame.columns <= scale_columns or frame.rows <= rows_below { return }
       bars = history.bars(survey.storm, crossing, closeup.period, frame.columns - scale_columns)

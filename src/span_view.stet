@@ -1,38 +1,71 @@
 // What's known about the span that the user has zoomed to.
 import extra/term_ui as ui
-import extra/tui { Style }
+import extra/tui { Run, Style }
 import ./app { App }
 import ./geo { Heading }
+import ./ranking { Load, Threshold }
 import ./storm { Wind }
 import ./survey { Survey }
 
-pub fn facts(state: App, survey: Survey) {
+// The panel's text, which is worked out first so that the screen can make room for it.
+pub type Facts { title: Text, lines: List<Run> }
+
+// `columns` is the panel's width, with its border.
+pub fn Facts.new(state: App, survey: Survey, columns: Size) -> Facts {
   load = state.selected_load(survey)
+  title = "#{state.selected + 1} {survey.name(load)}"
+  if tui.display_width("╭ {title} ╮") <= columns {
+    return Facts { title, lines: lines_about(load, state.threshold, survey) }
+  }
+
+  (near, far) = survey.ends(load)
+  names = ["From {near.name}", "to {far.name}"].flat_map(text => wrapped(text, max(columns - 2, 1)))
+  Facts {
+    title: "#{state.selected + 1}",
+    lines: names + lines_about(load, state.threshold, survey),
+  }
+}
+
+fn wrapped(text: Str, columns: Size) -> List<Run> {
+  tui.wrap([Run { text }], columns)
+    .map(row => Run { text: row.map(run => run.text).join("").trim() })
+}
+
+fn lines_about(load: Load, threshold: Threshold, survey: Survey) -> List<Run> {
   (crossing, (near, far)) = (survey.crossing(load), survey.ends(load))
-  is_suspect = load.is_suspect(state.threshold)
-  ui.panel("#{state.selected + 1} {survey.name(load)}", () => {
-    ui.label(
-      "{if is_suspect { "Suspect" } else { "Not suspect" }}: est. {load.percent()}% of its rating",
+  is_suspect = load.is_suspect(threshold)
+  verdict = if is_suspect { "Suspect" } else { "Not suspect" }
+  var lines: List<Run> = [
+    Run {
+      text: "{verdict}: est. {load.percent()}% of its rating",
       style: Style { bold: true, color: if is_suspect { :red } else { :usual } },
-    )
-    ui.label("Est. crosswind {load.crosswind_kmh} km/h, rated {load.rating_kmh}")
-    if load.crosswind_kmh > 0 {
-      ui.label(
-        "at {survey.storm.track.time_text(crossing.wind.time)}, {push(crossing.wind, crossing.axis)}"
-      )
-      ui.label("in a wind of {describe(crossing.wind)}")
-    }
+    },
+    Run { text: "Est. crosswind {load.crosswind_kmh} km/h, rated {load.rating_kmh}" },
+  ]
 
-    ui.label("{load.customers_beyond.with_noun("customer", "customers")} beyond it", style: Style {
-      bold: true,
-    })
+  if load.crosswind_kmh > 0 {
+    time = survey.storm.track.time_text(crossing.wind.time)
+    lines.push(Run { text: "at {time}, {push(crossing.wind, crossing.axis)}" })
+    lines.push(Run { text: "in a wind of {describe(crossing.wind)}" })
+  }
 
-    upstream = survey.suspects_upstream(load, state.threshold)
-    ui.label("{upstream.with_noun("suspect span", "suspect spans")} nearer the source")
+  customers = load.customers_beyond.with_noun("customer", "customers")
+  upstream = survey.suspects_upstream(load, threshold).with_noun("suspect span", "suspect spans")
+  length = geo.describe_length(geo.distance_km(near.place, far.place))
+  lines + [
+    Run { text: "{customers} beyond it", style: Style { bold: true } },
+    Run { text: "{upstream} nearer the source" },
+    Run { text: "Runs {crossing.axis.compass().label} for {length}" },
+    Run { text: "Worst at {geo.describe(crossing.site.point)}" },
+  ]
+}
 
-    length = geo.describe_length(geo.distance_km(near.place, far.place))
-    ui.label("Runs {crossing.axis.compass().label} for {length}")
-    ui.label("Worst at {geo.describe(crossing.site.point)}")
+// The panel's height, with its border.
+pub fn Facts.rows(self) -> Int { @lines.size + 2 }
+
+pub fn Facts.show(self) {
+  ui.panel(@title, () => {
+    for line in @lines { ui.label(line.text, style: line.style) }
   })
 }
 

@@ -6,13 +6,14 @@ import ./help
 import ./history_view
 import ./map_view
 import ./ranking
-import ./span_view
+import ./span_view { Facts }
 import ./survey { Survey }
 
 const estimate_label = " ESTIMATE "
 const zoom_step = 1.5
 const least_side_columns = 44
-const rows_for_both_panels = 15
+const least_ranking_rows = 5
+const history_percent = 42
 
 // How many spans Page Up and Page Down move by, while the ranking isn't on the screen.
 const hidden_page = 10
@@ -28,16 +29,25 @@ const ranking_columns = [
 // This runs again after every key, so it changes the state only inside a handler.
 pub fn show(edit state: App, survey: Survey) {
   // No wind is shown without the label that calls it an estimate.
-  ui.with_size((columns, _) => {
-    if columns < estimate_label.size { ui.text("Too narrow") } else { page(edit state, survey) }
+  ui.with_size((columns, rows) => {
+    if columns < estimate_label.size {
+      ui.text("Too narrow")
+    } else {
+      page(edit state, survey, rows)
+    }
   })
 
   if ui.is_pressed(:char('q')) { ui.quit() }
 }
 
-fn page(edit state: App, survey: Survey) {
+fn page(edit state: App, survey: Survey, screen_rows: Size) {
   header(state, survey)
-  if state.is_help_open { help_page(edit state) } else { main_page(edit state, survey) }
+  if state.is_help_open {
+    help_page(edit state)
+  } else {
+    main_page(edit state, survey, screen_rows)
+  }
+
   if ui.is_pressed(:char('?')) { state.is_help_open = not state.is_help_open }
   ui.label(key_hints(state), style: Style { dim: true })
 }
@@ -57,15 +67,28 @@ fn help_page(edit state: App) {
   if ui.is_pressed(:escape) { state.is_help_open = false }
 }
 
-fn main_page(edit state: App, survey: Survey) {
-  ui.with_size((columns, _) => ui.row(height: :fill, () => {
-    map_view.show(edit state, survey)
-    if not state.is_map_alone {
-      side_panels(edit state, survey, max(least_side_columns, columns * 2 / 5))
-    }
-  }))
+fn main_page(edit state: App, survey: Survey, screen_rows: Size) {
+  ui.with_size((columns, rows) => {
+    side_columns = max(least_side_columns, columns * 2 / 5)
+    has_facts = state.closeup is not none and not state.is_map_alone
+    facts = if has_facts { some(Facts.new(state, survey, side_columns)) } else { none }
+    ui.row(height: :fill, () => {
+      map_view.show(edit state, survey)
+      if not state.is_map_alone { side_panels(edit state, survey, facts, side_columns) }
+    })
 
-  if state.closeup is some(closeup) { history_view.show(state, closeup, survey) }
+    // The history gives up some of its share of the screen if the facts need it.
+    if state.closeup is some(closeup) {
+      spare_rows = max(rows - (facts?.rows() else 0), history_view.least_rows)
+      history_view.show(
+        state,
+        closeup,
+        survey,
+        min(screen_rows * history_percent / 100, spare_rows),
+      )
+    }
+  })
+
   map_view.legend(state)
   span_keys(edit state, survey)
   map_keys(edit state, survey)
@@ -124,10 +147,14 @@ fn header(state: App, survey: Survey) {
   )
 }
 
-fn side_panels(edit state: App, survey: Survey, columns: Size) {
+fn side_panels(edit state: App, survey: Survey, facts: Facts?, columns: Size) {
   ui.with_size(width: :fixed(columns), (_, rows) => {
-    if state.closeup is not none { span_view.facts(state, survey) }
-    if state.closeup is none or rows >= rows_for_both_panels { ranking_panel(edit state, survey) }
+    if facts is some(shown) {
+      shown.show()
+      if rows - shown.rows() < least_ranking_rows { return }
+    }
+
+    ranking_panel(edit state, survey)
   })
 }
 
