@@ -72,3 +72,7 @@ test "the order of the rows changes nothing" (branches: List<Branch>) {
     expect grid.poles.find_where(pole => pole.name == "P{at}").map(i => totals[i]) == customers
   }
 }
+
+test "a pole that's pasted in again with a no-break space is still named twice" {
+  expect read("S,,1,0,,0\nA,S,1,1,150,40\nA\u{a0},S,1,1,150,40") fails Mistake { line: some(4), .. }
+}
