@@ -76,3 +76,44 @@ test "the order of the rows changes nothing" (branches: List<Branch>) {
 test "a pole that's pasted in again with a no-break space is still named twice" {
   expect read("S,,1,0,,0\nA,S,1,1,150,40\nA\u{a0},S,1,1,150,40") fails Mistake { line: some(4), .. }
 }
+
+// Each of these is drawn in the same way as the others in its list.
+const look_alikes: List<List<Text>> = [
+  ["A"],
+  ["a"],
+  ["1", "1\u{200b}", "\u{feff}1", "\u{200e}1", "1\u{ad}"],
+  ["ñ", "n\u{303}"],
+  ["n"],
+  ["2"],
+  ["²"],
+  ["x y", "x\u{a0}y", "x\u{202f}y"],
+]
+
+// A letter of a name, and the way that it's written each time.
+data Letter { kind: u8, spellings: (u8, u8) }
+
+fn spelled(letter: Letter, way: u8) -> Text {
+  spellings = look_alikes[letter.kind % look_alikes.size]
+  spellings[way % spellings.size]
+}
+
+test "two rows are one pole named twice exactly when their names look the same" (
+  letters: [Letter; 3],
+  other_kind: u8?,
+  padding: (u8, u8),
+) {
+  blanks = ["", " ", "\u{a0}", "\u{3000}", "\u{200b} "]
+  var others = letters
+  if other_kind is some(kind) { others[1].kind = kind }
+  first = letters.map(letter => spelled(letter, letter.spellings.0)).join("")
+  second = blanks[padding.0 % blanks.size]
+    + others.map(letter => spelled(letter, letter.spellings.1)).join("")
+    + blanks[padding.1 % blanks.size]
+
+  rows = "S,,1,0,,0\n{first},S,1,1,150,40\n{second},S,1,1,150,40"
+  if letters[1].kind % look_alikes.size == others[1].kind % look_alikes.size {
+    expect read(rows) fails Mistake { line: some(4), .. }
+  } else {
+    expect read(rows).customers() == 80
+  }
+}
