@@ -53,6 +53,8 @@
 - So is a number outside its range: wind from 0 to 1,000 km/h, radius from 0.1 to 10,000 km, radii
   from 0 to 100,000, percent from 0 to 200, rating from 1 to 2,000 km/h, and longitude from -180 to
   360. Customers are a whole number below 2^32, and can't be left empty.
+- Two names are the same pole's if they differ only in their blanks' kind or number, in invisible
+  marks, or in how an accent is encoded. Case counts, and `fed_from` has to match exactly.
 - A pole's name goes to its right on the map, or else above or below it, and the selected span's go
   first. A name, the scale or a history's time is left out if there's no room for the whole of it. A
   history with room for one time shows the last.

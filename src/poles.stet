@@ -1,4 +1,5 @@
 // Reads the file of poles, whose rows may come in any order.
+import unicode
 import ./geo
 import ./network { Feed, Network, Pole, Rating }
 import ./sheet { Row }
@@ -66,18 +67,20 @@ fn find_feeders(rows: [Row]) -> List<Size?> {
     }
   }
 
-  var row_of_name = Map<Text, Size>()
+  var row_of_name = Map<Text, Size>(), line_of_look = Map<Text, Size>()
   for at, row in rows {
     invariant every name, row_at in row_of_name {
       row_at < at and rows[row_at].text("pole") == name
     }
 
     name = row.text("pole")
-    if name.is_empty() { fail row.mistake("the pole has no name") }
-    if row_of_name.get(name) is some(first) {
-      fail row.mistake("pole {name} is already on line {rows[first].line}")
+    look = look_of(name)
+    if look.is_empty() { fail row.mistake("the pole has no name") }
+    if line_of_look.get(look) is some(line) {
+      fail row.mistake("pole {name} is already on line {line}")
     }
 
+    line_of_look[look] = row.line
     row_of_name[name] = at
   }
 
@@ -86,6 +89,17 @@ fn find_feeders(rows: [Row]) -> List<Size?> {
     if name.is_empty() { return none }
     some(row_of_name.get(name) else fail row.wrong_cell("fed_from", "a pole in this file"))
   })
+}
+
+// Names that differ only in their kind of blanks, in invisible marks or in how an accent is encoded
+// have one look. Nobody could tell such poles apart, so they're one that was written down twice.
+fn look_of(name: Str) -> Text {
+  var visible = ""
+  for char in name.chars {
+    if not unicode.is_default_ignorable(char) { visible.push_char(char) }
+  }
+
+  unicode.nfc(unicode.words(visible).join(" "))
 }
 
 type Progress = unseen | waiting | placed

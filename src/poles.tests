@@ -14,6 +14,7 @@ test "a pole that can't be right is refused with its line" {
   (row, words) = each(
     ("B,A,1,2,150,3", "pole B is already on line 3"),
     (",A,1,2,150,3", "no name"),
+    ("\u{a0},A,1,2,150,3", "no name"),
     ("C,Z,1,2,150,3", "fed_from should be a pole in this file"),
     ("C,C,1,2,150,3", "loop"),
     ("C,D,1,2,150,3\nD,C,1,3,150,3", "loop"),
