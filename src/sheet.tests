@@ -39,3 +39,7 @@ test "a quote that isn't closed doesn't swallow the rows below it" {
 test "a mistake's line counts the line breaks inside cells" {
   expect numbers("a,b,note\n1,2,\"x\ny\"\n1,77,") fails Mistake { line: some(4), .. }
 }
+
+test "two columns that aren't needed may have one name" {
+  expect numbers("a,note,b,Note\n1,x,2,y") == [2.0]
+}
