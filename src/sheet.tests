@@ -43,3 +43,21 @@ test "a mistake's line counts the line breaks inside cells" {
 test "two columns that aren't needed may have one name" {
   expect numbers("a,note,b,Note\n1,x,2,y") == [2.0]
 }
+
+// A column that isn't asked for: where it goes, its heading and its cell.
+data Extra { at: u8, heading: u8, cell: Text }
+
+test "other columns change nothing, whatever they're called and wherever they are" (
+  extras: List<Extra>,
+) {
+  headings = ["", " ", "note", "Note", "note ", "ab", "b2", "a b"]
+  var columns: List<(Text, Text)> = [("a", "1"), ("b", "2")]
+  for extra in extras {
+    quoted = "\"{extra.cell.replace("\"", "\"\"")}\""
+    columns.insert(extra.at % (columns.size + 1), (headings[extra.heading % headings.size], quoted))
+  }
+
+  text =
+    columns.map(column => column.0).join(",") + "\n" + columns.map(column => column.1).join(",")
+  expect rows(text, ["a", "b"]).map(row => "{row.text("a")} {row.text("b")}") == ["1 2"]
+}
