@@ -31,26 +31,36 @@ pub fn rows(text: Str, columns: [Str]) -> List<Row> {
 }
 
 fn read_rows(text: Str, columns: [Str]) -> List<Row> {
-  var reader = csv.named_reader(text, ',')
-  reader.rename_columns(name => name.trim().lower_ascii())
-  for column in columns {
-    if not reader.names.any(name => name == column) {
+  // `csv.named_reader` would refuse a repeated heading even over columns that aren't needed.
+  var reader = csv.reader(text, ',')
+  _ = reader.next()
+  headings = reader.row.map(heading => heading.trim().lower_ascii())
+  positions = columns.map(column => {
+    at = headings.find_where(heading => heading == column) else {
       message = "there's no {column} column (it needs {columns.join(", ")})"
       fail Mistake { line: reader.line, message }
     }
-  }
+
+    if headings[at + 1..].any(heading => heading == column) {
+      fail Mistake { line: reader.line, message: "there's more than one {column} column" }
+    }
+
+    at
+  })
 
   var found = List<Row>()
   while reader.next() {
+    if reader.row.size != headings.size {
+      message =
+        "it should have {headings.size} cells, one for each heading, but has {reader.row.size}"
+      fail Mistake { line: reader.line, message }
+    }
+
     // A spreadsheet writes an empty row as a line of commas.
     if reader.row.all(cell => cell.is_blank()) { continue }
 
     var cells = Map<Text, Text>()
-    for column in columns {
-      cell = reader.get(column) else panic("each row has a cell for every heading")
-      cells[column] = cell.trim()
-    }
-
+    for index, column in columns { cells[column] = reader.row[positions[index]].trim() }
     found.push(Row { line: reader.line, cells })
   }
 
