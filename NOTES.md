@@ -1,15 +1,28 @@
 # Notes
 
 ## Open questions
+- **Should a track that stops early bring a warning?** There's no wind after the last report, and
+  the screen doesn't say if the storm was still near. The sample without its last five reports has
+  no suspect span, in place of 18. Nor does a table that gives 0.87 for 87% bring one.
+- **How long can a span be?** There's no limit, so a pole with a wrong place, such as 0,0, is
+  accepted, and its spans are judged in the wrong direction. A hundred such poles under 240 reports
+  take a minute to load. With a limit, they could be refused by their line.
 - **What is the storm's size?** It's taken as the radius of its strongest wind, and the table's
-  distances are multiples of it. Any other radius works if the table is written to match.
+  distances are multiples of it. Any other radius works if the table is written to match. If it
+  isn't, nothing says so: with a gale radius of 300 km, the sample has 42 suspect spans.
 - **Should the storm's own motion add to the wind?** SPEC.md gives wind by distance alone, so it
   doesn't. A real storm is stronger on one side of its track, and hills change the wind too.
 - **Which way does the wind blow?** SPEC.md doesn't say. It circles the center and turns 20° inward,
-  which is usual near the ground.
-- **When is a span suspect?** When its estimated crosswind reaches its rating.
+  which is usual near the ground. The first report sets its spin, so a track that starts just south
+  of the equator spins clockwise all the way north. The storm's own latitude could set it instead.
+- **When is a span suspect?** When its estimated crosswind reaches its rating. The answer is
+  sensitive to that: at 90% of their ratings, the sample has 60 suspect spans.
 - **Can a customer be fed from two sides?** It's assumed not. Each pole is fed from one other, as
   the switches stood during the storm.
+- **Should a source be marked as one?** Any pole with no feeder and no rating is taken for one. If
+  both were left out by mistake, its customers drop out of the spans that really feed them.
+- **Which part of a long name matters?** The ranking keeps the start, so names with a long prefix
+  in common look the same there until you zoom to them. It could keep each name's end instead.
 
 ## Rules that must always hold
 1. **No place is skipped.** A place that the storm passed between two reports gets the wind that it

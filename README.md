@@ -58,16 +58,18 @@ NOTES.md has the assumptions behind the estimate.
 ## What's proved
 For any storm and any lines of poles, whenever the program gets as far as an answer:
 - If a file of poles is accepted, there are as many poles as rows, and each row has a pole with its
-  name, customers, feeder and rating. Splitting the file into rows, reading each pole's place, and
-  which files are accepted are only tested.
+  name, customers, feeder and rating, rounded down. Splitting the file into rows and columns,
+  reading each pole's place, and which files are accepted are only tested.
 - The ranking has every span once, in order of its crosswind against its own rating, and every
-  suspect span comes before any other. Of spans that tie, the one with more customers is first.
+  suspect span comes before any other. Of spans that tie, the one with more customers beyond it is
+  first.
 - A span is ranked by the crosswind that was estimated between its own two poles, at the worst of
   its pieces. The place, time and direction that are kept for it are that wind's. Cutting a span
   into pieces, and estimating and rounding a piece's crosswind, are only tested.
 - A span is suspect exactly when its crosswind reaches the chosen percentage of its rating.
 - The customers beyond a span are exactly those whose power comes through it.
-- The total at risk has each customer who's beyond a suspect span once, and nobody else.
+- The total at risk has each customer who's beyond a suspect span once, and nobody else. That
+  takes each row for a different pole. Refusing a pole that's listed twice is only tested.
 - The suspect spans "nearer the source" are exactly the others that a span's power comes through.
 
 The proofs stop at these numbers, before they're drawn. Nor is it proved that the program never
@@ -82,7 +84,10 @@ panics: its indexes, sums and assumptions are proved safe or else checked as it 
 - **The map and the history** are read off the screen and compared with a model, on a few chosen
   storms: each color against the legend, the arrows, and each bar's height and color.
 - The label that calls the winds estimates, with generated keys and screen sizes.
-- The keys, reading the files, and refusing their mistakes, by examples.
+- On generated names and screen sizes, a name on the map is whole and at its own pole. From 80×24
+  up, a close-up has all its facts and both poles' names, if they have up to 37 characters.
+- The keys, reading the files, and refusing their mistakes, by examples. Names that look the same
+  and columns that are ignored are generated too.
 - Size: test/run.stet runs 200,000 poles under 240 reports. Measured by hand on four shared cores,
   that starts in 3 to 9 seconds and takes 200 MB. A change of threshold takes 0.1 seconds, and
   zooming to a span about 0.5.
