@@ -43,3 +43,19 @@ pub fn survey_under(weather: model.Weather, lines: model.Lines) -> Survey {
 pub fn hours_at(survey: Survey, time: Moment) -> F64 {
   (time - survey.storm.track.start()).float_seconds() / 3600.0
 }
+
+const sample = embed "../sample/"
+
+// Returns the rows below the headings in one of the sample's files.
+pub fn sample_rows(name: Str) -> List<Text> {
+  file = sample.first_where(file => file.0 == name) else panic("the sample has no {name}")
+  file.1.utf8_lossy().lines()[1..].map(row => "{row}")
+}
+
+// It has the sample's files, apart from those whose rows are given.
+pub fn sample_survey(
+  reports: [Text] = sample_rows("track.csv"),
+  rows: [Text] = sample_rows("poles.csv"),
+) -> Survey {
+  survey_of(rows.join("\n"), reports.join("\n"), sample_rows("profile.csv").join("\n"))
+}

@@ -1,4 +1,4 @@
-import ./helpers { short_line, survey_of }
+import ./helpers { sample_rows, sample_survey, short_line, survey_of }
 import ./screens {
   down, end, frame_after, home, left, page_down, page_up, play, right, up, words_on,
 }
@@ -245,4 +245,26 @@ test "the map can be zoomed and moved as far as it goes" {
   survey = survey_of(odd_lines[each(0, 1, 2)])
   keys = "{each("", "\r", "t")}m{each("+", "-").repeat(40)}{each("w", "s", "d").repeat(12)}n"
   expect frame_after(keys, survey, (40, 16)).text().contains("+ est. ")
+}
+
+fn warning_on(frame: tui.Frame) -> Text? {
+  frame.text().lines().first_where(line => line.contains("Track ")).map(line => "{line}")
+}
+
+test "the sample's track brings a warning if it's cut off near the lines" {
+  (first, last, words, suspects, customers) = each(
+    (1, 11, none, 18, "11,989"),
+    (1, 3, none, 0, "0"),
+    (1, 4, some("ends 298 km"), 0, "0"),
+    (1, 6, some("ends 54 km"), 0, "0"),
+    (7, 11, some("starts 1 km"), 2, "1,773"),
+    (6, 7, some("starts 54 km and ends 1 km"), 18, "11,989"),
+  )
+  survey = sample_survey(sample_rows("track.csv")[first - 1..last])
+  for keys in ["", "m", "\r"] {
+    frame = frame_after(keys, survey)
+    expect warning_on(frame)
+      == words.map(ends => "Track {ends} from the lines: winds may be too low")
+    expect frame.text().contains("\n{suspects} of 175 spans suspect (load ≥ 100%) · {customers} of")
+  }
 }
