@@ -180,6 +180,23 @@ pub fn Lines.cut_off(self, spans: [Size]) -> Int {
   total
 }
 
+fn Lines.nearest_km(self, place: Place) -> F64 {
+  @poles.map(pole => course(place, pole.place).0).min() else panic("there's a source")
+}
+
+// Returns what's said of a track with these first and last centers.
+pub fn Lines.warning(self, first: Place, last: Place) -> Text? {
+  (start, end) = (@nearest_km(first), @nearest_km(last))
+  ends = match (start <= 300.0, end <= 300.0) {
+    (true, true) => "starts {start.round()} km and ends {end.round()} km"
+    (true, false) => "starts {start.round()} km"
+    (false, true) => "ends {end.round()} km"
+    (false, false) => return none
+  }
+
+  "Track {ends} from the lines: winds may be too low"
+}
+
 // A storm that passes south of `home`, changing as it goes.
 pub fn passing_storm(is_southern: Bool) -> Weather {
   reports = [

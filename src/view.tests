@@ -1,4 +1,5 @@
 import ./helpers { sample_rows, sample_survey, short_line, survey_of }
+import ./model { Branches, Lines, Place }
 import ./screens {
   down, end, frame_after, home, left, page_down, page_up, play, right, up, words_on,
 }
@@ -266,5 +267,85 @@ test "the sample's track brings a warning if it's cut off near the lines" {
     expect warning_on(frame)
       == words.map(ends => "Track {ends} from the lines: winds may be too low")
     expect frame.text().contains("\n{suspects} of 175 spans suspect (load ≥ 100%) · {customers} of")
+  }
+}
+
+type Km = Int where 0 <= it <= 700
+
+// A place that's a little over or under `km` from one of the poles.
+data Offset { pole: u8, km: Km, is_over: Bool, bearing: u16 }
+
+fn Offset.place(self, lines: Lines) -> Place {
+  km = F64(@km) + if @is_over { 0.3 } else { -0.3 }
+  model.sail(lines.poles[@pole % lines.poles.size].place, km, F64(@bearing))
+}
+
+test "there's a warning exactly when a track starts or ends within 300 km of a pole" (
+  branches: Branches,
+  lone_source: Offset,
+  ends: [Offset; 2],
+  extra: (u8, u8),
+) {
+  middle = (-17.0, 180.0)
+  var lines = Lines.new(middle, branches)
+  lines.poles.push(model.Pole {
+    place: lone_source.place(lines),
+    feeder: none,
+    rating: 0,
+    customers: 0,
+  })
+
+  // The storm passes right over the lines, which is no reason for a warning.
+  (first, last) = (ends[0].place(lines), ends[1].place(lines))
+  var reports = ""
+  for day, center in [first, middle, last] {
+    reports.add("2026-11-0{day + 1} 00:00,{center.0},{center.1},200,20\n")
+  }
+
+  survey = survey_of(lines.rows(), reports)
+  size = (80 + Int(extra.0) % 30, 24 + Int(extra.1) % 10)
+  for keys in ["", "m", "\r", "\r{end}m"] {
+    expect warning_on(frame_after(keys, survey, size)) == lines.warning(first, last)
+  }
+}
+
+test "a track's distance is compared with 300 km before it's rounded, and a lone source counts" {
+  // These are 299.9 km and 300.1 km from T.
+  (near, far) = ("12.697", "12.699")
+  (first, last, words) = each<(Str, Str, Str?)>(
+    (far, far, none),
+    (near, far, some("starts 300 km")),
+    (far, near, some("ends 300 km")),
+    (near, near, some("starts 300 km and ends 300 km")),
+    (far, "10", some("ends 0 km")),
+  )
+  reports = "2026-11-03 00:00,{first},125,200,20\n2026-11-03 06:00,{last},125,200,20"
+  expect warning_on(frame_after("", survey_of("{short_line}\nT,,10,125,,0", reports)))
+    == words.map(ends => "Track {ends} from the lines: winds may be too low")
+}
+
+// Returns the lines in the panel beside a close-up's map, and the line about the time that's shown.
+fn facts_on(frame: tui.Frame) -> List<Text> {
+  frame.text().lines().filter_map(line => {
+    if line.contains("km/h across") { return some("{line}") }
+    line.cut_text("││").1.map(side => "{side}")
+  })
+}
+
+test "the warning displaces no fact of a close-up, however little room the names leave" {
+  (near, far) = each((1, 1), (37, 37), (42, 37), (42, 42), (80, 42), (80, 80))
+  (source, pole) = ("S".repeat(near), "A".repeat(far))
+  rows = "{source},,0.599,125,,0\n{pole},{source},0.601,125,50,{each(1, 1_250_000)}"
+  size = (80, each(24, 25, 32))
+
+  // A lone source under the last report brings the warning, and changes no wind.
+  plain = frame_after("\r", survey_of(rows), size)
+  warned = frame_after("\r", survey_of("{rows}\nT,,0,122,,0"), size)
+  expect warning_on(plain) is none
+  expect warning_on(warned) == "Track ends 0 km from the lines: winds may be too low"
+  expect facts_on(warned) == facts_on(plain) and facts_on(plain).size >= 9
+  expect warned.text().lines()[..2] == plain.text().lines()[..2]
+  for part in ["▲", "3 Nov 06:00 UTC", "+ est. 100 km/h", "Est. peak wind, km/h"] {
+    expect warned.text().contains(part)
   }
 }
