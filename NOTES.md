@@ -1,9 +1,6 @@
 # Notes
 
 ## Open questions
-- **Should a track that stops early bring a warning?** There's no wind after the last report, and
-  the screen doesn't say if the storm was still near. The sample without its last five reports has
-  no suspect span, in place of 18. Nor does a table that gives 0.87 for 87% bring one.
 - **How long can a span be?** There's no limit, so a pole with a wrong place, such as 0,0, is
   accepted, and its spans are judged in the wrong direction. A hundred such poles under 240 reports
   take a minute to load. With a limit, they could be refused by their line.
@@ -36,10 +33,15 @@
 5. **An estimate never passes for a measurement.** Every screen that shows a wind says that it's an
    estimate.
 6. **A mistake in a file is never guessed around.** It's refused, with the file and the line.
+7. **A short track never passes for a whole one.** A track that starts or ends within 300 km of a
+   pole always brings a warning, and no other track does.
 
 ## Other rules
 - Between reports, the storm takes the shortest way at a steady speed, and its strength and size
   change steadily. There's no wind before the first report or after the last.
+- The warning gives the distance to the nearest pole, sources included, rounded to whole km after
+  it's compared with 300. From 80×24 up, it's whole on every screen and displaces no fact: a
+  close-up takes its row from the history, or if that can't shrink, leaves out the key hints.
 - It spins counterclockwise if its first report is on or north of the equator, and otherwise
   clockwise.
 - The wind changes steadily between the table's rows, and there's none beyond the last row. A table

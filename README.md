@@ -34,6 +34,11 @@ are in degrees, with south and west negative.
     2026-11-03T14:00+08:00,13.5,124.8,215,20
     2026-11-03T20:00+08:00,13.7,123.6,185,22
 
+Give the storm's whole passage, since there's no wind before the first report or after the last. If
+either is within 300 km of a pole, the screen says so, as in "Track ends 54 km from the lines: winds
+may be too low". That changes no number. **A track that's cut off farther away brings no warning,**
+even if the storm went on to cross the lines.
+
 **The profile** is the table of wind by distance. `radii` is in multiples of `radius_km`, and
 `percent` is of `wind_kmh`. If your ratings are for gusts and the track has sustained winds, multiply
 the percentages by your gust factor.
@@ -97,6 +102,7 @@ panics: its indexes, sums and assumptions are proved safe or else checked as it 
 |-|-|
 | sheet, track, profile, poles | The three files |
 | geo, storm, peak | The wind at a place, and the search for its peak |
+| track_ends | The warning about a track that starts or ends near the lines |
 | network, network_proofs, ranking | The proved rules on customers and order |
 | survey, history, swath | The estimates for every span, for one span over time, and for the map |
 | app, viewport | The state of the interface |

@@ -4,6 +4,7 @@ import ./geo { Heading, Point, Site }
 import ./network { Network, Pole }
 import ./ranking { Load, Threshold }
 import ./storm { Storm, Wind }
+import ./track_ends
 
 // A longer span is tried in pieces, since the wind isn't the same all along it.
 const longest_piece_km = 0.25
@@ -18,6 +19,8 @@ pub type Survey {
   pub readonly grid: Network,
   // Every span, with the worst first.
   pub readonly ranked: List<Load>,
+  // It says so if the track starts or ends near the lines.
+  pub readonly warning: Text?,
   // By the index of the pole that the span feeds.
   crossings: List<Crossing?>,
 }
@@ -25,6 +28,7 @@ pub type Survey {
 pub fn Survey.new(take typhoon: Storm, take grid: Network) -> Survey {
   claim identical(result.storm, typhoon) and identical(result.grid, grid)
   claim ranking.is_worst_first(result.ranked) and ranking.ties_go_by_customers(result.ranked)
+  claim (result.warning is not none) == track_ends.starts_or_ends_near(typhoon.track, grid.poles)
 
   // Every span is listed once, with its own rating and its own customers.
   claim every span in 0..result.grid.poles.size {
@@ -51,6 +55,10 @@ pub fn Survey.new(take typhoon: Storm, take grid: Network) -> Survey {
   var ranked = List<Load>()
   for span, pole in grid.poles {
     invariant every load in ranked { is_true_of(grid, load) and load.span < span }
+    invariant every load in ranked {
+      crossings[load.span] is some(worst) and load.crosswind_kmh == storm.whole_kmh(worst.kmh())
+    }
+
     invariant every done in 0..span {
       ranked.count(load => load.span == done) == if grid.poles[done].feed is none { 0 } else { 1 }
     }
@@ -66,7 +74,8 @@ pub fn Survey.new(take typhoon: Storm, take grid: Network) -> Survey {
   }
 
   ranking.rank(edit ranked)
-  Survey { storm: typhoon, grid, ranked, crossings }
+  warning = track_ends.warning(typhoon.track, grid.poles)
+  Survey { storm: typhoon, grid, ranked, warning, crossings }
 }
 
 spec fn is_true_of(grid: Network, load: Load) -> Bool {

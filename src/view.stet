@@ -15,6 +15,9 @@ const least_side_columns = 44
 const least_ranking_rows = 5
 const history_percent = 42
 
+// These are the legend and the key hints.
+const footer_rows = 2
+
 // How many spans Page Up and Page Down move by, while the ranking isn't on the screen.
 const hidden_page = 10
 
@@ -49,21 +52,23 @@ fn page(edit state: App, survey: Survey, screen_rows: Size) {
   }
 
   if ui.is_pressed(:char('?')) { state.is_help_open = not state.is_help_open }
-  ui.label(key_hints(state), style: Style { dim: true })
 }
 
-fn key_hints(state: App) -> Str {
-  if state.is_help_open {
+fn key_hints(state: App) {
+  hints = if state.is_help_open {
     "↑↓ scroll  Esc back  q quit"
   } else if state.closeup is none {
     "↑↓ span  Enter zoom to it  wasd move  +- zoom  t track  l lines  ? help  q quit"
   } else {
     "←→ time  ↑↓ span  Esc back  wasd move  +- zoom  ? help  q quit"
   }
+
+  ui.label(hints, style: Style { dim: true })
 }
 
 fn help_page(edit state: App) {
   help.show()
+  key_hints(state)
   if ui.is_pressed(:escape) { state.is_help_open = false }
 }
 
@@ -77,19 +82,28 @@ fn main_page(edit state: App, survey: Survey, screen_rows: Size) {
       if not state.is_map_alone { side_panels(edit state, survey, facts, side_columns) }
     })
 
-    // The history gives up some of its share of the screen if the facts need it.
+    // The history gives up some of its share of the screen for the warning, and if the facts need
+    // it.
+    has_warning = survey.warning is not none
+    spare_rows = rows - footer_rows - (facts?.rows() else 0)
     if state.closeup is some(closeup) {
-      spare_rows = max(rows - (facts?.rows() else 0), history_view.least_rows)
+      var share = screen_rows * history_percent / 100
+      if has_warning and share > history_view.least_rows { share -= 1 }
       history_view.show(
         state,
         closeup,
         survey,
-        min(screen_rows * history_percent / 100, spare_rows),
+        min(share, max(spare_rows, history_view.least_rows)),
       )
     }
+
+    map_view.legend(state)
+
+    // Once the history can't shrink, the warning takes the hints' row, and not a fact's.
+    is_crowded = has_facts and spare_rows < history_view.least_rows
+    if not (has_warning and is_crowded) { key_hints(state) }
   })
 
-  map_view.legend(state)
   span_keys(edit state, survey)
   map_keys(edit state, survey)
 }
@@ -145,6 +159,8 @@ fn header(state: App, survey: Survey) {
       + "{survey.grid.customers().with_commas()} customers beyond them",
     style: Style { bold: true },
   )
+
+  if survey.warning is some(warning) { ui.text(warning, style: Style { color: :red, bold: true }) }
 }
 
 fn side_panels(edit state: App, survey: Survey, facts: Facts?, columns: Size) {
