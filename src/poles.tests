@@ -3,7 +3,7 @@ import ./sheet { Mistake }
 fn read(rows: Str) -> Network { parse("pole,fed_from,lat,lon,rating_kmh,customers\n{rows}") }
 
 test "a pole may be listed before the one that feeds it" {
-  grid = read("C,B,1,2,160.9,5\nD,A,1,3,120,0\nA,,1,0,,2\nB,A,1,1,150,3")
+  grid = read("C,B,1,0.2,160.9,5\nD,A,1,0.3,120,0\nA,,1,0,,2\nB,A,1,0.1,150,3")
   expect grid.poles.map(pole => pole.name) == ["A", "B", "C", "D"]
   expect grid.poles[2].feed == Feed { from: 1, rating_kmh: 160 }
   expect grid.poles[3].feed == Feed { from: 0, rating_kmh: 120 }
@@ -12,22 +12,22 @@ test "a pole may be listed before the one that feeds it" {
 
 test "a pole that can't be right is refused with its line" {
   (row, words) = each(
-    ("B,A,1,2,150,3", "pole B is already on line 3"),
-    (",A,1,2,150,3", "no name"),
-    ("\u{a0},A,1,2,150,3", "no name"),
-    ("C,Z,1,2,150,3", "fed_from should be a pole in this file"),
-    ("C,C,1,2,150,3", "loop"),
-    ("C,D,1,2,150,3\nD,C,1,3,150,3", "loop"),
-    ("C,,1,2,150,3", "a rating but no fed_from"),
-    ("C,B,1,1,150,3", "no direction"),
-    ("C,B,-1,-179,150,3", "no direction"),
-    ("C,B,1,2,,3", "rating_kmh should be"),
-    ("C,B,1,2,0,3", "rating_kmh should be"),
-    ("C,B,1,2,150,-3", "customers should be"),
-    ("C,B,1,2,150,2.5", "customers should be"),
-    ("C,B,1,2,150,", "customers should be"),
+    ("B,A,1,0.2,150,3", "pole B is already on line 3"),
+    (",A,1,0.2,150,3", "no name"),
+    ("\u{a0},A,1,0.2,150,3", "no name"),
+    ("C,Z,1,0.2,150,3", "fed_from should be a pole in this file"),
+    ("C,C,1,0.2,150,3", "loop"),
+    ("C,D,1,0.2,150,3\nD,C,1,0.3,150,3", "loop"),
+    ("C,,1,0.2,150,3", "a rating but no fed_from"),
+    ("C,B,1,0.1,150,3", "no direction"),
+    ("C,B,-1,-179.9,150,3", "no direction"),
+    ("C,B,1,0.2,,3", "rating_kmh should be"),
+    ("C,B,1,0.2,0,3", "rating_kmh should be"),
+    ("C,B,1,0.2,150,-3", "customers should be"),
+    ("C,B,1,0.2,150,2.5", "customers should be"),
+    ("C,B,1,0.2,150,", "customers should be"),
   )
-  _ = read("A,,1,0,,0\nB,A,1,1,150,3\n{row}") catch mistake {
+  _ = read("A,,1,0,,0\nB,A,1,0.1,150,3\n{row}") catch mistake {
     expect mistake.line == 4 and mistake.message.contains(words)
     return
   }
@@ -37,9 +37,9 @@ test "a pole that can't be right is refused with its line" {
 
 test "each number is read up to the end of its range, and refused past it" {
   (last, past) = each(
-    ("1,1,1,0", "1,1,0.99,0"),
-    ("1,1,2000,0", "1,1,2000.01,0"),
-    ("1,1,150,4294967295", "1,1,150,4294967296"),
+    ("1,0.1,1,0", "1,0.1,0.99,0"),
+    ("1,0.1,2000,0", "1,0.1,2000.01,0"),
+    ("1,0.1,150,4294967295", "1,0.1,150,4294967296"),
     ("1.00000095,0,150,0", "1.00000085,0,150,0"),  // 10.6 cm and 9.5 cm from A
   )
   expect read("A,,1,0,,0\nB,A,{last}") succeeds
@@ -52,10 +52,10 @@ expect read("A,,1,0,,0") fails Mistake { line: none, .. }
 data Branch { feeder: u8, customers: u8, key: u8 }
 
 test "the order of the rows changes nothing" (branches: List<Branch>) {
-  var rows: List<(u8, Text)> = [(128, "S,,0,0,,0"), (128, "P0,S,0,1,99,0")]
+  var rows: List<(u8, Text)> = [(128, "S,,0,0,,0"), (128, "P0,S,0,0.1,99,0")]
   var beyond = List.filled(branches.size + 1, 0)
   for at, branch in branches {
-    row = "P{at + 1},P{branch.feeder % (at + 1)},{F64(at + 1) / 1000.0},1,99,{branch.customers}"
+    row = "P{at + 1},P{branch.feeder % (at + 1)},{F64(at + 1) / 1e5},0.1,99,{branch.customers}"
     rows.push((branch.key, row))
 
     var pole = at + 1
@@ -75,7 +75,10 @@ test "the order of the rows changes nothing" (branches: List<Branch>) {
 }
 
 test "a pole that's pasted in again with a no-break space is still named twice" {
-  expect read("S,,1,0,,0\nA,S,1,1,150,40\nA\u{a0},S,1,1,150,40") fails Mistake { line: some(4), .. }
+  expect read("S,,1,0,,0\nA,S,1,0.1,150,40\nA\u{a0},S,1,0.1,150,40") fails Mistake {
+    line: some(4),
+    ..,
+  }
 }
 
 // Each of these is drawn in the same way as the others in its list.
@@ -111,7 +114,7 @@ test "two rows are one pole named twice exactly when their names look the same" 
     + others.map(letter => spelled(letter, letter.spellings.1)).join("")
     + blanks[padding.1 % blanks.size]
 
-  rows = "S,,1,0,,0\n{first},S,1,1,150,40\n{second},S,1,1,150,40"
+  rows = "S,,1,0,,0\n{first},S,1,0.1,150,40\n{second},S,1,0.1,150,40"
   if letters[1].kind % look_alikes.size == others[1].kind % look_alikes.size {
     expect read(rows) fails Mistake { line: some(4), .. }
   } else {

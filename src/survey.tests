@@ -28,9 +28,11 @@ test "the wind that's kept for a span is the one that it had at that moment" {
 }
 
 test "a long span is judged where it had the most wind, even if its ends and middle had none" {
-  survey = survey_of("S,,-2.5,125,,0\nA,S,9,125,100,1")
+  // The span is 49 km long, and the storm reaches 0.08° from the equator.
+  reports = "2026-11-03 00:00,0,128,200,0.89\n2026-11-03 06:00,0,122,200,0.89"
+  survey = survey_of("S,,-0.1,125,,0\nA,S,0.34,125,100,1", reports)
   expect survey.ranked[0].crosswind_kmh >= 190
-  expect geo.latitude(survey.crossing(survey.ranked[0]).site.point).abs() < 0.3
+  expect geo.latitude(survey.crossing(survey.ranked[0]).site.point).abs() < 0.012
 }
 
 test "a span that the storm never reached is still listed" {

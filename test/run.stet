@@ -70,6 +70,13 @@ fn long_line() -> Text {
   text + "P0,,13,123.5,,5\n"
 }
 
+// These cross continents in spans of 49.9 km, which make 110,000 pieces.
+fn longest_spans() -> Text {
+  var text = "pole,fed_from,lat,lon,rating_kmh,customers\nP0,,1,0,,1\n"
+  for pole in 1..=550 { text.add("P{pole},P{pole - 1},1,{F64(pole) * 0.449},5,4\n") }
+  text
+}
+
 fn main() {
   for (name, contents) in sample { io.save("./{name}", contents) }
   play([
@@ -77,12 +84,8 @@ fn main() {
     ("\r", "1,062 customers beyond it"),
   ])
 
-  // A mistyped longitude makes spans that cross continents, each in some 55,000 pieces.
-  io.save(
-    "poles.csv",
-    "pole,fed_from,lat,lon,rating_kmh,customers\nS,,0,1,,1\nA,S,1,125,9,0\nB,A,1,0,5,4",
-  )
-  play([("", "of 2 spans suspect"), ("\r", "Estimated history")])
+  io.save("poles.csv", longest_spans())
+  play([("", "of 550 spans suspect"), ("\r", "Estimated history")])
 
   io.save("track.csv", long_track())
   io.save("poles.csv", long_line())
