@@ -82,3 +82,13 @@ test "a file that isn't UTF-8 is refused with the line" {
   expect main() == 1
   expect Log.lines == ["swath: poles.csv, line 3: it isn't UTF-8, so save the file as CSV UTF-8"]
 }
+
+test "a pole with no GPS fix is refused, with its span's length" {
+  Fs.files["poles.csv"].extend("Z,A3,0,0,150,3\n")
+  Stdin.after(1s, "q")
+  expect main() == 1
+  expect Log.lines == [
+    "swath: poles.csv, line 179: the span from A3 to Z is 13,695 km long, "
+      + "but the limit is 50 km, so check their places",
+  ]
+}
