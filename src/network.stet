@@ -20,6 +20,11 @@ pub type Network { pub readonly poles: List<Pole> = [] }
   // Each pole comes after the one that feeds it, so there are no loops.
   claim is_in_feeding_order(@poles)
 
+  // No span is over 50 km, so none that long has its wind estimated or is ranked.
+  claim every pole in @poles {
+    if pole.feed is some(feed) { geo.distance_km(@poles[feed.from].place, pole.place) <= 50.0 }
+  }
+
 spec fn is_in_feeding_order(poles: [Pole]) -> Bool {
   every i in 0..poles.size {
     if poles[i].feed is some(feed) { feed.from < i }

@@ -1,3 +1,4 @@
+import ./model { Branches, Lines }
 import ./sheet { Mistake }
 
 fn read(rows: Str) -> Network { parse("pole,fed_from,lat,lon,rating_kmh,customers\n{rows}") }
@@ -119,5 +120,43 @@ test "two rows are one pole named twice exactly when their names look the same" 
     expect read(rows) fails Mistake { line: some(4), .. }
   } else {
     expect read(rows).customers() == 80
+  }
+}
+
+test "a span of 49.9 km is accepted, and one that's any longer than 50 km is refused" {
+  for north in ["13.449", "13.44966"] {
+    expect read("S,,13,124,,0\nP,S,{north},124,150,5") succeeds
+  }
+
+  (north, length) =
+    each(("13.451", "50.1"), ("13.45", "50.038"), ("13.449661", "50.001"), ("14", "111"))
+  message =
+    "the span from S to P is {length} km long, but the limit is 50 km, so check their places"
+  expect mistake_in("S,,13,124,,0\nP,S,{north},124,150,5") == Mistake { line: 3, message }
+}
+
+fn mistake_in(rows: Str) -> Mistake? {
+  _ = read(rows) catch mistake { return mistake }
+  none
+}
+
+test "a span is refused exactly when it's over 50 km, at the line of the pole that it feeds" (
+  branches: Branches,
+  last: model.Branch,
+  length: u16,
+  bearing: u16,
+) {
+  var lines = Lines.new((each(0.0, -60.0), 180.0), branches)
+  (feeder, fed) = (last.feeder % lines.poles.size, lines.poles.size)
+  km = F64(length % each(100, 20_000)) + 0.01
+  place = model.sail(lines.poles[feeder].place, km, F64(bearing))
+  lines.poles.push(model.Pole { place, feeder, rating: 150, customers: 1, key: last.key })
+
+  found = mistake_in(lines.rows())
+  expect (found is not none) == (km > 50.0)
+  if found is some(mistake) {
+    expect mistake.line is some(line) and lines.rows().lines()[line - 2].starts_with("P{fed},")
+    rest = mistake.message.trim_prefix("the span from P{feeder} to P{fed} is ")
+    expect rest.cut(' ').0.replace(",", "").to_float() is some(told) and told.is_near(km, 0.02)
   }
 }
