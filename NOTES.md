@@ -1,9 +1,6 @@
 # Notes
 
 ## Open questions
-- **How long can a span be?** There's no limit, so a pole with a wrong place, such as 0,0, is
-  accepted, and its spans are judged in the wrong direction. A hundred such poles under 240 reports
-  take a minute to load. With a limit, they could be refused by their line.
 - **What is the storm's size?** It's taken as the radius of its strongest wind, and the table's
   distances are multiples of it. Any other radius works if the table is written to match. If it
   isn't, nothing says so: with a gale radius of 300 km, the sample has 42 suspect spans.
@@ -35,6 +32,7 @@
 6. **A mistake in a file is never guessed around.** It's refused, with the file and the line.
 7. **A short track never passes for a whole one.** A track that starts or ends within 300 km of a
    pole always brings a warning, and no other track does.
+8. **No span over 50 km reaches the ranking.** It's refused before any wind is estimated.
 
 ## Other rules
 - Between reports, the storm takes the shortest way at a steady speed, and its strength and size
@@ -63,11 +61,14 @@
   work while it's hidden, and a page is then ten spans.
 - Times are shown with the first report's offset from UTC. Either every time has an offset, or none.
 - These are refused as mistakes: a pole named twice, an unknown feeder, a loop, a rating with no
-  feeder, a span under 10 cm, a file of poles with no span, and neighboring poles or reports on
-  opposite sides of the Earth.
+  feeder, a span under 10 cm, a file of poles with no span, and neighboring reports on opposite
+  sides of the Earth.
 - So is a number outside its range: wind from 0 to 1,000 km/h, radius from 0.1 to 10,000 km, radii
   from 0 to 100,000, percent from 0 to 200, rating from 1 to 2,000 km/h, and longitude from -180 to
   360. Customers are a whole number below 2^32, and can't be left empty.
+- A span that's too long is refused at the line of the pole that it feeds, with both names, its
+  length and the limit. The length is in tenths of a km, or whole km from 100 up, or to the meter if
+  it would otherwise look like 50.
 - Two names are the same pole's if they differ only in their blanks' kind or number, in invisible
   marks, or in how an accent is encoded. Case counts, and `fed_from` has to match exactly.
 - A pole's name goes to its right on the map, or else above or below it, and the selected span's go

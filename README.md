@@ -51,7 +51,8 @@ the percentages by your gust factor.
 
 **The poles** may come in any order. Each names the pole that feeds it, the crosswind that the span
 between them is rated for, and the customers connected right there. A source, such as a substation,
-leaves `fed_from` and `rating_kmh` empty.
+leaves `fed_from` and `rating_kmh` empty. A span longer than 50 km is refused, since one of its
+poles must have a wrong place.
 
     pole,fed_from,lat,lon,rating_kmh,customers
     East,,13.580,124.200,,0

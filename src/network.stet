@@ -7,6 +7,9 @@ import ./geo { Point }
 
 pub const max_rating_kmh = 2000
 
+// A longer span means that one of its poles has a wrong place, such as 0,0.
+pub const max_span_km = 50.0
+
 pub type Rating = Int where 1 <= it <= max_rating_kmh
 
 // The span that feeds a pole. `from` is the index of the pole at its other end.
@@ -53,7 +56,9 @@ pub spec fn customers_beyond(poles: [Pole], span: Int) -> Int {
 pub fn Network.new() -> Network { Network {} }
 
 pub fn Network.add(edit self, take pole: Pole) {
-  require if pole.feed is some(feed) { feed.from < @poles.size }
+  require if pole.feed is some(feed) {
+    feed.from < @poles.size and geo.distance_km(@poles[feed.from].place, pole.place) <= max_span_km
+  }
 
   @poles.push(pole)
 }

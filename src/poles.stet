@@ -161,11 +161,27 @@ fn read_pole(row: Row, feeder: Size?, grid: Network) -> Pole {
   }
 
   other = grid.poles[from]
-  if geo.distance_km(place, other.place) < same_spot_km or geo.are_opposite(place, other.place) {
+  km = geo.distance_km(other.place, place)
+  if km < same_spot_km {
     fail row.mistake("the span from {other.name} to {name} has no direction, so check their places")
   }
 
+  if km > network.max_span_km {
+    fail row.mistake(
+      "the span from {other.name} to {name} is {long_span_text(km)} km long, "
+        + "but the limit is {network.max_span_km} km, so check their places"
+    )
+  }
+
   Pole { name, place, customers, feed: Feed { from, rating_kmh: read_rating(row) } }
+}
+
+// A length that's just over the limit is rounded up to a meter, so that it doesn't look equal to
+// it.
+fn long_span_text(km: F64) -> Text {
+  if km.round_to(1) <= network.max_span_km { return "{(km * 1000.0).ceil() / 1000.0}" }
+  if km < 100.0 { return "{km.round_to(1)}" }
+  (km.round().to_int() else panic("it's a distance on the Earth")).with_commas()
 }
 
 fn read_customers(row: Row) -> u32 {

@@ -21,7 +21,7 @@ test "a pole that can't be right is refused with its line" {
     ("C,D,1,0.2,150,3\nD,C,1,0.3,150,3", "loop"),
     ("C,,1,0.2,150,3", "a rating but no fed_from"),
     ("C,B,1,0.1,150,3", "no direction"),
-    ("C,B,-1,-179.9,150,3", "no direction"),
+    ("C,B,-1,-179.9,150,3", "is 20,015 km long"),
     ("C,B,1,0.2,,3", "rating_kmh should be"),
     ("C,B,1,0.2,0,3", "rating_kmh should be"),
     ("C,B,1,0.2,150,-3", "customers should be"),
