@@ -92,3 +92,13 @@ test "a pole with no GPS fix is refused, with its span's length" {
       + "but the limit is 50 km, so check their places",
   ]
 }
+
+test "a table that has 0.87 for 87% is refused" {
+  Fs.files["profile.csv"] = copy "radii,percent\n0,0\n1,1\n1.5,0.87\n20,0".bytes
+  Stdin.after(1s, "q")
+  expect main() == 1
+  expect Log.lines == [
+    "swath: profile.csv, line 3: the largest percent should be at least 10, but it's 1 "
+      + "(87% is written 87)",
+  ]
+}
