@@ -10,6 +10,8 @@ data Step { radii: F64, share: F64 }
 
 // The first step is at the center, and each is farther out than the one before.
 pub type Profile { steps: List<Step> }
+  // No wind is estimated from a table that stays under 10%.
+  claim any step in @steps { step.share >= 0.1 }
 
 pub fn parse(text: Str) -> Profile {
   rows = sheet.rows(text, ["radii", "percent"])

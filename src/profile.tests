@@ -28,3 +28,31 @@ test "each number is read up to the end of its range, and refused past it" {
   expect parse("radii,percent\n-0.01,0\n1,100") fails Mistake { line: some(2), .. }
   expect parse("radii,percent\n0,0\n100000.01,100") fails Mistake { line: some(3), .. }
 }
+
+test "a table has to reach 10%" {
+  expect parse("radii,percent\n0,0\n1,9.9\n2,9.9\n20,0") fails Mistake { line: some(3), .. }
+  expect parse("radii,percent\n1,0\n20,0") fails Mistake { line: some(2), .. }
+  expect parse("radii,percent\n0,0\n1,10\n20,0").share_at(1.0) == 0.1
+}
+
+type Tenths = Int where 0 <= it <= 110
+
+test "a table is refused exactly when it stays under 10%, at the first line with its largest value" (
+  tenths: [Tenths; 4],
+  starts_at_center: Bool,
+) {
+  // An empty row follows each, so that a row's line isn't just its position.
+  var text = "radii,percent\n", largest = 0
+  for at, value in tenths {
+    text.add("{if starts_at_center { at } else { at + 1 }},{F64(value) / 10.0}\n,\n")
+    if value > tenths[largest] { largest = at }
+  }
+
+  _ = parse(text) catch mistake {
+    expect tenths[largest] < 100 and mistake.line == 2 + 2 * largest
+    expect mistake.message.contains("87% is written 87")
+    return
+  }
+
+  expect tenths[largest] >= 100
+}
