@@ -32,7 +32,8 @@
 6. **A mistake in a file is never guessed around.** It's refused, with the file and the line.
 7. **A short track never passes for a whole one.** A track that starts or ends within 300 km of a
    pole always brings a warning, and no other track does.
-8. **No span over 50 km reaches the ranking.** It's refused before any wind is estimated.
+8. **No span over 50 km, and no table that stays under 10%, reaches the ranking.** Each is refused
+   before any wind is estimated.
 
 ## Other rules
 - Between reports, the storm takes the shortest way at a steady speed, and its strength and size
@@ -69,6 +70,7 @@
 - A span that's too long is refused at the line of the pole that it feeds, with both names, its
   length and the limit. The length is in tenths of a km, or whole km from 100 up, or to the meter if
   it would otherwise look like 50.
+- A table that stays under 10% is refused at the first line that has its largest percent.
 - Two names are the same pole's if they differ only in their blanks' kind or number, in invisible
   marks, or in how an accent is encoded. Case counts, and `fed_from` has to match exactly.
 - A pole's name goes to its right on the map, or else above or below it, and the selected span's go

@@ -41,7 +41,7 @@ even if the storm went on to cross the lines.
 
 **The profile** is the table of wind by distance. `radii` is in multiples of `radius_km`, and
 `percent` is of `wind_kmh`. If your ratings are for gusts and the track has sustained winds, multiply
-the percentages by your gust factor.
+the percentages by your gust factor. 87% is written 87, and a table that stays under 10 is refused.
 
     radii,percent
     0,0

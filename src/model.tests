@@ -27,10 +27,11 @@ pub fn Wind.across(self, bearing: F64) -> F64 {
 
 pub type Tenths = Int where -15 <= it <= 15
 pub type Percent = Int where 0 <= it <= 100
+pub type Percents = [Percent; 4] where it.any(percent => percent >= 10)
 pub data Report { north: Tenths, east: Tenths, kmh: u8, size: Percent }
 
 // A storm near a place on the date line. Its reports are an hour apart.
-pub data Weather { reports: [Report; 3], percents: [Percent; 4], is_southern: Bool }
+pub data Weather { reports: [Report; 3], percents: Percents, is_southern: Bool }
 
 const table_radii = [0.0, 0.5, 1.0, 3.0, 8.0]
 

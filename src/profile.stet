@@ -4,6 +4,9 @@ import ./sheet
 // A table may pass 100%, to turn a sustained wind into gusts.
 const max_percent = 200.0
 
+// A table that stays under this was written in fractions, with 0.87 for 87%.
+const least_peak_percent = 10.0
+
 // `radii` is a distance in multiples of the storm's radius, and `share` is the part of the storm's
 // strength that blows there.
 data Step { radii: F64, share: F64 }
@@ -15,18 +18,28 @@ pub type Profile { steps: List<Step> }
 
 pub fn parse(text: Str) -> Profile {
   rows = sheet.rows(text, ["radii", "percent"])
-  var steps = List<Step>()
+  var steps = List<Step>(), peak_percent = 0.0, peak_line = rows[0].line
   for row in rows {
+    invariant peak_percent < least_peak_percent or any step in steps { step.share >= 0.1 }
+
     radii = row.number("radii", 0.0, 100_000.0)
     if steps.last() is some(previous) and radii <= previous.radii {
       fail row.wrong_cell("radii", "more than in the row above")
     }
 
-    steps.push(Step { radii, share: row.number("percent", 0.0, max_percent) / 100.0 })
+    percent = row.number("percent", 0.0, max_percent)
+    steps.push(Step { radii, share: percent / 100.0 })
+    if percent > peak_percent { (peak_percent, peak_line) = (percent, row.line) }
   }
 
   if steps.size < 2 {
     fail rows[0].mistake("the table needs at least two distances")
+  }
+
+  if peak_percent < least_peak_percent {
+    message = "the largest percent should be at least {least_peak_percent}, "
+      + "but it's {peak_percent} (87% is written 87)"
+    fail sheet.Mistake { line: peak_line, message }
   }
 
   if steps[0].radii > 0.0 { steps.insert(0, Step { radii: 0.0, share: 0.0 }) }
