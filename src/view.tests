@@ -324,12 +324,10 @@ test "a track's distance is compared with 300 km before it's rounded, and a lone
     == words.map(ends => "Track {ends} from the lines: winds may be too low")
 }
 
-// Returns the lines in the panel beside a close-up's map, and the line about the time that's shown.
+// These include the line about the time that's shown.
 fn facts_on(frame: tui.Frame) -> List<Text> {
-  frame.text().lines().filter_map(line => {
-    if line.contains("km/h across") { return some("{line}") }
-    line.cut_text("││").1.map(side => "{side}")
-  })
+  side_of(frame)
+    + frame.text().lines().filter(line => line.contains(" across")).map(line => "{line}")
 }
 
 test "the warning displaces no fact of a close-up, however little room the names leave" {
@@ -347,5 +345,23 @@ test "the warning displaces no fact of a close-up, however little room the names
   expect warned.text().lines()[..2] == plain.text().lines()[..2]
   for part in ["▲", "3 Nov 06:00 UTC", "+ est. 100 km/h", "Est. peak wind, km/h"] {
     expect warned.text().contains(part)
+  }
+}
+
+// Returns the lines in the panel beside the map.
+fn side_of(frame: tui.Frame) -> List<Text> {
+  frame.text().lines().filter_map(line => line.cut_text("││").1.map(side => "{side}"))
+}
+
+test "the ranking tells spans apart when every pole has a utility's prefix" {
+  rows = sample_rows("poles.csv").map(row => {
+    (pole, some(rest)) = row.cut(',') else panic("it has six cells")
+    "FICELCO-F2-VIRAC-{pole},{if rest.starts_with(",") { "" } else { "FICELCO-F2-VIRAC-" }}{rest}"
+  })
+
+  lines = side_of(frame_after("", sample_survey(rows: rows)))
+  for (rank, pole, numbers) in [(1, "VIRAC-C7", "188/130"), (2, "VIRAC-C4", "164/130")] {
+    cells = lines[rank].words().list()
+    expect cells[1].starts_with("…") and cells[1].ends_with(pole) and cells[3] == numbers
   }
 }
