@@ -365,3 +365,53 @@ test "the ranking tells spans apart when every pole has a utility's prefix" {
     expect cells[1].starts_with("…") and cells[1].ends_with(pole) and cells[3] == numbers
   }
 }
+
+// A letter of a name, how it's drawn, and how many columns that takes.
+type Letter = (Text, Text, Int)
+
+const letters: List<Letter> = [
+  ("A", "A", 1),
+  ("-", "-", 1),
+  ("ñ", "ñ", 1),
+  ("n\u{303}", "n\u{303}", 1),
+  ("風", "風", 2),
+  ("\x01", "?", 1),
+]
+
+fn letters_of(text: Str) -> List<Letter> { text.char_list().map(char => ("{char}", "{char}", 1)) }
+
+fn fitted(name: [Letter], room: Int) -> Text {
+  var first = 0
+  while name[first..].sum(letter => letter.2) + min(first, 1) > room { first += 1 }
+  "…".repeat(min(first, 1)) + name[first..].map(letter => letter.1).join("")
+}
+
+type Prefix = List<u8> where it.size <= 24
+
+test "a name in the ranking is whole if it fits, and otherwise keeps all of its end that does" (
+  prefix: Prefix,
+  customers: u16,
+  extra_columns: u8,
+) {
+  start = prefix.map(kind => letters[kind % letters.size])
+  written = start.map(letter => letter.0).join("")
+
+  // The spans tie, so they're ranked from the source outward.
+  var rows = "{written}0,,40,10,,0"
+  for i in 1..=25 {
+    rows.add("\n{written}{i},{written}{i - 1},40,10.{i.zero_pad(3)},99,{customers}")
+  }
+
+  survey = survey_of(rows)
+
+  for keys in ["", end] {
+    lines = side_of(frame_after(keys, survey, (80 + Int(extra_columns) % 80, 24)))
+    room = lines[0].cut_text(" Est/rated").0.trim_start().trim_prefix("# ").size
+    for line in lines[1..] {
+      cells = line.words().list()
+      rank = cells[0].to_int() else panic("a row starts with its rank")
+      expect cells[1]
+        == fitted(start + letters_of("{rank - 1}–") + start + letters_of("{rank}"), room)
+    }
+  }
+}
