@@ -15,8 +15,6 @@
   the switches stood during the storm.
 - **Should a source be marked as one?** Any pole with no feeder and no rating is taken for one. If
   both were left out by mistake, its customers drop out of the spans that really feed them.
-- **Which part of a long name matters?** The ranking keeps the start, so names with a long prefix
-  in common look the same there until you zoom to them. It could keep each name's end instead.
 
 ## Rules that must always hold
 1. **No place is skipped.** A place that the storm passed between two reports gets the wind that it
@@ -56,8 +54,8 @@
 - Customers at a source are beyond no span, but count among all customers.
 - A history leaves out the legs of the track at each end that brought the span no wind. Each bar is
   the peak of the time that it covers, and is red if that reached the rating.
-- The ranking cuts a long name short, with an ellipsis. A close-up gives both poles' names in full,
-  and its history shrinks to make room for its facts.
+- A span's name that doesn't fit in the ranking loses its start to an ellipsis, and keeps its end. A
+  close-up gives both poles' names in full, and its history shrinks to make room for its facts.
 - A close-up leaves out the ranking if there's no room for it. The keys that select a span still
   work while it's hidden, and a page is then ten spans.
 - Times are shown with the first report's offset from UTC. Either every time has an offset, or none.

@@ -1,4 +1,5 @@
 // What the screen shows, and what each key does.
+import unicode
 import extra/term_ui as ui
 import extra/tui { Style }
 import ./app { App }
@@ -189,15 +190,34 @@ fn ranking_panel(edit state: App, survey: Survey) {
 
 fn ranking_cell(state: App, survey: Survey, row: Size, column: Size) {
   load = survey.ranked[row]
+  if column == 1 {
+    return ui.with_size(
+      height: :fixed(1),
+      (columns, _) => ui.label(end_of(survey.name(load), columns)),
+    )
+  }
+
   is_suspect = load.is_suspect(state.threshold)
   text = match column {
     0 => "{row + 1}"
-    1 => survey.name(load)
     2 => survey.crossing(load).wind.arrow() + "{load.crosswind_kmh}/{load.rating_kmh}".pad_start(8)
     3 => "{load.percent()}%{if is_suspect { "!" } else { " " }}"
     else => load.customers_beyond.with_commas()
   }
 
   style = Style { color: if is_suspect and column == 3 { :red } else { :usual } }
-  ui.label(text, style: style, align: if column == 1 { :left } else { :right })
+  ui.label(text, style: style, align: :right)
+}
+
+// A span's name that doesn't fit keeps its end, which names the pole that it feeds.
+fn end_of(name: Str, columns: Size) -> Text {
+  if tui.display_width(name) <= columns { return name }
+
+  // A tab or a control character is wider on the screen than `unicode` counts it.
+  for width in reverse 1..=columns {
+    end = unicode.truncate_start(name, width)
+    if tui.display_width(end) <= columns { return end }
+  }
+
+  ""
 }
