@@ -1,4 +1,4 @@
-import ./helpers { hours_at, short_line, survey_of, survey_under }
+import ./helpers { hours_at, sample_rows, sample_survey, short_line, survey_of, survey_under }
 import ./model { Branches, Lines, Weather }
 import ./screens { frame_after, words_on }
 
@@ -126,4 +126,12 @@ test "a span is judged at the middle of each piece of up to 250 m" {
     survey = survey_of("S,,0.6,125,,0\nA,S,{north},125,100,1")
     expect geo.latitude(survey.crossing(survey.ranked[0]).site.point).is_near(worst, 1e-7)
   }
+}
+
+test "a weak early report south of the equator doesn't change the sample's answer" {
+  var reports = sample_rows("track.csv")
+  reports.insert(0, "2026-10-30T08:00+08:00,-0.5,140,40,60")
+  screen = words_on(frame_after("", sample_survey(reports)))
+  expect screen.contains("\n18 of 175 spans suspect (load ≥ 100%) · 11,989 of 24,404 customers")
+  expect screen.lines().any(line => line.contains(" 1 C6–C7 ") and line.contains(" 188/130 "))
 }
