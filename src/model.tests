@@ -25,6 +25,16 @@ pub fn Wind.across(self, bearing: F64) -> F64 {
   @kmh * (@toward - bearing).to_radians().sin().abs()
 }
 
+// Returns the turn from facing the center to facing downwind. Each report is a latitude and a wind.
+pub fn downwind_turn(reports: [(F64, Int)]) -> F64 {
+  var strongest = reports[0]
+  for report in reports {
+    if report.1 > strongest.1 { strongest = report }
+  }
+
+  if strongest.0 < 0.0 { -70.0 } else { 70.0 }
+}
+
 pub type Tenths = Int where -15 <= it <= 15
 pub type Percent = Int where 0 <= it <= 100
 pub type Percents = [Percent; 4] where it.any(percent => percent >= 10)
@@ -76,7 +86,7 @@ pub fn Weather.wind(self, place: Place, hours: F64) -> Wind {
 
   Wind {
     kmh: (F64(from.kmh) * (1.0 - part) + F64(to.kmh) * part) * percent / 100.0,
-    toward: bearing + if @is_southern { -70.0 } else { 70.0 },
+    toward: bearing + downwind_turn(@reports.map(report => (@center(report).0, Int(report.kmh)))),
   }
 }
 

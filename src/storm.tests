@@ -25,13 +25,31 @@ test "south of the equator, it circles clockwise" {
   expect wind.toward is some(toward) and toward.along(Heading.of_degrees(110.0)).is_near(1.0, 1e-9)
 }
 
-test "a storm that crosses the equator keeps the spin that it started with" {
+test "a storm that crosses the equator at one strength keeps the spin that it started with" {
   for (first, degrees) in [(0.1, 250.0), (-0.1, 110.0)] {
     storm =
       storm_of("2026-02-01 00:00,{first},125,200,20\n2026-02-01 06:00,{-first * 50.0},125,200,20")
     wind = storm.wind(Site.new(geo.point(0.2 - first * 50.0, 125.0)), storm.track.end())
     expect wind.toward is some(toward)
       and toward.along(Heading.of_degrees(degrees)).is_near(1.0, 1e-9)
+  }
+}
+
+type Reports = List<(u8, u8)> where 2 <= it.size <= 6
+
+test "the strongest report sets the whole track's spin, and the earliest of those that tie" (
+  drawn: Reports,
+) {
+  latitudes = [-20.0, -0.001, -0.0, 0.0, 0.001, 20.0]
+  reports = drawn.map(((north, kmh)) => (latitudes[north % latitudes.size], Int(kmh % 3) * 100))
+  var rows = ""
+  for hour, (north, kmh) in reports { rows.add("2026-11-03 0{hour}:00,{north},125,{kmh},20\n") }
+
+  storm = storm_of(rows)
+  expected = Heading.of_degrees(180.0 + model.downwind_turn(reports))
+  for hour, (north, _) in reports {
+    wind = storm.wind(Site.new(geo.point(north + 0.2, 125.0)), storm.track.start() + 1h * hour)
+    expect wind.toward is some(toward) and toward.along(expected).is_near(1.0, 1e-9)
   }
 }
 
