@@ -6,9 +6,6 @@
   isn't, nothing says so: with a gale radius of 300 km, the sample has 42 suspect spans.
 - **Should the storm's own motion add to the wind?** SPEC.md gives wind by distance alone, so it
   doesn't. A real storm is stronger on one side of its track, and hills change the wind too.
-- **Which way does the wind blow?** SPEC.md doesn't say. It circles the center and turns 20° inward,
-  which is usual near the ground. The first report sets its spin, so a track that starts just south
-  of the equator spins clockwise all the way north. The storm's own latitude could set it instead.
 - **When is a span suspect?** When its estimated crosswind reaches its rating. The answer is
   sensitive to that: at 90% of their ratings, the sample has 60 suspect spans.
 - **Can a customer be fed from two sides?** It's assumed not. Each pole is fed from one other, as
@@ -36,11 +33,12 @@
 ## Other rules
 - Between reports, the storm takes the shortest way at a steady speed, and its strength and size
   change steadily. There's no wind before the first report or after the last.
+- The wind circles the center and turns 20° inward. The report with the strongest wind, or the
+  earliest of those that tie, sets the spin for the whole track: counterclockwise if it's on or
+  north of the equator, and otherwise clockwise.
 - The warning gives the distance to the nearest pole, sources included, rounded to whole km after
   it's compared with 300. From 80×24 up, it's whole on every screen and displaces no fact: a
   close-up takes its row from the history, or if that can't shrink, leaves out the key hints.
-- It spins counterclockwise if its first report is on or north of the equator, and otherwise
-  clockwise.
 - The wind changes steadily between the table's rows, and there's none beyond the last row. A table
   that doesn't start at 0 has a calm center. Wind at the very center counts as across every span.
 - A span's peak is searched for until it's within 0.05 km/h, and a map pixel's within 0.5, or until

@@ -15,10 +15,12 @@ pub type Storm {
   downwind: Heading,
 }
 
-// A storm spins counterclockwise if it starts north of the equator, and clockwise if south.
+// A storm spins counterclockwise if its strongest report is on or north of the equator, and
+// otherwise clockwise. Of reports that tie, the earliest counts.
 pub fn Storm.new(take track: Track, take profile: Profile) -> Storm {
   turn = 90.0 - inflow_degrees
-  is_northern = geo.latitude(track.reports[0].center) >= 0.0
+  strongest = track.reports.max_by(report => report.wind_kmh) else panic("a track has reports")
+  is_northern = geo.latitude(strongest.center) >= 0.0
   Storm { track, profile, downwind: Heading.of_degrees(if is_northern { turn } else { -turn }) }
 }
 
