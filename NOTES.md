@@ -1,17 +1,8 @@
 # Notes
 
 ## Open questions
-- **What is the storm's size?** It's taken as the radius of its strongest wind, and the table's
-  distances are multiples of it. Any other radius works if the table is written to match. If it
-  isn't, nothing says so: with a gale radius of 300 km, the sample has 42 suspect spans.
-- **Should the storm's own motion add to the wind?** SPEC.md gives wind by distance alone, so it
-  doesn't. A real storm is stronger on one side of its track, and hills change the wind too.
-- **When is a span suspect?** When its estimated crosswind reaches its rating. The answer is
-  sensitive to that: at 90% of their ratings, the sample has 60 suspect spans.
-- **Can a customer be fed from two sides?** It's assumed not. Each pole is fed from one other, as
-  the switches stood during the storm.
-- **Should a source be marked as one?** Any pole with no feeder and no rating is taken for one. If
-  both were left out by mistake, its customers drop out of the spans that really feed them.
+- **Should a source that feeds nothing be checked for a wrong place?** It has no span, so the limit
+  of 50 km doesn't catch one at 0,0. That changes no rank, but shrinks the province on the map.
 
 ## Rules that must always hold
 1. **No place is skipped.** A place that the storm passed between two reports gets the wind that it
@@ -36,9 +27,9 @@
 - The wind circles the center and turns 20° inward. The report with the strongest wind, or the
   earliest of those that tie, sets the spin for the whole track: counterclockwise if it's on or
   north of the equator, and otherwise clockwise.
-- The warning gives the distance to the nearest pole, sources included, rounded to whole km after
-  it's compared with 300. From 80×24 up, it's whole on every screen and displaces no fact: a
-  close-up takes its row from the history, or if that can't shrink, leaves out the key hints.
+- A short track's warning gives the distance to the nearest pole, sources included, rounded to whole
+  km after it's compared with 300. From 80×24 up, it's whole on every screen and displaces no fact.
+  A close-up takes its row from the history, or if that can't shrink, leaves out the key hints.
 - The wind changes steadily between the table's rows, and there's none beyond the last row. A table
   that doesn't start at 0 has a calm center. Wind at the very center counts as across every span.
 - A span's peak is searched for until it's within 0.05 km/h, and a map pixel's within 0.5, or until

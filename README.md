@@ -28,7 +28,9 @@ They're CSV in UTF-8, with headings. Columns may come in any order, and others a
 are in degrees, with south and west negative.
 
 **The track** has two or more reports, oldest first. `wind_kmh` is the storm's strongest wind, and
-`radius_km` is how far from the center that blows. Times with no offset are in UTC.
+`radius_km` is how far from the center that blows. Times with no offset are in UTC. **Don't give a
+gale radius** unless you write the profile to match. Nothing can tell that you did, and the
+strongest wind would be put far too wide of the center.
 
     time,lat,lon,wind_kmh,radius_km
     2026-11-03T14:00+08:00,13.5,124.8,215,20
@@ -52,20 +54,30 @@ the percentages by your gust factor. 87% is written 87, and a table that stays u
 **The poles** may come in any order. Each names the pole that feeds it, the crosswind that the span
 between them is rated for, and the customers connected right there. A source, such as a substation,
 leaves `fed_from` and `rating_kmh` empty. A span longer than 50 km is refused, since one of its
-poles must have a wrong place.
+poles must have a wrong place. Each pole has one feeder, as the switches stood during the storm.
 
     pole,fed_from,lat,lon,rating_kmh,customers
     East,,13.580,124.200,,0
     A1,East,13.581,124.201,180,40
     A2,A1,13.582,124.201,150,12
 
-NOTES.md has the assumptions behind the estimate.
+Any pole with neither a feeder nor a rating is a source. **If both are left out by mistake, there's
+no warning.** The span that feeds that pole isn't ranked, and the customers at it and beyond it drop
+out of the spans that really feed them, so the total at risk may be too low.
+
+The estimate leaves out the storm's own motion and the terrain, though a real storm is stronger on
+one side of its track, and hills change the wind. The wind circles the center and turns 20° inward.
+NOTES.md has the other assumptions.
 
 ## What's proved
 For any storm and any lines of poles, whenever the program gets as far as an answer:
 - If a file of poles is accepted, there are as many poles as rows, and each row has a pole with its
   name, customers, feeder and rating, rounded down. Splitting the file into rows and columns,
   reading each pole's place, and which files are accepted are only tested.
+- No span over 50 km is ranked, and no wind comes from a table that stays under 10%. That the others
+  are accepted, and a refusal's line and words, are only tested.
+- There's a warning exactly when the track's first or last report is within 300 km of a pole. Its
+  words and numbers are only tested. So is measuring a distance, here and for a span's length.
 - The ranking has every span once, in order of its crosswind against its own rating, and every
   suspect span comes before any other. Of spans that tie, the one with more customers beyond it is
   first.
@@ -84,16 +96,20 @@ panics: its indexes, sums and assumptions are proved safe or else checked as it 
 ## What's only tested
 - **The winds.** On generated storms, peaks and crosswinds are compared with a separate model that
   tries every half minute. Examples cover small, fast and stationary storms, both hemispheres and the
-  date line. Nothing has been compared with a real storm's measurements.
+  date line. The spin is checked on generated tracks that cross the equator. Nothing has been
+  compared with a real storm's measurements.
 - **From the files to the screen.** On generated storms and lines of up to seven spans, each row of
   the ranking and the total are compared with that model, and so is the close-up of a single span.
 - **The map and the history** are read off the screen and compared with a model, on a few chosen
   storms: each color against the legend, the arrows, and each bar's height and color.
 - The label that calls the winds estimates, with generated keys and screen sizes.
-- On generated names and screen sizes, a name on the map is whole and at its own pole. From 80×24
-  up, a close-up has all its facts and both poles' names, if they have up to 37 characters.
-- The keys, reading the files, and refusing their mistakes, by examples. Names that look the same
-  and columns that are ignored are generated too.
+- The warning on the screen, against the model on generated tracks and lines, and that it displaces
+  none of a close-up's facts, by examples.
+- On generated names and screen sizes, a name on the map is whole and at its own pole, and one in
+  the ranking is whole or keeps its end. From 80×24 up, a close-up has all its facts and both poles'
+  names, if they have up to 37 characters.
+- The keys, reading the files, and refusing their mistakes, by examples. Names that look the same,
+  columns that are ignored, long spans and weak tables are generated too.
 - Size: test/run.stet runs 200,000 poles under 240 reports. Measured by hand on four shared cores,
   that starts in 3 to 9 seconds and takes 200 MB. A change of threshold takes 0.1 seconds, and
   zooming to a span about 0.5.
