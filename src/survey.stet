@@ -59,6 +59,7 @@ pub fn Survey.new(take typhoon: Storm, take grid: Network) -> Survey {
       crossings[load.span] is some(worst) and load.crosswind_kmh == storm.whole_kmh(worst.kmh())
     }
 
+    // Each span so far has been listed once.
     invariant every done in 0..span {
       ranked.count(load => load.span == done) == if grid.poles[done].feed is none { 0 } else { 1 }
     }
