@@ -78,35 +78,36 @@ fn main_page(edit state: App, survey: Survey, screen_rows: Size) {
     side_columns = max(least_side_columns, columns * 2 / 5)
     has_facts = state.closeup is not none and not state.is_map_alone
     facts = if has_facts { some(Facts.new(state, survey, side_columns)) } else { none }
-    ui.row(height: :fill, () => {
-      map_view.show(edit state, survey)
-      if not state.is_map_alone { side_panels(edit state, survey, facts, side_columns) }
-    })
+    ui.with_size((_, panel_rows) => {
+      ui.row(height: :fill, () => {
+        map_view.show(edit state, survey)
+        if not state.is_map_alone { side_panels(edit state, survey, facts, side_columns) }
+      })
 
-    // The history gives up some of its share of the screen for the warning, and if the facts need
-    // it.
-    has_warning = survey.warning is not none
-    spare_rows = rows - footer_rows - (facts?.rows() else 0)
-    if state.closeup is some(closeup) {
-      var share = screen_rows * history_percent / 100
-      if has_warning and share > history_view.least_rows { share -= 1 }
-      history_view.show(
-        state,
-        closeup,
-        survey,
-        min(share, max(spare_rows, history_view.least_rows)),
-      )
-    }
+      if state.closeup is some(closeup) {
+        spare_rows = panel_rows - (facts?.rows() else 0)
+        history_view.show(state, closeup, survey, history_rows(survey, screen_rows, spare_rows))
+      }
+    })
 
     map_view.legend(state)
 
     // Once the history can't shrink, the warning takes the hints' row, and not a fact's.
-    is_crowded = has_facts and spare_rows < history_view.least_rows
-    if not (has_warning and is_crowded) { key_hints(state) }
+    is_crowded =
+      facts is some(shown) and shown.rows() + history_view.least_rows + footer_rows > rows
+    if survey.warning is none or not is_crowded { key_hints(state) }
   })
 
   span_keys(edit state, survey)
   map_keys(edit state, survey)
+}
+
+// The history gives up a row of its share of the screen to the warning, and more if the facts need
+// it.
+fn history_rows(survey: Survey, screen_rows: Size, spare_rows: Int) -> Size {
+  share = screen_rows * history_percent / 100
+  if share <= history_view.least_rows { return share }
+  spare_rows.clamp(history_view.least_rows, if survey.warning is none { share } else { share - 1 })
 }
 
 fn span_keys(edit state: App, survey: Survey) {

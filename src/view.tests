@@ -348,6 +348,16 @@ test "the warning displaces no fact of a close-up, however little room the names
   }
 }
 
+test "the key hints are left out only when the warning needs their row" {
+  (source, pole) = ("S".repeat(42), "A".repeat(42))
+  long_names = "{source},,0.599,125,,0\n{pole},{source},0.601,125,50,1"
+  expect frame_after("\r", survey_of(long_names), (80, each(8, 12, 24))).text().contains("q quit")
+
+  warned = survey_of("{long_names}\nT,,0,122,,0")
+  expect frame_after("\r", warned, (80, 25)).text().contains("q quit")
+  expect not frame_after("\r", warned, (80, 24)).text().contains("q quit")
+}
+
 // Returns the lines in the panel beside the map.
 fn side_of(frame: tui.Frame) -> List<Text> {
   frame.text().lines().filter_map(line => line.cut_text("││").1.map(side => "{side}"))
