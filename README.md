@@ -106,8 +106,8 @@ panics: its indexes, sums and assumptions are proved safe or else checked as it 
 - The warning on the screen, against the model on generated tracks and lines, and that it displaces
   none of a close-up's facts, by examples.
 - On generated names and screen sizes, a name on the map is whole and at its own pole, and one in
-  the ranking is whole or keeps its end. From 80×24 up, a close-up has all its facts and both poles'
-  names, if they have up to 37 characters.
+  the ranking is whole or keeps its end. From 80×24 up, a close-up has all its facts and both
+  poles' names, if they have up to 37 characters.
 - The keys, reading the files, and refusing their mistakes, by examples. Names that look the same,
   columns that are ignored, long spans and weak tables are generated too.
 - Size: test/run.stet runs 200,000 poles under 240 reports. Measured by hand on four shared cores,

@@ -214,11 +214,13 @@ fn ranking_cell(state: App, survey: Survey, row: Size, column: Size) {
 fn end_of(name: Str, columns: Size) -> Text {
   if tui.display_width(name) <= columns { return name }
 
-  // A tab or a control character is wider on the screen than `unicode` counts it.
-  for width in reverse 1..=columns {
-    end = unicode.truncate_start(name, width)
-    if tui.display_width(end) <= columns { return end }
+  // `unicode.truncate_start` doesn't count the columns that a tab or a control character takes.
+  var start = name.size
+  while start > 0 {
+    earlier = unicode.grapheme_start(name, start - 1)
+    if tui.display_width("…{name[earlier..]}") > columns { break }
+    start = earlier
   }
 
-  ""
+  "…{name[start..]}"
 }
