@@ -149,7 +149,8 @@ test "a span is refused exactly when it's over 50 km, at the line of the pole th
   var lines = Lines.new((each(0.0, -60.0), 180.0), branches)
   (feeder, fed) = (last.feeder % lines.poles.size, lines.poles.size)
   km = F64(length % each(100, 20_000)) + 0.01
-  place = model.sail(lines.poles[feeder].place, km, F64(bearing))
+  (north, east) = model.sail(lines.poles[feeder].place, km, F64(bearing))
+  place = (north, east.floor_mod(360.0))
   lines.poles.push(model.Pole { place, feeder, rating: 150, customers: 1, key: last.key })
 
   found = mistake_in(lines.rows())
