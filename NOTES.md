@@ -1,8 +1,11 @@
 # Notes
 
 ## Open questions
-- **Should a source that feeds nothing be checked for a wrong place?** It has no span, so the limit
-  of 50 km doesn't catch one at 0,0. That changes no rank, but shrinks the province on the map.
+- **Does "ignoring case" cover a pole's exact name too?** It's taken to cover only a name's end,
+  since `a1` and `A1` can be two poles. So with poles A1 and BA1, finding `A1` selects A1, but `a1`
+  says that 2 match.
+- **Should a findings file that something else has changed be read again?** It isn't, so every
+  change is refused until the program is restarted.
 
 ## Rules that must always hold
 1. **No place is skipped.** A place that the storm passed between two reports gets the wind that it
@@ -11,8 +14,9 @@
    shown is the one that the wind had at that moment.
 3. **The worst span comes first.** Every span is listed once, in order of its crosswind against its
    own rating.
-4. **Nobody is counted twice, or left out.** A total has each customer beyond a suspect span once,
-   however many suspect spans they're beyond.
+4. **Nobody is counted twice, or left out.** The totals have each customer beyond a down or suspect
+   span once, however many such spans they're beyond. Nobody is both out and at risk, and the
+   customers beyond the work list's spans add up to exactly those two totals together.
 5. **An estimate never passes for a measurement.** Every screen that shows a wind says that it's an
    estimate.
 6. **A mistake in a file is never guessed around.** It's refused, with the file and the line.
@@ -20,6 +24,9 @@
    pole always brings a warning, and no other track does.
 8. **No span over 50 km, and no table that stays under 10%, reaches the ranking.** Each is refused
    before any wind is estimated.
+9. **A finding that the screen has shown is never lost,** even if the program is killed. It's saved
+   before it's shown, and a change that can't be saved isn't made.
+10. **No finding changes a wind, a load or the ranking's order.**
 
 ## Other rules
 - Between reports, the storm takes the shortest way at a steady speed, and its strength and size
@@ -65,4 +72,23 @@
   history with room for one time shows the last.
 - A terminal under 10 columns wide has no room to call a wind an estimate, so it shows none.
 - With fewer than 256 colors, the map has contours and numbers in place of colors.
+- A source that feeds nothing is left out when the map is fitted to the lines or to the track. It's
+  still drawn, and still counts for the warning and among all customers.
+- In a list, a finding's key (o, x or r) follows the load, where a suspect has its `!`. The finding
+  is also spelled out if there's room beside the whole name. A close-up gives it in place of
+  "Suspect" or "Not suspect", which only an unchecked span is called.
+- A down span is drawn in crosses. One that's too small for its poles to be shown has a cross over
+  anything else at its middle, and in place of its arrow if it's selected.
+- A key that changes no finding saves nothing, and isn't a step for u to undo.
+- Marking a span unchecked keeps its row, with an empty status. Undoing a change removes the rows
+  that it added, but never the file. A patrol adds its rows from the source outward.
+- A findings file may have no rows, but needs its headings. Its poles and statuses have to match
+  exactly, in case too.
+- The work list has no # column, to leave room for names. A close-up's # is always the rank.
+- No span is selected while the work list is showing and empty, so a close-up goes back to the
+  overview. The first row is selected when there's one again.
+- What a key has to say, and the name that's being typed, cover the screen's last row. A message
+  stays until the next key.
+- With `--findings`, a close-up whose facts need the room leaves out the key hints, and then the
+  legend.
 - It exits with 1 for a bad file or no terminal, 2 for a bad command line, and 130 at Ctrl-C.
