@@ -39,14 +39,14 @@ pub fn App.new(survey: Survey, has_color: Bool) -> App {
 }
 
 fn around_lines(survey: Survey) -> Viewport {
-  Viewport.around(survey.grid.poles.map(pole => pole.place), least_km: 1.0)
+  Viewport.around(survey.grid.places_on_lines(), least_km: 1.0)
 }
 
 pub fn App.show_lines(edit self, survey: Survey) { @viewport = around_lines(survey) }
 
 pub fn App.show_storm(edit self, survey: Survey) {
   centers = survey.storm.track.reports.map(report => report.center)
-  @viewport = Viewport.around(centers + survey.grid.poles.map(pole => pole.place), least_km: 100.0)
+  @viewport = Viewport.around(centers + survey.grid.places_on_lines(), least_km: 100.0)
 }
 
 pub fn App.swath_for(edit self, survey: Survey, columns: Size, rows: Size) -> Frozen<Swath> {

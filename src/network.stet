@@ -63,6 +63,21 @@ pub fn Network.add(edit self, take pole: Pole) {
   @poles.push(pole)
 }
 
+// Returns the place of every pole, apart from sources that feed nothing.
+pub fn Network.places_on_lines(self) -> List<Point> {
+  var has_span = List.filled(@poles.size, false)
+  for index, pole in @poles {
+    if pole.feed is some(feed) { (has_span[feed.from], has_span[index]) = (true, true) }
+  }
+
+  var places = List<Point>()
+  for index, pole in @poles {
+    if has_span[index] { places.push(pole.place) }
+  }
+
+  places
+}
+
 pub fn Network.customers(self) -> Int { @poles.sum(pole => Int(pole.customers)) }
 
 // Returns how many customers lie beyond each span, by its index. A source has no span, and its

@@ -75,6 +75,12 @@ test "the map gives the peak wind at its middle, as it moves" {
   expect screen_after("-".repeat(12) + "sss").contains("+ est. 188 km/h 0.250°N 125.001°E")
 }
 
+test "a source that feeds nothing is left out when the map is fitted" {
+  keys = each("", "t", "tl")
+  rows = each("T,,0,0,,0\n{short_line}", "{short_line}\nT,,0,0,,0")
+  expect words_on(frame_after(keys, survey_of(rows))) == screen_after(keys)
+}
+
 test "m gives the map the whole width, and gives the ranking back" {
   expect not screen_after("m").contains("Est/rated") and screen_after("mm") == screen_after("")
 }
