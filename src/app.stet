@@ -1,4 +1,5 @@
 // The state of the interface, and what the user can do to it.
+import ./findings { Findings }
 import ./geo
 import ./history
 import ./ranking { Load, Threshold }
@@ -24,6 +25,7 @@ pub data App {
   // A position in the ranking.
   selected: Size = 0,
   threshold: Threshold = 100,
+  findings: Findings,
   viewport: Viewport,
   closeup: Closeup? = none,
   is_map_alone: Bool = false,
@@ -34,8 +36,8 @@ pub data App {
   swath: Frozen<Swath>? = none,
 }
 
-pub fn App.new(survey: Survey, has_color: Bool) -> App {
-  App { viewport: around_lines(survey), has_color }
+pub fn App.new(survey: Survey, take found: Findings, has_color: Bool) -> App {
+  App { findings: found, viewport: around_lines(survey), has_color }
 }
 
 fn around_lines(survey: Survey) -> Viewport {

@@ -2,12 +2,14 @@
 //
 // Reads the files, and then shows them on the terminal until the user quits.
 import cli
+import file_changes
 import io
 import screen_io { ScreenIo }
 import system
 import terminal
 import extra/term_ui as ui
 import ./app { App }
+import ./findings { Findings }
 import ./poles
 import ./profile
 import ./sheet
@@ -18,24 +20,31 @@ import ./view
 
 // Maps a typhoon's estimated peak winds along power lines. The files are CSV, with headings.
 data Options {
-  track: cli.File,    // the storm's reports: time, lat, lon, wind_kmh, radius_km
-  profile: cli.File,  // its wind by distance from the center: radii, percent
-  poles: cli.File,    // the lines: pole, fed_from, lat, lon, rating_kmh, customers
+  track: cli.File,      // the storm's reports: time, lat, lon, wind_kmh, radius_km
+  profile: cli.File,    // its wind by distance from the center: radii, percent
+  poles: cli.File,      // the lines: pole, fed_from, lat, lon, rating_kmh, customers
+  findings: cli.File?,  // record what the crews find in this file: pole, status
 }
 
-Options is cli.Cli { track as "TRACK", profile as "PROFILE", poles as "POLES" }
+Options is cli.Cli {
+  track as "TRACK", profile as "PROFILE", poles as "POLES", findings as "--findings FILE"
+}
 
 // How long the program has to finish after a signal such as SIGTERM.
 const time_to_stop = 5s
 
 type BadFile { message: Text }
 
+fn BadFile.report(self) -> u8 { io.report(1, "swath: {system.unquoted_line(@message)}") }
+
 fn load<T: Owned>(file: cli.File, parse: fn(Str) -> T fails sheet.Mistake) -> T {
   contents = io.read(file.path()) catch e { fail BadFile { message: e.unquoted() } }
-  parse(sheet.text_of(contents)) catch mistake {
-    place = if mistake.line is some(line) { "{file.text()}, line {line}" } else { file.text() }
-    fail BadFile { message: "{place}: {mistake.message}" }
-  }
+  parse(sheet.text_of(contents)) catch mistake { fail bad_file(file, mistake) }
+}
+
+fn bad_file(file: cli.File, mistake: sheet.Mistake) -> BadFile {
+  place = if mistake.line is some(line) { "{file.text()}, line {line}" } else { file.text() }
+  BadFile { message: "{place}: {mistake.message}" }
 }
 
 fn load_survey(options: Options) -> Survey {
@@ -43,9 +52,20 @@ fn load_survey(options: Options) -> Survey {
   Survey.new(typhoon, load(options.poles, poles.parse))
 }
 
+fn load_findings(options: Options, survey: Survey) -> Findings {
+  file = options.findings else return Findings.without_file(survey.grid)
+  saved = file_changes.snapshot(file.path()) catch e { fail BadFile { message: e.unquoted() } }
+  {
+    text = if saved.bytes is some(contents) { some(sheet.text_of(contents)) } else { none }
+    findings.parse(file.path(), text, survey.grid)
+  } catch mistake {
+    fail bad_file(file, mistake)
+  }
+}
+
 // Takes over the terminal, runs the view until it ends, and then puts the terminal back.
-fn run_on_screen(survey: Survey) -> ui.Ending {
-  var state = App.new(survey, has_color: terminal.palette(:output) is :ansi256 | :true_color)
+fn run_on_screen(survey: Survey, take found: Findings) -> ui.Ending {
+  var state = App.new(survey, found, has_color: terminal.palette(:output) is :ansi256 | :true_color)
   (ending, received) = terminal.full_screen(time_to_stop, screen => with ScreenIo = screen.io() {
     // With the mouse off, the terminal lets people select a pole's name and copy it.
     options = ui.Options { uses_mouse: false }
@@ -63,11 +83,10 @@ fn run_on_screen(survey: Survey) -> ui.Ending {
 
 fn main() -> u8 {
   options = cli.read<Options>("swath") catch e { return cli.report(e) }
-  loaded = load_survey(options) catch e {
-    return io.report(1, "swath: {system.unquoted_line(e.message)}")
-  }
+  loaded = load_survey(options) catch e { return e.report() }
+  found = load_findings(options, loaded) catch e { return e.report() }
 
-  ending = run_on_screen(loaded) catch e {
+  ending = run_on_screen(loaded, found) catch e {
     return io.report(1, "swath: can't use the terminal: {e}")
   }
 

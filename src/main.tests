@@ -102,3 +102,22 @@ test "a table that has 0.87 for 87% is refused" {
       + "(87% is written 87)",
   ]
 }
+
+test "a mistake in the findings is refused with its line" {
+  (row, words) = each(
+    ("Z9,down", `pole should be in the file of poles, but it's "Z9"`),
+    ("East,down", "pole East is a source, so no span feeds it"),
+    ("A6,sound", "pole A6 is already on line 2"),
+    ("A7,broken", `status should be sound, down, repaired or empty, but it's "broken"`),
+  )
+  Env.arguments += ["--findings", "findings.csv"]
+  Fs.files["findings.csv"] = copy "pole,status\nA6,down\n{row}\n".bytes
+  expect main() == 1 and Log.lines == ["swath: findings.csv, line 3: {words}"]
+}
+
+test "a findings file that can't be read isn't taken for a missing one" {
+  Env.arguments += ["--findings", "findings.csv"]
+  Fs.files["findings.csv"] = copy "pole,status\n".bytes
+  Fs.denied = ["findings.csv"]
+  expect main() == 1 and Log.lines == ["swath: findings.csv: access is denied"]
+}

@@ -2,6 +2,7 @@
 import extra/term_ui as ui
 import extra/tui { Frame, Style }
 import ./app { App }
+import ./findings { Findings }
 import ./survey { Survey }
 import ./view
 
@@ -21,7 +22,8 @@ pub fn play(
   size: (Int, Int) = (80, 24),
   has_color: Bool = true,
 ) -> (App, Frame) {
-  var state = App.new(survey, has_color), session = ui.Session.new(size)
+  var state = App.new(survey, Findings.without_file(survey.grid), has_color)
+  var session = ui.Session.new(size)
   session.send_keys(keys)
   frame = session.render((edit provider) => with ui.View = edit provider {
     view.show(edit state, survey)

@@ -19,15 +19,19 @@ pub fn text_of(contents: [u8]) -> Str {
 pub fn rows(text: Str, columns: [Str]) -> List<Row> {
   claim if succeeds { result.size > 0 }
 
-  found = read_rows(text, columns) catch csv.ParseError(error) {
-    fail Mistake { line: error.line, message: "{error.kind.message()}" }
-  }
-
+  found = rows_if_any(text, columns)
   if found.is_empty() {
     fail Mistake { line: none, message: "it has no rows below its headings" }
   }
 
   found
+}
+
+// Like `rows`, for a file that may have only its headings.
+pub fn rows_if_any(text: Str, columns: [Str]) -> List<Row> {
+  read_rows(text, columns) catch csv.ParseError(error) {
+    fail Mistake { line: error.line, message: "{error.kind.message()}" }
+  }
 }
 
 fn read_rows(text: Str, columns: [Str]) -> List<Row> {
