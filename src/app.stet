@@ -1,15 +1,17 @@
 // The state of the interface, and what the user can do to it.
-import ./findings { Findings }
+import ./findings { Finding, Findings }
 import ./geo
 import ./history
 import ./ranking { Load, Threshold }
 import ./survey { Survey }
 import ./swath { Swath }
 import ./track { Period }
+import ./triage { Triage }
 import ./viewport { Viewport }
 
 pub const threshold_step = 5
 
+const first_threshold = 100
 const time_step = 15m
 
 // The user has zoomed to the selected span.
@@ -24,8 +26,10 @@ pub data Closeup {
 pub data App {
   // A position in the ranking.
   selected: Size = 0,
-  threshold: Threshold = 100,
+  threshold: Threshold,
   findings: Findings,
+  // It follows from those two, so call `reassess` after changing either.
+  triage: Triage,
   viewport: Viewport,
   closeup: Closeup? = none,
   is_map_alone: Bool = false,
@@ -37,7 +41,14 @@ pub data App {
 }
 
 pub fn App.new(survey: Survey, take found: Findings, has_color: Bool) -> App {
-  App { findings: found, viewport: around_lines(survey), has_color }
+  triage = Triage.new(survey.grid, survey.ranked, found.by_span, first_threshold)
+  App {
+    threshold: first_threshold,
+    findings: found,
+    triage,
+    viewport: around_lines(survey),
+    has_color,
+  }
 }
 
 fn around_lines(survey: Survey) -> Viewport {
@@ -61,6 +72,10 @@ pub fn App.swath_for(edit self, survey: Survey, columns: Size, rows: Size) -> Fr
 }
 
 pub fn App.selected_load(self, survey: Survey) -> Load { survey.ranked[@selected] }
+
+pub fn App.finding(self, load: Load) -> Finding { @findings.by_span[load.span] }
+
+pub fn App.is_suspect(self, load: Load) -> Bool { load.is_suspect(@threshold, @finding(load)) }
 
 // The map follows the selection, if it would be out of sight.
 pub fn App.select(edit self, survey: Survey, position: Int) {
@@ -99,6 +114,11 @@ pub fn App.go_back(edit self) {
 }
 
 // At either end of its range, the threshold stays where it is.
-pub fn App.change_threshold(edit self, points: Int) {
-  if Threshold.of(@threshold + points) is some(changed) { @threshold = changed }
+pub fn App.change_threshold(edit self, survey: Survey, points: Int) {
+  @threshold = Threshold.of(@threshold + points) else return
+  @reassess(survey)
+}
+
+fn App.reassess(edit self, survey: Survey) {
+  @triage = Triage.new(survey.grid, survey.ranked, @findings.by_span, @threshold)
 }

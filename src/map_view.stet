@@ -149,7 +149,7 @@ fn Canvas.draw_lines(edit self, state: App, survey: Survey) {
   for position, load in survey.ranked {
     (near, far) = survey.ends(load)
     (from, to) = projection.line(near.place, far.place) else continue
-    is_suspect = load.is_suspect(state.threshold)
+    is_suspect = state.is_suspect(load)
     ink: Ink = if position == state.selected {
       :selected
     } else if is_suspect {

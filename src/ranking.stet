@@ -1,9 +1,10 @@
-// Which spans to inspect first, which are suspect, and how many customers that puts at risk.
+// Which spans to inspect first, and which are suspect.
 //
 // These rules go by the whole numbers that the screen shows, so anyone can check them from it.
-import ./network { Network, Rating }
+import ./findings { Finding }
+import ./network { Rating }
 
-// A span is suspect once its crosswind reaches this percentage of its rating.
+// An unchecked span is suspect once its crosswind reaches this percentage of its rating.
 pub type Threshold = Int where 10 <= it <= 300
 
 // `span` is the span's index in the network.
@@ -12,13 +13,13 @@ pub data Load { span: Size, crosswind_kmh: u16, rating_kmh: Rating, customers_be
 // This rounds down, so a span never shows 100% while it's under its rating.
 pub fn Load.percent(self) -> Int { Int(@crosswind_kmh) * 100 / @rating_kmh }
 
-pub fn Load.is_suspect(self, threshold: Threshold) -> Bool {
-  claim result == (@crosswind_kmh * 100 >= threshold * @rating_kmh)
+pub fn Load.is_suspect(self, threshold: Threshold, finding: Finding) -> Bool {
+  claim result == (finding == :unchecked and @crosswind_kmh * 100 >= threshold * @rating_kmh)
 
-  // Unless the user raises the threshold, a span that met its rating is never passed as sound.
-  claim if threshold <= 100 and @crosswind_kmh >= @rating_kmh { result }
+  // Unless the user raises the threshold, a span that met its rating is never passed unchecked.
+  claim if threshold <= 100 and @crosswind_kmh >= @rating_kmh { result or finding != :unchecked }
 
-  @percent() >= threshold
+  finding == :unchecked and @percent() >= threshold
 }
 
 // Puts the span with the most crosswind for its rating first. Of two that tie, the one with more
@@ -55,35 +56,11 @@ fn goes_before(a: Load, b: Load) -> Bool {
   first > second or (first == second and a.customers_beyond > b.customers_beyond)
 }
 
-// A crew that works down the list reaches every suspect span before any other.
+// A crew that works down the list reaches every suspect span before any other unchecked one.
 pub proof fn suspects_come_first(loads: [Load], threshold: Threshold, above: Size, below: Size) {
   require is_worst_first(loads) and above < below < loads.size
 
-  claim if loads[below].is_suspect(threshold) { loads[above].is_suspect(threshold) }
-}
-
-// Returns how many customers lie beyond at least one suspect span.
-pub fn customers_at_risk(grid: Network, loads: [Load], threshold: Threshold) -> Int {
-  require every load in loads { load.span < grid.poles.size }
-
-  claim result == range_list(0, grid.poles.size).sum(pole => {
-    if is_at_risk(grid, loads, threshold, pole) { Int(grid.poles[pole].customers) } else { 0 }
-  })
-
-  var is_suspect = List.filled(grid.poles.size, false)
-  for load in loads {
-    if load.is_suspect(threshold) { is_suspect[load.span] = true }
-  }
-
-  prove every pole in 0..grid.poles.size {
-    is_at_risk(grid, loads, threshold, pole) == network.is_beyond_any(grid.poles, pole, is_suspect)
-  }
-
-  grid.customers_beyond_any(is_suspect)
-}
-
-spec fn is_at_risk(grid: Network, loads: [Load], threshold: Threshold, pole: Int) -> Bool {
-  any load in loads {
-    load.is_suspect(threshold) and network.is_beyond(grid.poles, pole, load.span)
+  claim if loads[below].is_suspect(threshold, :unchecked) {
+    loads[above].is_suspect(threshold, :unchecked)
   }
 }

@@ -21,8 +21,10 @@ test "of spans that tie, the one with more customers is first, and then the earl
 }
 
 test "a span is suspect from the moment that it reaches the threshold" {
-  expect load_of(1, 250, 250).is_suspect(100) and not load_of(1, 249, 250).is_suspect(100)
-  expect load_of(1, 200, 250).is_suspect(80) and not load_of(1, 199, 250).is_suspect(80)
+  expect load_of(1, 250, 250).is_suspect(100, :unchecked)
+    and not load_of(1, 249, 250).is_suspect(100, :unchecked)
+  expect load_of(1, 200, 250).is_suspect(80, :unchecked)
+    and not load_of(1, 199, 250).is_suspect(80, :unchecked)
   expect load_of(1, 249, 250).percent() == 99
 }
 

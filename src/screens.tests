@@ -15,21 +15,41 @@ pub const end = "\x1b[F"
 pub const page_up = "\x1b[5~"
 pub const page_down = "\x1b[6~"
 
-// Returns the state and the screen after these keys.
+// One run of the program, to type into.
+pub data Viewer { survey: Survey, state: App, session: ui.Session }
+
+// Starts as if with `--findings findings.csv`, where that file has this text or is missing.
+pub fn Viewer.new(
+  take survey: Survey,
+  text: Str? = none,
+  size: (Int, Int) = (80, 24),
+  has_color: Bool = true,
+) -> Viewer {
+  state = App.new(survey, findings.parse("findings.csv", text, survey.grid), has_color)
+  Viewer { survey, state, session: ui.Session.new(size) }
+}
+
+pub fn Viewer.frame_after(edit self, keys: Str) -> Frame {
+  @session.send_keys(keys)
+  @session.render((edit provider) => with ui.View = edit provider {
+    view.show(edit @state, @survey)
+  })
+}
+
+// Returns the words on the screen after these keys.
+pub fn Viewer.press(edit self, keys: Str) -> Text { words_on(@frame_after(keys)) }
+
+// Returns the state and the screen after these keys, without `--findings`.
 pub fn play(
   keys: Str,
   survey: Survey,
   size: (Int, Int) = (80, 24),
   has_color: Bool = true,
 ) -> (App, Frame) {
-  var state = App.new(survey, Findings.without_file(survey.grid), has_color)
-  var session = ui.Session.new(size)
-  session.send_keys(keys)
-  frame = session.render((edit provider) => with ui.View = edit provider {
-    view.show(edit state, survey)
-  })
-
-  (state, frame)
+  state = App.new(survey, Findings.without_file(survey.grid), has_color)
+  var viewer = Viewer { survey, state, session: ui.Session.new(size) }
+  frame = viewer.frame_after(keys)
+  (viewer.state, frame)
 }
 
 pub fn frame_after(keys: Str, survey: Survey, size: (Int, Int) = (80, 24)) -> Frame {

@@ -3,7 +3,7 @@ import extra/term_ui as ui
 import extra/tui { Run, Style }
 import ./app { App }
 import ./geo { Heading }
-import ./ranking { Load, Threshold }
+import ./ranking { Load }
 import ./storm { Wind }
 import ./survey { Survey }
 
@@ -15,15 +15,12 @@ pub fn Facts.new(state: App, survey: Survey, columns: Size) -> Facts {
   load = state.selected_load(survey)
   title = "#{state.selected + 1} {survey.name(load)}"
   if tui.display_width("╭ {title} ╮") <= columns {
-    return Facts { title, lines: lines_about(load, state.threshold, survey) }
+    return Facts { title, lines: lines_about(load, state, survey) }
   }
 
   (near, far) = survey.ends(load)
   names = ["From {near.name}", "to {far.name}"].flat_map(text => wrapped(text, max(columns - 2, 1)))
-  Facts {
-    title: "#{state.selected + 1}",
-    lines: names + lines_about(load, state.threshold, survey),
-  }
+  Facts { title: "#{state.selected + 1}", lines: names + lines_about(load, state, survey) }
 }
 
 fn wrapped(text: Str, columns: Size) -> List<Run> {
@@ -31,9 +28,9 @@ fn wrapped(text: Str, columns: Size) -> List<Run> {
     .map(row => Run { text: row.map(run => run.text).join("").trim() })
 }
 
-fn lines_about(load: Load, threshold: Threshold, survey: Survey) -> List<Run> {
+fn lines_about(load: Load, state: App, survey: Survey) -> List<Run> {
   (crossing, (near, far)) = (survey.crossing(load), survey.ends(load))
-  is_suspect = load.is_suspect(threshold)
+  is_suspect = state.is_suspect(load)
   verdict = if is_suspect { "Suspect" } else { "Not suspect" }
   var lines: List<Run> = [
     Run {
@@ -50,7 +47,8 @@ fn lines_about(load: Load, threshold: Threshold, survey: Survey) -> List<Run> {
   }
 
   customers = load.customers_beyond.with_noun("customer", "customers")
-  upstream = survey.suspects_upstream(load, threshold).with_noun("suspect span", "suspect spans")
+  upstream = survey.upstream(load, state.findings.by_span, state.threshold).suspect
+    .with_noun("suspect span", "suspect spans")
   length = geo.describe_length(geo.distance_km(near.place, far.place))
   lines + [
     Run { text: "{customers} beyond it", style: Style { bold: true } },

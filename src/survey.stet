@@ -1,5 +1,6 @@
 // What the storm is estimated to have done to every span. It's worked out once, at the start.
 import parallel
+import ./findings { Finding }
 import ./geo { Heading, Point, Site }
 import ./network { Network, Pole }
 import ./ranking { Load, Threshold }
@@ -144,14 +145,23 @@ pub fn Survey.name(self, load: Load) -> Text {
   "{from.name}–{to.name}"
 }
 
-// Counts the suspect spans between this one and its source. Until those are sound, repairing this
-// one restores nobody's power.
-pub fn Survey.suspects_upstream(self, load: Load, threshold: Threshold) -> Size {
-  require load.span < @grid.poles.size
+pub data Upstream { down: Size, suspect: Size }
 
-  // They're the other suspect spans that this one's power comes through.
-  claim result == @ranked.count(other => {
-    other.is_suspect(threshold)
+// Counts the down and the suspect spans between this one and its source. Until those are sound,
+// repairing this one restores nobody's power.
+pub fn Survey.upstream(self, load: Load, found: [Finding], threshold: Threshold) -> Upstream {
+  require load.span < @grid.poles.size
+  require every other in @ranked { other.span < found.size }
+
+  // They're the other such spans that this one's power comes through.
+  claim result.down == @ranked.count(other => {
+    found[other.span] == :down
+      and other.span != load.span
+      and network.is_beyond(@grid.poles, load.span, other.span)
+  })
+
+  claim result.suspect == @ranked.count(other => {
+    other.is_suspect(threshold, found[other.span])
       and other.span != load.span
       and network.is_beyond(@grid.poles, load.span, other.span)
   })
@@ -168,5 +178,10 @@ pub fn Survey.suspects_upstream(self, load: Load, threshold: Threshold) -> Size 
     pole = feed.from
   }
 
-  @ranked.count(other => other.is_suspect(threshold) and upstream.has(other.span))
+  Upstream {
+    down: @ranked.count(other => found[other.span] == :down and upstream.has(other.span)),
+    suspect: @ranked.count(other => {
+      other.is_suspect(threshold, found[other.span]) and upstream.has(other.span)
+    }),
+  }
 }

@@ -1,6 +1,8 @@
+import ./findings { Findings }
 import ./helpers { hours_at, sample_rows, sample_survey, short_line, survey_of, survey_under }
 import ./model { Branches, Lines, Weather }
 import ./screens { frame_after, words_on }
+import ./triage { Triage }
 
 fn summary(survey: Survey) -> List<Text> {
   survey.ranked.map(load => "{survey.name(load)} {load.crosswind_kmh} {load.customers_beyond}")
@@ -12,9 +14,10 @@ test "spans are ranked by the wind across them, against their own ratings" {
 
 test "customers beyond two suspect spans are at risk once" {
   survey = survey_of(short_line)
-  expect ranking.customers_at_risk(survey.grid, survey.ranked, 100) == 4320
-  expect ranking.customers_at_risk(survey.grid, survey.ranked, 150) == 4000
-  expect ranking.customers_at_risk(survey.grid, survey.ranked, 200) == 0
+  found = Findings.without_file(survey.grid).by_span
+  expect Triage.new(survey.grid, survey.ranked, found, 100).at_risk == 4320
+  expect Triage.new(survey.grid, survey.ranked, found, 150).at_risk == 4000
+  expect Triage.new(survey.grid, survey.ranked, found, 200).at_risk == 0
 }
 
 test "the wind that's kept for a span is the one that it had at that moment" {
@@ -54,7 +57,9 @@ const forked_lines = """
 
 test "only suspect spans on a span's own way to its source are upstream of it" {
   survey = survey_of(forked_lines)
-  counts = survey.ranked.map(load => "{survey.name(load)} {survey.suspects_upstream(load, 100)}")
+  found = Findings.without_file(survey.grid).by_span
+  counts =
+    survey.ranked.map(load => "{survey.name(load)} {survey.upstream(load, found, 100).suspect}")
   expect counts.sorted() == ["A–B 1", "A–D 1", "B–C 2", "D–E 1", "S–A 0", "T–U 0"]
 }
 

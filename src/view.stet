@@ -6,7 +6,6 @@ import ./app { App }
 import ./help
 import ./history_view
 import ./map_view
-import ./ranking
 import ./span_view { Facts }
 import ./survey { Survey }
 
@@ -131,8 +130,8 @@ fn span_keys(edit state: App, survey: Survey) {
     state.select(survey, survey.nearest(state.viewport.center()))
   }
 
-  if ui.is_pressed(:char('[')) { state.change_threshold(-app.threshold_step) }
-  if ui.is_pressed(:char(']')) { state.change_threshold(app.threshold_step) }
+  if ui.is_pressed(:char('[')) { state.change_threshold(survey, -app.threshold_step) }
+  if ui.is_pressed(:char(']')) { state.change_threshold(survey, app.threshold_step) }
 }
 
 fn map_keys(edit state: App, survey: Survey) {
@@ -148,21 +147,26 @@ fn map_keys(edit state: App, survey: Survey) {
 }
 
 fn header(state: App, survey: Survey) {
-  suspects = survey.ranked.count(load => load.is_suspect(state.threshold))
-  at_risk = ranking.customers_at_risk(survey.grid, survey.ranked, state.threshold)
   ui.row(() => {
     ui.label(estimate_label, style: Style { reverse: true, bold: true })
     ui.label(" Typhoon wind swath: every wind is estimated, none is measured", width: :fill)
   })
 
-  ui.text(
-    "{suspects.with_commas()} of {survey.ranked.size.with_commas()} spans suspect "
-      + "(load ≥ {state.threshold}%) · {at_risk.with_commas()} of "
-      + "{survey.grid.customers().with_commas()} customers beyond them",
-    style: Style { bold: true },
-  )
-
+  ui.text(total(state, survey), style: Style { bold: true })
   if survey.warning is some(warning) { ui.text(warning, style: Style { color: :red, bold: true }) }
+}
+
+fn total(state: App, survey: Survey) -> Text {
+  triage = state.triage
+  (suspect, at_risk) = (triage.suspect.with_commas(), triage.at_risk.with_commas())
+  (rule, all) = ("(load ≥ {state.threshold}%)", survey.grid.customers().with_commas())
+  if state.findings.has_file() {
+    "{triage.down.with_commas()} down, {suspect} suspect {rule} · "
+      + "{triage.out.with_commas()} out, {at_risk} at risk of {all} customers"
+  } else {
+    "{suspect} of {survey.ranked.size.with_commas()} spans suspect {rule} · "
+      + "{at_risk} of {all} customers beyond them"
+  }
 }
 
 fn side_panels(edit state: App, survey: Survey, facts: Facts?, columns: Size) {
@@ -198,7 +202,7 @@ fn ranking_cell(state: App, survey: Survey, row: Size, column: Size) {
     )
   }
 
-  is_suspect = load.is_suspect(state.threshold)
+  is_suspect = state.is_suspect(load)
   text = match column {
     0 => "{row + 1}"
     2 => survey.crossing(load).wind.arrow() + "{load.crosswind_kmh}/{load.rating_kmh}".pad_start(8)

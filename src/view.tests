@@ -2,7 +2,7 @@ import ./findings { Findings }
 import ./helpers { sample_rows, sample_survey, short_line, survey_of }
 import ./model { Branches, Lines, Place }
 import ./screens {
-  down, end, frame_after, home, left, page_down, page_up, play, right, up, words_on,
+  Viewer, down, end, frame_after, home, left, page_down, page_up, play, right, up, words_on,
 }
 import ./geo
 
@@ -32,6 +32,15 @@ test "totals hold the most customers that poles can have" {
     frame_after("", survey_of("S,,0.6,125,,4294967295\nA,S,0.601,125,1,4294967295"), (120, 24))
   )
   expect screen.contains("4,294,967,295 of 8,589,934,590 customers")
+}
+
+test "with findings, the total tells who is out from who is at risk, and wraps if need be" {
+  var viewer = Viewer.new(sample_survey(), "pole,status\nA6,down", (each(80, 72), 24))
+  expect viewer.press("")
+    .replace("\n", " ")
+    .contains(
+      "measured 1 down, 17 suspect (load ≥ 100%) · 6,109 out, 5,880 at risk of 24,404 customers ╭"
+    )
 }
 
 test "only a suspect span's load is red" {
