@@ -2,12 +2,12 @@
 import ./network { Network }
 import ./sheet
 
-// `status` is its word in the file.
-pub table Finding | status: Str {
-  unchecked       | ""
-  sound           | "sound"
-  down            | "down"
-  repaired        | "repaired"
+// `status` is its word in the file, and `key` marks a span with it.
+pub table Finding | status: Str | key: Char {
+  unchecked       | ""          | 'c'
+  sound           | "sound"     | 'o'
+  down            | "down"      | 'x'
+  repaired        | "repaired"  | 'r'
 }
 
 // A file that's missing reads as this.

@@ -14,13 +14,13 @@ pub type Facts { title: Text, lines: List<Run> }
 pub fn Facts.new(state: App, survey: Survey, columns: Size) -> Facts {
   load = state.selected_load(survey)
   title = "#{state.selected + 1} {survey.name(load)}"
-  if tui.display_width("╭ {title} ╮") <= columns {
-    return Facts { title, lines: lines_about(load, state, survey) }
-  }
+  inside = max(columns - 2, 1)
+  lines = lines_about(load, state, survey, inside)
+  if tui.display_width("╭ {title} ╮") <= columns { return Facts { title, lines } }
 
   (near, far) = survey.ends(load)
-  names = ["From {near.name}", "to {far.name}"].flat_map(text => wrapped(text, max(columns - 2, 1)))
-  Facts { title: "#{state.selected + 1}", lines: names + lines_about(load, state, survey) }
+  names = ["From {near.name}", "to {far.name}"].flat_map(text => wrapped(text, inside))
+  Facts { title: "#{state.selected + 1}", lines: names + lines }
 }
 
 fn wrapped(text: Str, columns: Size) -> List<Run> {
@@ -28,14 +28,19 @@ fn wrapped(text: Str, columns: Size) -> List<Run> {
     .map(row => Run { text: row.map(run => run.text).join("").trim() })
 }
 
-fn lines_about(load: Load, state: App, survey: Survey) -> List<Run> {
+fn lines_about(load: Load, state: App, survey: Survey, columns: Size) -> List<Run> {
   (crossing, (near, far)) = (survey.crossing(load), survey.ends(load))
-  is_suspect = state.is_suspect(load)
-  verdict = if is_suspect { "Suspect" } else { "Not suspect" }
+  (verdict, needs_work) = match state.finding(load) {
+    :unchecked => if state.is_suspect(load) { ("Suspect", true) } else { ("Not suspect", false) }
+    :sound => ("Found sound", false)
+    :down => ("Found down", true)
+    :repaired => ("Repaired", false)
+  }
+
   var lines: List<Run> = [
     Run {
       text: "{verdict}: est. {load.percent()}% of its rating",
-      style: Style { bold: true, color: if is_suspect { :red } else { :usual } },
+      style: Style { bold: true, color: if needs_work { :red } else { :usual } },
     },
     Run { text: "Est. crosswind {load.crosswind_kmh} km/h, rated {load.rating_kmh}" },
   ]
@@ -47,15 +52,25 @@ fn lines_about(load: Load, state: App, survey: Survey) -> List<Run> {
   }
 
   customers = load.customers_beyond.with_noun("customer", "customers")
-  upstream = survey.upstream(load, state.findings.by_span, state.threshold).suspect
-    .with_noun("suspect span", "suspect spans")
+  lines.push(Run { text: "{customers} beyond it", style: Style { bold: true } })
+  lines += wrapped(upstream_text(load, state, survey, columns), columns)
+
   length = geo.describe_length(geo.distance_km(near.place, far.place))
   lines + [
-    Run { text: "{customers} beyond it", style: Style { bold: true } },
-    Run { text: "{upstream} nearer the source" },
     Run { text: "Runs {crossing.axis.compass().label} for {length}" },
     Run { text: "Worst at {geo.describe(crossing.site.point)}" },
   ]
+}
+
+fn upstream_text(load: Load, state: App, survey: Survey, columns: Size) -> Text {
+  upstream = survey.upstream(load, state.findings.by_span, state.threshold)
+  suspects = "{upstream.suspect.with_noun("suspect span", "suspect spans")} nearer the source"
+  if not state.findings.has_file() { return suspects }
+
+  // There may be no row to spare, so a word goes before the line wraps.
+  down = "{upstream.down.with_commas()} down, "
+  if down.size + suspects.size <= columns { return down + suspects }
+  "{down}{upstream.suspect.with_commas()} suspect nearer the source"
 }
 
 // The panel's height, with its border.

@@ -1,6 +1,6 @@
 import ./helpers { hours_at, survey_of, survey_under }
 import ./model { Branch, Lines, Weather }
-import ./screens { frame_after, words_on }
+import ./screens { Viewer, frame_after, words_on }
 
 // `span` has the two poles' places. The storm goes west along the equator.
 fn pushed(span: (Str, Str)) -> Text {
@@ -56,6 +56,60 @@ test "a close-up follows the threshold" {
   survey = survey_of(helpers.short_line)
   expect frame_after("\r]]", survey).text().contains("0 suspect spans nearer the source")
   expect frame_after("\r{screens.down}]]", survey).text().contains("Not suspect: est. 108%")
+}
+
+test "a close-up gives the span's finding, and counts the down spans nearer the source" {
+  (rows, verdict, upstream) = each(
+    ("", "Suspect", "0 down, 1 suspect span"),
+    ("C,down\nB,down", "Found down", "1 down, 1 suspect span"),
+    ("C,sound\nB,down\nA,down", "Found sound", "2 down, 0 suspect spans"),
+    ("C,repaired\nA,repaired", "Repaired", "0 down, 0 suspect spans"),
+  )
+  var viewer = Viewer.new(survey_of(helpers.short_line), "pole,status\n{rows}")
+  screen = viewer.press("\r")
+  expect screen.contains("│{verdict}: est. 196% of its rating")
+  expect screen.contains("│{upstream} nearer the source")
+}
+
+test "at 80×24, findings displace no fact and no warning, however little room the names leave" {
+  // The last span is the weakest, and ten of the twenty before it are down.
+  length = each(3, 37, 39, 42)
+  names = List.filled_by(22, i => "{i}".pad_start(length, 'P'))
+  var rows = "{names[0]},,0.6,125,,0"
+  for i in 1..22 {
+    rating = if i == 21 { 10 } else { 50 }
+    rows.add("\n{names[i]},{names[i - 1]},0.6{i.zero_pad(2)},125,{rating},100000")
+  }
+
+  // A lone source under the last report brings the warning.
+  is_warned = each(false, true)
+  if is_warned { rows.add("\nT,,0,122,,0") }
+
+  found = "pole,status\n" + names[11..21].map(name => "{name},down\n").join("")
+  var viewer = Viewer.new(survey_of(rows), found)
+  screen = viewer.press("\r")
+  expect screen.contains("Track ends 0 km from the lines: winds may be too low") == is_warned
+  for part in [
+    "1,100,000 out, 1,000,000 at risk of\n2,100,000 customers",
+    names[20],
+    names[21],
+    "% of its rating",
+    "km/h, rated 10 ",
+    "pushing it ",
+    "in a wind of ",
+    "100,000 customers beyond it",
+    "10 down, 10 suspect nearer the source",
+    "Runs N for 111 m",
+    "Worst at 0.62",
+    "▲",
+    "km/h across",
+  ] {
+    expect screen.contains(part)
+  }
+
+  if length <= 37 {
+    expect screen.contains("Est. peak wind, km/h") and screen.contains("q quit")
+  }
 }
 
 test "a close-up gives both poles' names in full, even if they're long" {

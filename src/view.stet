@@ -3,6 +3,7 @@ import unicode
 import extra/term_ui as ui
 import extra/tui { Style }
 import ./app { App }
+import ./findings { Finding }
 import ./help
 import ./history_view
 import ./map_view
@@ -89,12 +90,19 @@ fn main_page(edit state: App, survey: Survey, screen_rows: Size) {
       }
     })
 
-    map_view.legend(state)
+    // Once the history can't shrink, the warning takes the hints' row, and not a fact's. With
+    // findings, the total and the facts can be longer, so they may take the legend's row too.
+    rows_left = if facts is some(shown) {
+      rows - shown.rows() - history_view.least_rows
+    } else {
+      footer_rows
+    }
 
-    // Once the history can't shrink, the warning takes the hints' row, and not a fact's.
-    is_crowded =
-      facts is some(shown) and shown.rows() + history_view.least_rows + footer_rows > rows
-    if survey.warning is none or not is_crowded { key_hints(state) }
+    has_findings = state.findings.has_file()
+    if rows_left > 0 or not has_findings { map_view.legend(state) }
+    if rows_left >= footer_rows or (survey.warning is none and not has_findings) {
+      key_hints(state)
+    }
   })
 
   span_keys(edit state, survey)
@@ -195,23 +203,28 @@ fn ranking_panel(edit state: App, survey: Survey) {
 
 fn ranking_cell(state: App, survey: Survey, row: Size, column: Size) {
   load = survey.ranked[row]
-  if column == 1 {
-    return ui.with_size(
-      height: :fixed(1),
-      (columns, _) => ui.label(end_of(survey.name(load), columns)),
-    )
-  }
+  (finding, is_suspect) = (state.finding(load), state.is_suspect(load))
+  if column == 1 { return name_cell(survey.name(load), finding) }
 
-  is_suspect = state.is_suspect(load)
+  mark = if finding != :unchecked { finding.key } else if is_suspect { '!' } else { ' ' }
   text = match column {
     0 => "{row + 1}"
     2 => survey.crossing(load).wind.arrow() + "{load.crosswind_kmh}/{load.rating_kmh}".pad_start(8)
-    3 => "{load.percent()}%{if is_suspect { "!" } else { " " }}"
+    3 => "{load.percent()}%{mark}"
     else => load.customers_beyond.with_commas()
   }
 
-  style = Style { color: if is_suspect and column == 3 { :red } else { :usual } }
+  needs_work = is_suspect or finding == :down
+  style = Style { color: if needs_work and column == 3 { :red } else { :usual } }
   ui.label(text, style: style, align: :right)
+}
+
+// A finding has its mark beside the load, so it's spelled out only where that cuts no name.
+fn name_cell(name: Str, finding: Finding) {
+  ui.with_size(height: :fixed(1), (columns, _) => {
+    both = "{name} {finding.status}"
+    ui.label(if tui.display_width(both) <= columns { both } else { end_of(name, columns) })
+  })
 }
 
 // A span's name that doesn't fit keeps its end, which names the pole that it feeds.

@@ -48,6 +48,22 @@ test "only a suspect span's load is red" {
   expect screens.text_of(cells.filter(cell => cell.style.color == :red)) == "196%!108%!"
 }
 
+test "the ranking shows each finding, and none changes a wind, a load or the order" {
+  var viewer = Viewer.new(survey_of(short_line), "pole,status\nA,sound\nB,down\nC,repaired")
+  screen = viewer.press("")
+  expect screen.contains("│1 B–C repaired ← 98/50 196%r 4,000")
+  expect screen.contains("│2 S–A sound ← 98/90 108%o 4,320")
+  expect screen.contains("│3 A–B down ↙ 75/90 83%x 4,300")
+
+  cells = screens.cells_of(viewer.frame_after("")).flat_map(row => copy row)
+  expect screens.text_of(cells.filter(cell => cell.style.color == :red)).trim() == "83%x"
+}
+
+test "a finding takes no room from a span's name" {
+  var viewer = Viewer.new(sample_survey(), "pole,status\nD29,repaired")
+  expect viewer.press("").contains(" 5 D28–D29 ↓ 191/170 112%r 1,773")
+}
+
 test "Down selects the next span" {
   expect ui.highlighted_text(frame_after(down, survey_of(short_line))).contains("S–A")
 }
