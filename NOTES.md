@@ -77,8 +77,8 @@
 - In a list, a finding's key (o, x or r) follows the load, where a suspect has its `!`. The finding
   is also spelled out if there's room beside the whole name. A close-up gives it in place of
   "Suspect" or "Not suspect", which only an unchecked span is called.
-- A down span is drawn in crosses. One that's too small for its poles to be shown has a cross over
-  anything else at its middle, and in place of its arrow if it's selected.
+- A down span is drawn in crosses. One that's too small for its poles to be shown has a cross at its
+  middle, even over a source, and in place of its arrow if it's selected.
 - A key that changes no finding saves nothing, and isn't a step for u to undo.
 - Marking a span unchecked keeps its row, with an empty status. Undoing a change removes the rows
   that it added, but never the file. A patrol adds its rows from the source outward.

@@ -2,9 +2,12 @@
 import ./viewport { Spot }
 
 // A cell has one color. If it has dots of several inks, the one that comes later here wins.
-pub type Ink = track | sound | suspect | selected
+pub type Ink = track | sound | suspect | down | selected
 
-data Cell { dots: u8 = 0, ink: Ink = :track }
+// A cell that has any of a down span shows this in place of its dots, whatever its color.
+pub const cross: Char = '×'
+
+data Cell { dots: u8 = 0, ink: Ink = :track, is_crossed: Bool = false }
 
 pub type Dots { columns: Size, rows: Size, cells: List<Cell> }
 
@@ -35,11 +38,13 @@ fn Dots.set(edit self, x: Int, y: Int, ink: Ink) {
   edit cell = @cells[y / 4 * @columns + x / 2]
   cell.dots |= bits[y % 4][x % 2]
   if Int(ink) > Int(cell.ink) { cell.ink = ink }
+  if ink == :down { cell.is_crossed = true }
 }
 
 // Returns none if the cell has no dots.
 pub fn Dots.glyph(self, column: Size, row: Size) -> (Char, Ink)? {
   cell = @cells[row * @columns + column]
   if cell.dots == 0 { return none }
+  if cell.is_crossed { return (cross, cell.ink) }
   (Char.of(0x2800 + u32(cell.dots)) else panic("every pattern is a character"), cell.ink)
 }

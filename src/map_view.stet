@@ -2,7 +2,7 @@
 import extra/term_ui as ui
 import extra/tui { Color, Frame, Run, Style }
 import ./app { App }
-import ./dots { Dots, Ink }
+import ./dots { Dots, Ink, cross }
 import ./geo { Point, Site }
 import ./network { Pole }
 import ./ranking { Load }
@@ -22,6 +22,7 @@ table ink_style(ink: Ink) -> Style {
   :track    => Style { color: :numbered(250) }
   :sound    => Style { color: bright }
   :suspect  => Style { color: :numbered(226), bold: true }
+  :down     => Style { color: :numbered(213), bold: true }
   :selected => Style { color: :numbered(51), bold: true }
 }
 
@@ -79,8 +80,8 @@ pub fn legend(state: App) {
   ui.styled_text(runs, wraps: false)
 }
 
-// What a cell has over the color of the wind. A name may cover only a backdrop, which is a line or
-// one of a close-up's field of arrows.
+// What a cell has over the color of the wind. A name may cover only a backdrop, which is a line
+// that isn't down or one of a close-up's field of arrows.
 type Layer = backdrop | pole | mark
 
 // A frame on which everything is drawn over the color of the wind.
@@ -159,12 +160,13 @@ fn Canvas.draw_lines(edit self, state: App, survey: Survey) {
     }
 
     dots.line(from, to, ink, is_thick: is_suspect)
+    if state.finding(load) == :down { dots.line(from, to, :down) }
   }
 
   for row in 0..@frame.rows {
     for column in 0..@frame.columns {
       if dots.glyph(column, row) is some((char, ink)) {
-        @write(column, row, "{char}", ink_style(ink), :backdrop)
+        @write(column, row, "{char}", ink_style(ink), if char == cross { :mark } else { :backdrop })
       }
     }
   }
@@ -189,10 +191,26 @@ fn Canvas.mark_spans(edit self, state: App, survey: Survey) {
     if pole.feed is none { @write_at(pole.place, "■", ink_style(:sound), :pole) }
   }
 
+  // A source or another mark could hide the whole of a small span.
+  for load in survey.ranked {
+    if @is_small_and_down(state, survey, load) {
+      @write_at(survey.middle(load), "{cross}", ink_style(:down))
+    }
+  }
+
   // This shows where the selected span is, however small it's drawn.
   selected = state.selected_load(survey)
   if @is_long_enough(survey, selected) { @mark_ends(survey, selected, ink_style(:selected)) }
-  @mark_wind(state, survey, selected, Style { ..ink_style(:selected), reverse: true })
+  style = Style { ..ink_style(:selected), reverse: true }
+  if @is_small_and_down(state, survey, selected) {
+    @write_at(survey.middle(selected), "{cross}", style)
+  } else {
+    @mark_wind(state, survey, selected, style)
+  }
+}
+
+fn Canvas.is_small_and_down(self, state: App, survey: Survey, load: Load) -> Bool {
+  state.finding(load) == :down and not @is_long_enough(survey, load)
 }
 
 fn Canvas.is_long_enough(self, survey: Survey, load: Load) -> Bool {

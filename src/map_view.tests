@@ -1,7 +1,7 @@
 // These read the map off the screen, as a user would, and compare it with a model.
 import ./helpers { hours_at, short_line, survey_of, survey_under }
 import ./model { Place }
-import ./screens { Cell, cells_of, down, left, panel_of, play, right, text_of }
+import ./screens { Cell, Viewer, cells_of, down, left, panel_of, play, right, text_of }
 import ./viewport { Projection }
 
 data Chart { cells: List<List<Cell>>, projection: Projection }
@@ -201,6 +201,33 @@ test "without color, a suspect span is thick" {
     (state, frame) = play(keys, survey_of(short_line), (120, 60), has_color: false)
     braille = Int(Chart.new(state, frame).cell_at((0.601, 125.0005)).char) - 0x2800
     expect u8(braille).count_ones() == dots
+  }
+}
+
+test "only a down span is drawn in crosses, with or without color, and even if it's selected" {
+  found = "pole,status\nA,{each("sound", "repaired")}\nB,down"
+  has_color = each(false, true)
+  var viewer = Viewer.new(survey_of(short_line), found, (120, 60), has_color)
+  for (keys, color) in [("m+", Color.numbered(213)), (screens.end, Color.numbered(51))] {
+    frame = viewer.frame_after(keys)
+    chart = Chart.new(viewer.state, frame)
+    cells = [(0.5995, 125.0), (0.601, 125.0005), (0.6005, 125.002)].map(at => chart.cell_at(at))
+    expect cells.map(cell => cell.char == '×') == [false, true, false]
+
+    // S–A is over its rating, but has been checked.
+    expect u8(Int(cells[0].char) - 0x2800).count_ones() == 4
+    if has_color {
+      expect cells[0].style.color == bright and cells[1].style.color == color
+    }
+  }
+}
+
+test "a down span shows however small it's drawn, even at a source" {
+  rows = "{short_line}\nT,,1,124,,0\nU,T,1.0001,124,500,1"
+  for (status, is_crossed) in [("down", true), ("repaired", false)] {
+    var viewer = Viewer.new(survey_of(rows), "pole,status\nU,{status}", has_color: false)
+    expect viewer.press("t").contains("×") == is_crossed
+    expect viewer.press(screens.end).contains("×") == is_crossed
   }
 }
 
