@@ -1,4 +1,6 @@
 // What the crews have found on each span, and the file that keeps it.
+import file_changes { Snapshot }
+import io
 import ./network { Network }
 import ./sheet
 
@@ -18,6 +20,8 @@ pub type Findings {
   pub readonly by_span: List<Finding>,
   // There's none without `--findings`.
   path: Path? = none,
+  // What the file had when it was last read or saved, or none if it's missing.
+  text: Text? = none,
 }
 
 // Every span is unchecked, and stays so.
@@ -30,7 +34,7 @@ pub fn parse(take path: Path, text: Str?, grid: Network) -> Findings {
   var index_of_name = Map<Text, Size>()
   for index, pole in grid.poles { index_of_name[pole.name] = index }
 
-  var found = Findings { ..Findings.without_file(grid), path }
+  var found = Findings { ..Findings.without_file(grid), path, text }
   var line_of_span = Map<Size, Size>()
   for row in sheet.rows_if_any(text else headings, ["pole", "status"]) {
     name = row.text("pole")
@@ -52,3 +56,53 @@ pub fn parse(take path: Path, text: Str?, grid: Network) -> Findings {
 }
 
 pub fn Findings.has_file(self) -> Bool { @path is not none }
+
+// Returns false if the span had that finding already.
+pub fn Findings.mark(edit self, grid: Network, span: Size, finding: Finding) -> Bool {
+  if @by_span[span] == finding { return false }
+  @apply(grid, [Change { span, finding }])
+  true
+}
+
+data Change { span: Size, finding: Finding }
+
+fn Findings.apply(edit self, grid: Network, changes: [Change]) {
+  // A finding changes only once it's saved.
+  claim if fails { @by_span == old @by_span }
+  claim if succeeds { save returned _ }
+
+  cells = Map.of(changes, change => ("{grid.poles[change.span].name}", "{change.finding.status}"))
+  text = sheet.with_cells(@text else headings, "pole", "status", cells)
+  save(@path else panic("only findings that have a file are changed"), @text, text)
+
+  @text = text
+  for change in changes { @by_span[change.span] = change.finding }
+}
+
+// Fails with `changed` unless the file still has `old_text`.
+fn save(path: Path, old_text: Str?, text: Str) {
+  claim if succeeds { Snapshot.replace_if_unchanged returned _ }
+
+  // Replacing checks this too. But it may fail sooner, and then the same finding, saved by someone
+  // else, would be taken back below.
+  found = file_changes.snapshot(path)
+  if found.bytes != old_text.map(had => copy had.bytes) { fail io.error(path, :changed) }
+
+  found.replace_if_unchanged(path, text.bytes) catch error {
+    // The last sync can fail after the new file has taken the old one's place.
+    if error.reason is not :changed {
+      take_back(path, old_text, text) catch _ {}
+    }
+
+    fail error
+  }
+}
+
+fn take_back(path: Path, old_text: Str?, text: Str) {
+  written = Snapshot { bytes: copy text.bytes }
+  if old_text is some(had) {
+    written.replace_if_unchanged(path, had.bytes)
+  } else {
+    written.remove_if_unchanged(path)
+  }
+}

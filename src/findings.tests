@@ -1,5 +1,8 @@
+import system { FakeDisk }
 import ./helpers { short_line, survey_of }
 import ./sheet { Mistake }
+
+with Fs, Disk, FileInfo, FileControl = FakeDisk.new()
 
 // Returns the findings on S–A, A–B and B–C.
 fn read(text: Str?) -> List<Finding> {
@@ -23,4 +26,35 @@ test "a file without both headings is refused" {
 test "a row is checked even if its status is empty, and case counts" {
   row = each("Z,", "S,", "A,", "A,down", ",down", "b,down", "B,Down", "B,unchecked", "B")
   expect read("pole,status\nA,\n{row}") fails Mistake { line: some(3), .. }
+}
+
+fn saved() -> Text? {
+  Fs.files.get("findings.csv").map(contents => contents.utf8_lossy())
+}
+
+test "whichever step of a save fails, neither the findings nor the file change" {
+  (grid, before) = (survey_of(short_line).grid, each<Text?>(none, "pole,status\nB,sound\n"))
+  if before is some(text) { io.save("findings.csv", text) }
+  var found = parse("findings.csv", before, grid)
+
+  Fs.failing_changes = [Fs.changes_tried + each(0..12)]
+  _ = found.mark(grid, 1, :down) catch _ {
+    expect found.by_span[1] == :unchecked and saved() == before
+
+    // The disk works again, and so does the same key.
+    expect found.mark(grid, 1, :down)
+  }
+
+  expect found.by_span[1] == :down and saved() == "{before else headings}A,down\n"
+}
+
+test "a file that something else has made, changed or removed is left alone" {
+  texts: List<Text?> = [none, "pole,status\n", "pole,status\nA,down\n", "pole,status\nB,down\n"]
+  (grid, before, now) = (survey_of(short_line).grid, texts[each(0..4)], texts[each(0..4)])
+  if before == now { return }
+
+  var found = parse("findings.csv", before, grid)
+  if now is some(text) { io.save("findings.csv", text) }
+  expect found.mark(grid, 3, :down) fails io.Error { reason: :changed, .. }
+  expect found.by_span[3] == :unchecked and saved() == now
 }

@@ -1,4 +1,4 @@
-// Reads the rows of a CSV file whose first row names its columns, and says where a mistake is.
+// Reads and edits a CSV file whose first row names its columns, and says where a mistake is.
 import csv
 import ./geo
 
@@ -34,12 +34,12 @@ pub fn rows_if_any(text: Str, columns: [Str]) -> List<Row> {
   }
 }
 
-fn read_rows(text: Str, columns: [Str]) -> List<Row> {
+// Reads the first row, and returns where each of the columns is.
+fn read_headings(edit reader: csv.Reader, columns: [Str]) -> List<Size> {
   // `csv.named_reader` would refuse a repeated heading even over columns that aren't needed.
-  var reader = csv.reader(text, ',')
   _ = reader.next()
   headings = reader.row.map(heading => heading.trim().lower_ascii())
-  positions = columns.map(column => {
+  columns.map(column => {
     at = headings.find_where(heading => heading == column) else {
       message = "there's no {column} column (it needs {columns.join(", ")})"
       fail Mistake { line: reader.line, message }
@@ -51,12 +51,16 @@ fn read_rows(text: Str, columns: [Str]) -> List<Row> {
 
     at
   })
+}
 
+fn read_rows(text: Str, columns: [Str]) -> List<Row> {
+  var reader = csv.reader(text, ',')
+  positions = read_headings(edit reader, columns)
+  width = reader.row.size
   var found = List<Row>()
   while reader.next() {
-    if reader.row.size != headings.size {
-      message =
-        "it should have {headings.size} cells, one for each heading, but has {reader.row.size}"
+    if reader.row.size != width {
+      message = "it should have {width} cells, one for each heading, but has {reader.row.size}"
       fail Mistake { line: reader.line, message }
     }
 
@@ -69,6 +73,37 @@ fn read_rows(text: Str, columns: [Str]) -> List<Row> {
   }
 
   found
+}
+
+// Sets cells of `column` in a text whose rows have been read without a mistake, and leaves the rest
+// byte for byte. `cells` goes by each row's cell in `key_column`. A key with no row gets one at the
+// end.
+pub fn with_cells(text: Str, key_column: Str, column: Str, cells: Map<Text, Text>) -> Text {
+  {
+    var reader = csv.reader(text, ',')
+    positions = read_headings(edit reader, [key_column, column])
+    (key_at, cell_at, width) = (positions[0], positions[1], reader.row.size)
+
+    var changes = List<csv.Change>(), listed = Set<Text>()
+    while reader.next() {
+      key = reader.row[key_at].trim()
+      cell = cells.get(key) else continue
+      listed.add(key)
+      changes.push(:set(reader.row_number, cell_at, cell))
+    }
+
+    for key, cell in cells {
+      if listed.has(key) { continue }
+      var row = List.filled(width, Text())
+      (row[key_at], row[cell_at]) = (key, cell)
+      changes.push(:append(row))
+    }
+
+    // A writer for people would put a ' before some keys, which then wouldn't read back.
+    csv.with_changes(text, csv.Writer.for_programs(',', line_ending: :lf), changes)
+  } catch _ {
+    panic("the text has been read before")
+  }
 }
 
 pub fn Row.text(self, column: Str) -> Str {

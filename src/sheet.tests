@@ -61,3 +61,20 @@ test "other columns change nothing, whatever they're called and wherever they ar
     columns.map(column => column.0).join(",") + "\n" + columns.map(column => column.1).join(",")
   expect rows(text, ["a", "b"]).map(row => "{row.text("a")} {row.text("b")}") == ["1 2"]
 }
+
+fn with_b(text: Str, key: Str, cell: Str) -> Text {
+  var cells = Map<Text, Text>()
+  cells[key] = cell
+  with_cells(text, "a", "b", cells)
+}
+
+test with_b {
+  "a,b\n1,x\n2,y\n", "1", ""             => "a,b\n1,\n2,y\n"
+  "a,b", "1", "x"                        => "a,b\n1,x"
+  "b,note,a\r\n,,\r\n", "-1, \"2\"", "x" => "b,note,a\r\n,,\r\nx,,\"-1, \"\"2\"\"\"\r\n"
+}
+
+test "setting a cell leaves the rest of the file as it was written" {
+  start = "\u{feff}B ,note, A,note\r\n\r\nx,\"two\nlines\",1,\"\"\r\n,,,\r\n"
+  expect with_b("{start}y, 2 , 2 ,\"q\"", "2", "z") == "{start}z, 2 , 2 ,\"q\""
+}
