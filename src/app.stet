@@ -1,4 +1,5 @@
 // The state of the interface, and what the user can do to it.
+import io
 import ./findings { Finding, Findings }
 import ./geo
 import ./history
@@ -23,6 +24,8 @@ pub data Closeup {
   time: Moment,
 }
 
+pub data Notice { text: Text, is_refusal: Bool = false }
+
 pub data App {
   // A position in the ranking.
   selected: Size = 0,
@@ -34,6 +37,8 @@ pub data App {
   closeup: Closeup? = none,
   is_map_alone: Bool = false,
   is_help_open: Bool = false,
+  // What the last key had to say.
+  notice: Notice? = none,
   // Whether the terminal has enough colors to paint the wind.
   has_color: Bool,
   // The last one that was drawn. It takes a while to work out, and most keys don't change it.
@@ -118,6 +123,28 @@ pub fn App.change_threshold(edit self, survey: Survey, points: Int) {
   @threshold = Threshold.of(@threshold + points) else return
   @reassess(survey)
 }
+
+pub fn App.mark(edit self, survey: Survey, finding: Finding) {
+  if not @findings.has_file() { return @refuse(needs_option) }
+  load = @selected_load(survey)
+  is_new = @findings.mark(survey.grid, load.span, finding) catch e { return @refuse(unsaved(e)) }
+  @say("{if is_new { "Marked" } else { "Already" }} {finding.name}: {survey.name(load)}")
+  @reassess(survey)
+}
+
+const needs_option = "That key needs --findings FILE on the command line"
+
+fn unsaved(error: io.Error) -> Text {
+  if error.reason is :changed {
+    "The findings file has changed, so nothing was saved. Restart to read it."
+  } else {
+    "Couldn't save, so no finding changed: {error.reason}"
+  }
+}
+
+fn App.say(edit self, text: Str) { @notice = Notice { text } }
+
+fn App.refuse(edit self, text: Str) { @notice = Notice { text, is_refusal: true } }
 
 fn App.reassess(edit self, survey: Survey) {
   @triage = Triage.new(survey.grid, survey.ranked, @findings.by_span, @threshold)

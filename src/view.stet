@@ -32,6 +32,11 @@ const ranking_columns = [
 
 // This runs again after every key, so it changes the state only inside a handler.
 pub fn show(edit state: App, survey: Survey) {
+  ui.intercept_keys(_ => {
+    state.notice = none
+    false
+  })
+
   // No wind is shown without the label that calls it an estimate.
   ui.with_size((columns, rows) => {
     if columns < estimate_label.size {
@@ -105,8 +110,23 @@ fn main_page(edit state: App, survey: Survey, screen_rows: Size) {
     }
   })
 
+  // On a screen of one row, this would cover the label that calls the winds estimates.
+  if screen_rows > 1 { last_row(state) }
+
   span_keys(edit state, survey)
+  finding_keys(edit state, survey)
   map_keys(edit state, survey)
+}
+
+// This lies over the key hints, so it takes no room from the facts.
+fn last_row(state: App) {
+  notice = state.notice else return
+  ui.overlay(:bottom_left, width: :fill, () => {
+    ui.label(notice.text, style: Style {
+      bold: true,
+      color: if notice.is_refusal { :red } else { :usual },
+    })
+  })
 }
 
 // The history gives up a row of its share of the screen to the warning, and more if the facts need
@@ -140,6 +160,12 @@ fn span_keys(edit state: App, survey: Survey) {
 
   if ui.is_pressed(:char('[')) { state.change_threshold(survey, -app.threshold_step) }
   if ui.is_pressed(:char(']')) { state.change_threshold(survey, app.threshold_step) }
+}
+
+fn finding_keys(edit state: App, survey: Survey) {
+  for finding in Finding.all {
+    if ui.is_pressed(:char(finding.key)) { state.mark(survey, finding) }
+  }
 }
 
 fn map_keys(edit state: App, survey: Survey) {
