@@ -132,6 +132,22 @@ pub fn App.mark(edit self, survey: Survey, finding: Finding) {
   @reassess(survey)
 }
 
+pub fn App.patrol(edit self, survey: Survey) {
+  if not @findings.has_file() { return @refuse(needs_option) }
+  load = @selected_load(survey)
+  count = @findings.patrol(survey.grid, load.span) catch e { return @refuse(unsaved(e)) }
+  @say("Marked {count.with_noun("span", "spans")} sound, on a patrol to {survey.name(load)}")
+  @reassess(survey)
+}
+
+pub fn App.undo(edit self, survey: Survey) {
+  if not @findings.has_file() { return @refuse(needs_option) }
+  count = @findings.undo(survey.grid) catch e { return @refuse(unsaved(e)) }
+  if count == 0 { return @say("This run has nothing to undo") }
+  @say("Undid the change to {count.with_noun("span", "spans")}")
+  @reassess(survey)
+}
+
 const needs_option = "That key needs --findings FILE on the command line"
 
 fn unsaved(error: io.Error) -> Text {

@@ -42,7 +42,7 @@ test "each key marks the selected span and saves it, in the overview or a close-
 test "without the option, the keys for findings only say that they need it" {
   (survey, first) = (survey_of(short_line), each("", "\r"))
   before = words_on(frame_after(first, survey))
-  after = words_on(frame_after(first + each("o", "x", "r", "c"), survey))
+  after = words_on(frame_after(first + each("o", "x", "r", "c", "p", "u"), survey))
   expect after.lines()[..23] == before.lines()[..23] and Fs.files.is_empty()
   expect after.ends_with("\nThat key needs --findings FILE on the command line")
 }
@@ -70,4 +70,36 @@ test "nothing is marked if the file's folder doesn't exist" {
   screen = viewer.press("x")
   expect screen.ends_with("\nCouldn't save, so no finding changed: no such file or folder")
   expect totals_on(screen) == [0, 18, 0, 11_989] and Fs.files.is_empty()
+}
+
+test "a patrol marks only the unchecked spans on its way, from the source outward" {
+  var viewer = start(survey_of("{short_line}\nD,A,0.603,125,500,1\nE,C,0.597,125.002,500,1"))
+  expect viewer.press("{down}{down}x{up}{up}p")
+    .ends_with("\nMarked 2 spans sound, on a patrol to B–C")
+  expect saved() == "pole,status\nB,down\nA,sound\nC,sound\n"
+}
+
+test "u puts the file back as it was before each key that changed it, as far as this run's start" {
+  io.save("findings.csv", "pole,status,note\nB,,leaning\nC,down,\n")
+  var viewer = start(survey_of(short_line)), past = List<(List<Int>, Text?)>()
+  for key in ["r", "c", "p", "x"] {
+    past.push((totals_on(viewer.press("")), saved()))
+    _ = viewer.press(key.repeat(2))
+  }
+
+  while past.pop() is some(before) { expect (totals_on(viewer.press("u")), saved()) == before }
+  expect viewer.press("u").ends_with("\nThis run has nothing to undo")
+  expect saved() == "pole,status,note\nB,,leaning\nC,down,\n"
+}
+
+test "a key that couldn't be saved neither adds a step to undo nor uses one up" {
+  var viewer = start(survey_of(short_line))
+  marked = totals_on(viewer.press("x"))
+  room = Fs.free_bytes
+  Fs.free_bytes = 0
+  screen = viewer.press(each("u", "p", "r"))
+  expect screen.contains("\nCouldn't save") and totals_on(screen) == marked
+
+  Fs.free_bytes = room
+  expect totals_on(viewer.press("u")) == [0, 2, 0, 4320] and saved() == "pole,status\n"
 }

@@ -15,18 +15,28 @@ pub table Finding | status: Str | key: Char {
 // A file that's missing reads as this.
 const headings = "pole,status\n"
 
+// With no finding, the span is unchecked and has no row in the file.
+data Change { span: Size, finding: Finding? }
+
 pub type Findings {
   // By the index of the pole that the span feeds.
   pub readonly by_span: List<Finding>,
+  // Whether the file lists that pole, as it may with an empty status.
+  has_row: List<Bool>,
   // There's none without `--findings`.
   path: Path? = none,
   // What the file had when it was last read or saved, or none if it's missing.
   text: Text? = none,
+  // The changes that would undo each of this run's keys, with the latest last.
+  undo_steps: List<List<Change>> = [],
 }
 
 // Every span is unchecked, and stays so.
 pub fn Findings.without_file(grid: Network) -> Findings {
-  Findings { by_span: List.filled(grid.poles.size, Finding.unchecked) }
+  Findings {
+    by_span: List.filled(grid.poles.size, Finding.unchecked),
+    has_row: List.filled(grid.poles.size, false),
+  }
 }
 
 // `text` is none if the file is missing.
@@ -48,6 +58,7 @@ pub fn parse(take path: Path, text: Str?, grid: Network) -> Findings {
     }
 
     line_of_span[span] = row.line
+    found.has_row[span] = true
     found.by_span[span] = Finding.all.first_where(finding => finding.status == row.text("status"))
       else fail row.wrong_cell("status", "sound, down, repaired or empty")
   }
@@ -60,23 +71,51 @@ pub fn Findings.has_file(self) -> Bool { @path is not none }
 // Returns false if the span had that finding already.
 pub fn Findings.mark(edit self, grid: Network, span: Size, finding: Finding) -> Bool {
   if @by_span[span] == finding { return false }
-  @apply(grid, [Change { span, finding }])
+  @mark_all(grid, [span], finding)
   true
 }
 
-data Change { span: Size, finding: Finding }
+// Marks as sound each unchecked span from the source to this one. Returns how many there were.
+pub fn Findings.patrol(edit self, grid: Network, last: Size) -> Size {
+  spans = grid.spans_to(last).filter(span => @by_span[span] == :unchecked)
+  if not spans.is_empty() { @mark_all(grid, spans, :sound) }
+  spans.size
+}
+
+// Takes back the latest mark or patrol. Returns how many spans it had changed.
+pub fn Findings.undo(edit self, grid: Network) -> Size {
+  changes = @undo_steps.last() else return 0
+  @apply(grid, changes)
+  _ = @undo_steps.pop()
+  changes.size
+}
+
+fn Findings.mark_all(edit self, grid: Network, spans: [Size], finding: Finding) {
+  undo_step = spans.map(span => {
+    Change { span, finding: if @has_row[span] { some(@by_span[span]) } else { none } }
+  })
+
+  @apply(grid, spans.map(span => Change { span, finding }))
+  @undo_steps.push(undo_step)
+}
 
 fn Findings.apply(edit self, grid: Network, changes: [Change]) {
   // A finding changes only once it's saved.
   claim if fails { @by_span == old @by_span }
   claim if succeeds { save returned _ }
 
-  cells = Map.of(changes, change => ("{grid.poles[change.span].name}", "{change.finding.status}"))
+  cells = Map.of(
+    changes,
+    change => ("{grid.poles[change.span].name}", change.finding.map(finding => "{finding.status}")),
+  )
   text = sheet.with_cells(@text else headings, "pole", "status", cells)
   save(@path else panic("only findings that have a file are changed"), @text, text)
 
   @text = text
-  for change in changes { @by_span[change.span] = change.finding }
+  for change in changes {
+    @by_span[change.span] = change.finding else :unchecked
+    @has_row[change.span] = change.finding is not none
+  }
 }
 
 // Fails with `changed` unless the file still has `old_text`.

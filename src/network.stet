@@ -78,6 +78,26 @@ pub fn Network.places_on_lines(self) -> List<Point> {
   places
 }
 
+// Returns the spans that a pole's power comes through, from the source outward.
+pub fn Network.spans_to(self, pole: Size) -> List<Size> {
+  require pole < @poles.size
+
+  claim every span: Size { result.has(span) == is_beyond(@poles, pole, span) }
+
+  var spans = List<Size>(), at = pole
+  while @poles[at].feed is some(feed) {
+    invariant at <= pole
+    invariant every span: Size {
+      (spans.has(span) or is_beyond(@poles, at, span)) == is_beyond(@poles, pole, span)
+    }
+
+    spans.push(at)
+    at = feed.from
+  }
+
+  spans.reversed()
+}
+
 pub fn Network.customers(self) -> Int { @poles.sum(pole => Int(pole.customers)) }
 
 // Returns how many customers lie beyond each span, by its index. A source has no span, and its

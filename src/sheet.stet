@@ -77,8 +77,8 @@ fn read_rows(text: Str, columns: [Str]) -> List<Row> {
 
 // Sets cells of `column` in a text whose rows have been read without a mistake, and leaves the rest
 // byte for byte. `cells` goes by each row's cell in `key_column`. A key with no row gets one at the
-// end.
-pub fn with_cells(text: Str, key_column: Str, column: Str, cells: Map<Text, Text>) -> Text {
+// end, and a key whose cell is none loses its row.
+pub fn with_cells(text: Str, key_column: Str, column: Str, cells: Map<Text, Text?>) -> Text {
   {
     var reader = csv.reader(text, ',')
     positions = read_headings(edit reader, [key_column, column])
@@ -89,13 +89,20 @@ pub fn with_cells(text: Str, key_column: Str, column: Str, cells: Map<Text, Text
       key = reader.row[key_at].trim()
       cell = cells.get(key) else continue
       listed.add(key)
-      changes.push(:set(reader.row_number, cell_at, cell))
+      changes.push(
+        if cell is some(value) {
+          :set(reader.row_number, cell_at, value)
+        } else {
+          :remove(reader.row_number)
+        }
+      )
     }
 
     for key, cell in cells {
       if listed.has(key) { continue }
+      value = cell else continue
       var row = List.filled(width, Text())
-      (row[key_at], row[cell_at]) = (key, cell)
+      (row[key_at], row[cell_at]) = (key, value)
       changes.push(:append(row))
     }
 

@@ -62,13 +62,14 @@ test "other columns change nothing, whatever they're called and wherever they ar
   expect rows(text, ["a", "b"]).map(row => "{row.text("a")} {row.text("b")}") == ["1 2"]
 }
 
-fn with_b(text: Str, key: Str, cell: Str) -> Text {
-  var cells = Map<Text, Text>()
+fn with_b(text: Str, key: Str, cell: Str?) -> Text {
+  var cells = Map<Text, Text?>()
   cells[key] = cell
   with_cells(text, "a", "b", cells)
 }
 
 test with_b {
+  "a,b\n\n1,x\n2,y\n", "1", none         => "a,b\n\n2,y\n"
   "a,b\n1,x\n2,y\n", "1", ""             => "a,b\n1,\n2,y\n"
   "a,b", "1", "x"                        => "a,b\n1,x"
   "b,note,a\r\n,,\r\n", "-1, \"2\"", "x" => "b,note,a\r\n,,\r\nx,,\"-1, \"\"2\"\"\"\r\n"

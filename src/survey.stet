@@ -166,18 +166,8 @@ pub fn Survey.upstream(self, load: Load, found: [Finding], threshold: Threshold)
       and network.is_beyond(@grid.poles, load.span, other.span)
   })
 
-  var upstream = Set<Size>(), pole = load.span
-  while @grid.poles[pole].feed is some(feed) {
-    invariant pole <= load.span
-    invariant every span: Size {
-      (upstream.has(span) or (span != load.span and network.is_beyond(@grid.poles, pole, span)))
-        == (span != load.span and network.is_beyond(@grid.poles, load.span, span))
-    }
-
-    if pole != load.span { upstream.add(pole) }
-    pole = feed.from
-  }
-
+  var upstream = Set.of(@grid.spans_to(load.span))
+  _ = upstream.swap_remove(load.span)
   Upstream {
     down: @ranked.count(other => found[other.span] == :down and upstream.has(other.span)),
     suspect: @ranked.count(other => {

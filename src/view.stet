@@ -166,6 +166,9 @@ fn finding_keys(edit state: App, survey: Survey) {
   for finding in Finding.all {
     if ui.is_pressed(:char(finding.key)) { state.mark(survey, finding) }
   }
+
+  if ui.is_pressed(:char('p')) { state.patrol(survey) }
+  if ui.is_pressed(:char('u')) { state.undo(survey) }
 }
 
 fn map_keys(edit state: App, survey: Survey) {
