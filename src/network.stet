@@ -156,3 +156,41 @@ pub fn Network.customers_beyond_any(self, is_chosen: [Bool]) -> Int {
 
   total
 }
+
+// Which of the chosen spans a pole's power comes through.
+type Way = clear | only(Size) | several
+
+// Returns, for each chosen span that has no other nearer the source, how many customers lie beyond
+// it and beyond no other. The rest of the entries are none.
+pub fn Network.customers_beyond_only(self, is_chosen: [Bool]) -> List<Int?> {
+  require is_chosen.size == @poles.size
+
+  ways = @ways(is_chosen)
+  var totals = List.filled(@poles.size, 0)
+  for index, pole in @poles {
+    if ways[index] is :only(span) { totals[span] += pole.customers }
+  }
+
+  List.filled_by(@poles.size, span => if ways[span] == :only(span) {
+    some(totals[span])
+  } else {
+    none
+  })
+}
+
+fn Network.ways(self, is_chosen: [Bool]) -> List<Way> {
+  require is_chosen.size == @poles.size
+
+  var ways = List<Way>()
+  for index, pole in @poles {
+    way: Way = match pole.feed {
+      none => :clear
+      some(feed) if not is_chosen[index] => ways[feed.from]
+      some(feed) => if ways[feed.from] == :clear { :only(index) } else { :several }
+    }
+
+    ways.push(way)
+  }
+
+  ways
+}

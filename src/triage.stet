@@ -1,7 +1,12 @@
-// Who is out and who is at risk, by the estimates and the crews' findings together.
+// Who is out, who is at risk and where to go next, by the estimates and the crews' findings
+// together.
 import ./findings { Finding }
 import ./network { Network, Pole }
 import ./ranking { Load, Threshold }
+
+// A row of the work list. `position` is its span's in the ranking, and `clears` counts the
+// customers for whom it's the only down or suspect span.
+pub data Job { position: Size, clears: Int }
 
 pub type Triage {
   // These count spans.
@@ -10,6 +15,8 @@ pub type Triage {
   // These count customers.
   pub readonly out: Int,
   pub readonly at_risk: Int,
+  // The down or suspect spans that have no other nearer the source, with the most customers first.
+  pub readonly work: List<Job>,
 }
 
 // `found` has each span's finding, by its index.
@@ -41,7 +48,21 @@ pub fn Triage.new(grid: Network, ranked: [Load], found: [Finding], threshold: Th
     suspect: ranked.count(load => load.is_suspect(threshold, found[load.span])),
     out,
     at_risk: grid.customers_beyond_any(needs_work) - out,
+    work: work_list(grid, ranked, needs_work),
   }
+}
+
+fn work_list(grid: Network, ranked: [Load], needs_work: [Bool]) -> List<Job> {
+  cleared = grid.customers_beyond_only(needs_work)
+  var work = List<Job>()
+  for position, load in ranked {
+    if cleared[load.span] is some(clears) { work.push(Job { position, clears }) }
+  }
+
+  work.sort_with(
+    (a, b) => ranked[a.position].customers_beyond > ranked[b.position].customers_beyond
+  )
+  work
 }
 
 spec fn is_out(poles: [Pole], found: [Finding], pole: Int) -> Bool {

@@ -14,3 +14,19 @@ test totals {
   :unchecked, :down, :unchecked      => (1, 2, 4300, 20)
   :down, :sound, :down               => (2, 0, 4320, 0)
 }
+
+test "the work list has the first span that needs work on each line, by customers and then by rank" {
+  survey = survey_of("""
+    S,,0.599,125,,1
+    A,S,0.601,125,90,2
+    B,A,0.603,125,500,4
+    C,B,0.605,125,10,8
+    D,S,0.601,125.0001,500,16
+    E,D,0.603,125.0001,50,14
+    F,D,0.603,125.0002,20,0
+    G,D,0.603,125.0003,80,32
+    """)
+  triage = Triage.new(survey.grid, survey.ranked, List.filled(8, Finding.unchecked), 100)
+  expect triage.work.map(job => "{survey.name(survey.ranked[job.position])} {job.clears}")
+    == ["D–G 32", "D–E 14", "S–A 6", "D–F 0"]
+}
