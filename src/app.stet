@@ -15,6 +15,9 @@ pub const threshold_step = 5
 const first_threshold = 100
 const time_step = 15m
 
+const needs_option = "That key needs --findings FILE on the command line"
+const no_span = "The work list is empty, so no span is selected"
+
 // The user has zoomed to the selected span.
 pub data Closeup {
   // The map to go back to.
@@ -27,8 +30,9 @@ pub data Closeup {
 pub data Notice { text: Text, is_refusal: Bool = false }
 
 pub data App {
-  // A position in the ranking.
-  selected: Size = 0,
+  // A position in the ranking, whichever list is showing. It's none only if that list is empty.
+  selected: Size? = 0,
+  shows_work_list: Bool = false,
   threshold: Threshold,
   findings: Findings,
   // It follows from those two, so call `reassess` after changing either.
@@ -76,15 +80,55 @@ pub fn App.swath_for(edit self, survey: Survey, columns: Size, rows: Size) -> Fr
   fresh
 }
 
-pub fn App.selected_load(self, survey: Survey) -> Load { survey.ranked[@selected] }
+pub fn App.selected_position(self) -> Size { @selected else panic("the list isn't empty") }
+
+pub fn App.selected_load(self, survey: Survey) -> Load { survey.ranked[@selected_position()] }
 
 pub fn App.finding(self, load: Load) -> Finding { @findings.by_span[load.span] }
 
 pub fn App.is_suspect(self, load: Load) -> Bool { load.is_suspect(@threshold, @finding(load)) }
 
-// The map follows the selection, if it would be out of sight.
-pub fn App.select(edit self, survey: Survey, position: Int) {
-  if position == @selected or not 0 <= position < survey.ranked.size { return }
+// Rows are those of the list that's showing.
+pub fn App.row_count(self, survey: Survey) -> Size {
+  if @shows_work_list { @triage.work.size } else { survey.ranked.size }
+}
+
+pub fn App.position_of_row(self, row: Size) -> Size {
+  if @shows_work_list { @triage.work[row].position } else { row }
+}
+
+// Returns none if the list that's showing doesn't have this span.
+fn App.row_of(self, position: Size?) -> Size? {
+  if @shows_work_list { @triage.work.find_where(job => job.position == position) } else { position }
+}
+
+// An empty list is at its top, where its first row will be.
+pub fn App.selected_row(self) -> Size { @row_of(@selected) else 0 }
+
+pub fn App.select_row(edit self, survey: Survey, row: Int) {
+  if 0 <= row < @row_count(survey) { @select(survey, @position_of_row(row)) }
+}
+
+pub fn App.switch_lists(edit self, survey: Survey) {
+  @shows_work_list = not @shows_work_list
+  @keep_selection_or(survey, row: 0)
+}
+
+// If the selected span isn't in the list, selects this row, or else the last.
+fn App.keep_selection_or(edit self, survey: Survey, row: Size) {
+  if @row_count(survey) == 0 {
+    @selected = none
+    @go_back()
+  } else if @row_of(@selected) is none {
+    @select_row(survey, min(row, @row_count(survey) - 1))
+  }
+}
+
+// The map follows the selection, if it would be out of sight. A span that's outside the work list
+// brings back the ranking.
+pub fn App.select(edit self, survey: Survey, position: Size) {
+  if position == @selected { return }
+  if @row_of(position) is none { @shows_work_list = false }
   @selected = position
   if @closeup is not none { return @zoom_to_span(survey) }
 
@@ -97,6 +141,7 @@ pub fn App.select(edit self, survey: Survey, position: Int) {
 }
 
 pub fn App.zoom_to_span(edit self, survey: Survey) {
+  if @selected is none { return @refuse(no_span) }
   load = @selected_load(survey)
   (crossing, (near, far)) = (survey.crossing(load), survey.ends(load))
   period = history.windy_period(survey.storm, crossing)
@@ -126,6 +171,8 @@ pub fn App.change_threshold(edit self, survey: Survey, points: Int) {
 
 pub fn App.mark(edit self, survey: Survey, finding: Finding) {
   if not @findings.has_file() { return @refuse(needs_option) }
+  if @selected is none { return @refuse(no_span) }
+
   load = @selected_load(survey)
   is_new = @findings.mark(survey.grid, load.span, finding) catch e { return @refuse(unsaved(e)) }
   @say("{if is_new { "Marked" } else { "Already" }} {finding.name}: {survey.name(load)}")
@@ -134,6 +181,8 @@ pub fn App.mark(edit self, survey: Survey, finding: Finding) {
 
 pub fn App.patrol(edit self, survey: Survey) {
   if not @findings.has_file() { return @refuse(needs_option) }
+  if @selected is none { return @refuse(no_span) }
+
   load = @selected_load(survey)
   count = @findings.patrol(survey.grid, load.span) catch e { return @refuse(unsaved(e)) }
   @say("Marked {count.with_noun("span", "spans")} sound, on a patrol to {survey.name(load)}")
@@ -148,8 +197,6 @@ pub fn App.undo(edit self, survey: Survey) {
   @reassess(survey)
 }
 
-const needs_option = "That key needs --findings FILE on the command line"
-
 fn unsaved(error: io.Error) -> Text {
   if error.reason is :changed {
     "The findings file has changed, so nothing was saved. Restart to read it."
@@ -163,5 +210,7 @@ fn App.say(edit self, text: Str) { @notice = Notice { text } }
 fn App.refuse(edit self, text: Str) { @notice = Notice { text, is_refusal: true } }
 
 fn App.reassess(edit self, survey: Survey) {
+  row = @selected_row()
   @triage = Triage.new(survey.grid, survey.ranked, @findings.by_span, @threshold)
+  @keep_selection_or(survey, row)
 }

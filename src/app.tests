@@ -1,7 +1,8 @@
 // These type into the view, with the findings on a fake disk.
 import system { FakeDisk }
+import extra/term_ui as ui
 import ./helpers { sample_survey, short_line, survey_of }
-import ./screens { Viewer, down, frame_after, up, words_on }
+import ./screens { Viewer, down, end, frame_after, up, words_on }
 
 with Fs, Disk, FileInfo, FileControl = FakeDisk.new()
 
@@ -19,6 +20,25 @@ fn totals_on(screen: Str) -> List<Int> {
     at = words.find_where(word => word == label) else panic("the total has no {label}")
     words[at - 1].to_int() else panic("it has no number")
   })
+}
+
+// Returns the work list's rows, each with its span's name and Beyond/Clears.
+fn work_on(screen: Str) -> List<Text> {
+  expect screen.contains("╭ Work list")
+  rows = screen.lines().filter_map(line => line.cut_text("││").1)
+  rows[1..].filter_map(row => {
+    cells = row.trim_suffix("│").words().list()
+    if cells.is_empty() { return none }
+    some("{cells[0]} {cells[cells.size - 2]}/{cells[cells.size - 1]}")
+  })
+}
+
+// Returns the name in the row that's highlighted.
+fn selected_in(edit viewer: Viewer) -> Text? {
+  ui.highlighted_text(viewer.frame_after(""))
+    .words()
+    .first_where(word => word.contains("–"))
+    .map(name => "{name}")
 }
 
 test "each key marks the selected span and saves it, in the overview or a close-up" {
@@ -102,4 +122,75 @@ test "a key that couldn't be saved neither adds a step to undo nor uses one up" 
 
   Fs.free_bytes = room
   expect totals_on(viewer.press("u")) == [0, 2, 0, 4320] and saved() == "pole,status\n"
+}
+
+const first_work: List<Text> = ["A5–A6 6,109/40", "B1–B2 4,107/180", "D28–D29 1,773/70"]
+
+test "Tab shows the work list, with or without the option" {
+  var viewer = start(sample_survey())
+  expect totals_on(viewer.press("")) == [0, 18, 0, 11_989]
+  expect work_on(viewer.press("\t")) == first_work and selected_in(edit viewer) == "A5–A6"
+  _ = viewer.press("q")
+  expect viewer.session.has_quit() and Fs.files.is_empty()
+
+  plain = words_on(frame_after("\t", sample_survey()))
+  expect work_on(plain) == first_work
+  expect plain.lines()[1]
+    == "18 of 175 spans suspect (load ≥ 100%) · 11,989 of 24,404 customers beyond them"
+}
+
+test "the work list follows each mark, and is the same in the next run" {
+  var viewer = start(sample_survey()), screen = viewer.press("\tx")
+  expect totals_on(screen) == [1, 17, 6109, 5880] and work_on(screen) == first_work
+  expect screen.contains("│A5–A6 down ↖ 197/180 109%x 6,109 40 ")
+
+  screen = viewer.press("r")
+  expect totals_on(screen) == [0, 17, 0, 11_949] and work_on(screen)[0] == "A6–A7 6,069/1,834"
+  expect selected_in(edit viewer) == "A6–A7"
+
+  screen = viewer.press("o")
+  var next_run = start(sample_survey())
+  expect next_run.press("").contains("│ 7 A5–A6 repaired ↖ 197/180 ")
+  for shown in [screen, next_run.press("\t"), next_run.press("u")] {
+    expect totals_on(shown) == [0, 16, 0, 10_115]
+    expect work_on(shown)
+      == ["B1–B2 4,107/180", "A16–A17 2,264/2,264", "C1–C2 1,971/140", "D28–D29 1,773/70"]
+  }
+
+  expect saved() == "pole,status\nA6,repaired\nA7,sound\n"
+}
+
+test "Tab keeps the selected span if it can, and a span that leaves the list gives up its row" {
+  (keys, name) = each(
+    ("{down.repeat(4)}\t", "D28–D29"),
+    ("{down}\t", "A5–A6"),
+    ("\t{down}\t", "B1–B2"),
+    ("\t{down}o", "B4–B5"),
+    ("\t{end}]]]", "C3–C4"),
+    ("\tm{end}{down}{up}m", "B1–B2"),
+  )
+  var viewer = start(sample_survey())
+  _ = viewer.press(keys)
+  expect selected_in(edit viewer) == name
+}
+
+test "a close-up follows the work list, and ends when that's empty" {
+  var viewer = start(survey_of(short_line))
+  expect viewer.press("\t\r").contains("#2 S–A") and viewer.press("o").contains("#1 B–C")
+
+  for key in ["o", "\r", "x", "p", "c", down, end] {
+    screen = viewer.press(key)
+    expect screen.contains("It's empty: no span is down or suspect.")
+      and not screen.contains("history")
+    expect saved() == "pole,status\nA,sound\nC,sound\n" and selected_in(edit viewer) is none
+  }
+
+  expect viewer.press("\t\r").contains("#1 B–C")
+}
+
+test "n brings back the ranking only for a span that's outside the work list" {
+  (moves, name, is_listed) = each(("aa", "S–A", true), ("dd", "B–C", false))
+  var viewer = start(survey_of(short_line))
+  expect viewer.press("\t{moves}n").contains("Work list") == is_listed
+  expect selected_in(edit viewer) == name
 }

@@ -199,6 +199,7 @@ fn Canvas.mark_spans(edit self, state: App, survey: Survey) {
   }
 
   // This shows where the selected span is, however small it's drawn.
+  if state.selected is none { return }
   selected = state.selected_load(survey)
   if @is_long_enough(survey, selected) { @mark_ends(survey, selected, ink_style(:selected)) }
   style = Style { ..ink_style(:selected), reverse: true }
@@ -227,7 +228,10 @@ fn Canvas.mark_ends(edit self, survey: Survey, load: Load, style: Style) {
 // Names go in after the marks, and the selected span's get the first choice of room.
 fn Canvas.name_poles(edit self, state: App, survey: Survey) {
   var named = Set<Text>()
-  @name_ends(survey, state.selected_load(survey), ink_style(:selected), edit named)
+  if state.selected is not none {
+    @name_ends(survey, state.selected_load(survey), ink_style(:selected), edit named)
+  }
+
   for load in survey.ranked { @name_ends(survey, load, ink_style(:sound), edit named) }
 }
 

@@ -13,14 +13,14 @@ pub type Facts { title: Text, lines: List<Run> }
 // `columns` is the panel's width, with its border.
 pub fn Facts.new(state: App, survey: Survey, columns: Size) -> Facts {
   load = state.selected_load(survey)
-  title = "#{state.selected + 1} {survey.name(load)}"
+  title = "#{state.selected_position() + 1} {survey.name(load)}"
   inside = max(columns - 2, 1)
   lines = lines_about(load, state, survey, inside)
   if tui.display_width("╭ {title} ╮") <= columns { return Facts { title, lines } }
 
   (near, far) = survey.ends(load)
   names = ["From {near.name}", "to {far.name}"].flat_map(text => wrapped(text, inside))
-  Facts { title: "#{state.selected + 1}", lines: names + lines }
+  Facts { title: "#{state.selected_position() + 1}", lines: names + lines }
 }
 
 fn wrapped(text: Str, columns: Size) -> List<Run> {

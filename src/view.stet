@@ -22,13 +22,17 @@ const footer_rows = 2
 // How many spans Page Up and Page Down move by, while the ranking isn't on the screen.
 const hidden_page = 10
 
-const ranking_columns = [
-  ui.TableColumn { title: "#", width: :fit, align: :right },
-  ui.TableColumn { title: "Span" },
-  ui.TableColumn { title: "Est/rated", width: :fit, align: :right },
-  ui.TableColumn { title: "Load", width: :fit, align: :right },
-  ui.TableColumn { title: "Beyond", width: :fit, align: :right },
-]
+table Column | title: Str {
+  rank       | "#"
+  name       | "Span"
+  wind       | "Est/rated"
+  load       | "Load"
+  beyond     | "Beyond"
+  clears     | "Clears"
+}
+
+const ranking_columns: [Column; 5] = [:rank, :name, :wind, :load, :beyond]
+const work_columns: [Column; 5] = [:name, :wind, :load, :beyond, :clears]
 
 // This runs again after every key, so it changes the state only inside a handler.
 pub fn show(edit state: App, survey: Survey) {
@@ -138,18 +142,16 @@ fn history_rows(survey: Survey, screen_rows: Size, spare_rows: Int) -> Size {
 }
 
 fn span_keys(edit state: App, survey: Survey) {
-  // The ranking takes these six first, when it's on the screen.
-  last = survey.ranked.size - 1
-  if ui.is_pressed(:up) { state.select(survey, state.selected - 1) }
-  if ui.is_pressed(:down) { state.select(survey, state.selected + 1) }
-  if ui.is_pressed(:page_up) { state.select(survey, max(state.selected - hidden_page, 0)) }
-  if ui.is_pressed(:page_down) {
-    state.select(survey, min(state.selected + hidden_page, last))
-  }
+  // The list takes these six first, when it's on the screen.
+  (row, last) = (state.selected_row(), state.row_count(survey) - 1)
+  if ui.is_pressed(:up) { state.select_row(survey, row - 1) }
+  if ui.is_pressed(:down) { state.select_row(survey, row + 1) }
+  if ui.is_pressed(:page_up) { state.select_row(survey, max(row - hidden_page, 0)) }
+  if ui.is_pressed(:page_down) { state.select_row(survey, min(row + hidden_page, last)) }
+  if ui.is_pressed(:home) { state.select_row(survey, 0) }
+  if ui.is_pressed(:end) { state.select_row(survey, last) }
 
-  if ui.is_pressed(:home) { state.select(survey, 0) }
-  if ui.is_pressed(:end) { state.select(survey, last) }
-
+  if ui.is_pressed(:tab) { state.switch_lists(survey) }
   if ui.is_pressed(:left) { state.step_time(-1) }
   if ui.is_pressed(:right) { state.step_time(1) }
   if ui.is_pressed(:enter) { state.zoom_to_span(survey) }
@@ -213,38 +215,51 @@ fn side_panels(edit state: App, survey: Survey, facts: Facts?, columns: Size) {
       if rows - shown.rows() < least_ranking_rows { return }
     }
 
-    ranking_panel(edit state, survey)
+    list_panel(edit state, survey)
   })
 }
 
-fn ranking_panel(edit state: App, survey: Survey) {
-  ui.panel("Estimated crosswind, km/h", height: :fill, () => {
-    position = ui.table_list(
-      "ranking",
-      ranking_columns,
-      survey.ranked.size,
-      state.selected,
-      (row, column) => ranking_cell(state, survey, row, column),
+fn list_panel(edit state: App, survey: Survey) {
+  (title, columns) = if state.shows_work_list {
+    ("Work list: est. crosswind, km/h", work_columns)
+  } else {
+    ("Estimated crosswind, km/h", ranking_columns)
+  }
+
+  ui.panel(title, height: :fill, () => {
+    if state.row_count(survey) == 0 { return ui.text("It's empty: no span is down or suspect.") }
+    chosen = ui.table_list(
+      title,
+      columns.map(heading),
+      state.row_count(survey),
+      state.selected_row(),
+      (row, column) => list_cell(state, survey, row, columns[column]),
     )
-    state.select(survey, position)
+    state.select_row(survey, chosen)
   })
 }
 
-fn ranking_cell(state: App, survey: Survey, row: Size, column: Size) {
-  load = survey.ranked[row]
-  (finding, is_suspect) = (state.finding(load), state.is_suspect(load))
-  if column == 1 { return name_cell(survey.name(load), finding) }
+fn heading(column: Column) -> ui.TableColumn {
+  if column == :name { return ui.TableColumn { title: column.title } }
+  ui.TableColumn { title: column.title, width: :fit, align: :right }
+}
 
+fn list_cell(state: App, survey: Survey, row: Size, column: Column) {
+  load = survey.ranked[state.position_of_row(row)]
+  (finding, is_suspect) = (state.finding(load), state.is_suspect(load))
   mark = if finding != :unchecked { finding.key } else if is_suspect { '!' } else { ' ' }
   text = match column {
-    0 => "{row + 1}"
-    2 => survey.crossing(load).wind.arrow() + "{load.crosswind_kmh}/{load.rating_kmh}".pad_start(8)
-    3 => "{load.percent()}%{mark}"
-    else => load.customers_beyond.with_commas()
+    :rank => "{row + 1}"
+    :name => return name_cell(survey.name(load), finding)
+    :wind =>
+      survey.crossing(load).wind.arrow() + "{load.crosswind_kmh}/{load.rating_kmh}".pad_start(8)
+    :load => "{load.percent()}%{mark}"
+    :beyond => load.customers_beyond.with_commas()
+    :clears => state.triage.work[row].clears.with_commas()
   }
 
   needs_work = is_suspect or finding == :down
-  style = Style { color: if needs_work and column == 3 { :red } else { :usual } }
+  style = Style { color: if needs_work and column == :load { :red } else { :usual } }
   ui.label(text, style: style, align: :right)
 }
 

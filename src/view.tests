@@ -72,7 +72,7 @@ test "Down selects the next span" {
 fn rank_after(keys: Str) -> Int {
   spans = List.filled_by(25, i => "P{i + 1},P{i},0.6,125.{(i + 1).zero_pad(3)},{50 + i},1")
   survey = survey_of("P0,,0.6,125,,0\n{spans.join("\n")}")
-  play(keys, survey).0.selected + 1
+  play(keys, survey).0.selected_position() + 1
 }
 
 test "the keys that select a span work whether or not the ranking is on the screen" {
@@ -218,6 +218,8 @@ const every_key = [
   "[",
   "]",
   "?",
+  "\t",
+  "x",
 ]
 
 // The lines are an ordinary one, one that's out of the storm's reach and one that rings the Earth.
