@@ -41,6 +41,8 @@ pub data App {
   closeup: Closeup? = none,
   is_map_alone: Bool = false,
   is_help_open: Bool = false,
+  // What has been typed, while the user is finding a pole.
+  search: Text? = none,
   // What the last key had to say.
   notice: Notice? = none,
   // Whether the terminal has enough colors to paint the wind.
@@ -137,6 +139,16 @@ pub fn App.select(edit self, survey: Survey, position: Size) {
       and @viewport.projection(drawn.projection.columns, drawn.projection.rows).spot(place)
         is none {
     @viewport.move_to(place)
+  }
+}
+
+pub fn App.finish_search(edit self, survey: Survey) {
+  typed = @search.take() else return
+  positions = survey.matches(typed)
+  match positions {
+    [position] => @select(survey, position)
+    [] => @refuse("No pole matches \"{typed}\"")
+    else => @refuse("{positions.size.with_commas()} poles match \"{typed}\"")
   }
 }
 

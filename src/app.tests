@@ -194,3 +194,69 @@ test "n brings back the ranking only for a span that's outside the work list" {
   expect viewer.press("\t{moves}n").contains("Work list") == is_listed
   expect selected_in(edit viewer) == name
 }
+
+test "crews report two spans down by name, and then a patrol" {
+  var viewer = start(sample_survey())
+  expect totals_on(viewer.press("{end}/c7\rx")) == [1, 17, 1062, 10_927]
+  expect totals_on(viewer.press("/C4\rx")) == [2, 16, 1831, 10_158]
+
+  screen = viewer.press("/C7\rp")
+  expect totals_on(screen) == [2, 13, 1831, 8144] and screen.contains("Marked 21 spans sound")
+  expect work_on(viewer.press("\t"))
+    == ["B1–B2 4,107/180", "A16–A17 2,264/2,264", "C3–C4 1,831/769", "D28–D29 1,773/70"]
+
+  closeup = viewer.press("/C7\r\r")
+  expect closeup.contains("#1 C6–C7") and closeup.contains("Found down")
+  expect closeup.contains("1 down, 0 suspect spans nearer the source")
+  expect totals_on(viewer.press("p")) == [2, 13, 1831, 8144]
+  expect totals_on(viewer.press("u")) == [2, 16, 1831, 10_158]
+}
+
+test "a span under its rating can be down, at any threshold" {
+  var viewer = start(sample_survey()), screen = viewer.press("\t/G5\r")
+  expect not screen.contains("Work list") and selected_in(edit viewer) == "G4–G5"
+  expect ui.highlighted_text(viewer.frame_after("")).contains(" 95/180 ")
+  expect totals_on(viewer.press("x")) == [1, 18, 3214, 11_989]
+  expect work_on(viewer.press("\t")) is [_, _, "G4–G5 3,214/3,214", _]
+
+  screen = viewer.press("]".repeat(10))
+  expect totals_on(screen) == [1, 0, 3214, 0] and work_on(screen) == ["G4–G5 3,214/3,214"]
+  expect viewer.press("r").contains("It's empty") and totals_on(viewer.press("x")) == [0, 0, 0, 0]
+  expect work_on(viewer.press("u")) == ["G4–G5 3,214/3,214"] and selected_in(edit viewer) == "G4–G5"
+}
+
+test "a search that finds several poles or none says so, and changes nothing else" {
+  (typed, words) = each(
+    ("7", "17 poles match"),
+    ("", "175 poles match"),
+    ("East", "No pole matches"),
+    ("qx", "No pole matches"),
+    ("?/]m+wnptu", "No pole matches"),
+  )
+  var viewer = start(sample_survey())
+  before = viewer.press(each("{down}", "\t{down}"))
+  expect viewer.press("/{typed}\t{down}").contains("\nFind pole: {typed}")
+
+  after = viewer.press("\r")
+  expect after.ends_with("\n{words} \"{typed}\"") and after.lines()[..23] == before.lines()[..23]
+  expect viewer.press("{down}{up}") == before and viewer.state.selected_row() == 1
+  expect not viewer.session.has_quit() and Fs.files.is_empty()
+}
+
+test "the end of a name finds a pole that has a utility's prefix, even without the option" {
+  screen = frame_after("/c1\r\r", sample_survey(rows: helpers.prefixed_poles())).text()
+  expect screen.contains("│to FICELCO-F2-VIRAC-C1 ")
+}
+
+test "in a search, Backspace edits and Esc cancels, and neither leaves a close-up" {
+  var viewer = start(survey_of(short_line))
+  before = viewer.press("\r")
+  expect viewer.press("/A\x1b") == before
+  expect viewer.press("/\x7fAñ\x7f\x7fb\r").contains("#3 A–B")
+}
+
+test "finding a span in the work list keeps that list, and gives it the keys back" {
+  var viewer = start(sample_survey())
+  expect work_on(viewer.press("\t/b2\r{down}")) == first_work
+    and selected_in(edit viewer) == "D28–D29"
+}

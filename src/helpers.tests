@@ -59,3 +59,11 @@ pub fn sample_survey(
 ) -> Survey {
   survey_of(rows.join("\n"), reports.join("\n"), sample_rows("profile.csv").join("\n"))
 }
+
+// Returns the sample's poles, with a utility's prefix before every name.
+pub fn prefixed_poles() -> List<Text> {
+  sample_rows("poles.csv").map(row => {
+    (pole, some(rest)) = row.cut(',') else panic("it has six cells")
+    "FICELCO-F2-VIRAC-{pole},{if rest.starts_with(",") { "" } else { "FICELCO-F2-VIRAC-" }}{rest}"
+  })
+}

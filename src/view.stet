@@ -50,7 +50,8 @@ pub fn show(edit state: App, survey: Survey) {
     }
   })
 
-  if ui.is_pressed(:char('q')) { ui.quit() }
+  if state.search is none and ui.is_pressed(:char('q')) { ui.quit() }
+  if state.search is not none and ui.is_pressed(:escape) { state.search = none }
 }
 
 fn page(edit state: App, survey: Survey, screen_rows: Size) {
@@ -61,7 +62,9 @@ fn page(edit state: App, survey: Survey, screen_rows: Size) {
     main_page(edit state, survey, screen_rows)
   }
 
-  if ui.is_pressed(:char('?')) { state.is_help_open = not state.is_help_open }
+  if state.search is none and ui.is_pressed(:char('?')) {
+    state.is_help_open = not state.is_help_open
+  }
 }
 
 fn key_hints(state: App) {
@@ -115,7 +118,8 @@ fn main_page(edit state: App, survey: Survey, screen_rows: Size) {
   })
 
   // On a screen of one row, this would cover the label that calls the winds estimates.
-  if screen_rows > 1 { last_row(state) }
+  if screen_rows > 1 { last_row(edit state, survey) }
+  if state.search is not none { return }
 
   span_keys(edit state, survey)
   finding_keys(edit state, survey)
@@ -123,13 +127,33 @@ fn main_page(edit state: App, survey: Survey, screen_rows: Size) {
 }
 
 // This lies over the key hints, so it takes no room from the facts.
-fn last_row(state: App) {
+fn last_row(edit state: App, survey: Survey) {
+  if state.search is not none {
+    return ui.overlay(:bottom_left, width: :fill, () => search_box(edit state, survey))
+  }
+
   notice = state.notice else return
   ui.overlay(:bottom_left, width: :fill, () => {
     ui.label(notice.text, style: Style {
       bold: true,
       color: if notice.is_refusal { :red } else { :usual },
     })
+  })
+}
+
+fn search_box(edit state: App, survey: Survey) {
+  ui.row(() => {
+    ui.label("Find pole: ", style: Style { bold: true })
+    edit typed = state.search else return
+    is_entered = ui.text_input(
+      "search",
+      edit typed,
+      placeholder: "its name or its end, then Enter; Esc cancels",
+    )
+
+    // Tab mustn't take the focus to the list.
+    ui.focus("search")
+    if is_entered { state.finish_search(survey) }
   })
 }
 
@@ -152,6 +176,7 @@ fn span_keys(edit state: App, survey: Survey) {
   if ui.is_pressed(:end) { state.select_row(survey, last) }
 
   if ui.is_pressed(:tab) { state.switch_lists(survey) }
+  if ui.is_pressed(:char('/')) { state.search = "" }
   if ui.is_pressed(:left) { state.step_time(-1) }
   if ui.is_pressed(:right) { state.step_time(1) }
   if ui.is_pressed(:enter) { state.zoom_to_span(survey) }

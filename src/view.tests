@@ -220,6 +220,7 @@ const every_key = [
   "?",
   "\t",
   "x",
+  "/",
 ]
 
 // The lines are an ordinary one, one that's out of the storm's reach and one that rings the Earth.
@@ -399,12 +400,7 @@ fn side_of(frame: tui.Frame) -> List<Text> {
 }
 
 test "the ranking tells spans apart when every pole has a utility's prefix" {
-  rows = sample_rows("poles.csv").map(row => {
-    (pole, some(rest)) = row.cut(',') else panic("it has six cells")
-    "FICELCO-F2-VIRAC-{pole},{if rest.starts_with(",") { "" } else { "FICELCO-F2-VIRAC-" }}{rest}"
-  })
-
-  lines = side_of(frame_after("", sample_survey(rows: rows)))
+  lines = side_of(frame_after("", sample_survey(rows: helpers.prefixed_poles())))
   for (rank, pole, numbers) in [(1, "VIRAC-C7", "188/130"), (2, "VIRAC-C4", "164/130")] {
     cells = lines[rank].words().list()
     expect cells[1].starts_with("…") and cells[1].ends_with(pole) and cells[3] == numbers
