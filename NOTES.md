@@ -91,4 +91,5 @@
   stays until the next key.
 - With `--findings`, a close-up whose facts need the room leaves out the key hints, and then the
   legend.
+- Key hints that don't fit are left out, the map's first, so that those for help and quit show.
 - It exits with 1 for a bad file or no terminal, 2 for a bad command line, and 130 at Ctrl-C.

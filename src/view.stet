@@ -11,6 +11,7 @@ import ./span_view { Facts }
 import ./survey { Survey }
 
 const estimate_label = " ESTIMATE "
+const hint_style = Style { dim: true }
 const zoom_step = 1.5
 const least_side_columns = 44
 const least_ranking_rows = 5
@@ -19,7 +20,7 @@ const history_percent = 42
 // These are the legend and the key hints.
 const footer_rows = 2
 
-// How many spans Page Up and Page Down move by, while the ranking isn't on the screen.
+// How many spans Page Up and Page Down move by, while the list isn't on the screen.
 const hidden_page = 10
 
 table Column | title: Str {
@@ -67,21 +68,35 @@ fn page(edit state: App, survey: Survey, screen_rows: Size) {
   }
 }
 
-fn key_hints(state: App) {
-  hints = if state.is_help_open {
-    "↑↓ scroll  Esc back  q quit"
-  } else if state.closeup is none {
-    "↑↓ span  Enter zoom to it  wasd move  +- zoom  t track  l lines  ? help  q quit"
+// The last hints are left out if there's no room for them, so that help and quit still show.
+fn key_hints(state: App, columns: Size) {
+  var hints: List<Text> = if state.closeup is none {
+    ["↑↓ span", "Enter zoom"]
   } else {
-    "←→ time  ↑↓ span  Esc back  wasd move  +- zoom  ? help  q quit"
+    ["←→ time", "Esc back"]
   }
 
-  ui.label(hints, style: Style { dim: true })
+  hints += [if state.shows_work_list { "Tab ranking" } else { "Tab work list" }, "/ find"]
+  if state.findings.has_file() { hints += ["oxrcp mark", "u undo"] }
+  hints += if state.closeup is none {
+    ["wasd move", "+- zoom", "t track", "l lines"]
+  } else {
+    ["↑↓ span", "wasd move", "+- zoom"]
+  }
+
+  always = "? help  q quit"
+  var text = ""
+  for hint in hints {
+    if tui.display_width("{text}{hint}  {always}") > columns { break }
+    text.add("{hint}  ")
+  }
+
+  ui.label(text + always, style: hint_style)
 }
 
 fn help_page(edit state: App) {
   help.show()
-  key_hints(state)
+  ui.label("↑↓ scroll  Esc back  q quit", style: hint_style)
   if ui.is_pressed(:escape) { state.is_help_open = false }
 }
 
@@ -113,7 +128,7 @@ fn main_page(edit state: App, survey: Survey, screen_rows: Size) {
     has_findings = state.findings.has_file()
     if rows_left > 0 or not has_findings { map_view.legend(state) }
     if rows_left >= footer_rows or (survey.warning is none and not has_findings) {
-      key_hints(state)
+      key_hints(state, columns)
     }
   })
 

@@ -184,6 +184,24 @@ test "? opens the help, and Esc closes it" {
   expect screen_after("\r?\x1b") == screen_after("\r")
 }
 
+test "the help explains the findings, the work list and finding a pole" {
+  page = screen_after("?") + screen_after("?{page_down}") + screen_after("?{end}")
+  for part in ["--findings FILE", "o x r c", "patrol", "undo", "find a pole", "×× down", "Clears"] {
+    expect page.contains(part)
+  }
+}
+
+test "the key hints point to Tab, / and the help, and with the option, to the keys that mark" {
+  keys = each("", "\r")
+  var viewer = Viewer.new(survey_of(short_line))
+  expect viewer.press(keys).ends_with(" Tab work list / find oxrcp mark u undo ? help q quit")
+  expect viewer.press("\t").contains(" Tab ranking / find ")
+
+  plain = screen_after(keys)
+  expect plain.contains(" Tab work list / find ") and plain.ends_with(" ? help q quit")
+  expect not plain.contains("undo")
+}
+
 test "without color, the map has contours and numbers" {
   screen = play("mt", survey_of(short_line), has_color: false).1.text()
   expect screen.contains("··120··") and not screen.contains("▀")
