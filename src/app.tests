@@ -2,6 +2,7 @@
 import system { FakeDisk }
 import extra/term_ui as ui
 import ./helpers { sample_survey, short_line, survey_of }
+import ./model { Branches, Desk, Lines }
 import ./screens { Viewer, down, end, frame_after, up, words_on }
 
 with Fs, Disk, FileInfo, FileControl = FakeDisk.new()
@@ -259,4 +260,59 @@ test "finding a span in the work list keeps that list, and gives it the keys bac
   var viewer = start(sample_survey())
   expect work_on(viewer.press("\t/b2\r{down}")) == first_work
     and selected_in(edit viewer) == "D28–D29"
+}
+
+// A key, which may follow a search for a pole.
+data Step { pole: u8?, key: u8 }
+
+type Steps = List<Step> where it.size <= 14
+
+test "whatever is pressed, the totals, the lists, the selection and the file are the model's" (
+  branches: Branches,
+  steps: Steps,
+) {
+  weather = model.passing_storm(false)
+  var lines = Lines.new(weather.home(), branches)
+
+  // These ratings put the loads on both sides of the threshold.
+  for edit pole in lines.poles { pole.rating += 70 }
+  survey = helpers.survey_under(weather, lines)
+  loads = survey.ranked.map(load => {
+    span = survey.grid.poles[load.span].name[1..].to_int() else panic("it's named by its number")
+    (Size(span), load.percent())
+  })
+
+  var viewer = start(survey), desk = Desk { lines, loads, selected: loads[0].0 }
+  for step in steps {
+    if step.pole is some(pole) {
+      span = 2 + pole % branches.size
+      desk.find(span)
+      _ = viewer.press("/p{span}\r")
+    }
+
+    key = "\txorcpu[]".char_list()[step.key % 9]
+    desk.press(key)
+    expect_to_match(viewer.press("{key}"), desk)
+    expect selected_in(edit viewer) == desk.selected.map(span => lines.span_name(span))
+    expect (saved() else "pole,status\n")
+      == "pole,status\n" + desk.rows.map(((span, status)) => "P{span},{status}\n").join("")
+  }
+}
+
+fn expect_to_match(screen: Str, desk: Desk) {
+  (lines, fallen, troubles) = (desk.lines, desk.down(), desk.troubles())
+  (out, either) = (lines.cut_off(fallen), lines.cut_off(troubles))
+  expect totals_on(screen) == [fallen.size, troubles.size - fallen.size, out, either - out]
+  if desk.shows_work_list {
+    expect work_on(screen) == desk.list().map(span => {
+      (beyond, clears) = (lines.cut_off([span]), lines.clears(span, troubles))
+      "{lines.span_name(span)} {beyond.with_commas()}/{clears.with_commas()}"
+    })
+  } else {
+    for position, (span, load) in desk.loads {
+      expect screen.lines().any(line => {
+        line.contains("│{position + 1} {lines.span_name(span)} ") and line.contains(" {load}%")
+      })
+    }
+  }
 }

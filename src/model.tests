@@ -191,6 +191,92 @@ pub fn Lines.cut_off(self, spans: [Size]) -> Int {
   total
 }
 
+// Returns a span and those between it and its source, from the source outward.
+pub fn Lines.way_to(self, span: Size) -> List<Size> {
+  if @poles[span].feeder is some(from) { @way_to(from) + [span] } else { [] }
+}
+
+// `troubles` has the down and suspect spans, in the ranking's order. Returns the work list's spans.
+pub fn Lines.work_list(self, troubles: [Size]) -> List<Size> {
+  troubles
+    .filter(span => @way_to(span).all(other => other == span or not troubles.has(other)))
+    .sorted_by(span => -@cut_off([span]))
+}
+
+// Returns how many customers would have nothing left to wait for, if this span were sound.
+pub fn Lines.clears(self, span: Size, troubles: [Size]) -> Int {
+  @cut_off(troubles) - @cut_off(troubles.filter(other => other != span))
+}
+
+pub fn Lines.span_name(self, span: Size) -> Text {
+  "P{@poles[span].feeder else panic("a source has no span")}–P{span}"
+}
+
+// An engineer's list, kept by hand. `loads` has each span and its load, in the ranking's order.
+pub data Desk {
+  lines: Lines,
+  loads: List<(Size, Int)>,
+  selected: Size?,
+  threshold: Int = 100,
+  shows_work_list: Bool = false,
+  // The file's rows, as spans and their statuses, and what they were before each change.
+  rows: List<(Size, Text)> = [],
+  past: List<List<(Size, Text)>> = [],
+}
+
+fn Desk.status(self, span: Size) -> Text { @rows.first_where(row => row.0 == span)?.1 else "" }
+
+pub fn Desk.down(self) -> List<Size> { @rows.filter(row => row.1 == "down").map(row => row.0) }
+
+pub fn Desk.troubles(self) -> List<Size> {
+  @loads
+    .filter(
+      ((span, load)) => @status(span) == "down" or (@status(span) == "" and load >= @threshold)
+    )
+    .map(load => load.0)
+}
+
+pub fn Desk.list(self) -> List<Size> {
+  if @shows_work_list { @lines.work_list(@troubles()) } else { @loads.map(load => load.0) }
+}
+
+fn Desk.set(edit self, span: Size, status: Str) {
+  if @rows.find_where(row => row.0 == span) is some(at) {
+    @rows[at].1 = status
+  } else if status != "" {
+    @rows.push((span, status))
+  }
+}
+
+pub fn Desk.find(edit self, span: Size) {
+  @selected = span
+  if not @list().has(span) { @shows_work_list = false }
+}
+
+pub fn Desk.press(edit self, key: Char) {
+  (before, row) = (copy @rows, @list().find_where(span => span == @selected) else 0)
+  match (key, @selected) {
+    ('o', some(span)) => @set(span, "sound")
+    ('x', some(span)) => @set(span, "down")
+    ('r', some(span)) => @set(span, "repaired")
+    ('c', some(span)) => @set(span, "")
+    ('p', some(last)) => for span in @lines.way_to(last) {
+      if @status(span) == "" { @set(span, "sound") }
+    }
+    ('u', _) => @rows = @past.pop() else before
+    ('\t', _) => @shows_work_list = not @shows_work_list
+    ('[', _) => @threshold = max(@threshold - 5, 10)
+    (']', _) => @threshold = min(@threshold + 5, 300)
+    else => {}
+  }
+
+  if key != 'u' and @rows != before { @past.push(before) }
+  list = @list()
+  if not list.any(span => span == @selected) {
+    @selected = list.get(if key == '\t' { 0 } else { row }) else list.last()
+  }
+}
+
 fn Lines.nearest_km(self, place: Place) -> F64 {
   @poles.map(pole => course(place, pole.place).0).min() else panic("there's a source")
 }
