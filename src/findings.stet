@@ -127,7 +127,8 @@ fn save(path: Path, old_text: Str?, text: Str) {
   found = file_changes.snapshot(path)
   if found.bytes != old_text.map(had => copy had.bytes) { fail io.error(path, :changed) }
 
-  found.replace_if_unchanged(path, text.bytes) catch error {
+  // Without a mode, a new file would be private to this user.
+  found.replace_if_unchanged(path, text.bytes, mode: 0o666) catch error {
     // The last sync can fail after the new file has taken the old one's place.
     if error.reason is not :changed {
       take_back(path, old_text, text) catch _ {}

@@ -1,3 +1,4 @@
+import file_details
 import system { FakeDisk }
 import ./helpers { short_line, survey_of }
 import ./sheet { Mistake }
@@ -57,4 +58,11 @@ test "a file that something else has made, changed or removed is left alone" {
   if now is some(text) { io.save("findings.csv", text) }
   expect found.mark(grid, 3, :down) fails io.Error { reason: :changed, .. }
   expect found.by_span[3] == :unchecked and saved() == now
+}
+
+test "colleagues can read a new file" {
+  grid = survey_of(short_line).grid
+  var found = parse("findings.csv", none, grid)
+  expect found.mark(grid, 1, :down)
+    and file_details.metadata("findings.csv", follow: true)?.mode == 0o644
 }
