@@ -82,6 +82,8 @@
 - A key that changes no finding saves nothing, and isn't a step for u to undo.
 - Marking a span unchecked keeps its row, with an empty status. Undoing a change removes the rows
   that it added, but never the file. A patrol adds its rows from the source outward.
+- If a save fails after the new file is in place, the old one is put back. If that fails too, the
+  screen keeps its findings, and says that the file may have the change.
 - A findings file may have no rows, but needs its headings. Its poles and statuses have to match
   exactly, in case too.
 - The work list has no # column, to leave room for names. A close-up's # is always the rank.

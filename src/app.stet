@@ -1,6 +1,5 @@
 // The state of the interface, and what the user can do to it.
-import io
-import ./findings { Finding, Findings }
+import ./findings { Finding, Findings, Unsaved }
 import ./geo
 import ./history
 import ./ranking { Load, Threshold }
@@ -209,11 +208,11 @@ pub fn App.undo(edit self, survey: Survey) {
   @reassess(survey)
 }
 
-fn unsaved(error: io.Error) -> Text {
-  if error.reason is :changed {
-    "The findings file has changed, so nothing was saved. Restart to read it."
-  } else {
-    "Couldn't save, so no finding changed: {error.reason}"
+fn unsaved(failure: Unsaved) -> Text {
+  match failure {
+    :changed => "The findings file has changed, so nothing was saved. Restart to read it."
+    :failed(error) => "Couldn't save, so no finding changed: {error.reason}"
+    :in_doubt => "Couldn't save, though the file may have the change. Restart to read it."
   }
 }
 

@@ -1,4 +1,5 @@
 // These type into the view, with the findings on a fake disk.
+import io
 import system { FakeDisk }
 import extra/term_ui as ui
 import ./helpers { sample_survey, short_line, survey_of }
@@ -91,6 +92,15 @@ test "nothing is marked if the file's folder doesn't exist" {
   screen = viewer.press("x")
   expect screen.ends_with("\nCouldn't save, so no finding changed: no such file or folder")
   expect totals_on(screen) == [0, 18, 0, 11_989] and Fs.files.is_empty()
+}
+
+test "if the disk fails again while the old file is put back, the screen doesn't say that it was" {
+  io.save("findings.csv", "pole,status\n")
+  var viewer = start(survey_of(short_line))
+  Fs.syncs_before_failure = 1
+  screen = viewer.press("x")
+  expect screen.contains("\nCouldn't save, though the file may have the change.")
+  expect totals_on(screen) == [0, 2, 0, 4320] and saved() == "pole,status\nC,down\n"
 }
 
 test "a patrol marks only the unchecked spans on its way, from the source outward" {

@@ -118,31 +118,32 @@ fn Findings.apply(edit self, grid: Network, changes: [Change]) {
   }
 }
 
-// Fails with `changed` unless the file still has `old_text`.
+// With `in_doubt`, the disk failed twice, and the file may be the old one or the new.
+pub type Unsaved = changed | failed(io.Error) | in_doubt
+
 fn save(path: Path, old_text: Str?, text: Str) {
   claim if succeeds { Snapshot.replace_if_unchanged returned _ }
 
   // Replacing checks this too. But it may fail sooner, and then the same finding, saved by someone
   // else, would be taken back below.
-  found = file_changes.snapshot(path)
-  if found.bytes != old_text.map(had => copy had.bytes) { fail io.error(path, :changed) }
+  found = file_changes.snapshot(path) catch error { fail Unsaved.failed(error) }
+  if found.bytes != old_text.map(had => copy had.bytes) { fail Unsaved.changed }
 
   // Without a mode, a new file would be private to this user.
   found.replace_if_unchanged(path, text.bytes, mode: 0o666) catch error {
-    // The last sync can fail after the new file has taken the old one's place.
-    if error.reason is not :changed {
-      take_back(path, old_text, text) catch _ {}
-    }
-
-    fail error
+    if error.reason is :changed { fail Unsaved.changed }
+    take_back(path, old_text, text) catch _ { fail Unsaved.in_doubt }
+    fail Unsaved.failed(error)
   }
 }
 
+// A save's last sync can fail after the new file has taken the old one's place.
 fn take_back(path: Path, old_text: Str?, text: Str) {
-  written = Snapshot { bytes: copy text.bytes }
+  found = file_changes.snapshot(path)
+  if found.bytes != copy text.bytes { return }
   if old_text is some(had) {
-    written.replace_if_unchanged(path, had.bytes)
+    found.replace_if_unchanged(path, had.bytes)
   } else {
-    written.remove_if_unchanged(path)
+    found.remove_if_unchanged(path)
   }
 }

@@ -56,7 +56,7 @@ test "a file that something else has made, changed or removed is left alone" {
 
   var found = parse("findings.csv", before, grid)
   if now is some(text) { io.save("findings.csv", text) }
-  expect found.mark(grid, 3, :down) fails io.Error { reason: :changed, .. }
+  expect found.mark(grid, 3, :down) fails :changed
   expect found.by_span[3] == :unchecked and saved() == now
 }
 

@@ -81,7 +81,7 @@ fn run_on_screen(survey: Survey, take found: Findings) -> ui.Ending {
   ending
 }
 
-fn main() -> u8 {
+pub fn main() -> u8 {
   options = cli.read<Options>("swath") catch e { return cli.report(e) }
   loaded = load_survey(options) catch e { return e.report() }
   found = load_findings(options, loaded) catch e { return e.report() }
