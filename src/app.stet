@@ -1,4 +1,5 @@
 // The state of the interface, and what the user can do to it.
+import extra/tui { Frame }
 import ./findings { Finding, Findings, Unsaved }
 import ./geo
 import ./history
@@ -7,7 +8,7 @@ import ./survey { Survey }
 import ./swath { Swath }
 import ./track { Period }
 import ./triage { Triage }
-import ./viewport { Viewport }
+import ./viewport { Projection, Viewport }
 
 pub const threshold_step = 5
 
@@ -27,6 +28,15 @@ pub data Closeup {
 }
 
 pub data Notice { text: Text, is_refusal: Bool = false }
+
+// All that the map's picture depends on, of what can change while the program runs.
+pub data Scene {
+  projection: Projection,
+  selected: Size?,
+  time: Moment?,
+  threshold: Threshold,
+  found: List<Finding>,
+}
 
 pub data App {
   // A position in the ranking, whichever list is showing. It's none only if that list is empty.
@@ -48,6 +58,8 @@ pub data App {
   has_color: Bool,
   // The last one that was drawn. It takes a while to work out, and most keys don't change it.
   swath: Frozen<Swath>? = none,
+  // The last picture of the map. One key runs the view many times, and drawing visits every span.
+  picture: (Scene, Frame)? = none,
 }
 
 pub fn App.new(survey: Survey, take found: Findings, has_color: Bool) -> App {
@@ -79,6 +91,16 @@ pub fn App.swath_for(edit self, survey: Survey, columns: Size, rows: Size) -> Fr
   fresh = Frozen.of(Swath.new(survey.storm, projection))
   @swath = fresh
   fresh
+}
+
+pub fn App.scene(self, projection: Projection) -> Scene {
+  Scene {
+    projection,
+    selected: @selected,
+    time: @closeup?.time,
+    threshold: @threshold,
+    found: @findings.by_span,
+  }
 }
 
 pub fn App.selected_position(self) -> Size { @selected else panic("the list isn't empty") }

@@ -326,3 +326,16 @@ fn expect_to_match(screen: Str, desk: Desk) {
     }
   }
 }
+
+type Keys = List<u8> where it.size <= 10
+
+test "the map that's kept is the one that would be drawn afresh" (keys: Keys) {
+  choices = ["x", "o", "p", "u", "]]", "\t", "\r", "\x1b", down, screens.left.repeat(4), "m", "d"]
+  var viewer = start(survey_of(short_line))
+  _ = viewer.press("++")
+  for key in keys {
+    kept = screens.cells_of(viewer.frame_after(choices[key % choices.size]))
+    viewer.state.picture = none
+    expect screens.cells_of(viewer.frame_after("")) == kept
+  }
+}

@@ -42,7 +42,13 @@ pub fn show(edit state: App, survey: Survey) {
     ui.canvas((edit frame) => {
       if frame.columns == 0 or frame.rows == 0 { return }
       swath = state.swath_for(survey, frame.columns, frame.rows)
-      frame = draw(state, survey, swath)
+      scene = state.scene(swath.projection)
+      if state.picture is some((drawn, picture)) and drawn == scene {
+        frame = copy picture
+      } else {
+        frame = draw(state, survey, swath)
+        state.picture = (scene, frame)
+      }
     })
 
     center = Site.new(state.viewport.center())
