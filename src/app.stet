@@ -63,7 +63,7 @@ pub data App {
 }
 
 pub fn App.new(survey: Survey, take found: Findings, has_color: Bool) -> App {
-  triage = Triage.new(survey.grid, survey.ranked, found.by_span, first_threshold)
+  triage = Triage.new(survey, found.by_span, first_threshold)
   App {
     threshold: first_threshold,
     findings: found,
@@ -244,6 +244,6 @@ fn App.refuse(edit self, text: Str) { @notice = Notice { text, is_refusal: true 
 
 fn App.reassess(edit self, survey: Survey) {
   row = @selected_row()
-  @triage = Triage.new(survey.grid, survey.ranked, @findings.by_span, @threshold)
+  @triage = Triage.new(survey, @findings.by_span, @threshold)
   @keep_selection_or(survey, row)
 }

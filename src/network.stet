@@ -38,6 +38,10 @@ spec fn is_in_feeding_order(poles: [Pole]) -> Bool {
 pub spec fn is_beyond(poles: [Pole], pole: Int, span: Int) -> Bool {
   decreases pole
 
+  claim if result {
+    0 <= span <= pole < poles.size and poles[span].feed is not none
+  }
+
   if not 0 <= pole < poles.size { return false }
   feed = poles[pole].feed else return false
   pole == span or (feed.from < pole and is_beyond(poles, feed.from, span))
@@ -45,6 +49,27 @@ pub spec fn is_beyond(poles: [Pole], pole: Int, span: Int) -> Bool {
 
 pub spec fn is_beyond_any(poles: [Pole], pole: Int, is_chosen: [Bool]) -> Bool {
   any span in 0..is_chosen.size { is_chosen[span] and is_beyond(poles, pole, span) }
+}
+
+// Whether this is the one chosen span that a pole's power comes through.
+pub spec fn is_beyond_only(poles: [Pole], pole: Int, span: Int, is_chosen: [Bool]) -> Bool {
+  0 <= span < is_chosen.size
+    and is_chosen[span]
+    and is_beyond(poles, pole, span)
+    and every other in 0..is_chosen.size {
+      if is_chosen[other] and is_beyond(poles, pole, other) { other == span }
+    }
+}
+
+// Whether a span is chosen, and none nearer the source is.
+pub spec fn is_first_chosen(poles: [Pole], span: Int, is_chosen: [Bool]) -> Bool {
+  is_beyond_only(poles, span, span, is_chosen)
+}
+
+pub spec fn customers_only_beyond(poles: [Pole], span: Int, is_chosen: [Bool]) -> Int {
+  range_list(0, poles.size).sum(pole => {
+    if is_beyond_only(poles, pole, span, is_chosen) { Int(poles[pole].customers) } else { 0 }
+  })
 }
 
 pub spec fn customers_beyond(poles: [Pole], span: Int) -> Int {
@@ -160,14 +185,39 @@ pub fn Network.customers_beyond_any(self, is_chosen: [Bool]) -> Int {
 // Which of the chosen spans a pole's power comes through.
 type Way = clear | only(Size) | several
 
+spec fn is_way_of(poles: [Pole], pole: Int, is_chosen: [Bool], way: Way) -> Bool {
+  match way {
+    :clear => not is_beyond_any(poles, pole, is_chosen)
+    :only(span) => is_beyond_only(poles, pole, span, is_chosen)
+    :several => is_beyond_any(poles, pole, is_chosen)
+      and every span in 0..poles.size { not is_beyond_only(poles, pole, span, is_chosen) }
+  }
+}
+
 // Returns, for each chosen span that has no other nearer the source, how many customers lie beyond
 // it and beyond no other. The rest of the entries are none.
 pub fn Network.customers_beyond_only(self, is_chosen: [Bool]) -> List<Int?> {
   require is_chosen.size == @poles.size
 
+  claim result.size == @poles.size
+  claim every span in 0..@poles.size {
+    (result[span] is not none) == is_first_chosen(@poles, span, is_chosen)
+  }
+
+  claim every span in 0..@poles.size {
+    if result[span] is some(total) { total == customers_only_beyond(@poles, span, is_chosen) }
+  }
+
   ways = @ways(is_chosen)
   var totals = List.filled(@poles.size, 0)
   for index, pole in @poles {
+    invariant totals.size == @poles.size
+    invariant every span in 0..@poles.size {
+      totals[span] == range_list(0, index).sum(done => {
+        if is_beyond_only(@poles, done, span, is_chosen) { Int(@poles[done].customers) } else { 0 }
+      })
+    }
+
     if ways[index] is :only(span) { totals[span] += pole.customers }
   }
 
@@ -181,14 +231,22 @@ pub fn Network.customers_beyond_only(self, is_chosen: [Bool]) -> List<Int?> {
 fn Network.ways(self, is_chosen: [Bool]) -> List<Way> {
   require is_chosen.size == @poles.size
 
+  claim result.size == @poles.size
+  claim every pole in 0..@poles.size { is_way_of(@poles, pole, is_chosen, result[pole]) }
+
   var ways = List<Way>()
   for index, pole in @poles {
+    invariant ways.size == index
+    invariant every done in 0..index { is_way_of(@poles, done, is_chosen, ways[done]) }
+
     way: Way = match pole.feed {
       none => :clear
       some(feed) if not is_chosen[index] => ways[feed.from]
       some(feed) => if ways[feed.from] == :clear { :only(index) } else { :several }
     }
 
+    proof follows_its_feeder(@poles, index, is_chosen)
+    prove is_way_of(@poles, index, is_chosen, way)
     ways.push(way)
   }
 

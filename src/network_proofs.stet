@@ -89,3 +89,44 @@ proof fn holds_all_beyond(poles: [Pole], span: Int, count: Int) {
     holder_moves_up(poles, count - 1, span)
   }
 }
+
+proof fn follows_its_feeder(poles: [Pole], pole: Int, is_chosen: [Bool]) {
+  require is_in_feeding_order(poles) and 0 <= pole < poles.size and is_chosen.size == poles.size
+
+  claim if poles[pole].feed is some(feed) {
+    every span in 0..poles.size {
+      is_beyond_only(poles, pole, span, is_chosen)
+        == if is_chosen[pole] {
+          span == pole and not is_beyond_any(poles, feed.from, is_chosen)
+        } else {
+          is_beyond_only(poles, feed.from, span, is_chosen)
+        }
+    }
+  }
+}
+
+// Of the chosen spans that a pole's power comes through, the one nearest the source, or else -1.
+pub spec fn first_chosen(poles: [Pole], pole: Int, is_chosen: [Bool]) -> Int {
+  decreases pole
+
+  if not 0 <= pole < poles.size { return -1 }
+  feed = poles[pole].feed else return -1
+  nearer = if feed.from < pole { first_chosen(poles, feed.from, is_chosen) } else { -1 }
+  if nearer == -1 and is_chosen.get(pole) == true { pole } else { nearer }
+}
+
+// A pole that's beyond any chosen span is beyond exactly one that has none nearer the source.
+pub proof fn has_one_first_chosen(grid: Network, pole: Int, is_chosen: [Bool]) {
+  require 0 <= pole < grid.poles.size and is_chosen.size == grid.poles.size
+  decreases pole
+
+  spec first = first_chosen(grid.poles, pole, is_chosen)
+  claim -1 <= first <= pole and is_beyond_any(grid.poles, pole, is_chosen) == (first != -1)
+  claim every span in 0..grid.poles.size {
+    (is_first_chosen(grid.poles, span, is_chosen) and is_beyond(grid.poles, pole, span))
+      == (span == first)
+  }
+
+  is_cut_off_with_its_feeder(grid.poles, pole, is_chosen)
+  if grid.poles[pole].feed is some(feed) { has_one_first_chosen(grid, feed.from, is_chosen) }
+}

@@ -26,19 +26,17 @@ pub type Survey {
   // By the index of the pole that the span feeds.
   crossings: List<Crossing?>,
 }
+  // Every span is listed once, with its own rating and its own customers.
+  claim every span in 0..@grid.poles.size {
+    @ranked.count(load => load.span == span) == if @grid.poles[span].feed is none { 0 } else { 1 }
+  }
+
+  claim every load in @ranked { is_true_of(@grid, load) }
 
 pub fn Survey.new(take typhoon: Storm, take grid: Network) -> Survey {
   claim identical(result.storm, typhoon) and identical(result.grid, grid)
   claim ranking.is_worst_first(result.ranked) and ranking.ties_go_by_customers(result.ranked)
   claim (result.warning is not none) == track_ends.starts_or_ends_near(typhoon.track, grid.poles)
-
-  // Every span is listed once, with its own rating and its own customers.
-  claim every span in 0..result.grid.poles.size {
-    result.ranked.count(load => load.span == span)
-      == if result.grid.poles[span].feed is none { 0 } else { 1 }
-  }
-
-  claim every load in result.ranked { is_true_of(result.grid, load) }
 
   // A span's crosswind is the one that was estimated between its own two poles. It's ranked by the
   // same wind whose place, time and direction are kept for it.

@@ -15,9 +15,9 @@ test "spans are ranked by the wind across them, against their own ratings" {
 test "customers beyond two suspect spans are at risk once" {
   survey = survey_of(short_line)
   found = Findings.without_file(survey.grid).by_span
-  expect Triage.new(survey.grid, survey.ranked, found, 100).at_risk == 4320
-  expect Triage.new(survey.grid, survey.ranked, found, 150).at_risk == 4000
-  expect Triage.new(survey.grid, survey.ranked, found, 200).at_risk == 0
+  expect Triage.new(survey, found, 100).at_risk == 4320
+  expect Triage.new(survey, found, 150).at_risk == 4000
+  expect Triage.new(survey, found, 200).at_risk == 0
 }
 
 test "the wind that's kept for a span is the one that it had at that moment" {

@@ -1,8 +1,11 @@
 // Who is out, who is at risk and where to go next, by the estimates and the crews' findings
 // together.
+part triage_proofs
+
 import ./findings { Finding }
-import ./network { Network, Pole }
+import ./network { Pole }
 import ./ranking { Load, Threshold }
+import ./survey { Survey }
 
 // A row of the work list. `position` is its span's in the ranking, and `clears` counts the
 // customers for whom it's the only down or suspect span.
@@ -20,49 +23,47 @@ pub type Triage {
 }
 
 // `found` has each span's finding, by its index.
-pub fn Triage.new(grid: Network, ranked: [Load], found: [Finding], threshold: Threshold) -> Triage {
-  require found.size == grid.poles.size
-  require every load in ranked { load.span < grid.poles.size }
+pub fn Triage.new(survey: Survey, found: [Finding], threshold: Threshold) -> Triage {
+  require found.size == survey.grid.poles.size
 
-  claim result.out == range_list(0, grid.poles.size).sum(pole => {
-    if is_out(grid.poles, found, pole) { Int(grid.poles[pole].customers) } else { 0 }
+  spec poles = survey.grid.poles
+  claim result.out == range_list(0, poles.size).sum(pole => {
+    if is_out(poles, found, pole) { Int(poles[pole].customers) } else { 0 }
   })
 
-  claim result.at_risk == range_list(0, grid.poles.size).sum(pole => {
-    if is_at_risk(grid.poles, ranked, found, threshold, pole) {
-      Int(grid.poles[pole].customers)
+  // Nobody is both out and at risk.
+  claim result.at_risk == range_list(0, poles.size).sum(pole => {
+    if is_beyond_suspect(survey, found, threshold, pole) and not is_out(poles, found, pole) {
+      Int(poles[pole].customers)
     } else {
       0
     }
   })
 
+  claim result.work == work_list(survey, down_or_suspect(survey, found, threshold))
+
+  // The work list has each of those customers once, and nobody else.
+  claim customers_beyond(survey.ranked, result.work) == result.out + result.at_risk
+
   is_down = found.map(finding => finding == :down)
-  var needs_work = copy is_down
-  for load in ranked {
-    if load.is_suspect(threshold, found[load.span]) { needs_work[load.span] = true }
+  needs_work = down_or_suspect(survey, found, threshold)
+  prove every pole in 0..poles.size {
+    network.is_beyond_any(poles, pole, is_down) == is_out(poles, found, pole)
   }
 
-  out = grid.customers_beyond_any(is_down)
+  prove every pole in 0..poles.size {
+    network.is_beyond_any(poles, pole, needs_work)
+      == (is_out(poles, found, pole) or is_beyond_suspect(survey, found, threshold, pole))
+  }
+
+  out = survey.grid.customers_beyond_any(is_down)
   Triage {
-    down: ranked.count(load => found[load.span] == :down),
-    suspect: ranked.count(load => load.is_suspect(threshold, found[load.span])),
+    down: survey.ranked.count(load => found[load.span] == :down),
+    suspect: survey.ranked.count(load => load.is_suspect(threshold, found[load.span])),
     out,
-    at_risk: grid.customers_beyond_any(needs_work) - out,
-    work: work_list(grid, ranked, needs_work),
+    at_risk: survey.grid.customers_beyond_any(needs_work) - out,
+    work: work_list(survey, needs_work),
   }
-}
-
-fn work_list(grid: Network, ranked: [Load], needs_work: [Bool]) -> List<Job> {
-  cleared = grid.customers_beyond_only(needs_work)
-  var work = List<Job>()
-  for position, load in ranked {
-    if cleared[load.span] is some(clears) { work.push(Job { position, clears }) }
-  }
-
-  work.sort_with(
-    (a, b) => ranked[a.position].customers_beyond > ranked[b.position].customers_beyond
-  )
-  work
 }
 
 spec fn is_out(poles: [Pole], found: [Finding], pole: Int) -> Bool {
@@ -71,17 +72,95 @@ spec fn is_out(poles: [Pole], found: [Finding], pole: Int) -> Bool {
   }
 }
 
-// Nobody is both out and at risk.
-spec fn is_at_risk(
-  poles: [Pole],
-  ranked: [Load],
+spec fn is_beyond_suspect(
+  survey: Survey,
   found: [Finding],
   threshold: Threshold,
   pole: Int,
 ) -> Bool {
-  not is_out(poles, found, pole) and any load in ranked {
+  any load in survey.ranked {
     found.get(load.span) is some(finding)
       and load.is_suspect(threshold, finding)
-      and network.is_beyond(poles, pole, load.span)
+      and network.is_beyond(survey.grid.poles, pole, load.span)
   }
+}
+
+spec fn customers_beyond(ranked: [Load], work: [Job]) -> Int {
+  work.sum(job => ranked.get(job.position)?.customers_beyond else 0)
+}
+
+fn down_or_suspect(survey: Survey, found: [Finding], threshold: Threshold) -> List<Bool> {
+  require found.size == survey.grid.poles.size
+
+  claim result.size == found.size
+  claim every span in 0..found.size {
+    result[span]
+      == (found[span] == :down or any load in survey.ranked {
+        load.span == span and load.is_suspect(threshold, found[span])
+      })
+  }
+
+  var needs_work = found.map(finding => finding == :down)
+  for load in survey.ranked {
+    if load.is_suspect(threshold, found[load.span]) { needs_work[load.span] = true }
+  }
+
+  needs_work
+}
+
+fn work_list(survey: Survey, needs_work: [Bool]) -> List<Job> {
+  require needs_work.size == survey.grid.poles.size
+
+  // It has each span that needs work and has no other nearer the source once, and no other span.
+  spec poles = survey.grid.poles
+  claim every position, load in survey.ranked {
+    result.count(job => job.position == position)
+      == if network.is_first_chosen(poles, load.span, needs_work) { 1 } else { 0 }
+  }
+
+  claim every job in result { has_its_clears(survey, needs_work, job) }
+  claim every i in 0..result.size {
+    every j in i + 1..result.size {
+      (above, below) = (result[i].position, result[j].position)
+      (first, second) =
+        (survey.ranked[above].customers_beyond, survey.ranked[below].customers_beyond)
+      first >= second and if first == second { above <= below }
+    }
+  }
+
+  claim customers_beyond(survey.ranked, result) == range_list(0, poles.size).sum(pole => {
+    if network.is_beyond_any(poles, pole, needs_work) { Int(poles[pole].customers) } else { 0 }
+  })
+
+  cleared = survey.grid.customers_beyond_only(needs_work)
+  var work = List<Job>()
+  for position, load in survey.ranked {
+    invariant every job in work {
+      job.position < position and has_its_clears(survey, needs_work, job)
+    }
+
+    invariant every done in 0..position {
+      work.count(job => job.position == done)
+        == if network.is_first_chosen(poles, survey.ranked[done].span, needs_work) { 1 } else { 0 }
+    }
+
+    invariant customers_beyond(survey.ranked, work)
+      == survey.ranked[..position].sum(done => listed_customers(poles, needs_work, done))
+
+    if cleared[load.span] is some(clears) { work.push(Job { position, clears }) }
+  }
+
+  proof counts_each_customer_once(survey, needs_work)
+  work.sort_with((a, b) => goes_before(survey.ranked, a, b))
+  work
+}
+
+fn goes_before(ranked: [Load], a: Job, b: Job) -> Bool {
+  (first, second) = (ranked[a.position].customers_beyond, ranked[b.position].customers_beyond)
+  first > second or (first == second and a.position < b.position)
+}
+
+spec fn has_its_clears(survey: Survey, needs_work: [Bool], job: Job) -> Bool {
+  survey.ranked.get(job.position) is some(load)
+    and job.clears == network.customers_only_beyond(survey.grid.poles, load.span, needs_work)
 }

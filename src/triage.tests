@@ -3,7 +3,7 @@ import ./helpers { short_line, survey_of }
 // Returns the totals with these findings on S–A, A–B and B–C, of which A–B is under its rating.
 fn totals(first: Finding, second: Finding, third: Finding) -> (Int, Int, Int, Int) {
   survey = survey_of(short_line)
-  triage = Triage.new(survey.grid, survey.ranked, [:unchecked, first, second, third], 100)
+  triage = Triage.new(survey, [:unchecked, first, second, third], 100)
   (triage.down, triage.suspect, triage.out, triage.at_risk)
 }
 
@@ -26,7 +26,7 @@ test "the work list has the first span that needs work on each line, by customer
     F,D,0.603,125.0002,20,0
     G,D,0.603,125.0003,80,32
     """)
-  triage = Triage.new(survey.grid, survey.ranked, List.filled(8, Finding.unchecked), 100)
+  triage = Triage.new(survey, List.filled(8, Finding.unchecked), 100)
   expect triage.work.map(job => "{survey.name(survey.ranked[job.position])} {job.clears}")
     == ["D–G 32", "D–E 14", "S–A 6", "D–F 0"]
 }
