@@ -77,6 +77,14 @@ pub fn Findings.mark(edit self, grid: Network, span: Size, finding: Finding) -> 
 
 // Marks as sound each unchecked span from the source to this one. Returns how many there were.
 pub fn Findings.patrol(edit self, grid: Network, last: Size) -> Size {
+  // A patrol never overwrites a finding, or marks a span that's off its way.
+  claim if succeeds {
+    every span, had in old @by_span {
+      is_marked = had == :unchecked and network.is_beyond(grid.poles, last, span)
+      @by_span[span] == if is_marked { Finding.sound } else { had }
+    }
+  }
+
   spans = grid.spans_to(last).filter(span => @by_span[span] == :unchecked)
   if not spans.is_empty() { @mark_all(grid, spans, :sound) }
   spans.size
@@ -91,6 +99,13 @@ pub fn Findings.undo(edit self, grid: Network) -> Size {
 }
 
 fn Findings.mark_all(edit self, grid: Network, spans: [Size], finding: Finding) {
+  claim @by_span.size == old @by_span.size
+  claim if succeeds {
+    every span, had in old @by_span {
+      @by_span[span] == if spans.has(span) { finding } else { had }
+    }
+  }
+
   undo_step = spans.map(span => {
     Change { span, finding: if @has_row[span] { some(@by_span[span]) } else { none } }
   })
