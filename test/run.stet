@@ -3,7 +3,6 @@
 import exec
 import io
 import net
-import settings
 import tasks
 import extra/tui
 
@@ -20,8 +19,8 @@ fn wait_for(terminal: net.Conn, edit screen: tui.Pane, text: Str) {
 }
 
 // Each step is some keys to type, and the text that should then appear.
-fn play(steps: [(Str, Str)]) {
-  program = settings.program("PROGRAM") else panic("PROGRAM isn't set")
+fn play(steps: [(Str, Str)], has_findings: Bool = false, is_killed: Bool = false) {
+  program = Env.get("PROGRAM") else panic("PROGRAM isn't set")
   options = exec.Start {
     input: :terminal,
     output: :terminal,
@@ -30,8 +29,13 @@ fn play(steps: [(Str, Str)]) {
     input_permit: exec.any_input(),
   }
 
-  :started(child) =
-    exec.start("{program} track.csv profile.csv poles.csv", options) else panic("it didn't start")
+  start = if has_findings {
+    exec.start("{program} track.csv profile.csv poles.csv --findings findings.csv", options)
+  } else {
+    exec.start("{program} track.csv profile.csv poles.csv", options)
+  }
+
+  :started(child) = start else panic("it didn't start")
   terminal = Exec.stream(child, :input) else panic("it has no terminal")
   var screen = tui.Pane.new(columns, rows, 0)
   for (keys, expected) in steps {
@@ -39,6 +43,7 @@ fn play(steps: [(Str, Str)]) {
     wait_for(terminal, edit screen, expected)
   }
 
+  if is_killed { return }  // Dropping the child kills it.
   terminal.add("q".bytes)
 
   // Read to the end, since it can't end while the terminal's buffer is full.
@@ -84,6 +89,14 @@ fn main() {
     ("\r", "1,062 customers beyond it"),
   ])
 
+  total = "0 down, 16 suspect (load ≥ 100%) · 0 out, 10,115 at risk of 24,404 customers"
+  play([("", "11,989 at risk"), ("\txro", total)], has_findings: true, is_killed: true)
+  play([("", total), ("u", "nothing to undo")], has_findings: true)
+  if io.read_text("findings.csv") != "pole,status\nA6,repaired\nA7,sound\n" {
+    panic("the findings weren't kept")
+  }
+
+  io.remove("findings.csv")
   io.save("poles.csv", longest_spans())
   play([("", "of 550 spans suspect"), ("\r", "Estimated history")])
 
@@ -95,4 +108,15 @@ fn main() {
     ("\r", "Estimated history"),
     ("---n]", "load ≥ 110%"),
   ])
+
+  // The patrol covers the whole line, so the file gets a row for every pole.
+  steps = [
+    ("", "0 out, 600,000 at risk"),
+    ("\t", "Work list"),
+    ("/p200000\rp", "Marked 200,000 spans sound"),
+    ("u", "Undid the change to 200,000 spans"),
+    ("px", "3 out, 0 at risk"),
+  ]
+  play(steps, has_findings: true)
+  play([("", "3 out, 0 at risk"), ("\t\r", "Found down"), ("r", "It's empty")], has_findings: true)
 }
