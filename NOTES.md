@@ -50,9 +50,9 @@
 - Customers at a source are beyond no span, but count among all customers.
 - A history leaves out the legs of the track at each end that brought the span no wind. Each bar is
   the peak of the time that it covers, and is red if that reached the rating.
-- A span's name that doesn't fit in the ranking loses its start to an ellipsis, and keeps its end. A
+- A span's name that doesn't fit in a list loses its start to an ellipsis, and keeps its end. A
   close-up gives both poles' names in full, and its history shrinks to make room for its facts.
-- A close-up leaves out the ranking if there's no room for it. The keys that select a span still
+- A close-up leaves out the list if there's no room for it. The keys that select a span still
   work while it's hidden, and a page is then ten spans.
 - Times are shown with the first report's offset from UTC. Either every time has an offset, or none.
 - These are refused as mistakes: a pole named twice, an unknown feeder, a loop, a rating with no

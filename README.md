@@ -3,25 +3,51 @@
 A terminal map for deciding which power lines to inspect first after a typhoon. It follows the storm
 between its reported positions, paints the strongest wind everywhere, and ranks spans by the wind
 that blew across them against their own ratings. Zoom to a span to see its history through the storm
-and the customers beyond it. **Every wind is an estimate,** so a span that isn't suspect may still be
-down.
+and the customers beyond it. Record what the crews find, and it shows who is out and where to go
+next. **Every wind is an estimate,** so a span that isn't suspect may still be down.
 
     stet build -o tmp/swath
-    tmp/swath sample/track.csv sample/profile.csv sample/poles.csv
+    tmp/swath sample/track.csv sample/profile.csv sample/poles.csv --findings tmp/findings.csv
 
 The sample's storm and province are made up. The program looks best in 256 colors, from 80×24 up.
 
 | Key | What it does |
 |-|-|
-| ↑ ↓, Page Up, Page Down, Home, End | Selects a span in the ranking |
+| ↑ ↓, Page Up, Page Down, Home, End | Selects a span in the list |
+| Tab | Switches between the ranking and the work list |
+| / | Finds a pole by name |
 | Enter, Esc | Zooms to that span and its history, and goes back |
 | ← → | Steps through the history by 15 minutes |
 | w a s d, + - | Moves and zooms the map |
 | l, t | Shows all the lines, or the whole track |
 | n | Selects the span nearest the middle of the map |
-| m | Hides or shows the ranking |
+| m | Hides or shows the list |
 | [ ] | Lowers or raises the load at which a span is suspect, from 100% of its rating |
+| o, x, r, c | Marks the span sound, down, repaired or unchecked |
+| p | For a patrol, marks as sound every unchecked span from the source up to and including this one |
+| u | Undoes this run's changes, one key's at a time |
 | ?, q | Explains the screen, and quits |
+
+## Once crews report back
+The keys that mark and undo need `--findings FILE`. A span is suspect only while it's unchecked, and
+any span may be down, whatever its load. Customers beyond a down span are *out*, and others beyond a
+suspect span are *at risk*:
+
+    1 down, 17 suspect (load ≥ 100%) · 6,109 out, 5,880 at risk of 24,404 customers
+
+In a list, o, x or r follows a checked span's load, as ! follows a suspect's. The map draws a down
+span in crosses, and a close-up counts the down and suspect spans nearer the source.
+
+**The work list** has the down or suspect spans with no other nearer the source, since repairing any
+other restores nobody yet. The one with the most customers beyond it comes first, and ties go by the
+ranking. *Clears* counts the customers for whom it's the only down or suspect span. The list follows
+each mark and change of threshold. If the selected span leaves it, the row in its place is selected,
+**so a second mark is for that next span.** The last row of the screen names the one that was marked.
+
+**To find a pole,** press /, type, and press Enter, or Esc to cancel. That selects the span that
+feeds the pole with exactly that name, or else the only pole whose name ends so, ignoring case.
+Otherwise it says how many match. Sources aren't searched. If / or n picks a span outside the work
+list, the ranking comes back. Tab and / work without the option too.
 
 ## The files
 They're CSV in UTF-8, with headings. Columns may come in any order, and others are ignored. Places
@@ -65,6 +91,19 @@ Any pole with neither a feeder nor a rating is a source. **If both are left out 
 no warning.** The span that feeds that pole isn't ranked, and the customers at it and beyond it drop
 out of the spans that really feed them, so the total at risk may be too low.
 
+**The findings** name the pole that each span feeds. A `status` is `sound`, `down`, `repaired`, or
+empty for unchecked. An unknown pole, a source, a pole listed twice or any other status is refused.
+
+    pole,status,note
+    A6,down,"tree, 2 poles"
+    B2,sound,
+
+A missing file is created at the first change, and each change is saved before it's shown. The rows'
+order and other columns are kept, and new rows go at the end. If saving fails, the screen says so and
+the change isn't made. The same goes once something else has changed the file, until you restart. So
+**only one person can mark at a time.** An editor that saves in the very instant of a mark isn't
+noticed, and one that saves an older copy later replaces what was marked since.
+
 The estimate leaves out the storm's own motion and the terrain, though a real storm is stronger on
 one side of its track, and hills change the wind. The wind circles the center and turns 20° inward.
 NOTES.md has the other assumptions.
@@ -79,16 +118,25 @@ For any storm and any lines of poles, whenever the program gets as far as an ans
 - There's a warning exactly when the track's first or last report is within 300 km of a pole. Its
   words and numbers are only tested. So is measuring a distance, here and for a span's length.
 - The ranking has every span once, in order of its crosswind against its own rating, and every
-  suspect span comes before any other. Of spans that tie, the one with more customers beyond it is
-  first.
+  suspect span comes before any other unchecked one. Of spans that tie, the one with more customers
+  beyond it is first.
 - A span is ranked by the crosswind that was estimated between its own two poles, at the worst of
   its pieces. The place, time and direction that are kept for it are that wind's. Cutting a span
   into pieces, and estimating and rounding a piece's crosswind, are only tested.
-- A span is suspect exactly when its crosswind reaches the chosen percentage of its rating.
+- A span is suspect exactly when it's unchecked and its crosswind reaches the chosen percentage of
+  its rating.
 - The customers beyond a span are exactly those whose power comes through it.
-- The total at risk has each customer who's beyond a suspect span once, and nobody else. That
-  takes each row for a different pole. Refusing a pole that's listed twice is only tested.
-- The suspect spans "nearer the source" are exactly the others that a span's power comes through.
+- The total out has each customer who's beyond a down span once, and the total at risk has each other
+  customer who's beyond a suspect span once. Neither has anyone else. That takes each row for a
+  different pole. Refusing a pole that's listed twice is only tested.
+- The work list has just the spans described above, once each, in that order and with those Clears.
+  The customers beyond them add up to exactly the two totals together. That the list and the totals
+  are worked out again after each key is only tested.
+- The down and suspect spans "nearer the source" are exactly the others that a span's power comes
+  through.
+- A patrol that's saved marks exactly the unchecked spans on its way, and changes no other finding.
+- The one function that changes findings after they're read changes none unless the file was saved.
+  What it writes there, and that this survives a kill, are only tested.
 
 The proofs stop at these numbers, before they're drawn. Nor is it proved that the program never
 panics: its indexes, sums and assumptions are proved safe or else checked as it runs.
@@ -108,19 +156,26 @@ panics: its indexes, sums and assumptions are proved safe or else checked as it 
 - On generated names and screen sizes, a name on the map is whole and at its own pole, and one in
   the ranking is whole or keeps its end. From 80×24 up, a close-up has all its facts and both
   poles' names, if they have up to 37 characters.
+- **Findings.** On generated lines and keys, the totals, both lists, the selection and the file are
+  compared with a model, in which no finding changes a load or a rank. Simulations try a kill, a
+  power cut and a failing disk during a save, and two copies that mark at once. Finding a pole, how
+  findings are drawn, and that they displace no fact at 80×24 have examples.
 - The keys, reading the files, and refusing their mistakes, by examples. Names that look the same,
   columns that are ignored, long spans and weak tables are generated too.
 - Size: test/run.stet runs 200,000 poles under 240 reports. Measured by hand on four shared cores,
   that starts in 3 to 9 seconds and takes 200 MB. A change of threshold takes 0.1 seconds, and
-  zooming to a span about 0.5.
+  zooming to a span about 0.5. With 150,000 poles, Tab, a search, a mark, a patrol of them all or an
+  undo takes under 0.5.
 
 ## The code
 | In src/ | What it has |
 |-|-|
-| sheet, track, profile, poles | The three files |
+| sheet, track, profile, poles | The three files that are only read |
+| findings | What the crews have found, its file, and undo |
 | geo, storm, peak | The wind at a place, and the search for its peak |
 | track_ends | The warning about a track that starts or ends near the lines |
 | network, network_proofs, ranking | The proved rules on customers and order |
+| triage, triage_proofs | Who is out or at risk, and the work list |
 | survey, history, swath | The estimates for every span, for one span over time, and for the map |
 | app, viewport | The state of the interface |
 | view, map_view, span_view, history_view, help, dots | The screen and its keys |
