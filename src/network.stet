@@ -111,7 +111,6 @@ pub fn Network.spans_to(self, pole: Size) -> List<Size> {
 
   var spans = List<Size>(), at = pole
   while @poles[at].feed is some(feed) {
-    invariant at <= pole
     invariant every span: Size {
       (spans.has(span) or is_beyond(@poles, at, span)) == is_beyond(@poles, pole, span)
     }
@@ -211,7 +210,6 @@ pub fn Network.customers_beyond_only(self, is_chosen: [Bool]) -> List<Int?> {
   ways = @ways(is_chosen)
   var totals = List.filled(@poles.size, 0)
   for index, pole in @poles {
-    invariant totals.size == @poles.size
     invariant every span in 0..@poles.size {
       totals[span] == range_list(0, index).sum(done => {
         if is_beyond_only(@poles, done, span, is_chosen) { Int(@poles[done].customers) } else { 0 }

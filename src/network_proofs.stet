@@ -127,6 +127,5 @@ pub proof fn has_one_first_chosen(grid: Network, pole: Int, is_chosen: [Bool]) {
       == (span == first)
   }
 
-  is_cut_off_with_its_feeder(grid.poles, pole, is_chosen)
   if grid.poles[pole].feed is some(feed) { has_one_first_chosen(grid, feed.from, is_chosen) }
 }

@@ -67,13 +67,7 @@ proof fn column_adds_up(survey: Survey, needs_work: [Bool], pole: Int) {
 
   (first, customers) = (network.first_chosen(poles, pole, needs_work), Int(poles[pole].customers))
   network.has_one_first_chosen(survey.grid, pole, needs_work)
-  sum_same(
-    survey.ranked,
-    load => cell(poles, needs_work, load, pole),
-    load => if load.span == first { customers } else { 0 },
-  )
   one_span_adds_up(survey.ranked, first, customers)
-  prove survey.ranked.count(load => load.span == first) == if first == -1 { 0 } else { 1 }
 }
 
 proof fn one_span_adds_up(loads: [Load], span: Int, customers: Int) {
