@@ -44,7 +44,7 @@ pub fn show(edit state: App, survey: Survey) {
       swath = state.swath_for(survey, frame.columns, frame.rows)
       scene = state.scene(swath.projection)
       if state.picture is some((drawn, picture)) and drawn == scene {
-        frame = copy picture
+        frame.put_frame(0, 0, picture)
       } else {
         frame = draw(state, survey, swath)
         state.picture = (scene, frame)
