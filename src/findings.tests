@@ -1,5 +1,6 @@
 import file_details
 import system { FakeDisk }
+import tasks
 import ./helpers { short_line, survey_of }
 import ./sheet { Mistake }
 
@@ -65,4 +66,16 @@ test "colleagues can read a new file" {
   var found = parse("findings.csv", none, grid)
   expect found.mark(grid, 1, :down)
     and file_details.metadata("findings.csv", follow: true)?.mode == 0o644
+}
+
+test "of three runs that mark at the same time, exactly one is saved" {
+  grid = survey_of(short_line).grid
+  outcomes = simulate(only: [], () => tasks.map_index(3, run => {
+    var found = parse("findings.csv", none, grid)
+    found.mark(grid, run + 1, :down) catch :changed { false }
+  }))
+
+  winner = outcomes.find(true) else panic("none was saved")
+  expect outcomes.count(is_saved => is_saved) == 1
+  expect saved() == "{headings}{grid.poles[winner + 1].name},down\n"
 }
