@@ -35,12 +35,12 @@ fn work_on(screen: Str) -> List<Text> {
   })
 }
 
-// Returns the name in the row that's highlighted.
+// Returns the name in the row that's highlighted. The span's mark on the map is highlighted too,
+// and comes just before that row if they're level.
 fn selected_in(edit viewer: Viewer) -> Text? {
-  ui.highlighted_text(viewer.frame_after(""))
-    .words()
-    .first_where(word => word.contains("–"))
-    .map(name => "{name}")
+  var text = ui.highlighted_text(viewer.frame_after(""))
+  for mark in "↑↗→↘↓↙←↖·×".chars { text = text.replace("{mark}", " ") }
+  text.words().first_where(word => word.contains("–")).map(name => "{name}")
 }
 
 test "each key marks the selected span and saves it, in the overview or a close-up" {
