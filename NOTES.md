@@ -1,11 +1,7 @@
 # Notes
 
 ## Open questions
-- **Does "ignoring case" cover a pole's exact name too?** It's taken to cover only a name's end,
-  since `a1` and `A1` can be two poles. So with poles A1 and BA1, finding `A1` selects A1, but `a1`
-  says that 2 match.
-- **Should a findings file that something else has changed be read again?** It isn't, so every
-  change is refused until the program is restarted.
+None.
 
 ## Rules that must always hold
 1. **No place is skipped.** A place that the storm passed between two reports gets the wind that it
@@ -16,17 +12,21 @@
    own rating.
 4. **Nobody is counted twice, or left out.** The totals have each customer beyond a down or suspect
    span once, however many such spans they're beyond. Nobody is both out and at risk, and the
-   customers beyond the work list's spans add up to exactly those two totals together.
-5. **An estimate never passes for a measurement.** Every screen that shows a wind says that it's an
-   estimate.
+   customers beyond the work list's spans add up to exactly those two totals together. A sheet's
+   total has each customer beyond any of its spans once, whatever was found there.
+5. **An estimate never passes for a measurement.** Every screen or sheet that shows a wind says that
+   it's an estimate.
 6. **A mistake in a file is never guessed around.** It's refused, with the file and the line.
 7. **A short track never passes for a whole one.** A track that starts or ends within 300 km of a
-   pole always brings a warning, and no other track does.
+   pole always brings a warning, on the screen and on a sheet, and no other track does.
 8. **No span over 50 km, and no table that stays under 10%, reaches the ranking.** Each is refused
    before any wind is estimated.
 9. **A finding that the screen has shown is never lost,** even if the program is killed. It's saved
    before it's shown, and a change that can't be saved isn't made.
 10. **No finding changes a wind, a load or the ranking's order.**
+11. **A sheet agrees with the screen.** Each span on it has the numbers and the finding that the
+    screen had for it when e was pressed.
+12. **A failed save never leaves half a sheet.**
 
 ## Other rules
 - Between reports, the storm takes the shortest way at a steady speed, and its strength and size
@@ -86,6 +86,16 @@
   screen keeps its findings, and says that the file may have the change.
 - A findings file may have no rows, but needs its headings. Its poles and statuses have to match
   exactly, in case too.
+- A findings file that something else has changed is read again only at a restart.
+- Finding a pole ignores case only in a name's end. With poles A1 and BA1, `A1` selects A1, but `a1`
+  says that 2 match.
+- A sheet never replaces the track, the profile, the poles or the findings, even findings that have
+  no file yet. If `--sheet` leads to one of those, e says so and saves nothing.
+- A sheet is UTF-8. A span's names and place take a line each if together they'd pass 72 columns,
+  and a name is never broken. A control character in a name, such as a tab, is written as �.
+- A sheet's longitudes are from -180 to 180, so 181 in the file of poles is -179.00000.
+- If only the last sync of a sheet's save fails, the screen says that it couldn't save, though the
+  whole new sheet is in place.
 - The work list has no # column, to leave room for names. A close-up's # is always the rank.
 - No span is selected while the work list is showing and empty, so a close-up goes back to the
   overview. The first row is selected when there's one again.
