@@ -54,6 +54,17 @@ pub fn describe(place: Point) -> Text {
   "{north.abs().to_fixed(3)}°{north_sign} {east.abs().to_fixed(3)}°{east_sign}"
 }
 
+// Returns a place as a phone's map takes it, as in "-17.50000, 178.23000".
+pub fn coordinates(place: Point) -> Text {
+  "{five_decimals(latitude(place))}, {five_decimals(longitude(place))}"
+}
+
+fn five_decimals(degrees: F64) -> Text {
+  // The first rounding gets the file's number back, so that a vector's error can't settle a tie.
+  text = degrees.round_to(10).to_fixed(5)
+  if text == "-0.00000" { "0.00000" } else { text }
+}
+
 // Returns a length as in "80 m", "2.4 km" or "50 km".
 pub fn describe_length(km: F64) -> Text {
   if km < 0.9995 { "{(km * 1000.0).round()} m" } else { "{km.round_to(1)} km" }

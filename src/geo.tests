@@ -1,6 +1,27 @@
 expect describe(point(13.58, 124.23)) == "13.580°N 124.230°E"
 expect describe(point(-17.5, 181.0)) == "17.500°S 179.000°W"
 
+test "coordinates have five decimals, with south and west negative" {
+  for (north, east, text) in [
+    (13.6392, 124.3013, "13.63920, 124.30130"),
+    (-17.5, -0.25, "-17.50000, -0.25000"),
+    (9.999996, 181.0, "10.00000, -179.00000"),
+    (-0.000004, 360.0, "0.00000, 0.00000"),
+    (90.0, 180.0, "90.00000, 180.00000"),
+    (-90.0, -180.0, "-90.00000, -180.00000"),
+  ] {
+    expect coordinates(point(north, east)) == text
+  }
+}
+
+type Millionths = Int where -90_000_000 <= it <= 90_000_000
+
+test "coordinates are the numbers that were given, rounded" (angles: [Millionths; 3]) {
+  (north, east) = (F64(angles[0]) / 1e6, F64(angles[1] + angles[2]) / 1e6)
+  expect coordinates(point(north, east)).split(',').map(text => text.trim().to_float())
+    == [north, east].map(degrees => degrees.to_fixed(5).to_float())
+}
+
 test "distances are along the surface, at any scale" {
   expect distance_km(point(0.0, 179.5), point(0.0, -179.5)).is_near(111.195, 0.001)
   expect distance_km(point(13.0, 124.0), point(13.00001, 124.0)).is_near(0.00111195, 1e-8)
