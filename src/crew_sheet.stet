@@ -1,0 +1,62 @@
+// The sheet of spans that's handed to a crew.
+import printf
+import extra/tui
+import ./findings { Finding }
+import ./geo
+import ./network { Network }
+import ./ranking { Load, Threshold }
+import ./survey { Survey }
+
+pub const most_spans = 10
+
+const paper_columns = 72
+const indent = "    "
+
+// `found` has each span's finding, by its index.
+pub fn text(survey: Survey, loads: [Load], found: [Finding], threshold: Threshold) -> Text {
+  var page = "Spans for a crew\nESTIMATE: every wind is estimated, none is measured\n"
+  if survey.warning is some(warning) { page.add("{warning}\n") }
+  for index, load in loads {
+    page.add("\n{entry(survey, index + 1, load, status(load, threshold, found[load.span]))}\n")
+  }
+
+  page + "\nThe total counts each customer once.\n{total(survey.grid, loads)}\n"
+}
+
+// Four lines for each span let ten of them fit on one page.
+fn entry(survey: Survey, number: Int, load: Load, word: Str) -> Text {
+  [
+    heading(survey, number, load),
+    "Estimated crosswind {load.crosswind_kmh} km/h, rated {load.rating_kmh}, load {load.percent()}%",
+    "Status: {word}, with {load.customers_beyond.with_noun("customer")} beyond it",
+    "Crew found: ".pad_end(paper_columns - indent.size, '_'),
+  ].join("\n{indent}")
+}
+
+fn heading(survey: Survey, number: Int, load: Load) -> Text {
+  (near, far) = survey.ends(load)
+  parts = [
+    "{number}. ".pad_start(indent.size) + "From {printf.replace_control_chars(near.name)}",
+    "to {printf.replace_control_chars(far.name)}",
+    "at {geo.coordinates(far.place)}",
+  ]
+
+  line = parts.join(" ")
+  if tui.display_width(line) <= paper_columns { line } else { parts.join("\n{indent}") }
+}
+
+fn status(load: Load, threshold: Threshold, finding: Finding) -> Text {
+  if load.is_suspect(threshold, finding) { "suspect" } else { finding.name }
+}
+
+fn total(grid: Network, loads: [Load]) -> Text {
+  customers = customers_beyond(grid, loads).with_noun("customer")
+  "{loads.size.with_noun("span")}, {customers} beyond {if loads.size == 1 { "it" } else { "them" }}"
+}
+
+// In the ranking, one span may lie beyond another, so their own numbers can't be added up.
+fn customers_beyond(grid: Network, loads: [Load]) -> Int {
+  var is_listed = List.filled(grid.poles.size, false)
+  for load in loads { is_listed[load.span] = true }
+  grid.customers_beyond_any(is_listed)
+}

@@ -1,0 +1,59 @@
+import ./helpers { sample_rows, sample_survey, short_line, survey_of }
+
+// Returns the sheet for the top of the ranking, with nothing found yet.
+fn first_sheet(survey: Survey) -> Text {
+  found = List.filled(survey.grid.poles.size, Finding.unchecked)
+  text(survey, survey.ranked.first_items(10), found, 100)
+}
+
+test "a sheet has each span's facts and a blank, and its total counts nobody twice" {
+  expect first_sheet(survey_of(short_line)) == """
+    Spans for a crew
+    ESTIMATE: every wind is estimated, none is measured
+
+     1. From B to C at 0.59900, 125.00200
+        Estimated crosswind 98 km/h, rated 50, load 196%
+        Status: suspect, with 4,000 customers beyond it
+        Crew found: ________________________________________________________
+
+     2. From S to A at 0.60100, 125.00000
+        Estimated crosswind 98 km/h, rated 90, load 108%
+        Status: suspect, with 4,320 customers beyond it
+        Crew found: ________________________________________________________
+
+     3. From A to B at 0.60100, 125.00200
+        Estimated crosswind 75 km/h, rated 90, load 83%
+        Status: unchecked, with 4,300 customers beyond it
+        Crew found: ________________________________________________________
+
+    The total counts each customer once.
+    3 spans, 4,320 customers beyond them
+
+    """
+}
+
+test "the total has the singular for one span or one customer" {
+  (rows, line) = each(
+    ("A,S,0.601,125,90,1", "1 span, 1 customer beyond it"),
+    ("A,S,0.601,125,90,0", "1 span, 0 customers beyond it"),
+    ("A,S,0.601,125,90,0\nB,A,0.602,125,90,1", "2 spans, 1 customer beyond them"),
+  )
+  expect first_sheet(survey_of("S,,0.599,125,,7\n{rows}")).ends_with("\n{line}\n")
+}
+
+test "a short track's warning is on the sheet, and ten spans still fit on a page" {
+  lines = first_sheet(sample_survey(sample_rows("track.csv")[5..7])).lines().map(line => "{line}")
+  expect lines[2] == "Track starts 54 km and ends 1 km from the lines: winds may be too low"
+  expect lines.size <= 60 and lines.all(line => line.size <= 72)
+}
+
+test "long names are whole, each on a line of its own" {
+  (near, far) = ("S".repeat(each(30, 500)), each("ñ", "風").repeat(each(30, 500)))
+  expect first_sheet(survey_of("{near},,0.599,125,,0\n{far},{near},0.601,125,90,1"))
+    .contains("\n 1. From {near}\n    to {far}\n    at 0.60100, 125.00000\n")
+}
+
+test "a name can't put a color code or a line of its own on the sheet" {
+  survey = survey_of("S\x1b[31m,,0.599,125,,0\n\"A\nB\tC\",S\x1b[31m,0.601,125,90,1")
+  expect first_sheet(survey).contains("\n 1. From S\u{fffd}[31m to A\u{fffd}B\u{fffd}C at ")
+}
