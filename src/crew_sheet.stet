@@ -1,4 +1,5 @@
-// The sheet of spans that's handed to a crew.
+// The sheet of spans that's handed to a crew, and the file that it's saved in.
+import io
 import printf
 import extra/tui
 import ./findings { Finding }
@@ -59,4 +60,18 @@ fn customers_beyond(grid: Network, loads: [Load]) -> Int {
   var is_listed = List.filled(grid.poles.size, false)
   for load in loads { is_listed[load.span] = true }
   grid.customers_beyond_any(is_listed)
+}
+
+// `inputs` are the program's other files, which a sheet mustn't replace.
+pub data Destination { path: Path, inputs: List<Path> }
+
+pub type IsAnInput {}
+
+pub fn Destination.save(self, page: Str) {
+  for input in @inputs {
+    // The findings may have no file yet, and only `is_within` compares paths that lead to nothing.
+    if io.is_same_file(@path, input) or io.is_within(@path, input) { fail IsAnInput {} }
+  }
+
+  io.save(@path, page)
 }

@@ -1,4 +1,9 @@
+import file_details
+import system { FakeDisk }
+import tasks
 import ./helpers { sample_rows, sample_survey, short_line, survey_of }
+
+with Fs, Disk, FileInfo, FileControl = FakeDisk.new()
 
 // Returns the sheet for the top of the ranking, with nothing found yet.
 fn first_sheet(survey: Survey) -> Text {
@@ -56,4 +61,68 @@ test "long names are whole, each on a line of its own" {
 test "a name can't put a color code or a line of its own on the sheet" {
   survey = survey_of("S\x1b[31m,,0.599,125,,0\n\"A\nB\tC\",S\x1b[31m,0.601,125,90,1")
   expect first_sheet(survey).contains("\n 1. From S\u{fffd}[31m to A\u{fffd}B\u{fffd}C at ")
+}
+
+fn saved(name: Str) -> Text? { Fs.files.get(name).map(contents => contents.utf8_lossy()) }
+
+fn destination(take path: Path) -> Destination {
+  Destination { path, inputs: ["poles.csv", "findings.csv"] }
+}
+
+test "a sheet never replaces an input, however it's named" {
+  io.save("findings.csv", "pole,status\nA,down\n")
+  io.make_folders("crews")
+  file_details.make_symlink("findings.csv", "link")
+  Fs.ignores_case = true
+
+  path = each<Path>("findings.csv", "crews/../findings.csv", "link", "Findings.csv")
+  expect destination(path).save("a sheet") fails IsAnInput {}
+  expect saved("findings.csv") == "pole,status\nA,down\n"
+}
+
+test "a sheet doesn't take the name of findings that have no file yet" {
+  io.make_folders("crews")
+  path = each<Path>("findings.csv", "./findings.csv", "crews/../findings.csv")
+  expect destination(path).save("a sheet") fails IsAnInput {}
+  expect Fs.files.is_empty()
+}
+
+test "a link to findings that have no file yet isn't noticed, but it loses no finding" {
+  grid = survey_of(short_line).grid
+  var found = findings.parse("findings.csv", none, grid)
+  file_details.make_symlink("findings.csv", "link")
+  destination("link").save("a sheet")
+  expect found.mark(grid, 1, :down) fails :changed
+}
+
+test "whichever step of a save fails, the sheet is the earlier one or all of the new one" {
+  (before, page) = (each<Text?>(none, "the earlier sheet"), "a new sheet\n".repeat(1000))
+  if before is some(earlier) { io.save("sheet.txt", earlier) }
+
+  Fs.failing_changes = [Fs.changes_tried + each(0..12)]
+  destination("sheet.txt").save(page) catch io.Error(_) {
+    expect saved("sheet.txt") == before or saved("sheet.txt") == page
+
+    // The disk works again, and so does the same key.
+    destination("sheet.txt").save(page)
+  }
+
+  expect saved("sheet.txt") == page and Fs.files.size == 1
+}
+
+test "a disk with room for half a sheet keeps the earlier one" {
+  io.save("sheet.txt", "the earlier sheet")
+  Fs.free_bytes = 6000
+  expect destination("sheet.txt").save("a new sheet\n".repeat(1000)) fails io.Error {
+    reason: :full,
+    ..,
+  }
+
+  expect saved("sheet.txt") == "the earlier sheet" and Fs.files.size == 1
+}
+
+test "of three runs that save at the same time, one's whole sheet is left" {
+  pages = ["a".repeat(9000), "b".repeat(5000), "c".repeat(10)]
+  _ = simulate(only: [], () => tasks.map_index(3, run => destination("sheet.txt").save(pages[run])))
+  expect pages.any(page => saved("sheet.txt") == page)
 }
