@@ -1,6 +1,7 @@
 stet 55 sha384:26ddffcae810c9e652173bd82c143449b901fbec22662ef3d37be99e9c436ea6b13803723d2f2c6d0cbd96cded67af8a
 
-// The program reads the files that its command line names, and changes only the findings.
+// The program reads the files that its command line names, and changes only the findings and the
+// sheet.
 limits src/main.stet
   may read args
-  may edit $--findings
+  may edit $--findings, $--sheet

@@ -1,5 +1,7 @@
 // The state of the interface, and what the user can do to it.
+import io
 import extra/tui { Frame }
+import ./crew_sheet { Destination, IsAnInput }
 import ./findings { Finding, Findings, Unsaved }
 import ./geo
 import ./history
@@ -46,6 +48,8 @@ pub data App {
   findings: Findings,
   // It follows from those two, so call `reassess` after changing either.
   triage: Triage,
+  // There's none without `--sheet`.
+  sheet: Destination? = none,
   viewport: Viewport,
   closeup: Closeup? = none,
   is_map_alone: Bool = false,
@@ -236,6 +240,29 @@ fn unsaved(failure: Unsaved) -> Text {
     :failed(error) => "Couldn't save, so no finding changed: {error.reason}"
     :in_doubt => "Couldn't save, though the file may have the change. Restart to read it."
   }
+}
+
+pub fn App.save_sheet(edit self, survey: Survey) {
+  destination = @sheet else return @refuse("That key needs --sheet FILE on the command line")
+  loads = @sheet_loads(survey)
+  if loads.is_empty() {
+    return @refuse("The work list is empty, so there's nothing to save")
+  }
+
+  destination.save(crew_sheet.text(survey, loads, @findings.by_span, @threshold)) catch e {
+    return @refuse(match e {
+      IsAnInput(_) => "Couldn't save the sheet: --sheet names a file that the program reads"
+      io.Error(error) => "Couldn't save the sheet: {error.reason}"
+    })
+  }
+
+  @say("Saved {loads.size.with_noun("span")} on the sheet")
+}
+
+fn App.sheet_loads(self, survey: Survey) -> List<Load> {
+  first = @selected_row()
+  count = min(@row_count(survey) - first, crew_sheet.most_spans)
+  List.filled_by(count, index => survey.ranked[@position_of_row(first + index)])
 }
 
 fn App.say(edit self, text: Str) { @notice = Notice { text } }

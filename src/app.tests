@@ -1,4 +1,4 @@
-// These type into the view, with the findings on a fake disk.
+// These type into the view, with the findings and the sheet on a fake disk.
 import io
 import system { FakeDisk }
 import extra/term_ui as ui
@@ -270,6 +270,115 @@ test "finding a span in the work list keeps that list, and gives it the keys bac
   var viewer = start(sample_survey())
   expect work_on(viewer.press("\t/b2\r{down}")) == first_work
     and selected_in(edit viewer) == "D28–D29"
+}
+
+fn start_with_sheet(take survey: Survey) -> Viewer {
+  var viewer = start(survey)
+  viewer.state.sheet = Destination { path: "sheet.txt", inputs: ["findings.csv"] }
+  viewer
+}
+
+fn saved_sheet() -> Text { io.read_text("sheet.txt") }
+
+// Returns each span's names, place, numbers and status, without their labels, and then the total.
+fn facts_on_sheet() -> List<Text> {
+  labels = "From to at Estimated crosswind km/h rated load Status: with customer customers"
+  page = saved_sheet()
+  blocks = page.split_text("\n\n").list()
+  spans = blocks[1..blocks.size - 1].map(block => {
+    words = block.cut_text(" beyond it").0.words().map(word => word.trim_suffix(","))
+    words[1..].filter(word => not labels.words().has(word)).join(" ")
+  })
+
+  spans + ["{page.lines().last() else panic("it has a total")}"]
+}
+
+const first_sheet: List<Text> = [
+  "A5 A6 13.63920 124.30130 197 180 109% suspect 6,109",
+  "B1 B2 13.58680 124.16090 190 190 100% suspect 4,107",
+  "D28 D29 13.71750 123.66320 191 170 112% suspect 1,773",
+  "3 spans, 11,989 customers beyond them",
+]
+
+test "e saves the list from the selected span on, in the overview or a close-up" {
+  var viewer = start_with_sheet(sample_survey())
+  expect viewer.press("\te").ends_with("\nSaved 3 spans on the sheet")
+  expect facts_on_sheet() == first_sheet and selected_in(edit viewer) == "A5–A6"
+
+  screen = viewer.press("{down}\re")
+  expect screen.contains("Estimated history") and screen.ends_with("\nSaved 2 spans on the sheet")
+  expect facts_on_sheet() == first_sheet[1..3] + ["2 spans, 5,880 customers beyond them"]
+}
+
+test "a sheet has the findings so far, and u takes back a finding but not the sheet" {
+  var viewer = start_with_sheet(sample_survey())
+  _ = viewer.press("\troxe")
+  facts = facts_on_sheet()
+  expect facts[4..] == ["4 spans, 10,115 customers beyond them"]
+  for row, (names, ending) in [
+    ("B1 B2 ", " down 4,107"),
+    ("A16 A17 ", " suspect 2,264"),
+    ("C1 C2 ", " suspect 1,971"),
+    ("D28 D29 ", " suspect 1,773"),
+  ] {
+    expect facts[row].starts_with(names) and facts[row].ends_with(ending)
+  }
+
+  page = saved_sheet()
+  expect viewer.press("u").contains(" 190/190 100%! 4,107 ") and saved_sheet() == page
+}
+
+test "at the end of the ranking, a sheet has one span" {
+  var viewer = start_with_sheet(sample_survey())
+  expect viewer.press("{end}e").ends_with("\nSaved 1 span on the sheet")
+  expect facts_on_sheet()
+    == ["B6 B7 13.61600 124.07550 36 190 18% unchecked 3,200", "1 span, 3,200 customers beyond it"]
+}
+
+test "a sheet has ten spans at most, with names that the list has no room for" {
+  prefix = "FICELCO-F2-VIRAC-SAN-ANDRES-"
+  var rows: List<Text> = ["S,,13.58,124.2,,0"]
+  for i in 1..=12 {
+    rows.push("{prefix}{i},S,13.{580 + i},124.2,{100 + 10 * i},{i}")
+  }
+
+  var viewer = start_with_sheet(sample_survey(rows: rows))
+  for (keys, first, last, total) in [
+    ("e", 1, 10, "10 spans, 55 customers beyond them"),
+    ("{down.repeat(4)}e", 5, 12, "8 spans, 68 customers beyond them"),
+  ] {
+    _ = viewer.press(keys)
+    facts = facts_on_sheet()
+    for i in first..=last {
+      expect facts[i - first].starts_with("S {prefix}{i} 13.{580 + i}00 ")
+    }
+
+    expect facts[last - first + 1] == total
+  }
+}
+
+test "an empty work list has nothing to save, and leaves the earlier sheet" {
+  var viewer = start_with_sheet(sample_survey())
+  expect viewer.press("\te{"]".repeat(10)}e")
+    .ends_with("\nThe work list is empty, so there's nothing to save")
+  expect facts_on_sheet() == first_sheet
+}
+
+test "e saves nothing in a search, in the help or without the option" {
+  var viewer = start_with_sheet(survey_of(short_line))
+  expect viewer.press("?e?/e").ends_with("\nFind pole: e")
+  expect words_on(frame_after("e", survey_of(short_line)))
+    .ends_with("\nThat key needs --sheet FILE on the command line")
+  expect Fs.files.is_empty()
+}
+
+test "whether or not it can save, e changes only the screen's last row" {
+  var viewer = start_with_sheet(survey_of(short_line))
+  before = viewer.press(each("{down}+dd", "m{end}", "\t\r{screens.left}-w"))
+  (room, words) = each((100_000, "Saved "), (0, "Couldn't save the sheet: "))
+  Fs.free_bytes = room
+  after = viewer.press("e")
+  expect after.lines()[..23] == before.lines()[..23] and after.lines()[23].starts_with(words)
 }
 
 // A key, which may follow a search for a pole.

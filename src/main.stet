@@ -9,6 +9,7 @@ import system
 import terminal
 import extra/term_ui as ui
 import ./app { App }
+import ./crew_sheet { Destination }
 import ./findings { Findings }
 import ./poles
 import ./profile
@@ -24,10 +25,15 @@ data Options {
   profile: cli.File,    // its wind by distance from the center: radii, percent
   poles: cli.File,      // the lines: pole, fed_from, lat, lon, rating_kmh, customers
   findings: cli.File?,  // record what the crews find in this file: pole, status
+  sheet: cli.File?,     // let the key e save a sheet for a crew in this file, as plain text
 }
 
 Options is cli.Cli {
-  track as "TRACK", profile as "PROFILE", poles as "POLES", findings as "--findings FILE"
+  track as "TRACK",
+  profile as "PROFILE",
+  poles as "POLES",
+  findings as "--findings FILE",
+  sheet as "--sheet FILE"
 }
 
 // How long the program has to finish after a signal such as SIGTERM.
@@ -63,9 +69,21 @@ fn load_findings(options: Options, survey: Survey) -> Findings {
   }
 }
 
+fn sheet_destination(options: Options) -> Destination? {
+  file = try options.sheet
+  var inputs: List<Path> = [options.track.path(), options.profile.path(), options.poles.path()]
+  if options.findings is some(input) { inputs.push(input.path()) }
+  Destination { path: file.path(), inputs }
+}
+
 // Takes over the terminal, runs the view until it ends, and then puts the terminal back.
-fn run_on_screen(survey: Survey, take found: Findings) -> ui.Ending {
+fn run_on_screen(
+  survey: Survey,
+  take found: Findings,
+  take destination: Destination?,
+) -> ui.Ending {
   var state = App.new(survey, found, has_color: terminal.palette(:output) is :ansi256 | :true_color)
+  state.sheet = destination
   (ending, received) = terminal.full_screen(time_to_stop, screen => with ScreenIo = screen.io() {
     // With the mouse off, the terminal lets people select a pole's name and copy it.
     options = ui.Options { uses_mouse: false }
@@ -86,7 +104,7 @@ pub fn main() -> u8 {
   loaded = load_survey(options) catch e { return e.report() }
   found = load_findings(options, loaded) catch e { return e.report() }
 
-  ending = run_on_screen(loaded, found) catch e {
+  ending = run_on_screen(loaded, found, sheet_destination(options)) catch e {
     return io.report(1, "swath: can't use the terminal: {e}")
   }
 

@@ -12,7 +12,7 @@ fn disk_with_files() -> FakeDisk {
 }
 
 with Env = FakeEnv { vars: Map(), arguments: ["track.csv", "profile.csv", "poles.csv"] },
-  Fs, Disk = disk_with_files(),
+  Fs, Disk, FileInfo, FileControl = disk_with_files(),
   Log = FakeLog.new(),
   Signals = FakeSignals.new(),
   Stdin = FakeStdin { input: [], stays_open: true },
@@ -120,4 +120,38 @@ test "a findings file that can't be read isn't taken for a missing one" {
   Fs.files["findings.csv"] = copy "pole,status\n".bytes
   Fs.denied = ["findings.csv"]
   expect main() == 1 and Log.lines == ["swath: findings.csv: access is denied"]
+}
+
+// Runs the program with these keys, and then q.
+fn run_with(keys: Str) -> u8 {
+  run_as_written()
+  Stdin.after(1s, keys)
+  Stdin.after(2s, "q")
+  main()
+}
+
+test "a sheet needs no findings" {
+  Env.arguments += ["--sheet", "sheet.txt"]
+  expect run_with("\te") == 0
+  expect io.read_text("sheet.txt").ends_with("\n3 spans, 11,989 customers beyond them\n")
+}
+
+test "quitting without e leaves no sheet" {
+  Env.arguments += ["--sheet", "sheet.txt"]
+  expect run_with("\t") == 0 and Fs.files.size == sample.size
+}
+
+test "it carries on if the sheet's folder doesn't exist" {
+  Env.arguments += ["--sheet", "gone/sheet.txt"]
+  expect run_with("e") == 0 and Fs.files.size == sample.size
+  expect Stdout.out.contains("Couldn't save the sheet: no such file or folder")
+}
+
+test "a sheet replaces none of the other four files" {
+  name = each("track.csv", "profile.csv", "poles.csv", "findings.csv")
+  Env.arguments += ["--findings", "findings.csv", "--sheet", "./{name}"]
+  io.save("findings.csv", "pole,status\nA6,down\n")
+  before = io.read("./{name}")
+  expect run_with("e") == 0 and io.read("./{name}") == before
+  expect Stdout.out.contains("Couldn't save the sheet: --sheet names a file that the program reads")
 }

@@ -192,6 +192,7 @@ fn span_keys(edit state: App, survey: Survey) {
 
   if ui.is_pressed(:tab) { state.switch_lists(survey) }
   if ui.is_pressed(:char('/')) { state.search = "" }
+  if ui.is_pressed(:char('e')) { state.save_sheet(survey) }
   if ui.is_pressed(:left) { state.step_time(-1) }
   if ui.is_pressed(:right) { state.step_time(1) }
   if ui.is_pressed(:enter) { state.zoom_to_span(survey) }
