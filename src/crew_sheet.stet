@@ -69,9 +69,16 @@ pub type IsAnInput {}
 
 pub fn Destination.save(self, page: Str) {
   for input in @inputs {
-    // The findings may have no file yet, and only `is_within` compares paths that lead to nothing.
-    if io.is_same_file(@path, input) or io.is_within(@path, input) { fail IsAnInput {} }
+    if leads_to(@path, input) { fail IsAnInput {} }
   }
 
   io.save(@path, page)
+}
+
+fn leads_to(path: Path, input: Path) -> Bool {
+  // The findings may have no file yet, and only `is_within` compares paths that lead to nothing.
+  (io.is_same_file(path, input) or io.is_within(path, input)) catch error {
+    // An input is out of reach if it came through a pipe, or if its folder has gone since.
+    if error.reason is :denied | :not_folder { false } else { fail error }
+  }
 }

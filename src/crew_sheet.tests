@@ -95,6 +95,19 @@ test "a link to findings that have no file yet isn't noticed, but it loses no fi
   expect found.mark(grid, 1, :down) fails :changed
 }
 
+test "an input that can no longer be reached doesn't stop a save" {
+  io.save("stick", "")
+  Fs.denied = ["poles.csv"]
+  Destination { path: "sheet.txt", inputs: ["poles.csv", "stick/track.csv"] }.save("a sheet")
+  expect saved("sheet.txt") == "a sheet"
+}
+
+test "a failing disk can't make an input pass for another file" {
+  io.save("findings.csv", "pole,status\nA,down\n")
+  simulate(() => destination("findings.csv").save("a sheet") catch _ {})
+  expect saved("findings.csv") == "pole,status\nA,down\n"
+}
+
 test "whichever step of a save fails, the sheet is the earlier one or all of the new one" {
   (before, page) = (each<Text?>(none, "the earlier sheet"), "a new sheet\n".repeat(1000))
   if before is some(earlier) { io.save("sheet.txt", earlier) }
