@@ -23,6 +23,11 @@ const page = """
     Only an unchecked span is suspect, and any span may be down. Customers
     beyond a down span are out. Others beyond a suspect span are at risk.
 
+  A sheet for a crew (this needs --sheet FILE)
+    e            save the selected span and those after it in the list, ten
+                 at most, with their places. It replaces the earlier sheet,
+                 and isn't a step for u to undo.
+
   The map
     ⠒⠒ span   ⠶⠶ suspect span (yellow)   ×× down span   ● pole   ■ source
     ⠂⠂ track  ○ reported position        ◉ center at the time that's shown

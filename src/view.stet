@@ -78,6 +78,7 @@ fn key_hints(state: App, columns: Size) {
 
   hints += [if state.shows_work_list { "Tab ranking" } else { "Tab work list" }, "/ find"]
   if state.findings.has_file() { hints += ["oxrcp mark", "u undo"] }
+  if state.sheet is not none { hints += ["e sheet"] }
   hints += if state.closeup is none {
     ["wasd move", "+- zoom", "t track", "l lines"]
   } else {

@@ -1,3 +1,4 @@
+import ./crew_sheet { Destination }
 import ./findings { Findings }
 import ./helpers { sample_rows, sample_survey, short_line, survey_of }
 import ./model { Branches, Lines, Place }
@@ -200,6 +201,16 @@ test "the key hints point to Tab, / and the help, and with the option, to the ke
   plain = screen_after(keys)
   expect plain.contains(" Tab work list / find ") and plain.ends_with(" ? help q quit")
   expect not plain.contains("undo")
+}
+
+test "the help explains the sheet, and with the option, so do the key hints" {
+  page = screen_after("?") + screen_after("?{page_down}")
+  expect page.contains("--sheet FILE") and page.contains("e save the selected span")
+
+  var viewer = Viewer.new(survey_of(short_line), size: (100, 24))
+  expect not viewer.press(each("", "\r")).contains("e sheet")
+  viewer.state.sheet = Destination { path: "sheet.txt", inputs: [] }
+  expect viewer.press("").contains(" u undo e sheet ")
 }
 
 test "without color, the map has contours and numbers" {
