@@ -386,10 +386,7 @@ data Step { pole: u8?, key: u8 }
 
 type Steps = List<Step> where it.size <= 14
 
-test "whatever is pressed, the totals, the lists, the selection and the file are the model's" (
-  branches: Branches,
-  steps: Steps,
-) {
+fn survey_and_desk(branches: Branches) -> (Survey, Desk) {
   weather = model.passing_storm(false)
   var lines = Lines.new(weather.home(), branches)
 
@@ -401,18 +398,31 @@ test "whatever is pressed, the totals, the lists, the selection and the file are
     (Size(span), load.percent())
   })
 
-  var viewer = start(survey), desk = Desk { lines, loads, selected: loads[0].0 }
-  for step in steps {
-    if step.pole is some(pole) {
-      span = 2 + pole % branches.size
-      desk.find(span)
-      _ = viewer.press("/p{span}\r")
-    }
+  (survey, Desk { lines, loads, selected: loads[0].0 })
+}
 
-    key = "\txorcpu[]".char_list()[step.key % 9]
-    desk.press(key)
-    expect_to_match(viewer.press("{key}"), desk)
-    expect selected_in(edit viewer) == desk.selected.map(span => lines.span_name(span))
+// Returns the screen after the step.
+fn take_step(edit viewer: Viewer, edit desk: Desk, step: Step) -> Text {
+  if step.pole is some(pole) {
+    span = 2 + pole % desk.loads.size
+    desk.find(span)
+    _ = viewer.press("/p{span}\r")
+  }
+
+  key = "\txorcpu[]".char_list()[step.key % 9]
+  desk.press(key)
+  viewer.press("{key}")
+}
+
+test "whatever is pressed, the totals, the lists, the selection and the file are the model's" (
+  branches: Branches,
+  steps: Steps,
+) {
+  (survey, fresh) = survey_and_desk(branches)
+  var viewer = start(survey), desk = fresh
+  for step in steps {
+    expect_to_match(take_step(edit viewer, edit desk, step), desk)
+    expect selected_in(edit viewer) == desk.selected.map(span => desk.lines.span_name(span))
     expect (saved() else "pole,status\n")
       == "pole,status\n" + desk.rows.map(((span, status)) => "P{span},{status}\n").join("")
   }
@@ -434,6 +444,40 @@ fn expect_to_match(screen: Str, desk: Desk) {
       })
     }
   }
+}
+
+test "after any keys, a sheet has the model's spans and total, and the screen's numbers" (
+  branches: Branches,
+  steps: Steps,
+) {
+  (survey, fresh) = survey_and_desk(branches)
+  var viewer = start_with_sheet(survey), desk = fresh
+  _ = viewer.press("e")
+  for step in steps {
+    (screen, earlier) = (take_step(edit viewer, edit desk, step), saved_sheet())
+    _ = viewer.press("e")
+    if desk.selected is none {
+      expect saved_sheet() == earlier
+    } else {
+      expect_sheet_to_match(screen, desk)
+    }
+  }
+}
+
+fn expect_sheet_to_match(screen: Str, desk: Desk) {
+  (lines, spans, facts) = (desk.lines, desk.sheet(), facts_on_sheet())
+  expect facts[..facts.size - 1] == spans.map(((span, status)) => {
+    (name, (north, east)) = (lines.span_name(span), lines.poles[span].place)
+    place = "{north.to_fixed(5)} {(if east > 180.0 { east - 360.0 } else { east }).to_fixed(5)}"
+    row = screen.cut_text("{name} ").1 else panic("it isn't on the screen")
+    [.., winds, load] = row.cut('%').0.words().list() else panic("its row has no load")
+    "{name.replace("–", " ")} {place} {winds.replace("/", " ")} {load}% {status} "
+      + lines.cut_off([span]).with_commas()
+  })
+
+  customers = lines.cut_off(spans.map(span => span.0))
+  expect facts[spans.size].starts_with("{spans.size} span")
+    and facts[spans.size].contains(", {customers.with_commas()} customer")
 }
 
 type Keys = List<u8> where it.size <= 10

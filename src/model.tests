@@ -240,6 +240,18 @@ pub fn Desk.list(self) -> List<Size> {
   if @shows_work_list { @lines.work_list(@troubles()) } else { @loads.map(load => load.0) }
 }
 
+// Returns the spans that a crew would be handed, each with what's known of it.
+pub fn Desk.sheet(self) -> List<(Size, Text)> {
+  var spans = List<(Size, Text)>()
+  for span in @list() {
+    if span != @selected and not 0 < spans.size < 10 { continue }
+    unchecked = if @troubles().has(span) { "suspect" } else { "unchecked" }
+    spans.push((span, if @status(span) == "" { unchecked } else { @status(span) }))
+  }
+
+  spans
+}
+
 fn Desk.set(edit self, span: Size, status: Str) {
   if @rows.find_where(row => row.0 == span) is some(at) {
     @rows[at].1 = status
