@@ -14,8 +14,8 @@ fn write_inputs() {
   )
 }
 
-fn start_copy() -> HostProcess {
-  start_command("track.csv profile.csv poles.csv --findings findings.csv", has_terminal: true)
+fn start_copy(options: Str = "--findings findings.csv") -> HostProcess {
+  start_command("track.csv profile.csv poles.csv {options}", has_terminal: true)
 }
 
 fn shows(process: HostProcess, text: Str) -> Bool {
@@ -83,5 +83,25 @@ test "of two copies that mark at the same time, one is saved and the other is to
     winner = copies.find_where(process => shows(process, "Marked ")) else panic("neither was saved")
     expect shows(copies[1 - winner], "The findings file has changed")
     expect read_file("findings.csv") == "pole,status\nA,{["down", "repaired"][winner]}\n"
+  })
+}
+
+test "whatever fails, a sheet is whole, and it's the new one if the screen said so" with scenarios {
+  scenarios.run(main.main, autostart: false, () => {
+    write_inputs()
+    process = start_copy("--sheet sheet.txt")
+    press(process, "e", "Saved 2 spans")
+    whole = read_file("sheet.txt")
+    press(process, "\x1b[H", "q quit")
+    write_file("sheet.txt", "the earlier sheet")
+    simulate(() => {
+      process.type_text("e")
+      scenarios.wait(1m)
+    })
+
+    was_saved = process.terminal_output().count("Saved 2 spans") == 2
+    scenarios.power_loss()
+    now = read_file("sheet.txt")
+    expect now == whole or (now == "the earlier sheet" and not was_saved)
   })
 }

@@ -19,7 +19,7 @@ fn wait_for(terminal: net.Conn, edit screen: tui.Pane, text: Str) {
 }
 
 // Each step is some keys to type, and the text that should then appear.
-fn play(steps: [(Str, Str)], has_findings: Bool = false, is_killed: Bool = false) {
+fn play(steps: [(Str, Str)], has_options: Bool = false, is_killed: Bool = false) {
   program = Env.get("PROGRAM") else panic("PROGRAM isn't set")
   options = exec.Start {
     input: :terminal,
@@ -29,8 +29,11 @@ fn play(steps: [(Str, Str)], has_findings: Bool = false, is_killed: Bool = false
     input_permit: exec.any_input(),
   }
 
-  start = if has_findings {
-    exec.start("{program} track.csv profile.csv poles.csv --findings findings.csv", options)
+  start = if has_options {
+    exec.start(
+      "{program} track.csv profile.csv poles.csv --findings findings.csv --sheet sheet.txt",
+      options,
+    )
   } else {
     exec.start("{program} track.csv profile.csv poles.csv", options)
   }
@@ -49,6 +52,12 @@ fn play(steps: [(Str, Str)], has_findings: Bool = false, is_killed: Bool = false
   // Read to the end, since it can't end while the terminal's buffer is full.
   while tasks.limit_waits(60s, () => terminal.next()) is not none {}
   if not exec.wait_for_end(child) is :exited(0) { panic("it didn't end cleanly") }
+}
+
+fn check_sheet(total: Str) {
+  if not io.read_text("sheet.txt").ends_with("\n{total}\n") {
+    panic("the sheet doesn't end {total}")
+  }
 }
 
 fn long_track() -> Text {
@@ -90,8 +99,9 @@ fn main() {
   ])
 
   total = "0 down, 16 suspect (load ≥ 100%) · 0 out, 10,115 at risk of 24,404 customers"
-  play([("", "11,989 at risk"), ("\txro", total)], has_findings: true, is_killed: true)
-  play([("", total), ("u", "nothing to undo")], has_findings: true)
+  play([("", "11,989 at risk"), ("\txro", total)], has_options: true, is_killed: true)
+  play([("", total), ("\te", "Saved 4 spans"), ("u", "nothing to undo")], has_options: true)
+  check_sheet("4 spans, 10,115 customers beyond them")
   if io.read_text("findings.csv") != "pole,status\nA6,repaired\nA7,sound\n" {
     panic("the findings weren't kept")
   }
@@ -112,11 +122,13 @@ fn main() {
   // The patrol covers the whole line, so the file gets a row for every pole.
   steps = [
     ("", "0 out, 600,000 at risk"),
+    ("e", "Saved 10 spans"),
     ("\t", "Work list"),
     ("/p200000\rp", "Marked 200,000 spans sound"),
     ("u", "Undid the change to 200,000 spans"),
     ("px", "3 out, 0 at risk"),
   ]
-  play(steps, has_findings: true)
-  play([("", "3 out, 0 at risk"), ("\t\r", "Found down"), ("r", "It's empty")], has_findings: true)
+  play(steps, has_options: true)
+  check_sheet("10 spans, 600,000 customers beyond them")
+  play([("", "3 out, 0 at risk"), ("\t\r", "Found down"), ("r", "It's empty")], has_options: true)
 }
