@@ -243,6 +243,12 @@ fn unsaved(failure: Unsaved) -> Text {
 }
 
 pub fn App.save_sheet(edit self, survey: Survey) {
+  // The selection, the map, the findings and their steps to undo all stay as they are.
+  claim identical(self, App { ..old self, notice: @notice })
+
+  // An empty list leaves the earlier sheet.
+  claim if (old self).row_count(survey) == 0 { Destination.save never called }
+
   destination = @sheet else return @refuse("That key needs --sheet FILE on the command line")
   loads = @sheet_loads(survey)
   if loads.is_empty() {
@@ -260,6 +266,20 @@ pub fn App.save_sheet(edit self, survey: Survey) {
 }
 
 fn App.sheet_loads(self, survey: Survey) -> List<Load> {
+  // They're the list's rows from the selected one on, until there are ten or the list ends.
+  spec rows = @row_count(survey)
+  claim result.size <= 10 and (result.size == 10 or @selected_row() + result.size == rows)
+  claim every index, load in result {
+    load == survey.ranked[@position_of_row(@selected_row() + index)]
+  }
+
+  // The span that the engineer chose is never left off.
+  claim if @selected is some(position)
+      and position < survey.ranked.size
+      and @row_of(position) is not none {
+    result.first() == survey.ranked[position]
+  }
+
   first = @selected_row()
   count = min(@row_count(survey) - first, crew_sheet.most_spans)
   List.filled_by(count, index => survey.ranked[@position_of_row(first + index)])

@@ -57,9 +57,25 @@ fn total(grid: Network, loads: [Load]) -> Text {
 
 // In the ranking, one span may lie beyond another, so their own numbers can't be added up.
 fn customers_beyond(grid: Network, loads: [Load]) -> Int {
+  // Each customer beyond any of the spans counts once, and nobody else does.
+  claim result == range_list(0, grid.poles.size).sum(pole => {
+    if is_beyond_some(grid, pole, loads) { Int(grid.poles[pole].customers) } else { 0 }
+  })
+
+  // So a crew is never told of more customers than there are.
+  claim 0 <= result <= grid.poles.sum(pole => Int(pole.customers))
+
   var is_listed = List.filled(grid.poles.size, false)
   for load in loads { is_listed[load.span] = true }
+  prove every pole in 0..grid.poles.size {
+    network.is_beyond_any(grid.poles, pole, is_listed) == is_beyond_some(grid, pole, loads)
+  }
+
   grid.customers_beyond_any(is_listed)
+}
+
+spec fn is_beyond_some(grid: Network, pole: Int, loads: [Load]) -> Bool {
+  any load in loads { network.is_beyond(grid.poles, pole, load.span) }
 }
 
 // `inputs` are the program's other files, which a sheet mustn't replace.
@@ -68,6 +84,11 @@ pub data Destination { path: Path, inputs: List<Path> }
 pub type IsAnInput {}
 
 pub fn Destination.save(self, page: Str) {
+  // The sheet is only ever written by one call that replaces the whole file.
+  claim never uses files except [files.read, io.save]
+  claim before io.save(_, contents, _) { contents == page.bytes }
+  claim if succeeds { io.save returned _ }
+
   for input in @inputs {
     if leads_to(@path, input) { fail IsAnInput {} }
   }
