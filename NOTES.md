@@ -90,8 +90,8 @@ None.
 - Finding a pole ignores case only in a name's end. With poles A1 and BA1, `A1` selects A1, but `a1`
   says that 2 match.
 - A sheet never replaces the track, the profile, the poles or the findings. If `--sheet` leads to
-  one of those, e says so and saves nothing. That goes for findings that have no file yet too, unless
-  one of the two names is a link to the other.
+  one of those, e says so and saves nothing. That goes for findings that have no file yet too,
+  unless one of the two names is a link to the other.
 - A sheet is UTF-8. A span's names and place take a line each if together they'd pass 72 columns,
   and a name is never broken. A control character in a name, such as a tab, is written as �.
 - A sheet's longitudes are from -180 to 180, so 181 in the file of poles is -179.00000.

@@ -7,7 +7,8 @@ and the customers beyond it. Record what the crews find, and it shows who is out
 next. **Every wind is an estimate,** so a span that isn't suspect may still be down.
 
     stet build -o tmp/swath
-    tmp/swath sample/track.csv sample/profile.csv sample/poles.csv --findings tmp/findings.csv
+    tmp/swath sample/track.csv sample/profile.csv sample/poles.csv \
+      --findings tmp/findings.csv --sheet tmp/sheet.txt
 
 The sample's storm and province are made up. The program looks best in 256 colors, from 80×24 up.
 
@@ -26,7 +27,36 @@ The sample's storm and province are made up. The program looks best in 256 color
 | o, x, r, c | Marks the span sound, down, repaired or unchecked |
 | p | For a patrol, marks as sound every unchecked span from the source up to and including this one |
 | u | Undoes this run's changes, one key's at a time |
+| e | Saves a sheet to hand to a crew |
 | ?, q | Explains the screen, and quits |
+
+## A sheet for a crew
+With `--sheet FILE`, e saves the selected span and those after it in the current list, ten at most,
+as plain text. It works from the overview or a close-up, and doesn't need `--findings`.
+
+    Spans for a crew
+    ESTIMATE: every wind is estimated, none is measured
+
+     1. From B1 to B2 at 13.58680, 124.16090
+        Estimated crosswind 190 km/h, rated 190, load 100%
+        Status: suspect, with 4,107 customers beyond it
+        Crew found: ________________________________________________________
+
+     2. From D28 to D29 at 13.71750, 123.66320
+        Estimated crosswind 191 km/h, rated 170, load 112%
+        Status: suspect, with 1,773 customers beyond it
+        Crew found: ________________________________________________________
+
+    The total counts each customer once.
+    2 spans, 5,880 customers beyond them
+
+Names are given in full, and the place is that of the pole that the span feeds, as a phone's map
+takes it. A status is suspect, down, sound, repaired or unchecked. If one span lies beyond another,
+the total can be less than their sum. A short track's warning is on the sheet too.
+
+**Each e replaces the earlier sheet,** and u doesn't bring that back. An empty work list saves
+nothing. If saving fails, or `--sheet` names one of the files below, the screen says so and the
+program carries on.
 
 ## Once crews report back
 The keys that mark and undo need `--findings FILE`. A span is suspect only while it's unchecked, and
@@ -137,6 +167,12 @@ For any storm and any lines of poles, whenever the program gets as far as an ans
 - A patrol that's saved marks exactly the unchecked spans on its way, and changes no other finding.
 - The one function that changes findings after they're read changes none unless the file was saved.
   What it writes there, and that this survives a kill, are only tested.
+- The spans chosen for a sheet are the current list's from the selected row on, in that order, until
+  there are ten or the list ends. Their total has each customer beyond any of them once, and nobody
+  else. Writing those out, with each span's names, place, numbers and status, is only tested.
+- Saving a sheet changes nothing in the program but its message, and an empty list saves none. A
+  sheet is written only by the library's call that replaces a whole file. That a failure there
+  leaves no half sheet, and that a sheet replaces no input, are only tested.
 
 The proofs stop at these numbers, before they're drawn. Nor is it proved that the program never
 panics: its indexes, sums and assumptions are proved safe or else checked as it runs.
@@ -160,12 +196,16 @@ panics: its indexes, sums and assumptions are proved safe or else checked as it 
   compared with a model, in which no finding changes a load or a rank. Simulations try a kill, a
   power cut and a failing disk during a save, and two copies that mark at once. Finding a pole, how
   findings are drawn, and that they displace no fact at 80×24 have examples.
+- **The sheet.** After generated keys on lines of up to seven spans, its spans, places, statuses and
+  customers are compared with that model, and its winds, ratings and loads with the screen.
+  Simulations try a kill, a power cut and a failing disk during a save, and three runs that save at
+  once. Its layout, long names and the warning have examples.
 - The keys, reading the files, and refusing their mistakes, by examples. Names that look the same,
   columns that are ignored, long spans and weak tables are generated too.
 - Size: test/run.stet runs 200,000 poles under 240 reports. Measured by hand on four shared cores,
   that starts in 3 to 9 seconds and takes 200 MB. A change of threshold takes 0.1 seconds, and
   zooming to a span about 0.5. With 150,000 poles, Tab, a search, a mark, a patrol of them all or an
-  undo takes under 0.5.
+  undo takes under 0.5, and saving a sheet under 0.1.
 
 ## The code
 | In src/ | What it has |
@@ -176,6 +216,7 @@ panics: its indexes, sums and assumptions are proved safe or else checked as it 
 | track_ends | The warning about a track that starts or ends near the lines |
 | network, network_proofs, ranking | The proved rules on customers and order |
 | triage, triage_proofs | Who is out or at risk, and the work list |
+| crew_sheet | The sheet for a crew, and saving it |
 | survey, history, swath | The estimates for every span, for one span over time, and for the map |
 | app, viewport | The state of the interface |
 | view, map_view, span_view, history_view, help, dots | The screen and its keys |
