@@ -28,7 +28,8 @@ pub fn text(survey: Survey, loads: [Load], found: [Finding], threshold: Threshol
 fn entry(survey: Survey, number: Int, load: Load, word: Str) -> Text {
   [
     heading(survey, number, load),
-    "Estimated crosswind {load.crosswind_kmh} km/h, rated {load.rating_kmh}, load {load.percent()}%",
+    "Estimated crosswind {load.crosswind_kmh} km/h, rated {load.rating_kmh}, "
+      + "load {load.percent()}%",
     "Status: {word}, with {load.customers_beyond.with_noun("customer")} beyond it",
     "Crew found: ".pad_end(paper_columns - indent.size, '_'),
   ].join("\n{indent}")
