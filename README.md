@@ -139,43 +139,55 @@ one side of its track, and hills change the wind. The wind circles the center an
 NOTES.md has the other assumptions.
 
 ## What's proved
-For any storm and any lines of poles, whenever the program gets as far as an answer:
-- If a file of poles is accepted, there are as many poles as rows, and each row has a pole with its
-  name, customers, feeder and rating, rounded down. Splitting the file into rows and columns,
-  reading each pole's place, and which files are accepted are only tested.
-- No span over 50 km is ranked, and no wind comes from a table that stays under 10%. That the others
-  are accepted, and a refusal's line and words, are only tested.
-- There's a warning exactly when the track's first or last report is within 300 km of a pole. Its
-  words and numbers are only tested. So is measuring a distance, here and for a span's length.
-- The ranking has every span once, in order of its crosswind against its own rating, and every
-  suspect span comes before any other unchecked one. Of spans that tie, the one with more customers
-  beyond it is first.
-- A span is ranked by the crosswind that was estimated between its own two poles, at the worst of
-  its pieces. The place, time and direction that are kept for it are that wind's. Cutting a span
-  into pieces, and estimating and rounding a piece's crosswind, are only tested.
-- A span is suspect exactly when it's unchecked and its crosswind reaches the chosen percentage of
-  its rating.
-- The customers beyond a span are exactly those whose power comes through it.
-- The total out has each customer who's beyond a down span once, and the total at risk has each other
-  customer who's beyond a suspect span once. Neither has anyone else. That takes each row for a
-  different pole. Refusing a pole that's listed twice is only tested.
-- The work list has just the spans described above, once each, in that order and with those Clears.
-  The customers beyond them add up to exactly the two totals together. That the list and the totals
-  are worked out again after each key is only tested.
-- The down and suspect spans "nearer the source" are exactly the others that a span's power comes
-  through.
-- A patrol that's saved marks exactly the unchecked spans on its way, and changes no other finding.
-- The one function that changes findings after they're read changes none unless the file was saved.
-  What it writes there, and that this survives a kill, are only tested.
-- The spans chosen for a sheet are the current list's from the selected row on, in that order, until
-  there are ten or the list ends. Their total has each customer beyond any of them once, and nobody
-  else. Writing those out, with each span's names, place, numbers and status, is only tested.
-- Saving a sheet changes nothing in the program but its message, and an empty list saves none. A
-  sheet is written only by the library's call that replaces a whole file. That a failure there
-  leaves no half sheet, and that a sheet replaces no input, are only tested.
+These rules hold for any storm and any lines of poles. They're about the answers that the program
+works out. **The steps before and after those are only tested:** reading the files, the findings
+included, except as below; measuring distances and estimating winds; what each key does, and that
+the answers are brought up to date after it; and all that's drawn on the screen or written in a file.
 
-The proofs stop at these numbers, before they're drawn. Nor is it proved that the program never
-panics: its indexes, sums and assumptions are proved safe or else checked as it runs.
+**The files**
+- If a file of poles is accepted, no row is dropped or added, and each pole has its row's name,
+  customers, feeder and rating (rounded down). Splitting the file into rows and columns, reading a
+  pole's place, and refusing a pole that's listed twice are only tested.
+- No span over 50 km is ranked, and no wind comes from a table that stays under 10%. That good files
+  are accepted is only tested.
+- There's a warning exactly when the track's first or last report is within 300 km of a pole.
+
+**The ranking**
+- It has every span once, in order of its crosswind against its own rating. Of spans that tie, the
+  one with more customers beyond it is first.
+- A span's crosswind is the worst of those estimated at points along it, and its place, time and
+  direction are that same wind's. Choosing the points and rounding the wind are only tested.
+- A span is suspect exactly when it's unchecked and its crosswind reaches the chosen percentage of
+  its rating. Suspect spans come before all other unchecked ones.
+
+**The customers and the work list**
+- The customers beyond a span are exactly those whose power comes through it.
+- The total out counts the customers beyond a down span, and the total at risk counts the others
+  beyond a suspect span. Each counts once, and nobody else does.
+- The work list has just the down or suspect spans with no other nearer the source, once each. The
+  most customers come first, and ties go by the ranking. The customers beyond its spans add up to
+  exactly those out and at risk.
+- *Clears* counts exactly the customers for whom that's the only down or suspect span.
+- A close-up's counts of down and suspect spans "nearer the source" are of exactly the other spans
+  that its power comes through.
+
+**Findings**
+- A patrol that's saved marks as sound exactly the unchecked spans on its way, and changes no other
+  finding. What a single mark or an undo changes is only tested.
+- Saving a change either replaces the findings file, or leaves the program's findings as they were.
+  That every change is saved, and that it survives a kill, are only tested.
+
+**The sheet**
+- Its spans are the list's from the selected one on, in that order, until there are ten or the list
+  ends. That this is the same list as on the screen is only tested.
+- Its total counts each customer beyond any of those spans once, and nobody else.
+- Saving it leaves the selection, the map, the findings and the steps to undo as they are, and an
+  empty list saves nothing.
+- It's saved by replacing the whole file. That a failed save leaves no half sheet, and that it goes
+  to the `--sheet` file and never over an input, are only tested.
+
+It isn't proved that the program never stops with an internal error. Whatever the compiler couldn't
+prove safe is checked as the program runs.
 
 ## What's only tested
 - **The winds.** On generated storms, peaks and crosswinds are compared with a separate model that
