@@ -40,13 +40,10 @@ pub type Percent = Int where 0 <= it <= 100
 pub type Percents = [Percent; 4] where it.any(percent => percent >= 10)
 pub data Report { north: Tenths, east: Tenths, kmh: u8, size: Percent }
 
-// A storm near a place on the date line. Its reports are an hour apart.
+// A storm near a place on the date line.
 pub data Weather { reports: [Report; 3], percents: Percents, is_southern: Bool }
 
 const table_radii = [0.0, 0.5, 1.0, 3.0, 8.0]
-
-// Every half minute of the track, in hours from its start.
-pub const half_minutes: List<F64> = List.filled_by(241, step => F64(step) / 120.0)
 
 pub fn Weather.home(self) -> Place {
   (if @is_southern { -25.0 } else { 25.0 }, 180.0)
@@ -56,10 +53,28 @@ fn Weather.center(self, report: Report) -> Place {
   (@home().0 + F64(report.north) / 10.0, @home().1 + F64(report.east) / 10.0 + 0.003)
 }
 
+// The reports are an hour apart, or as many hours as keep the storm under 150 km/h.
+fn Weather.leg_hours(self) -> Int {
+  centers = @reports.map(report => @center(report))
+  km = max(course(centers[0], centers[1]).0, course(centers[1], centers[2]).0)
+  1 + ((km / 150.0).floor().to_int() else panic("it's finite"))
+}
+
+// Returns the leg that the storm is on, this long after the first report, and the part that's done.
+fn Weather.leg_at(self, hours: F64) -> (Size, F64) {
+  legs = hours / F64(@leg_hours())
+  if legs < 1.0 { (0, legs) } else { (1, legs - 1.0) }
+}
+
+// Every half minute of the track, in hours from its start.
+pub fn Weather.half_minutes(self) -> List<F64> {
+  List.filled_by(240 * @leg_hours() + 1, step => F64(step) / 120.0)
+}
+
 pub fn Weather.track_rows(self) -> Text {
   var rows = ""
-  for hour, report in @reports {
-    (north, east) = @center(report)
+  for i, report in @reports {
+    (hour, (north, east)) = (i * @leg_hours(), @center(report))
     rows.add("2026-11-03 0{hour}:00,{north},{east},{report.kmh},{report.size + 5}\n")
   }
 
@@ -71,7 +86,7 @@ pub fn Weather.table_rows(self) -> Text {
 }
 
 pub fn Weather.wind(self, place: Place, hours: F64) -> Wind {
-  (leg, part) = if hours < 1.0 { (0, hours) } else { (1, hours - 1.0) }
+  (leg, part) = @leg_at(hours)
   (from, to) = (@reports[leg], @reports[leg + 1])
   (km, bearing) = course(place, @center_at(hours))
   radii = km / (F64(from.size) * (1.0 - part) + F64(to.size) * part + 5.0)
@@ -332,7 +347,7 @@ pub fn crooked_line(home: Place) -> Lines {
 
 // Returns where the center is, this long after the first report.
 pub fn Weather.center_at(self, hours: F64) -> Place {
-  (leg, part) = if hours < 1.0 { (0, hours) } else { (1, hours - 1.0) }
+  (leg, part) = @leg_at(hours)
   (length, way) = course(@center(@reports[leg]), @center(@reports[leg + 1]))
   sail(@center(@reports[leg]), length * part, way)
 }

@@ -43,12 +43,14 @@ test "the strongest report sets the whole track's spin, and the earliest of thos
   latitudes = [-20.0, -0.001, -0.0, 0.0, 0.001, 20.0]
   reports = drawn.map(((north, kmh)) => (latitudes[north % latitudes.size], Int(kmh % 3) * 100))
   var rows = ""
-  for hour, (north, kmh) in reports { rows.add("2026-11-03 0{hour}:00,{north},125,{kmh},20\n") }
+  for i, (north, kmh) in reports {
+    rows.add("2026-11-{10 + 2 * i} 00:00,{north},125,{kmh},20\n")
+  }
 
   storm = storm_of(rows)
   expected = Heading.of_degrees(180.0 + model.downwind_turn(reports))
-  for hour, (north, _) in reports {
-    wind = storm.wind(Site.new(geo.point(north + 0.2, 125.0)), storm.track.start() + 1h * hour)
+  for i, (north, _) in reports {
+    wind = storm.wind(Site.new(geo.point(north + 0.2, 125.0)), storm.track.start() + 48h * i)
     expect wind.toward is some(toward) and toward.along(expected).is_near(1.0, 1e-9)
   }
 }
@@ -82,7 +84,7 @@ test "a place that's calm at both reports still gets the storm that passed betwe
 
 test "a tiny, fast storm with a thin ring of wind isn't stepped over" {
   storm =
-    storm_of("2026-11-03 00:00,0,140,200,1\n2026-11-03 12:00,0,120,200,1", "0.9,0\n1,100\n1.1,0")
+    storm_of("2026-11-03 00:00,0,140,200,1\n2026-11-03 15:00,0,120,200,1", "0.9,0\n1,100\n1.1,0")
   expect peak_at(storm, 0.001, 131.2345).kmh > 195.0
 }
 
@@ -120,7 +122,7 @@ test "a peak is a wind that the model has, and the model has none stronger" (
       and peak.across(axis).is_near(wind.across(bearing), 0.001)
   }
 
-  for hours in model.half_minutes {
+  for hours in weather.half_minutes() {
     wind = weather.wind(home, hours)
     expect wind.kmh <= strongest.kmh + 0.051
       and wind.across(bearing) <= crossing.across(axis) + 0.051

@@ -76,7 +76,7 @@ fn confirmed(
     else panic("it wasn't judged at the middle of a piece")
   wind = weather.wind(middle, hours)
   for (place, way) in pieces {
-    for other in model.half_minutes {
+    for other in weather.half_minutes() {
       expect weather.wind(place, other).across(way) <= wind.across(bearing) + 0.051
     }
   }

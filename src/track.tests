@@ -46,8 +46,8 @@ test "each number is read up to the end of its range, and refused past it" {
     ("11,124,200,10000", "11,124,200,10000.01"),
     ("-10.01,-55,200,30", "-10.001,-55,200,30"),  // 1.1 km and 110 m from opposite the first
   )
-  expect parse("{first_rows}2026-11-03 06:00,{last}") succeeds
-  expect parse("{first_rows}2026-11-03 06:00,{past}") fails Mistake { line: some(3), .. }
+  expect parse("{first_rows}2026-11-13 06:00,{last}") succeeds
+  expect parse("{first_rows}2026-11-13 06:00,{past}") fails Mistake { line: some(3), .. }
 }
 
 test "a time with no offset isn't taken for UTC when the first has one" {

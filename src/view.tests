@@ -294,10 +294,10 @@ test "a screen that's too narrow for the label shows no wind" {
 // These last a millisecond, last 10,000 years, stand still over a span, and are as large and as
 // strong as a track may be.
 const odd_tracks = [
-  "2026-11-03 00:00:00,0,128,200,20\n2026-11-03 00:00:00.001,0,122,200,20",
+  "2026-11-03 00:00:00,0,125.2,200,20\n2026-11-03 00:00:00.001,0,124.8,200,20",
   "0000-01-01T23:00+23:00,0,128,200,20\n9999-12-31T23:59Z,0,122,200,20",
   "2026-11-03 00:00,0.6,125,200,0.1\n2026-11-03 06:00,0.6,125,200,0.1",
-  "2026-11-03 00:00,90,0,1000,10000\n2026-11-03 06:00,-89,0,1000,10000",
+  "2026-11-03 00:00,90,0,1000,10000\n2026-11-09 00:00,-89,0,1000,10000",
 ]
 
 test "a history can be stepped to each end under any track" {
