@@ -93,6 +93,16 @@ test "a pole with no GPS fix is refused, with its span's length" {
   ]
 }
 
+test "a slip in a report's place is refused, with how far and fast the storm would move" {
+  (place, km, kmh) = each(("31.5,124.8", "2,049", "341"), ("0,0", "13,870", "2,312"))
+  io.save("track.csv", io.read_text("track.csv").replace("13.5,124.8", place))
+  expect run_with("") == 1
+  expect Log.lines == [
+    "swath: track.csv, line 7: the storm moves {km} km from the row above, at {kmh} km/h, "
+      + "but the limit is 150 km/h, so check their places and times",
+  ]
+}
+
 test "a table that has 0.87 for 87% is refused" {
   Fs.files["profile.csv"] = copy "radii,percent\n0,0\n1,1\n1.5,0.87\n20,0".bytes
   Stdin.after(1s, "q")
