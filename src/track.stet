@@ -20,6 +20,13 @@ pub type Track {
   // How far ahead of UTC the first report's clock is. Every time is shown by that clock.
   clock_offset: Duration,
 }
+  // No wind is estimated from a storm that jumps.
+  claim every i in 1..@reports.size { is_within_reach(@reports[i - 1], @reports[i]) }
+
+spec fn is_within_reach(from: Fix, to: Fix) -> Bool {
+  km = geo.distance_km(from.center, to.center)
+  km <= 50.0 or km / ((to.time - from.time).float_seconds() / 3600.0) <= 150.0
+}
 
 pub fn parse(text: Str) -> Track {
   rows = sheet.rows(text, ["time", "lat", "lon", "wind_kmh", "radius_km"])

@@ -1,3 +1,4 @@
+import ./model
 import ./sheet { Mistake }
 
 const first_rows = "time,lat,lon,wind_kmh,radius_km\n2026-11-03 00:00,10,125,100,20\n"
@@ -54,6 +55,63 @@ test "a time with no offset isn't taken for UTC when the first has one" {
   rows = "time,lat,lon,wind_kmh,radius_km\n2026-11-03T00:00+08:00,10,125,100,20\n"
   expect parse("{rows}2026-11-03T06:00,11,124,200,30") fails Mistake { line: some(3), .. }
   expect parse("{rows}2026-11-03T06:00Z,11,124,200,30").clock_name() == "UTC+08:00"
+}
+
+fn mistake_in(rows: Str) -> Mistake? {
+  _ = parse("time,lat,lon,wind_kmh,radius_km\n{rows}") catch mistake { return mistake }
+  none
+}
+
+// The storm starts at 13, 124 at midnight.
+fn mistake_in_move(clock: Str, place: Str) -> Mistake? {
+  mistake_in("2026-11-03 00:00,13.0,124.0,200,20\n2026-11-03 {clock},{place},200,20")
+}
+
+test "a move is refused only if it's over both 50 km and 150 km/h, before either is rounded" {
+  (clock, near, far, km, kmh) = each(
+    ("01:00", "14.3,124.0", "14.4,124.0", "156", "156"),
+    ("00:01", "13.4,124.0", "13.5,124.0", "56", "3,336"),
+    ("01:00", "14.34898,124", "14.34899,124", "150", "150.1"),   // 149.9997 km and 150.0009 km
+    ("00:01", "13.44966,124", "13.44967,124", "50.1", "3,000"),  // 49.9999 km and 50.001 km
+    ("00:00:01", "13,124", "-13,-56", "20,015", "72,054,312"),
+  )
+  message = "the storm moves {km} km from the row above, at {kmh} km/h, "
+    + "but the limit is 150 km/h, so check their places and times"
+  expect mistake_in_move(clock, near) is none
+  expect mistake_in_move(clock, far) == Mistake { line: 3, message }
+}
+
+test "a move over the date line is measured by the shortest way" {
+  expect mistake_in("2026-11-03 00:00,13.0,179.5,200,20\n2026-11-03 01:00,13.0,-179.5,200,20")
+    is none
+}
+
+data Move { km: u8, is_wild: Bool, bearing: u16, minutes: u8 }
+
+type Moves = List<Move> where 1 <= it.size <= 6
+
+test "a track is refused at its first jump, and otherwise has every report" (moves: Moves) {
+  var place = (each(13.0, -70.0), 179.9), moment = Moment.epoch(), jumps = List<(Int, F64, F64)>()
+  var rows = "{moment},{place.0},{place.1},200,20"
+  for i, move in moves {
+    km = F64(move.km) * (if move.is_wild { 60.0 } else { 1.0 }) + 0.01
+    (north, east) = model.sail(place, km, F64(move.bearing))
+    minutes = Int(move.minutes) + 1
+    (place, moment) = ((north, east.floor_mod(360.0)), moment + 1m * minutes)
+    rows.add("\n{moment},{place.0},{place.1},200,20")
+
+    kmh = km * 60.0 / F64(minutes)
+    if km > 50.0 and kmh > 150.0 { jumps.push((i + 3, km, kmh)) }
+  }
+
+  (line, km, kmh) = jumps.first() else {
+    expect parse("time,lat,lon,wind_kmh,radius_km\n{rows}").reports.size == moves.size + 1
+    return
+  }
+
+  mistake = mistake_in(rows) else panic("it was accepted")
+  told = mistake.message.replace(",", "").words().filter_map(word => word.to_float())
+  expect mistake.line == line and told[0].is_near(km, 0.501) and told[1].is_near(kmh, 0.501)
 }
 
 expect parse(first_rows) fails Mistake { message: "a track needs at least two reports", .. }
