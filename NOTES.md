@@ -27,6 +27,8 @@ None.
 11. **A sheet agrees with the screen.** Each span on it has the numbers and the finding that the
     screen had for it when e was pressed.
 12. **A failed save never leaves half a sheet.**
+13. **No wind comes from a track that jumps.** A report that's over 50 km from the one before, and
+    would take over 150 km/h to reach, is refused.
 
 ## Other rules
 - Between reports, the storm takes the shortest way at a steady speed, and its strength and size
@@ -64,6 +66,8 @@ None.
 - A span that's too long is refused at the line of the pole that it feeds, with both names, its
   length and the limit. The length is in tenths of a km, or whole km from 100 up, or to the meter if
   it would otherwise look like 50.
+- A jump's distance and speed are given in whole numbers, or rounded up to a tenth if one would
+  otherwise look like its limit.
 - A table that stays under 10% is refused at the first line that has its largest percent.
 - Two names are the same pole's if they differ only in their blanks' kind or number, in invisible
   marks, or in how an accent is encoded. Case counts, and `fed_from` has to match exactly.

@@ -92,6 +92,9 @@ strongest wind would be put far too wide of the center.
     2026-11-03T14:00+08:00,13.5,124.8,215,20
     2026-11-03T20:00+08:00,13.7,123.6,185,22
 
+A report is refused if it's more than 50 km from the one before, and the storm would need more than
+150 km/h to get there. **Smaller slips in a place or a time aren't noticed.**
+
 Give the storm's whole passage, since there's no wind before the first report or after the last. If
 either is within 300 km of a pole, the screen says so, as in "Track ends 54 km from the lines: winds
 may be too low". That changes no number. **A track that's cut off farther away brings no warning,**
@@ -148,8 +151,8 @@ the answers are brought up to date after it; and all that's drawn on the screen 
 - If a file of poles is accepted, no row is dropped or added, and each pole has its row's name,
   customers, feeder and rating (rounded down). Splitting the file into rows and columns, reading a
   pole's place, and refusing a pole that's listed twice are only tested.
-- No span over 50 km is ranked, and no wind comes from a table that stays under 10%. That good files
-  are accepted is only tested.
+- No span over 50 km is ranked. No wind comes from a table that stays under 10%, or from a track that
+  moves over 50 km between two reports at over 150 km/h. That good files are accepted is only tested.
 - There's a warning exactly when the track's first or last report is within 300 km of a pole.
 
 **The ranking**
@@ -213,7 +216,7 @@ prove safe is checked as the program runs.
   Simulations try a kill, a power cut and a failing disk during a save, and three runs that save at
   once. Its layout, long names and the warning have examples.
 - The keys, reading the files, and refusing their mistakes, by examples. Names that look the same,
-  columns that are ignored, long spans and weak tables are generated too.
+  columns that are ignored, long spans, weak tables and tracks that jump are generated too.
 - Size: test/run.stet runs 200,000 poles under 240 reports. Measured by hand on four shared cores,
   that starts in 3 to 9 seconds and takes 200 MB. A change of threshold takes 0.1 seconds, and
   zooming to a span about 0.5. With 150,000 poles, Tab, a search, a mark, a patrol of them all or an

@@ -7,6 +7,12 @@ import ./sheet { Row }
 // This is far above any real storm, so it only catches a slip of the keyboard.
 const max_wind_kmh = 1000.0
 
+// No storm travels faster, so a report that would need it has a wrong place or time.
+const max_travel_kmh = 150.0
+
+// A move this short is never refused, since reports minutes apart may disagree on the center.
+const wobble_km = 50.0
+
 // The storm at one moment. `radius_km` is how far from the center its wind is strongest.
 pub data Fix { time: Moment, center: Point, wind_kmh: F64, radius_km: F64 }
 
@@ -47,6 +53,7 @@ pub fn parse(text: Str) -> Track {
 
     if reports.last() is some(previous) {
       if report.time <= previous.time { fail row.wrong_cell("time", "later than the row above") }
+      refuse_jump(row, previous, report)
       if geo.are_opposite(previous.center, report.center) {
         fail row.mistake("it's on the other side of the Earth from the row above")
       }
@@ -57,6 +64,24 @@ pub fn parse(text: Str) -> Track {
 
   if reports.size < 2 { fail rows[0].mistake("a track needs at least two reports") }
   Track { reports, clock_offset: first_offset else 0s }
+}
+
+fn refuse_jump(row: Row, previous: Fix, report: Fix) {
+  km = geo.distance_km(previous.center, report.center)
+  kmh = km / ((report.time - previous.time).float_seconds() / 3600.0)
+  if km <= wobble_km or kmh <= max_travel_kmh { return }
+
+  fail row.mistake(
+    "the storm moves {text_over(km, wobble_km)} km from the row above, "
+      + "at {text_over(kmh, max_travel_kmh)} km/h, but the limit is {max_travel_kmh} km/h, "
+      + "so check their places and times"
+  )
+}
+
+// Rounds to a whole number, unless that would look equal to the limit that it's over.
+fn text_over(number: F64, limit: F64) -> Text {
+  if number.round() <= limit { return "{(number * 10.0).ceil() / 10.0}" }
+  (number.round().to_int() else panic("some time passes between reports")).with_commas()
 }
 
 // Returns the time, and the offset from UTC that it was written with, if any.
