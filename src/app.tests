@@ -185,6 +185,27 @@ test "Tab keeps the selected span if it can, and a span that leaves the list giv
   expect selected_in(edit viewer) == name
 }
 
+test "a mark after u corrects the span that was marked, though the work list had moved on" {
+  var viewer = start(sample_survey())
+  screen = viewer.press("\trou")
+  expect screen.contains("Work list") and selected_in(edit viewer) == "A6–A7"
+  expect screen.ends_with("\nUndid the change to 1 span, at A6–A7")
+  expect totals_on(viewer.press("x")) == [1, 16, 6069, 5880]
+  expect saved() == "pole,status\nA6,repaired\nA7,down\n"
+
+  for (name, ending) in [("A6–A7", "A6–A7"), ("A5–A6", "A5–A6"), ("A5–A6", "nothing to undo")] {
+    expect viewer.press("u").ends_with(ending) and selected_in(edit viewer) == name
+  }
+}
+
+test "u brings back the ranking for a span that's outside the work list" {
+  var viewer = start(sample_survey())
+  screen = viewer.press("p\tu")
+  expect not screen.contains("Work list") and selected_in(edit viewer) == "C6–C7"
+  expect totals_on(screen) == [0, 18, 0, 11_989]
+  expect screen.ends_with("\nUndid the change to 23 spans, at C6–C7")
+}
+
 test "a close-up follows the work list, and ends when that's empty" {
   var viewer = start(survey_of(short_line))
   expect viewer.press("\t\r").contains("#2 S–A") and viewer.press("o").contains("#1 B–C")
