@@ -135,6 +135,15 @@ test "a key that couldn't be saved neither adds a step to undo nor uses one up" 
   expect totals_on(viewer.press("u")) == [0, 2, 0, 4320] and saved() == "pole,status\n"
 }
 
+test "the selection stays if u can't save, or has nothing to undo" {
+  var viewer = start(survey_of(short_line))
+  before = viewer.press(each("x", "") + each(end, "\t"))
+  Fs.free_bytes = 0
+  name = selected_in(edit viewer)
+  expect viewer.press("u").lines()[..23] == before.lines()[..23]
+  expect selected_in(edit viewer) == name and name != "B–C"
+}
+
 const first_work: List<Text> = ["A5–A6 6,109/40", "B1–B2 4,107/180", "D28–D29 1,773/70"]
 
 test "Tab shows the work list, with or without the option" {
@@ -502,6 +511,41 @@ fn expect_sheet_to_match(screen: Str, desk: Desk) {
 }
 
 type Keys = List<u8> where it.size <= 10
+
+test "u goes back to each key's span, in the overview or a close-up, and a mark then goes there" (
+  keys: Keys,
+) {
+  choices = ["x", "o", "r", "c", "p", "]]", "\t", "\r", "m", down, "/B\r"]
+  io.save("findings.csv", "pole,status\n")
+  var viewer = start(survey_of(short_line)), poles = List<Text>()
+  _ = viewer.press(each("", "\t"))
+  for key in keys {
+    (before, selected) = (saved(), viewer.state.selected)
+    _ = viewer.press(choices[key % choices.size])
+    if saved() != before and selected is some(position) {
+      poles.push(viewer.survey.ends(viewer.survey.ranked[position]).1.name)
+    }
+  }
+
+  while poles.pop() is some(pole) {
+    was_close = viewer.press("").contains("Estimated history")
+    screen = viewer.press("u")
+    expect screen.contains("Estimated history") == was_close
+
+    before = saved()
+    expect viewer.press("x").ends_with("–{pole}") and screen.ends_with("–{pole}")
+    expect io.read_text("findings.csv").contains("\n{pole},down\n")
+    if saved() != before { _ = viewer.press("u") }
+  }
+}
+
+test "a close-up stays open if u empties the work list" {
+  io.save("findings.csv", "pole,status\nA,sound\nC,sound\n")
+  var viewer = start(survey_of(short_line))
+  screen = viewer.press("x\t\ru")
+  expect screen.contains("#1 B–C") and screen.contains("Found sound")
+  expect not viewer.press("\x1b").contains("Work list")
+}
 
 test "the map that's kept is the one that would be drawn afresh" (keys: Keys) {
   choices = ["x", "o", "p", "u", "]]", "\t", "\r", "\x1b", down, screens.left.repeat(4), "m", "d"]

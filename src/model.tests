@@ -234,9 +234,10 @@ pub data Desk {
   selected: Size?,
   threshold: Int = 100,
   shows_work_list: Bool = false,
-  // The file's rows, as spans and their statuses, and what they were before each change.
+  // The file's rows, as spans and their statuses.
   rows: List<(Size, Text)> = [],
-  past: List<List<(Size, Text)>> = [],
+  // The rows before each change, and the span that its key was pressed on.
+  past: List<(List<(Size, Text)>, Size)> = [],
 }
 
 fn Desk.status(self, span: Size) -> Text { @rows.first_where(row => row.0 == span)?.1 else "" }
@@ -290,14 +291,17 @@ pub fn Desk.press(edit self, key: Char) {
     ('p', some(last)) => for span in @lines.way_to(last) {
       if @status(span) == "" { @set(span, "sound") }
     }
-    ('u', _) => @rows = @past.pop() else before
+    ('u', _) => if @past.pop() is some((rows, span)) {
+      @rows = rows
+      @find(span)
+    }
     ('\t', _) => @shows_work_list = not @shows_work_list
     ('[', _) => @threshold = max(@threshold - 5, 10)
     (']', _) => @threshold = min(@threshold + 5, 300)
     else => {}
   }
 
-  if key != 'u' and @rows != before { @past.push(before) }
+  if key != 'u' and @rows != before and @selected is some(span) { @past.push((before, span)) }
   list = @list()
   if not list.any(span => span == @selected) {
     @selected = list.get(if key == '\t' { 0 } else { row }) else list.last()
