@@ -29,6 +29,8 @@ None.
 12. **A failed save never leaves half a sheet.**
 13. **No wind comes from a track that jumps.** A report that's over 50 km from the one before, and
     would take over 150 km/h to reach, is refused.
+14. **A correction goes to the span that it's meant for.** Straight after a successful u, a mark goes
+    to the span that the undone key was pressed on.
 
 ## Other rules
 - Between reports, the storm takes the shortest way at a steady speed, and its strength and size
@@ -84,6 +86,7 @@ None.
 - A down span is drawn in crosses. One that's too small for its poles to be shown has a cross at its
   middle, even over a source, and in place of its arrow if it's selected.
 - A key that changes no finding saves nothing, and isn't a step for u to undo.
+- If u has nothing to undo, or can't save, the selection stays. A close-up stays open after u.
 - Marking a span unchecked keeps its row, with an empty status. Undoing a change removes the rows
   that it added, but never the file. A patrol adds its rows from the source outward.
 - If a save fails after the new file is in place, the old one is put back. If that fails too, the

@@ -26,7 +26,7 @@ The sample's storm and province are made up. The program looks best in 256 color
 | [ ] | Lowers or raises the load at which a span is suspect, from 100% of its rating |
 | o, x, r, c | Marks the span sound, down, repaired or unchecked |
 | p | For a patrol, marks as sound every unchecked span from the source up to and including this one |
-| u | Undoes this run's changes, one key's at a time |
+| u | Undoes this run's changes, one key's at a time, and selects the span that the key was pressed on |
 | e | Saves a sheet to hand to a crew |
 | ?, q | Explains the screen, and quits |
 
@@ -76,7 +76,7 @@ each mark and change of threshold. If the selected span leaves it, the row in it
 
 **To find a pole,** press /, type, and press Enter, or Esc to cancel. That selects the span that
 feeds the pole with exactly that name, or else the only pole whose name ends so, ignoring case.
-Otherwise it says how many match. Sources aren't searched. If / or n picks a span outside the work
+Otherwise it says how many match. Sources aren't searched. If /, n or u picks a span outside the work
 list, the ranking comes back. Tab and / work without the option too.
 
 ## The files

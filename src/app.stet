@@ -154,8 +154,11 @@ fn App.keep_selection_or(edit self, survey: Survey, row: Size) {
 // The map follows the selection, if it would be out of sight. A span that's outside the work list
 // brings back the ranking.
 pub fn App.select(edit self, survey: Survey, position: Size) {
-  if position == @selected { return }
+  // It's then selected, in a list that has it.
+  claim @selected == position and @row_of(position) is not none
+
   if @row_of(position) is none { @shows_work_list = false }
+  if position == @selected { return }
   @selected = position
   if @closeup is not none { return @zoom_to_span(survey) }
 
@@ -228,10 +231,12 @@ pub fn App.patrol(edit self, survey: Survey) {
 
 pub fn App.undo(edit self, survey: Survey) {
   if not @findings.has_file() { return @refuse(needs_option) }
-  count = @findings.undo(survey.grid) catch e { return @refuse(unsaved(e)) }
-  if count == 0 { return @say("This run has nothing to undo") }
-  @say("Undid the change to {count.with_noun("span", "spans")}")
-  @reassess(survey)
+  latest = @findings.undo(survey.grid) catch e { return @refuse(unsaved(e)) }
+  undone = latest else return @say("This run has nothing to undo")
+  position = survey.position_of(undone.pressed_on)
+  load = survey.ranked[position]
+  @say("Undid the change to {undone.count.with_noun("span", "spans")}, at {survey.name(load)}")
+  @reassess(survey, chosen: position)
 }
 
 fn unsaved(failure: Unsaved) -> Text {
@@ -289,8 +294,10 @@ fn App.say(edit self, text: Str) { @notice = Notice { text } }
 
 fn App.refuse(edit self, text: Str) { @notice = Notice { text, is_refusal: true } }
 
-fn App.reassess(edit self, survey: Survey) {
+// `chosen` is the position of a span to select, whether or not the new work list has it.
+fn App.reassess(edit self, survey: Survey, chosen: Size? = none) {
   row = @selected_row()
   @triage = Triage.new(survey, @findings.by_span, @threshold)
+  if chosen is some(position) { return @select(survey, position) }
   @keep_selection_or(survey, row)
 }

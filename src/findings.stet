@@ -18,6 +18,9 @@ const headings = "pole,status\n"
 // With no finding, the span is unchecked and has no row in the file.
 data Change { span: Size, finding: Finding? }
 
+// The span that a key was pressed on, and the changes that would undo that key.
+data UndoStep { pressed_on: Size, changes: List<Change> }
+
 pub type Findings {
   // By the index of the pole that the span feeds.
   pub readonly by_span: List<Finding>,
@@ -27,8 +30,8 @@ pub type Findings {
   path: Path? = none,
   // What the file had when it was last read or saved, or none if it's missing.
   text: Text? = none,
-  // The changes that would undo each of this run's keys, with the latest last.
-  undo_steps: List<List<Change>> = [],
+  // One for each of this run's keys that changed a finding, with the latest last.
+  undo_steps: List<UndoStep> = [],
 }
 
 // Every span is unchecked, and stays so.
@@ -71,7 +74,7 @@ pub fn Findings.has_file(self) -> Bool { @path is not none }
 // Returns false if the span had that finding already.
 pub fn Findings.mark(edit self, grid: Network, span: Size, finding: Finding) -> Bool {
   if @by_span[span] == finding { return false }
-  @mark_all(grid, [span], finding)
+  @mark_all(grid, [span], finding, pressed_on: span)
   true
 }
 
@@ -86,19 +89,22 @@ pub fn Findings.patrol(edit self, grid: Network, last: Size) -> Size {
   }
 
   spans = grid.spans_to(last).filter(span => @by_span[span] == :unchecked)
-  if not spans.is_empty() { @mark_all(grid, spans, :sound) }
+  if not spans.is_empty() { @mark_all(grid, spans, :sound, pressed_on: last) }
   spans.size
 }
 
-// Takes back the latest mark or patrol. Returns how many spans it had changed.
-pub fn Findings.undo(edit self, grid: Network) -> Size {
-  changes = @undo_steps.last() else return 0
-  @apply(grid, changes)
+// `count` is how many spans the key had changed.
+pub data Undone { pressed_on: Size, count: Size }
+
+// Takes back the latest mark or patrol, if there is one.
+pub fn Findings.undo(edit self, grid: Network) -> Undone? {
+  step = try @undo_steps.last()
+  @apply(grid, step.changes)
   _ = @undo_steps.pop()
-  changes.size
+  Undone { pressed_on: step.pressed_on, count: step.changes.size }
 }
 
-fn Findings.mark_all(edit self, grid: Network, spans: [Size], finding: Finding) {
+fn Findings.mark_all(edit self, grid: Network, spans: [Size], finding: Finding, pressed_on: Size) {
   claim @by_span.size == old @by_span.size
   claim if succeeds {
     every span, had in old @by_span {
@@ -106,12 +112,12 @@ fn Findings.mark_all(edit self, grid: Network, spans: [Size], finding: Finding) 
     }
   }
 
-  undo_step = spans.map(span => {
+  changes = spans.map(span => {
     Change { span, finding: if @has_row[span] { some(@by_span[span]) } else { none } }
   })
 
   @apply(grid, spans.map(span => Change { span, finding }))
-  @undo_steps.push(undo_step)
+  @undo_steps.push(UndoStep { pressed_on, changes })
 }
 
 fn Findings.apply(edit self, grid: Network, changes: [Change]) {

@@ -19,7 +19,8 @@ const page = """
     o x r c      mark the span sound, down, repaired or unchecked
     p            patrol: mark as sound every unchecked span from the
                  source up to and including this one
-    u            undo this run's changes, one key's at a time
+    u            undo this run's changes, one key's at a time, and select
+                 the span that the key was pressed on
     Only an unchecked span is suspect, and any span may be down. Customers
     beyond a down span are out. Others beyond a suspect span are at risk.
 

@@ -131,6 +131,10 @@ pub fn Survey.middle(self, load: Load) -> Point {
   geo.between(near.place, far.place, 0.5)
 }
 
+pub fn Survey.position_of(self, span: Size) -> Size {
+  @ranked.find_where(load => load.span == span) else panic("every span is ranked")
+}
+
 // Returns the position in the ranking of the span that's nearest to a place.
 pub fn Survey.nearest(self, place: Point) -> Size {
   @ranked.find_min_by(load => {
