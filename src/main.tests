@@ -140,6 +140,18 @@ fn run_with(keys: Str) -> u8 {
   main()
 }
 
+test "a command that's typed before the first screen does nothing, and an x after it counts" {
+  Env.arguments += ["--findings", "findings.csv", "--sheet", "sheet.txt"]
+  Stdin.input.extend("lpr sheet.txt{each("\n", "\r")}")
+  keys = each("", "x")
+  expect run_with(keys) == 0
+  expect Stdout.out.contains("0 down, 18 suspect (load ≥ 100%) · 0 out, 11,989 at risk")
+  expect not Fs.files.has("sheet.txt") and Fs.files.has("findings.csv") == (keys == "x")
+  if keys == "x" {
+    expect io.read_text("findings.csv") == "pole,status\nC7,down\n"
+  }
+}
+
 test "a sheet needs no findings" {
   Env.arguments += ["--sheet", "sheet.txt"]
   expect run_with("\te") == 0
