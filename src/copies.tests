@@ -14,8 +14,11 @@ fn write_inputs() {
   )
 }
 
+// Waits for the first screen, since keys count only after that.
 fn start_copy(options: Str = "--findings findings.csv") -> HostProcess {
-  start_command("track.csv profile.csv poles.csv {options}", has_terminal: true)
+  process = start_command("track.csv profile.csv poles.csv {options}", has_terminal: true)
+  expect becomes_true(1s, () => shows(process, "ESTIMATE"))
+  process
 }
 
 fn shows(process: HostProcess, text: Str) -> Bool {

@@ -2,6 +2,7 @@
 import sockets { FakeSignals }
 import system { FakeDisk, FakeEnv, FakeLog, FakeStdin, FakeStdout }
 import unix { FakeTerminal }
+import ./helpers
 
 const sample = embed "../sample/"
 
@@ -150,6 +151,41 @@ test "a command that's typed before the first screen does nothing, and an x afte
   if keys == "x" {
     expect io.read_text("findings.csv") == "pole,status\nC7,down\n"
   }
+}
+
+// These include the starts of a character, an arrow and a paste, which could swallow a later key.
+const stray_keys: List<List<u8>> = concat([
+  "x o p e q / ? \t \r \x1a \x1b \x1b[ \x1b[B \x1b[200~ ",
+  [u8(0xc3)],
+])
+  .split(' ')
+  .map(key => copy key)
+
+type Keys = List<u8> where it.size <= 8
+
+// Returns all that's drawn and saved when x is pressed after the first screen.
+fn outcome_after(early: [u8]) -> (Text, Text) {
+  (Stdin.input, Stdout.out) = (early, "")
+  io.remove("findings.csv")
+  expect run_with("x") == 0 and not Fs.files.has("sheet.txt")
+  (Stdout.out.utf8_lossy(), io.read_text("findings.csv"))
+}
+
+test "whatever is typed before the first screen, the run is the same as without it" (
+  keys: Keys,
+  is_long: Bool,
+) {
+  Env.arguments += ["--findings", "findings.csv", "--sheet", "sheet.txt"]
+  io.save("poles.csv", "pole,fed_from,lat,lon,rating_kmh,customers\n{helpers.short_line}")
+  typed = keys.flat_map(key => stray_keys[key % stray_keys.size])
+  expect outcome_after(concat([" ".repeat(if is_long { 9000 } else { 0 }), typed]))
+    == outcome_after("")
+}
+
+test "Ctrl-C stops the program even before the first screen" {
+  Env.arguments += ["--findings", "findings.csv"]
+  Stdin.input.extend(each("\x03", "x\x03x", "\x1b\x03"))
+  expect run_with("x") == 130 and Terminal.mode is :normal and not Fs.files.has("findings.csv")
 }
 
 test "a sheet needs no findings" {

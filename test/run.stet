@@ -119,9 +119,10 @@ fn main() {
     ("---n]", "load ≥ 110%"),
   ])
 
-  // The patrol covers the whole line, so the file gets a row for every pole.
+  // The first keys come while the files load, so they mark nothing. The patrol then covers the
+  // whole line, and the file gets a row for every pole.
   steps = [
-    ("", "0 out, 600,000 at risk"),
+    ("lpr sheet.txt\r", "0 out, 600,000 at risk"),
     ("e", "Saved 10 spans"),
     ("\t", "Work list"),
     ("/p200000\rp", "Marked 200,000 spans sound"),
