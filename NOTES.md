@@ -31,6 +31,8 @@ None.
     would take over 150 km/h to reach, is refused.
 14. **A correction goes to the span that it's meant for.** Straight after a successful u, a mark goes
     to the span that the undone key was pressed on.
+15. **Keys count from the first screen on.** Those typed before it are dropped, except Ctrl-C, and
+    every one after it counts.
 
 ## Other rules
 - Between reports, the storm takes the shortest way at a steady speed, and its strength and size

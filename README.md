@@ -30,6 +30,8 @@ The sample's storm and province are made up. The program looks best in 256 color
 | e | Saves a sheet to hand to a crew |
 | ?, q | Explains the screen, and quits |
 
+Keys that are typed before the first screen are dropped, though Ctrl-C still stops the program.
+
 ## A sheet for a crew
 With `--sheet FILE`, e saves the selected span and those after it in the current list, ten at most,
 as plain text. It works from the overview or a close-up, and doesn't need `--findings`.
@@ -215,6 +217,7 @@ prove safe is checked as the program runs.
   customers are compared with that model, and its winds, ratings and loads with the screen.
   Simulations try a kill, a power cut and a failing disk during a save, and three runs that save at
   once. Its layout, long names and the warning have examples.
+- Generated keys before the first screen change nothing that's drawn or saved.
 - The keys, reading the files, and refusing their mistakes, by examples. Names that look the same,
   columns that are ignored, long spans, weak tables and tracks that jump are generated too.
 - Size: test/run.stet runs 200,000 poles under 240 reports. Measured by hand on four shared cores,
@@ -235,4 +238,5 @@ prove safe is checked as the program runs.
 | survey, history, swath | The estimates for every span, for one span over time, and for the map |
 | app, viewport | The state of the interface |
 | view, map_view, span_view, history_view, help, dots | The screen and its keys |
+| early_keys | Dropping what's typed before the first screen |
 | model.tests, screens.tests, helpers.tests | The tests' model, their way to read a screen, and their storms |

@@ -10,6 +10,7 @@ import terminal
 import extra/term_ui as ui
 import ./app { App }
 import ./crew_sheet { Destination }
+import ./early_keys
 import ./findings { Findings }
 import ./poles
 import ./profile
@@ -87,9 +88,7 @@ fn run_on_screen(
   (ending, received) = terminal.full_screen(time_to_stop, screen => with ScreenIo = screen.io() {
     // With the mouse off, the terminal lets people select a pole's name and copy it.
     options = ui.Options { uses_mouse: false }
-
-    // Under `ui.run`, the map would be worked out on one core. There's no unsaved work to protect.
-    ui.run_without_undo(options, (edit provider) => {
+    early_keys.drop_and_run(options, (edit provider) => {
       with ui.View = edit provider { view.show(edit state, survey) }
     })
   })
