@@ -269,7 +269,6 @@ test "a span under its rating can be down, at any threshold" {
 test "a search that finds several poles or none says so, and changes nothing else" {
   (typed, words) = each(
     ("7", "17 poles match"),
-    ("", "175 poles match"),
     ("East", "No pole matches"),
     ("qx", "No pole matches"),
     ("?/]m+wnptu", "No pole matches"),
@@ -282,6 +281,44 @@ test "a search that finds several poles or none says so, and changes nothing els
   expect after.ends_with("\n{words} \"{typed}\"") and after.lines()[..23] == before.lines()[..23]
   expect viewer.press("{down}{up}") == before and viewer.state.selected_row() == 1
   expect not viewer.session.has_quit() and Fs.files.is_empty()
+}
+
+// `first` is a way to write San Jose-1.
+fn start_in_town(first: Str) -> Viewer {
+  var rows: List<Text> = ["S,,13.58,124.2,,0"]
+  names = [first, "Upper San Jose-1", "Pen\u{303}a-1", "La Pen\u{303}a-1", "Pole 2", "Pole 22"]
+  for i, name in names { rows.push("{name},S,13.58{i + 1},124.2,{200 - 20 * i},1") }
+  start(sample_survey(rows: rows))
+}
+
+test "a name that's typed with the space bar finds its pole, whatever blanks the file has" {
+  first = each("San\u{a0}Jose-1", "San  Jose-1", "San Jose-1\u{200b}")
+  var viewer = start_in_town(first)
+  _ = viewer.press("/San Jose-1\rx")
+  expect saved() == "pole,status\n{first},down\n"
+  for typed in ["san jose-1", "2"] {
+    expect viewer.press("/{typed}\r").ends_with("\n2 poles match \"{typed}\"")
+  }
+}
+
+test "the ñ key finds an ñ in two parts, and a leading blank counts in an ending" {
+  (typed, name) =
+    each(("Peña-1", "Pen\u{303}a-1"), ("a peña-1", "La Pen\u{303}a-1"), (" 2", "Pole 2"))
+  var viewer = start_in_town("San\u{a0}Jose-1")
+  expect viewer.press("/{typed}\rx").ends_with("\nMarked down: S–{name}")
+}
+
+test "blanks around a whole name are ignored" {
+  var viewer = start(sample_survey())
+  _ = viewer.press("/{each("A6 ", " A6", " A6 ")}\r")
+  expect selected_in(edit viewer) == "A5–A6"
+}
+
+test "an empty or blank search just cancels" {
+  var viewer = start(sample_survey())
+  before = viewer.press(down)
+  expect viewer.press("/{each("", " ", "\u{a0}\u{200b} ")}\r") == before
+  expect viewer.state.selected_row() == 1
 }
 
 test "the end of a name finds a pole that has a utility's prefix, even without the option" {
