@@ -321,6 +321,79 @@ test "an empty or blank search just cancels" {
   expect viewer.state.selected_row() == 1
 }
 
+// Each of these is drawn in the same way as the first in its list, apart from how wide a blank is.
+const spellings: List<List<Text>> = [
+  ["a", "a\u{200b}", "\u{200e}a", "a\u{ad}"],
+  ["A"],
+  ["ñ", "n\u{303}"],
+  [" ", "\u{a0}", "  ", "\u{3000}", "\u{200b} \u{feff} "],
+]
+
+// A letter of a name, and which way it's written in the file and typed.
+data Letter { kind: u8, written: u8, typed: u8 }
+
+type Letters = List<Letter> where it.size <= 4
+
+fn spelled(letters: [Letter], way: fn(Letter) -> u8) -> Text {
+  letters
+      .map(letter => {
+        ways = spellings[letter.kind % spellings.size]
+        ways[way(letter) % ways.size]
+      })
+      .join("")
+    + "1"
+}
+
+fn plainly(letters: [Letter]) -> Text { spelled(letters, _ => 0).words().list().join(" ") }
+
+// A source feeds each of these poles, and Z, whose span is selected.
+fn start_with_poles(names: [Text]) -> Viewer {
+  rows = names.map(name => "\"{name}\",S,40.001,10,99,1")
+  Viewer.new(survey_of("S,,40,10,,0\nZ,S,40.002,10,99,2\n{rows.join("\n")}"), size: (200, 12))
+}
+
+fn selected_pole(viewer: Viewer) -> Text {
+  viewer.survey.ends(viewer.state.selected_load(viewer.survey)).1.name
+}
+
+test "however names are written and typed, a search goes by how they look" (
+  drawn: [Letters; 4],
+  skipped: u8,
+) {
+  var poles = Map<Text, Text>()
+  for letters in drawn {
+    poles[plainly(letters)] = spelled(letters, letter => letter.written).trim()
+  }
+
+  var viewer = start_with_poles(poles.values())
+  for letters in drawn {
+    part = letters[skipped % (letters.size + 1)..]
+    (name, typed) = (plainly(part), spelled(part, letter => letter.typed))
+    ending = (if spelled(part, _ => 0).starts_with(" ") { " " } else { "" }) + name.lower_ascii()
+    found = poles.keys().filter(look => {
+      if poles.has(name) { look == name } else { look.lower_ascii().ends_with(ending) }
+    })
+
+    screen = viewer.press("/Z\r/{typed}{" ".repeat(letters.size % 2)}\r")
+    expect selected_pole(viewer) == if found is [look] { poles[look] } else { "Z" }
+    if found.size > 1 { expect screen.contains("\n{found.size} poles match") }
+  }
+}
+
+type Kinds = List<u8> where it.size <= 4
+
+test "a whole name that's read off the screen finds its pole, and no longer one" (kinds: Kinds) {
+  oddities = "a ?\u{a0}\u{200b}\u{303}風\t\n\x01\u{96}\u{2028}\u{202e}\u{fff9}".char_list()
+  name = "P{kinds.map(kind => "{oddities[kind % oddities.size]}").join("")}1"
+  var viewer = start_with_poles([name])
+  row = viewer.press("").cut_text("│2 S–").1 else panic("it isn't listed")
+  shown = "{row.cut('1').0}1"
+
+  viewer = start_with_poles([name, "Upper {shown}"])
+  _ = viewer.press("/{shown}\r")
+  expect selected_pole(viewer) == name
+}
+
 test "the end of a name finds a pole that has a utility's prefix, even without the option" {
   screen = frame_after("/c1\r\r", sample_survey(rows: helpers.prefixed_poles())).text()
   expect screen.contains("│to FICELCO-F2-VIRAC-C1 ")
