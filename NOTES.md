@@ -33,6 +33,7 @@ None.
     to the span that the undone key was pressed on.
 15. **Keys count from the first screen on.** Those typed before it are dropped, except Ctrl-C, and
     every one after it counts.
+16. **A fed pole's whole name, typed as the screen shows it, selects that pole's span.**
 
 ## Other rules
 - Between reports, the storm takes the shortest way at a steady speed, and its strength and size
@@ -98,6 +99,9 @@ None.
 - A findings file that something else has changed is read again only at a restart.
 - Finding a pole ignores case only in a name's end. With poles A1 and BA1, `A1` selects A1, but `a1`
   says that 2 match.
+- The screen has `?` for a line break or another control character in a name, so a whole name may be
+  typed that way. A pole that really has the typed name comes first. If several only show as it, the
+  search says how many match.
 - A sheet never replaces the track, the profile, the poles or the findings. If `--sheet` leads to
   one of those, e says so and saves nothing. That goes for findings that have no file yet too,
   unless one of the two names is a link to the other.

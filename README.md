@@ -77,9 +77,12 @@ each mark and change of threshold. If the selected span leaves it, the row in it
 **so a second mark is for that next span.** The last row of the screen names the one that was marked.
 
 **To find a pole,** press /, type, and press Enter, or Esc to cancel. That selects the span that
-feeds the pole with exactly that name, or else the only pole whose name ends so, ignoring case.
-Otherwise it says how many match. Sources aren't searched. If /, n or u picks a span outside the work
-list, the ranking comes back. Tab and / work without the option too.
+feeds the pole with that whole name, or else the only pole whose name ends so, ignoring case.
+Otherwise it says how many match. It overlooks the kind and number of blanks, invisible marks, and
+how an accent is encoded. Blanks around what you type are ignored, except that a leading one counts
+in an ending, so a blank and `2` finds `Pole 2` and not `Pole 22`. An empty or blank search just
+cancels. Sources aren't searched. If /, n or u picks a span outside the work list, the ranking comes
+back. Tab and / work without the option too.
 
 ## The files
 They're CSV in UTF-8, with headings. Columns may come in any order, and others are ignored. Places
@@ -211,8 +214,9 @@ prove safe is checked as the program runs.
   poles' names, if they have up to 37 characters.
 - **Findings.** On generated lines and keys, the totals, both lists, the selection and the file are
   compared with a model, in which no finding changes a load or a rank. Simulations try a kill, a
-  power cut and a failing disk during a save, and two copies that mark at once. Finding a pole, how
-  findings are drawn, and that they displace no fact at 80×24 have examples.
+  power cut and a failing disk during a save, and two copies that mark at once. How findings are
+  drawn, and that they displace no fact at 80×24, have examples.
+- **Finding a pole,** on generated spellings of names and endings, and on names read off the screen.
 - **The sheet.** After generated keys on lines of up to seven spans, its spans, places, statuses and
   customers are compared with that model, and its winds, ratings and loads with the screen.
   Simulations try a kill, a power cut and a failing disk during a save, and three runs that save at
@@ -229,6 +233,7 @@ prove safe is checked as the program runs.
 | In src/ | What it has |
 |-|-|
 | sheet, track, profile, poles | The three files that are only read |
+| names | When two names are the same pole's, and which poles a search means |
 | findings | What the crews have found, its file, and undo |
 | geo, storm, peak | The wind at a place, and the search for its peak |
 | track_ends | The warning about a track that starts or ends near the lines |

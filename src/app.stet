@@ -5,6 +5,7 @@ import ./crew_sheet { Destination, IsAnInput }
 import ./findings { Finding, Findings, Unsaved }
 import ./geo
 import ./history
+import ./names
 import ./ranking { Load, Threshold }
 import ./survey { Survey }
 import ./swath { Swath }
@@ -172,6 +173,8 @@ pub fn App.select(edit self, survey: Survey, position: Size) {
 
 pub fn App.finish_search(edit self, survey: Survey) {
   typed = @search.take() else return
+  if names.look_of(typed).is_empty() { return }
+
   positions = survey.matches(typed)
   match positions {
     [position] => @select(survey, position)

@@ -1,6 +1,6 @@
 // Reads the file of poles, whose rows may come in any order.
-import unicode
 import ./geo
+import ./names
 import ./network { Feed, Network, Pole, Rating }
 import ./sheet { Row }
 
@@ -74,7 +74,7 @@ fn find_feeders(rows: [Row]) -> List<Size?> {
     }
 
     name = row.text("pole")
-    look = look_of(name)
+    look = names.look_of(name)
     if look.is_empty() { fail row.mistake("the pole has no name") }
     if line_of_look.get(look) is some(line) {
       fail row.mistake("pole {name} is already on line {line}")
@@ -89,17 +89,6 @@ fn find_feeders(rows: [Row]) -> List<Size?> {
     if name.is_empty() { return none }
     some(row_of_name.get(name) else fail row.wrong_cell("fed_from", "a pole in this file"))
   })
-}
-
-// Names that differ only in their kind of blanks, in invisible marks or in how an accent is encoded
-// have one look. Nobody could tell such poles apart, so they're one that was written down twice.
-fn look_of(name: Str) -> Text {
-  var visible = ""
-  for char in name.chars {
-    if not unicode.is_default_ignorable(char) { visible.push_char(char) }
-  }
-
-  unicode.nfc(unicode.words(visible).join(" "))
 }
 
 type Progress = unseen | waiting | placed

@@ -1,8 +1,8 @@
 // What the storm is estimated to have done to every span. It's worked out once, at the start.
 import parallel
-import unicode
 import ./findings { Finding }
 import ./geo { Heading, Point, Site }
+import ./names
 import ./network { Network, Pole }
 import ./ranking { Load, Threshold }
 import ./storm { Storm, Wind }
@@ -143,24 +143,10 @@ pub fn Survey.nearest(self, place: Point) -> Size {
   }) else panic("a file of poles has at least one span")
 }
 
-// Returns the position in the ranking of the span that feeds the pole with exactly this name, or
-// else of those that feed a pole whose name ends so, in any case.
+// Returns the positions in the ranking of the spans that feed the poles which a search finds.
 pub fn Survey.matches(self, typed: Str) -> List<Size> {
-  if @ranked.find_where(load => @grid.poles[load.span].name == typed) is some(position) {
-    return [position]
-  }
-
-  ending = without_case(typed)
-  var positions = List<Size>()
-  for position, load in @ranked {
-    if without_case(@grid.poles[load.span].name).ends_with(ending) { positions.push(position) }
-  }
-
-  positions
+  names.find(@ranked.map(load => @grid.poles[load.span].name[..]), typed)
 }
-
-// Nobody can tell from a name how its accents are encoded, so that's ignored too.
-fn without_case(name: Str) -> Text { unicode.fold_simple(unicode.nfc(name)) }
 
 pub fn Survey.name(self, load: Load) -> Text {
   (from, to) = @ends(load)
