@@ -61,6 +61,20 @@ test "each key marks the selected span and saves it, in the overview or a close-
   expect viewer.press(up).ends_with("q quit")
 }
 
+test "with long names, each message still names the pole that the span feeds" {
+  survey = sample_survey(rows: helpers.prefixed_poles("FICELCO-F2-VIRAC-SAN-ANDRES-POLE-"))
+  (keys, words, pole) = each(
+    ("\tr", "Marked repaired: ", "POLE-A6"),
+    ("p", "Marked 23 spans sound, on a patrol to ", "POLE-C7"),
+    ("pu", "Undid the change to 23 spans, at ", "POLE-C7"),
+    ("pux", "Marked down: ", "POLE-C7"),
+    ("puxx", "Already down: ", "POLE-C7"),
+  )
+  var viewer = start(survey)
+  message = viewer.press(keys).lines()[23]
+  expect message.starts_with(words) and message.ends_with(pole)
+}
+
 test "without the option, the keys for findings only say that they need it" {
   (survey, first) = (survey_of(short_line), each("", "\r"))
   before = words_on(frame_after(first, survey))

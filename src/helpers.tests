@@ -61,9 +61,9 @@ pub fn sample_survey(
 }
 
 // Returns the sample's poles, with a utility's prefix before every name.
-pub fn prefixed_poles() -> List<Text> {
+pub fn prefixed_poles(prefix: Str = "FICELCO-F2-VIRAC-") -> List<Text> {
   sample_rows("poles.csv").map(row => {
     (pole, some(rest)) = row.cut(',') else panic("it has six cells")
-    "FICELCO-F2-VIRAC-{pole},{if rest.starts_with(",") { "" } else { "FICELCO-F2-VIRAC-" }}{rest}"
+    "{prefix}{pole},{if rest.starts_with(",") { "" } else { prefix }}{rest}"
   })
 }
