@@ -115,6 +115,8 @@ None.
   overview. The first row is selected when there's one again.
 - What a key has to say, and the name that's being typed, cover the screen's last row. A message
   stays until the next key.
+- A span's name that doesn't fit in a message loses its start, as in a list. From 80 columns up, the
+  other words stay whole. Under that, they may be cut to give the name a third of the row.
 - With `--findings`, a close-up whose facts need the room leaves out the key hints, and then the
   legend.
 - Key hints that don't fit are left out, the map's first, so that those for help and quit show.

@@ -210,8 +210,8 @@ prove safe is checked as the program runs.
 - The warning on the screen, against the model on generated tracks and lines, and that it displaces
   none of a close-up's facts, by examples.
 - On generated names and screen sizes, a name on the map is whole and at its own pole, and one in
-  the ranking is whole or keeps its end. From 80×24 up, a close-up has all its facts and both
-  poles' names, if they have up to 37 characters.
+  the ranking or a message is whole or keeps its end. From 80×24 up, a close-up has all its facts
+  and both poles' names, if they have up to 37 characters.
 - **Findings.** On generated lines and keys, the totals, both lists, the selection and the file are
   compared with a model, in which no finding changes a load or a rank. Simulations try a kill, a
   power cut and a failing disk during a save, and two copies that mark at once. How findings are

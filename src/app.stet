@@ -30,7 +30,8 @@ pub data Closeup {
   time: Moment,
 }
 
-pub data Notice { text: Text, is_refusal: Bool = false }
+// A span's name follows the text. It's kept apart so that it can lose its start, if it doesn't fit.
+pub data Notice { text: Text, span_name: Text = "", is_refusal: Bool = false }
 
 // All that the map's picture depends on, of what can change while the program runs.
 pub data Scene {
@@ -218,7 +219,7 @@ pub fn App.mark(edit self, survey: Survey, finding: Finding) {
 
   load = @selected_load(survey)
   is_new = @findings.mark(survey.grid, load.span, finding) catch e { return @refuse(unsaved(e)) }
-  @say("{if is_new { "Marked" } else { "Already" }} {finding.name}: {survey.name(load)}")
+  @say("{if is_new { "Marked" } else { "Already" }} {finding.name}: ", survey.name(load))
   @reassess(survey)
 }
 
@@ -228,7 +229,7 @@ pub fn App.patrol(edit self, survey: Survey) {
 
   load = @selected_load(survey)
   count = @findings.patrol(survey.grid, load.span) catch e { return @refuse(unsaved(e)) }
-  @say("Marked {count.with_noun("span", "spans")} sound, on a patrol to {survey.name(load)}")
+  @say("Marked {count.with_noun("span", "spans")} sound, on a patrol to ", survey.name(load))
   @reassess(survey)
 }
 
@@ -238,7 +239,7 @@ pub fn App.undo(edit self, survey: Survey) {
   undone = latest else return @say("This run has nothing to undo")
   position = survey.position_of(undone.pressed_on)
   load = survey.ranked[position]
-  @say("Undid the change to {undone.count.with_noun("span", "spans")}, at {survey.name(load)}")
+  @say("Undid the change to {undone.count.with_noun("span", "spans")}, at ", survey.name(load))
   @reassess(survey, chosen: position)
 }
 
@@ -293,7 +294,7 @@ fn App.sheet_loads(self, survey: Survey) -> List<Load> {
   List.filled_by(count, index => survey.ranked[@position_of_row(first + index)])
 }
 
-fn App.say(edit self, text: Str) { @notice = Notice { text } }
+fn App.say(edit self, text: Str, span_name: Str = "") { @notice = Notice { text, span_name } }
 
 fn App.refuse(edit self, text: Str) { @notice = Notice { text, is_refusal: true } }
 

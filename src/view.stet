@@ -2,7 +2,7 @@
 import unicode
 import extra/term_ui as ui
 import extra/tui { Style }
-import ./app { App }
+import ./app { App, Notice }
 import ./findings { Finding }
 import ./help
 import ./history_view
@@ -149,10 +149,18 @@ fn last_row(edit state: App, survey: Survey) {
   }
 
   notice = state.notice else return
-  ui.overlay(:bottom_left, width: :fill, () => {
-    ui.label(notice.text, style: Style {
-      bold: true,
-      color: if notice.is_refusal { :red } else { :usual },
+  ui.overlay(:bottom_left, width: :fill, () => message(notice))
+}
+
+// The span's name gets the room that the other words leave. On a narrow screen, it may cut those
+// short, to have a third of the row.
+fn message(notice: Notice) {
+  style = Style { bold: true, color: if notice.is_refusal { :red } else { :usual } }
+  ui.with_size(height: :fixed(1), (columns, _) => {
+    name = end_of(notice.span_name, max(columns - tui.display_width(notice.text), columns / 3))
+    ui.row(() => {
+      ui.label(notice.text, style: style, width: :at_most(columns - tui.display_width(name)))
+      ui.label(name, style: style)
     })
   })
 }
