@@ -57,8 +57,8 @@ takes it. A status is suspect, down, sound, repaired or unchecked. If one span l
 the total can be less than their sum. A short track's warning is on the sheet too.
 
 **Each e replaces the earlier sheet,** and u doesn't bring that back. An empty work list saves
-nothing. If saving fails, or `--sheet` names one of the files below, the screen says so and the
-program carries on.
+nothing. If saving fails, or `--sheet` names another of the command line's files, the screen says so
+and the program carries on.
 
 ## Once crews report back
 The keys that mark and undo need `--findings FILE`. A span is suspect only while it's unchecked, and
@@ -146,6 +146,14 @@ The estimate leaves out the storm's own motion and the terrain, though a real st
 one side of its track, and hills change the wind. The wind circles the center and turns 20° inward.
 NOTES.md has the other assumptions.
 
+## Limits
+- The selected span's arrow, or the scale, can cover a down span's cross. The lists and totals still
+  have it.
+- An open copy's screen and sheets lack the marks made elsewhere since it started.
+- Nothing warns of a table in km, a table that's cut short, or a storm that never comes near.
+- A lone `"` as a ditto mark opens a quoted cell, which can swallow rows.
+- e replaces a findings file that's given as `--sheet` without `--findings`.
+
 ## What's proved
 These rules hold for any storm and any lines of poles. They're about the answers that the program
 works out. **The steps before and after those are only tested:** reading the files, the findings
@@ -156,8 +164,9 @@ the answers are brought up to date after it; and all that's drawn on the screen 
 - If a file of poles is accepted, no row is dropped or added, and each pole has its row's name,
   customers, feeder and rating (rounded down). Splitting the file into rows and columns, reading a
   pole's place, and refusing a pole that's listed twice are only tested.
-- No span over 50 km is ranked. No wind comes from a table that stays under 10%, or from a track that
-  moves over 50 km between two reports at over 150 km/h. That good files are accepted is only tested.
+- No span over 50 km is ranked. No wind comes from a table that stays under 10%, or from a track
+  that moves over 50 km between two neighboring reports at over 150 km/h. That good files are
+  accepted, and which line a refusal names, are only tested.
 - There's a warning exactly when the track's first or last report is within 300 km of a pole.
 
 **The ranking**
@@ -176,6 +185,8 @@ the answers are brought up to date after it; and all that's drawn on the screen 
   most customers come first, and ties go by the ranking. The customers beyond its spans add up to
   exactly those out and at risk.
 - *Clears* counts exactly the customers for whom that's the only down or suspect span.
+- Selecting a span leaves it selected, in a list that has it. That / and u pick the right span is
+  only tested.
 - A close-up's counts of down and suspect spans "nearer the source" are of exactly the other spans
   that its power comes through.
 
