@@ -263,6 +263,18 @@ test "u brings back the ranking for a span that's outside the work list" {
   expect screen.ends_with("\nUndid the change to 23 spans, at C6–C7")
 }
 
+test "a patrol that marks nothing isn't a step to undo" {
+  var viewer = start_with_sheet(sample_survey())
+  for (key, message) in [
+    ("p", "Marked 23 spans sound, on a patrol to C6–C7"),
+    ("p", "Marked 0 spans sound, on a patrol to C6–C7"),
+    ("u", "Undid the change to 23 spans, at C6–C7"),
+    ("u", "This run has nothing to undo"),
+  ] {
+    expect viewer.press(key).ends_with("\n{message}")
+  }
+}
+
 test "a close-up follows the work list, and ends when that's empty" {
   var viewer = start(survey_of(short_line))
   expect viewer.press("\t\r").contains("#2 S–A") and viewer.press("o").contains("#1 B–C")
@@ -360,6 +372,27 @@ test "blanks around a whole name are ignored" {
   var viewer = start(sample_survey())
   _ = viewer.press("/{each("A6 ", " A6", " A6 ")}\r")
   expect selected_in(edit viewer) == "A5–A6"
+}
+
+test "a blank after an ending is ignored, but one before it has to match" {
+  var viewer = start_with_sheet(sample_survey())
+  expect viewer.press("/ a6\r").ends_with("\nNo pole matches \" a6\"")
+  _ = viewer.press("/a6 \r")
+  expect selected_in(edit viewer) == "A5–A6"
+}
+
+test "names that only show as what's typed all match, unless a pole really has that name" {
+  var rows: List<Text> = [
+    "S,,13.58,124.2,,0", "P\x011,S,13.581,124.2,100,1", "P\x021,S,13.582,124.2,150,1",
+  ]
+  var viewer = start_with_sheet(sample_survey(rows: rows))
+  expect viewer.press("/P?1\r").ends_with("\n2 poles match \"P?1\"")
+
+  rows.push("P?1,S,13.583,124.2,200,1")
+  viewer = start_with_sheet(sample_survey(rows: rows))
+  expect selected_pole(viewer) != "P?1"
+  _ = viewer.press("/P?1\r")
+  expect selected_pole(viewer) == "P?1"
 }
 
 test "an empty or blank search just cancels" {
@@ -558,6 +591,43 @@ test "e saves nothing in a search, in the help or without the option" {
   expect words_on(frame_after("e", survey_of(short_line)))
     .ends_with("\nThat key needs --sheet FILE on the command line")
   expect Fs.files.is_empty()
+}
+
+test "the other keys do nothing while the help is open" {
+  var viewer = start_with_sheet(sample_survey())
+  first = screens.cells_of(viewer.frame_after(""))
+  expect screens.cells_of(viewer.frame_after("?xp\t]/?")) == first and Fs.files.is_empty()
+}
+
+// Returns the screen's last row, and the color that all its words have.
+fn message_on(frame: tui.Frame) -> (Text, tui.Color) {
+  cells = screens.cells_of(frame)[frame.rows - 1]
+  expect cells.all(cell => cell.char == ' ' or cell.style.color == cells[0].style.color)
+  (screens.text_of(cells).trim(), cells[0].style.color)
+}
+
+const empty_the_work_list = "\t]]]]]]]]]]"
+
+test "in an empty work list, a key that needs a span is refused in red, but u isn't" {
+  var viewer = start_with_sheet(sample_survey())
+  _ = viewer.press(empty_the_work_list)
+  for key in ["\r", "x", "p"] {
+    expect message_on(viewer.frame_after(key))
+      == ("The work list is empty, so no span is selected", :red)
+  }
+
+  expect message_on(viewer.frame_after("u")) == ("This run has nothing to undo", :usual)
+}
+
+test "a key says that it needs its option before it says that the work list is empty" {
+  (key, words) = each(
+    ("\r", "The work list is empty, so no span is selected"),
+    ("x", "That key needs --findings FILE on the command line"),
+    ("p", "That key needs --findings FILE on the command line"),
+    ("u", "That key needs --findings FILE on the command line"),
+    ("e", "That key needs --sheet FILE on the command line"),
+  )
+  expect message_on(frame_after(empty_the_work_list + key, sample_survey())) == (words, :red)
 }
 
 test "whether or not it can save, e changes only the screen's last row" {

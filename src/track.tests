@@ -28,7 +28,7 @@ test "a report that can't be right is refused with its line" {
     "2026-11-31 06:00,11,124,200,30",
     "2026-11-03 14:00 PHT,11,124,200,30",
     "2026-11-03 06:00,124,11,200,30",   // with its coordinates swapped
-    "2026-11-03 06:00,-10,-55,200,30",  // opposite the first
+    "2026-11-13 00:00,-10,-55,200,30",  // opposite the first, and too slow to be a jump
     "2026-11-03 06:00,11,124,-1,30",
     "2026-11-03 06:00,11,124,200,0",
   )
@@ -79,6 +79,19 @@ test "a move is refused only if it's over both 50 km and 150 km/h, before either
     + "but the limit is 150 km/h, so check their places and times"
   expect mistake_in_move(clock, near) is none
   expect mistake_in_move(clock, far) == Mistake { line: 3, message }
+}
+
+test "a report that's opposite the one before is refused as that, unless it's also a jump" {
+  (moment, message) = each<(Str, Text)>(
+    ("2026-11-13 00:00", "it's on the other side of the Earth from the row above"),
+    (
+      "2026-11-03 06:00",
+      "the storm moves 20,015 km from the row above, at 3,336 km/h, "
+        + "but the limit is 150 km/h, so check their places and times",
+    ),
+  )
+  expect mistake_in("2026-11-03 00:00,10,125,100,20\n{moment},-10,-55,200,30")
+    == Mistake { line: 3, message }
 }
 
 test "a move over the date line is measured by the shortest way" {

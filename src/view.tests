@@ -112,6 +112,17 @@ test "m gives the map the whole width, and gives the ranking back" {
   expect not screen_after("m").contains("Est/rated") and screen_after("mm") == screen_after("")
 }
 
+test "= zooms as + does, and in the overview, Left, Right and Esc change nothing" {
+  (keys, same_keys) = each(("=", "+"), (left, ""), (right, ""), ("\x1b", ""))
+  shown = [keys, same_keys].map(typed => {
+    var viewer = Viewer.new(sample_survey())
+    viewer.state.sheet = Destination { path: "sheet.txt", inputs: [] }
+    screens.cells_of(viewer.frame_after(typed))
+  })
+
+  expect shown[0] == shown[1]
+}
+
 test "the map has the lines, and when it's close enough, the poles and each span's wind" {
   map = screen_after("m++")
   for part in ["■S", "●A", "●B", "●C", "←", "↙", "⣿"] { expect map.contains(part) }
@@ -421,6 +432,27 @@ test "the key hints are left out only when the warning needs their row" {
   warned = survey_of("{long_names}\nT,,0,122,,0")
   expect frame_after("\r", warned, (80, 25)).text().contains("q quit")
   expect not frame_after("\r", warned, (80, 24)).text().contains("q quit")
+}
+
+test "with findings, a short close-up loses the key hints and then the legend, and keeps its facts" {
+  (rows, kept) =
+    each((20, [true, true, true]), (19, [true, true, false]), (18, [true, false, false]))
+  var viewer = Viewer.new(sample_survey(), size: (80, rows))
+  viewer.state.sheet = Destination { path: "sheet.txt", inputs: [] }
+  expect last_parts_on(viewer.frame_after("\r")) == kept
+}
+
+test "without findings, a short close-up loses its last fact, unless there's a warning" {
+  expect last_parts_on(frame_after("\r", sample_survey(), (80, each(19, 18))))
+    == [false, true, true]
+
+  warned = sample_survey(sample_rows("track.csv")[..6])
+  expect last_parts_on(frame_after("\r", warned, (80, 20))) == [true, true, false]
+}
+
+// Returns whether a close-up has its last fact, the legend and the key hints.
+fn last_parts_on(frame: tui.Frame) -> List<Bool> {
+  ["Worst at", "Est. peak wind, km/h", "q quit"].map(part => frame.text().contains(part))
 }
 
 // Returns the lines in the panel beside the map.
