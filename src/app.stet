@@ -7,6 +7,7 @@ import ./geo
 import ./history
 import ./names
 import ./ranking { Load, Threshold }
+import ./status { Status }
 import ./survey { Survey }
 import ./swath { Swath }
 import ./track { Period }
@@ -115,7 +116,7 @@ pub fn App.selected_load(self, survey: Survey) -> Load { survey.ranked[@selected
 
 pub fn App.finding(self, load: Load) -> Finding { @findings.by_span[load.span] }
 
-pub fn App.is_suspect(self, load: Load) -> Bool { load.is_suspect(@threshold, @finding(load)) }
+pub fn App.status(self, load: Load) -> Status { Status.new(load, @threshold, @finding(load)) }
 
 // Rows are those of the list that's showing.
 pub fn App.row_count(self, survey: Survey) -> Size {
@@ -264,7 +265,7 @@ pub fn App.save_sheet(edit self, survey: Survey) {
     return @refuse("The work list is empty, so there's nothing to save")
   }
 
-  destination.save(crew_sheet.text(survey, loads, @findings.by_span, @threshold)) catch e {
+  destination.save(crew_sheet.text(survey, loads, load => @status(load))) catch e {
     return @refuse(match e {
       IsAnInput(_) => "Couldn't save the sheet: --sheet names a file that the program reads"
       io.Error(error) => "Couldn't save the sheet: {error.reason}"

@@ -2,10 +2,10 @@
 import io
 import printf
 import extra/tui
-import ./findings { Finding }
 import ./geo
 import ./network { Network }
-import ./ranking { Load, Threshold }
+import ./ranking { Load }
+import ./status { Status }
 import ./survey { Survey }
 
 pub const most_spans = 10
@@ -13,24 +13,23 @@ pub const most_spans = 10
 const paper_columns = 72
 const indent = "    "
 
-// `found` has each span's finding, by its index.
-pub fn text(survey: Survey, loads: [Load], found: [Finding], threshold: Threshold) -> Text {
+pub fn text(survey: Survey, loads: [Load], status_of: fn(Load) -> Status) -> Text {
   var page = "Spans for a crew\nESTIMATE: every wind is estimated, none is measured\n"
   if survey.warning is some(warning) { page.add("{warning}\n") }
   for index, load in loads {
-    page.add("\n{entry(survey, index + 1, load, status(load, threshold, found[load.span]))}\n")
+    page.add("\n{entry(survey, index + 1, load, status_of(load))}\n")
   }
 
   page + "\nThe total counts each customer once.\n{total(survey.grid, loads)}\n"
 }
 
 // Four lines for each span let ten of them fit on one page.
-fn entry(survey: Survey, number: Int, load: Load, word: Str) -> Text {
+fn entry(survey: Survey, number: Int, load: Load, status: Status) -> Text {
   [
     heading(survey, number, load),
     "Estimated crosswind {load.crosswind_kmh} km/h, rated {load.rating_kmh}, "
       + "load {load.percent()}%",
-    "Status: {word}, with {load.customers_beyond.with_noun("customer")} beyond it",
+    "Status: {status.name}, with {load.customers_beyond.with_noun("customer")} beyond it",
     "Crew found: ".pad_end(paper_columns - indent.size, '_'),
   ].join("\n{indent}")
 }
@@ -45,10 +44,6 @@ fn heading(survey: Survey, number: Int, load: Load) -> Text {
 
   line = parts.join(" ")
   if tui.display_width(line) <= paper_columns { line } else { parts.join("\n{indent}") }
-}
-
-fn status(load: Load, threshold: Threshold, finding: Finding) -> Text {
-  if load.is_suspect(threshold, finding) { "suspect" } else { finding.name }
 }
 
 fn total(grid: Network, loads: [Load]) -> Text {

@@ -1,14 +1,14 @@
 import file_details
 import system { FakeDisk }
 import tasks
+import ./findings
 import ./helpers { sample_rows, sample_survey, short_line, survey_of }
 
 with Fs, Disk, FileInfo, FileControl = FakeDisk.new()
 
 // Returns the sheet for the top of the ranking, with nothing found yet.
 fn first_sheet(survey: Survey) -> Text {
-  found = List.filled(survey.grid.poles.size, Finding.unchecked)
-  text(survey, survey.ranked.first_items(10), found, 100)
+  text(survey, survey.ranked.first_items(10), load => Status.new(load, 100, :unchecked))
 }
 
 test "a sheet has each span's facts and a blank, and its total counts nobody twice" {

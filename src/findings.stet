@@ -4,12 +4,12 @@ import io
 import ./network { Network }
 import ./sheet
 
-// `status` is its word in the file, and `key` marks a span with it.
-pub table Finding | status: Str | key: Char {
-  unchecked       | ""          | 'c'
-  sound           | "sound"     | 'o'
-  down            | "down"      | 'x'
-  repaired        | "repaired"  | 'r'
+// `word` is what the file's status column has for it, and `key` marks a span with it.
+pub table Finding | word: Str  | key: Char {
+  unchecked       | ""         | 'c'
+  sound           | "sound"    | 'o'
+  down            | "down"     | 'x'
+  repaired        | "repaired" | 'r'
 }
 
 // A file that's missing reads as this.
@@ -62,7 +62,7 @@ pub fn parse(take path: Path, text: Str?, grid: Network) -> Findings {
 
     line_of_span[span] = row.line
     found.has_row[span] = true
-    found.by_span[span] = Finding.all.first_where(finding => finding.status == row.text("status"))
+    found.by_span[span] = Finding.all.first_where(finding => finding.word == row.text("status"))
       else fail row.wrong_cell("status", "sound, down, repaired or empty")
   }
 
@@ -127,7 +127,7 @@ fn Findings.apply(edit self, grid: Network, changes: [Change]) {
 
   cells = Map.of(
     changes,
-    change => ("{grid.poles[change.span].name}", change.finding.map(finding => "{finding.status}")),
+    change => ("{grid.poles[change.span].name}", change.finding.map(finding => "{finding.word}")),
   )
   text = sheet.with_cells(@text else headings, "pole", "status", cells)
   save(@path else panic("only findings that have a file are changed"), @text, text)

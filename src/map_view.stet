@@ -156,17 +156,17 @@ fn Canvas.draw_lines(edit self, state: App, survey: Survey) {
   for position, load in survey.ranked {
     (near, far) = survey.ends(load)
     (from, to) = projection.line(near.place, far.place) else continue
-    is_suspect = state.is_suspect(load)
+    status = state.status(load)
     ink: Ink = if position == state.selected {
       :selected
-    } else if is_suspect {
+    } else if status == :suspect {
       :suspect
     } else {
       :sound
     }
 
-    dots.line(from, to, ink, is_thick: is_suspect)
-    if state.finding(load) == :down { dots.line(from, to, :down) }
+    dots.line(from, to, ink, is_thick: status == :suspect)
+    if status == :down { dots.line(from, to, :down) }
   }
 
   for row in 0..@frame.rows {
@@ -217,7 +217,7 @@ fn Canvas.mark_spans(edit self, state: App, survey: Survey) {
 }
 
 fn Canvas.is_small_and_down(self, state: App, survey: Survey, load: Load) -> Bool {
-  state.finding(load) == :down and not @is_long_enough(survey, load)
+  state.status(load) == :down and not @is_long_enough(survey, load)
 }
 
 fn Canvas.is_long_enough(self, survey: Survey, load: Load) -> Bool {

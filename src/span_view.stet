@@ -30,17 +30,11 @@ fn wrapped(text: Str, columns: Size) -> List<Run> {
 
 fn lines_about(load: Load, state: App, survey: Survey, columns: Size) -> List<Run> {
   (crossing, (near, far)) = (survey.crossing(load), survey.ends(load))
-  (verdict, needs_work) = match state.finding(load) {
-    :unchecked => if state.is_suspect(load) { ("Suspect", true) } else { ("Not suspect", false) }
-    :sound => ("Found sound", false)
-    :down => ("Found down", true)
-    :repaired => ("Repaired", false)
-  }
-
+  status = state.status(load)
   var lines: List<Run> = [
     Run {
-      text: "{verdict}: est. {load.percent()}% of its rating",
-      style: Style { bold: true, color: if needs_work { :red } else { :usual } },
+      text: "{status.verdict}: est. {load.percent()}% of its rating",
+      style: Style { bold: true, color: if status.needs_work { :red } else { :usual } },
     },
     Run { text: "Est. crosswind {load.crosswind_kmh} km/h, rated {load.rating_kmh}" },
   ]

@@ -296,27 +296,25 @@ fn heading(column: Column) -> ui.TableColumn {
 
 fn list_cell(state: App, survey: Survey, row: Size, column: Column) {
   load = survey.ranked[state.position_of_row(row)]
-  (finding, is_suspect) = (state.finding(load), state.is_suspect(load))
-  mark = if finding != :unchecked { finding.key } else if is_suspect { '!' } else { ' ' }
+  status = state.status(load)
   text = match column {
     :rank => "{row + 1}"
-    :name => return name_cell(survey.name(load), finding)
+    :name => return name_cell(survey.name(load), state.finding(load))
     :wind =>
       survey.crossing(load).wind.arrow() + "{load.crosswind_kmh}/{load.rating_kmh}".pad_start(8)
-    :load => "{load.percent()}%{mark}"
+    :load => "{load.percent()}%{status.mark}"
     :beyond => load.customers_beyond.with_commas()
     :clears => state.triage.work[row].clears.with_commas()
   }
 
-  needs_work = is_suspect or finding == :down
-  style = Style { color: if needs_work and column == :load { :red } else { :usual } }
+  style = Style { color: if status.needs_work and column == :load { :red } else { :usual } }
   ui.label(text, style: style, align: :right)
 }
 
 // A finding has its mark beside the load, so it's spelled out only where that cuts no name.
 fn name_cell(name: Str, finding: Finding) {
   ui.with_size(height: :fixed(1), (columns, _) => {
-    both = "{name} {finding.status}"
+    both = "{name} {finding.word}"
     ui.label(if tui.display_width(both) <= columns { both } else { end_of(name, columns) })
   })
 }
