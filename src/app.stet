@@ -6,6 +6,7 @@ import ./findings { Finding, Findings, Unsaved }
 import ./geo
 import ./history
 import ./names
+import ./network { Network }
 import ./ranking { Load, Threshold }
 import ./status { Status }
 import ./survey { Survey }
@@ -19,8 +20,8 @@ pub const threshold_step = 5
 const first_threshold = 100
 const time_step = 15m
 
-const needs_option = "That key needs --findings FILE on the command line"
 const no_span = "The work list is empty, so no span is selected"
+const nothing_to_undo = "This run has nothing to undo"
 
 // The user has zoomed to the selected span.
 pub data Closeup {
@@ -52,7 +53,7 @@ pub data App {
   // It follows from those two, so call `reassess` after changing either.
   triage: Triage,
   // There's none without `--sheet`.
-  sheet: Destination? = none,
+  sheet: Destination?,
   viewport: Viewport,
   closeup: Closeup? = none,
   is_map_alone: Bool = false,
@@ -69,12 +70,18 @@ pub data App {
   picture: (Scene, Frame)? = none,
 }
 
-pub fn App.new(survey: Survey, take found: Findings, has_color: Bool) -> App {
-  triage = Triage.new(survey, found.by_span, first_threshold)
+pub fn App.new(
+  survey: Survey,
+  take findings: Findings,
+  take sheet: Destination?,
+  has_color: Bool,
+) -> App {
+  triage = Triage.new(survey, findings.by_span, first_threshold)
   App {
     threshold: first_threshold,
-    findings: found,
+    findings,
     triage,
+    sheet,
     viewport: around_lines(survey),
     has_color,
   }
@@ -211,38 +218,52 @@ pub fn App.go_back(edit self) {
 // At either end of its range, the threshold stays where it is.
 pub fn App.change_threshold(edit self, survey: Survey, points: Int) {
   @threshold = Threshold.of(@threshold + points) else return
+  row = @selected_row()
   @reassess(survey)
+  @keep_selection_or(survey, row)
 }
 
-pub fn App.mark(edit self, survey: Survey, finding: Finding) {
-  if not @findings.has_file() { return @refuse(needs_option) }
-  if @selected is none { return @refuse(no_span) }
+// What a key does to the findings.
+pub type Action = mark(Finding) | patrol | undo
 
-  load = @selected_load(survey)
-  is_new = @findings.mark(survey.grid, load.span, finding) catch e { return @refuse(unsaved(e)) }
-  @say("{if is_new { "Marked" } else { "Already" }} {finding.name}: ", survey.name(load))
+pub fn App.change_findings(edit self, survey: Survey, action: Action) {
+  if not @findings.has_file() { return @refuse(needs_option("--findings")) }
+  position = match action {
+    :mark(_) | :patrol => @selected else return @refuse(no_span)
+    :undo => survey.position_of(@findings.span_to_undo() else return @say(nothing_to_undo))
+  }
+
+  (load, row) = (survey.ranked[position], @selected_row())
+  words = action.apply(edit @findings, survey.grid, load.span) catch e {
+    return @refuse(unsaved(e))
+  }
+
+  @say(words, survey.name(load))
   @reassess(survey)
+
+  // A correction may follow an undo, so its span is selected even if the work list lacks it.
+  if action is :undo { @select(survey, position) } else { @keep_selection_or(survey, row) }
 }
 
-pub fn App.patrol(edit self, survey: Survey) {
-  if not @findings.has_file() { return @refuse(needs_option) }
-  if @selected is none { return @refuse(no_span) }
-
-  load = @selected_load(survey)
-  count = @findings.patrol(survey.grid, load.span) catch e { return @refuse(unsaved(e)) }
-  @say("Marked {count.with_noun("span", "spans")} sound, on a patrol to ", survey.name(load))
-  @reassess(survey)
+// Saves the change, and returns the words that go before the span's name in the message.
+fn Action.apply(self, edit findings: Findings, grid: Network, span: Size) -> Text {
+  match self {
+    :mark(finding) => {
+      is_new = findings.mark(grid, span, finding)
+      "{if is_new { "Marked" } else { "Already" }} {finding.name}: "
+    }
+    :patrol => {
+      count = findings.patrol(grid, span)
+      "Marked {count.with_noun("span")} sound, on a patrol to "
+    }
+    :undo => {
+      count = findings.undo(grid)
+      "Undid the change to {count.with_noun("span")}, at "
+    }
+  }
 }
 
-pub fn App.undo(edit self, survey: Survey) {
-  if not @findings.has_file() { return @refuse(needs_option) }
-  latest = @findings.undo(survey.grid) catch e { return @refuse(unsaved(e)) }
-  undone = latest else return @say("This run has nothing to undo")
-  position = survey.position_of(undone.pressed_on)
-  load = survey.ranked[position]
-  @say("Undid the change to {undone.count.with_noun("span", "spans")}, at ", survey.name(load))
-  @reassess(survey, chosen: position)
-}
+fn needs_option(option: Str) -> Text { "That key needs {option} FILE on the command line" }
 
 fn unsaved(failure: Unsaved) -> Text {
   match failure {
@@ -259,7 +280,7 @@ pub fn App.save_sheet(edit self, survey: Survey) {
   // An empty list leaves the earlier sheet.
   claim if (old self).row_count(survey) == 0 { Destination.save never called }
 
-  destination = @sheet else return @refuse("That key needs --sheet FILE on the command line")
+  destination = @sheet else return @refuse(needs_option("--sheet"))
   loads = @sheet_loads(survey)
   if loads.is_empty() {
     return @refuse("The work list is empty, so there's nothing to save")
@@ -299,10 +320,7 @@ fn App.say(edit self, text: Str, span_name: Str = "") { @notice = Notice { text,
 
 fn App.refuse(edit self, text: Str) { @notice = Notice { text, is_refusal: true } }
 
-// `chosen` is the position of a span to select, whether or not the new work list has it.
-fn App.reassess(edit self, survey: Survey, chosen: Size? = none) {
-  row = @selected_row()
+// The selected span may leave the work list, so the caller then settles the selection.
+fn App.reassess(edit self, survey: Survey) {
   @triage = Triage.new(survey, @findings.by_span, @threshold)
-  if chosen is some(position) { return @select(survey, position) }
-  @keep_selection_or(survey, row)
 }

@@ -93,15 +93,15 @@ pub fn Findings.patrol(edit self, grid: Network, last: Size) -> Size {
   spans.size
 }
 
-// `count` is how many spans the key had changed.
-pub data Undone { pressed_on: Size, count: Size }
+// Returns the span that the latest mark or patrol was pressed on, of those that are left to undo.
+pub fn Findings.span_to_undo(self) -> Size? { @undo_steps.last()?.pressed_on }
 
-// Takes back the latest mark or patrol, if there is one.
-pub fn Findings.undo(edit self, grid: Network) -> Undone? {
-  step = try @undo_steps.last()
+// Takes back the latest mark or patrol, if there is one. Returns how many spans it had changed.
+pub fn Findings.undo(edit self, grid: Network) -> Size {
+  step = @undo_steps.last() else return 0
   @apply(grid, step.changes)
   _ = @undo_steps.pop()
-  Undone { pressed_on: step.pressed_on, count: step.changes.size }
+  step.changes.size
 }
 
 fn Findings.mark_all(edit self, grid: Network, spans: [Size], finding: Finding, pressed_on: Size) {

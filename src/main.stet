@@ -83,8 +83,8 @@ fn run_on_screen(
   take found: Findings,
   take destination: Destination?,
 ) -> ui.Ending {
-  var state = App.new(survey, found, has_color: terminal.palette(:output) is :ansi256 | :true_color)
-  state.sheet = destination
+  has_color = terminal.palette(:output) is :ansi256 | :true_color
+  var state = App.new(survey, found, destination, has_color)
   (ending, received) = terminal.full_screen(time_to_stop, screen => with ScreenIo = screen.io() {
     // With the mouse off, the terminal lets people select a pole's name and copy it.
     options = ui.Options { uses_mouse: false }

@@ -25,7 +25,7 @@ pub fn Viewer.new(
   size: (Int, Int) = (80, 24),
   has_color: Bool = true,
 ) -> Viewer {
-  state = App.new(survey, findings.parse("findings.csv", text, survey.grid), has_color)
+  state = App.new(survey, findings.parse("findings.csv", text, survey.grid), none, has_color)
   Viewer { survey, state, session: ui.Session.new(size) }
 }
 
@@ -46,7 +46,7 @@ pub fn play(
   size: (Int, Int) = (80, 24),
   has_color: Bool = true,
 ) -> (App, Frame) {
-  state = App.new(survey, Findings.without_file(survey.grid), has_color)
+  state = App.new(survey, Findings.without_file(survey.grid), none, has_color)
   var viewer = Viewer { survey, state, session: ui.Session.new(size) }
   frame = viewer.frame_after(keys)
   (viewer.state, frame)

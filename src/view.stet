@@ -216,11 +216,11 @@ fn span_keys(edit state: App, survey: Survey) {
 
 fn finding_keys(edit state: App, survey: Survey) {
   for finding in Finding.all {
-    if ui.is_pressed(:char(finding.key)) { state.mark(survey, finding) }
+    if ui.is_pressed(:char(finding.key)) { state.change_findings(survey, :mark(finding)) }
   }
 
-  if ui.is_pressed(:char('p')) { state.patrol(survey) }
-  if ui.is_pressed(:char('u')) { state.undo(survey) }
+  if ui.is_pressed(:char('p')) { state.change_findings(survey, :patrol) }
+  if ui.is_pressed(:char('u')) { state.change_findings(survey, :undo) }
 }
 
 fn map_keys(edit state: App, survey: Survey) {

@@ -280,7 +280,7 @@ test "whatever is pressed, on a screen of any size, the winds are labeled as est
 ) {
   survey = survey_of(odd_lines[line % odd_lines.size])
   (columns, rows) = (Int(size.0) % 90 + 1, Int(size.1) % 30 + 1)
-  var state = App.new(survey, Findings.without_file(survey.grid), has_color)
+  var state = App.new(survey, Findings.without_file(survey.grid), none, has_color)
   var session = ui.Session.new((columns, rows))
   for (key, repeats) in presses {
     for _ in 0..=repeats % 3 { session.send_keys(every_key[key % every_key.size]) }
