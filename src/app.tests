@@ -3,18 +3,14 @@ import io
 import system { FakeDisk }
 import extra/term_ui as ui
 import extra/tui
-import ./helpers { sample_survey, short_line, survey_of }
+import ./helpers { findings_file, sample_survey, saved, short_line, survey_of }
 import ./model { Branches, Desk, Lines }
 import ./screens { Viewer, down, end, frame_after, up, words_on }
 
 with Fs, Disk, FileInfo, FileControl = FakeDisk.new()
 
-fn saved() -> Text? {
-  Fs.files.get("findings.csv").map(contents => contents.utf8_lossy())
-}
-
 // Starts on the findings that are on the disk.
-fn start(take survey: Survey) -> Viewer { Viewer.new(survey, saved()) }
+fn start(take survey: Survey) -> Viewer { Viewer.new(survey, saved("findings.csv")) }
 
 // Returns the down and suspect spans, and the customers who are out and at risk.
 fn totals_on(screen: Str) -> List<Int> {
@@ -47,7 +43,7 @@ fn selected_in(edit viewer: Viewer) -> Text? {
 test "each key marks the selected span and saves it, in the overview or a close-up" {
   var viewer = start(survey_of(short_line))
   expect viewer.press("{each("", "m", "\r")}{down}c").ends_with("\nAlready unchecked: S–A")
-  expect saved() is none
+  expect saved("findings.csv") is none
   for (key, word, status, totals) in [
     ("x", "down", "down", [1, 1, 4320, 0]),
     ("r", "repaired", "repaired", [0, 1, 0, 4000]),
@@ -56,7 +52,7 @@ test "each key marks the selected span and saves it, in the overview or a close-
   ] {
     screen = viewer.press(key)
     expect totals_on(screen) == totals and screen.ends_with("\nMarked {word}: S–A")
-    expect saved() == "pole,status\nA,{status}\n"
+    expect saved("findings.csv") == "pole,status\nA,{status}\n"
   }
 
   expect viewer.press(up).ends_with("q quit")
@@ -122,7 +118,7 @@ test "the file keeps its rows' order and its other columns" {
   var viewer = start(sample_survey())
   expect totals_on(viewer.press("")) == [1, 16, 6109, 5700]
   expect totals_on(viewer.press("{down.repeat(6)}c{up}{up}x")) == [1, 16, 1773, 10_036]
-  expect saved() == "note,status,pole\n\"tree, 2 poles\",,A6\n,sound,B2\n,down,D29\n"
+  expect saved("findings.csv") == "note,status,pole\n\"tree, 2 poles\",,A6\n,sound,B2\n,down,D29\n"
 }
 
 test "nothing is saved or marked once something else has changed the file" {
@@ -131,7 +127,8 @@ test "nothing is saved or marked once something else has changed the file" {
   io.append_lines("findings.csv", "B2,sound\n")
   screen = viewer.press("{up}{up}x")
   expect screen.contains("\nThe findings file has changed, so nothing was saved.")
-  expect totals_on(screen) == [1, 17, 6109, 5880] and saved() == "pole,status\nA6,down\nB2,sound\n"
+  expect totals_on(screen) == [1, 17, 6109, 5880]
+    and saved("findings.csv") == "pole,status\nA6,down\nB2,sound\n"
 }
 
 test "nothing is marked if the file's folder doesn't exist" {
@@ -143,32 +140,35 @@ test "nothing is marked if the file's folder doesn't exist" {
 }
 
 test "if the disk fails again while the old file is put back, the screen doesn't say that it was" {
-  io.save("findings.csv", "pole,status\n")
+  io.save("findings.csv", findings_file(""))
   var viewer = start(survey_of(short_line))
   Fs.syncs_before_failure = 1
   screen = viewer.press("x")
   expect screen.contains("\nCouldn't save, though the file may have the change.")
-  expect totals_on(screen) == [0, 2, 0, 4320] and saved() == "pole,status\nC,down\n"
+  expect totals_on(screen) == [0, 2, 0, 4320] and saved("findings.csv") == "pole,status\nC,down\n"
 }
 
 test "a patrol marks only the unchecked spans on its way, from the source outward" {
   var viewer = start(survey_of("{short_line}\nD,A,0.603,125,500,1\nE,C,0.597,125.002,500,1"))
   expect viewer.press("{down}{down}x{up}{up}p")
     .ends_with("\nMarked 2 spans sound, on a patrol to B–C")
-  expect saved() == "pole,status\nB,down\nA,sound\nC,sound\n"
+  expect saved("findings.csv") == "pole,status\nB,down\nA,sound\nC,sound\n"
 }
 
 test "u puts the file back as it was before each key that changed it, as far as this run's start" {
   io.save("findings.csv", "pole,status,note\nB,,leaning\nC,down,\n")
   var viewer = start(survey_of(short_line)), past = List<(List<Int>, Text?)>()
   for key in ["r", "c", "p", "x"] {
-    past.push((totals_on(viewer.press("")), saved()))
+    past.push((totals_on(viewer.press("")), saved("findings.csv")))
     _ = viewer.press(key.repeat(2))
   }
 
-  while past.pop() is some(before) { expect (totals_on(viewer.press("u")), saved()) == before }
+  while past.pop() is some(before) {
+    expect (totals_on(viewer.press("u")), saved("findings.csv")) == before
+  }
+
   expect viewer.press("u").ends_with("\nThis run has nothing to undo")
-  expect saved() == "pole,status,note\nB,,leaning\nC,down,\n"
+  expect saved("findings.csv") == "pole,status,note\nB,,leaning\nC,down,\n"
 }
 
 test "a key that couldn't be saved neither adds a step to undo nor uses one up" {
@@ -180,7 +180,8 @@ test "a key that couldn't be saved neither adds a step to undo nor uses one up" 
   expect screen.contains("\nCouldn't save") and totals_on(screen) == marked
 
   Fs.free_bytes = room
-  expect totals_on(viewer.press("u")) == [0, 2, 0, 4320] and saved() == "pole,status\n"
+  expect totals_on(viewer.press("u")) == [0, 2, 0, 4320]
+    and saved("findings.csv") == "pole,status\n"
 }
 
 test "the selection stays if u can't save, or has nothing to undo" {
@@ -225,7 +226,7 @@ test "the work list follows each mark, and is the same in the next run" {
       == ["B1–B2 4,107/180", "A16–A17 2,264/2,264", "C1–C2 1,971/140", "D28–D29 1,773/70"]
   }
 
-  expect saved() == "pole,status\nA6,repaired\nA7,sound\n"
+  expect saved("findings.csv") == "pole,status\nA6,repaired\nA7,sound\n"
 }
 
 test "Tab keeps the selected span if it can, and a span that leaves the list gives up its row" {
@@ -248,7 +249,7 @@ test "a mark after u corrects the span that was marked, though the work list had
   expect screen.contains("Work list") and selected_in(edit viewer) == "A6–A7"
   expect screen.ends_with("\nUndid the change to 1 span, at A6–A7")
   expect totals_on(viewer.press("x")) == [1, 16, 6069, 5880]
-  expect saved() == "pole,status\nA6,repaired\nA7,down\n"
+  expect saved("findings.csv") == "pole,status\nA6,repaired\nA7,down\n"
 
   for (name, ending) in [("A6–A7", "A6–A7"), ("A5–A6", "A5–A6"), ("A5–A6", "nothing to undo")] {
     expect viewer.press("u").ends_with(ending) and selected_in(edit viewer) == name
@@ -283,7 +284,8 @@ test "a close-up follows the work list, and ends when that's empty" {
     screen = viewer.press(key)
     expect screen.contains("It's empty: no span is down or suspect.")
       and not screen.contains("history")
-    expect saved() == "pole,status\nA,sound\nC,sound\n" and selected_in(edit viewer) is none
+    expect saved("findings.csv") == "pole,status\nA,sound\nC,sound\n"
+      and selected_in(edit viewer) is none
   }
 
   expect viewer.press("\t\r").contains("#1 B–C")
@@ -355,7 +357,7 @@ test "a name that's typed with the space bar finds its pole, whatever blanks the
   first = each("San\u{a0}Jose-1", "San  Jose-1", "San Jose-1\u{200b}")
   var viewer = start_in_town(first)
   _ = viewer.press("/San Jose-1\rx")
-  expect saved() == "pole,status\n{first},down\n"
+  expect saved("findings.csv") == "pole,status\n{first},down\n"
   for typed in ["san jose-1", "2"] {
     expect viewer.press("/{typed}\r").ends_with("\n2 poles match \"{typed}\"")
   }
@@ -681,7 +683,7 @@ test "whatever is pressed, the totals, the lists, the selection and the file are
   for step in steps {
     expect_to_match(take_step(edit viewer, edit desk, step), desk)
     expect selected_in(edit viewer) == desk.selected.map(span => desk.lines.span_name(span))
-    expect (saved() else "pole,status\n")
+    expect (saved("findings.csv") else "pole,status\n")
       == "pole,status\n" + desk.rows.map(((span, status)) => "P{span},{status}\n").join("")
   }
 }
@@ -744,13 +746,13 @@ test "u goes back to each key's span, in the overview or a close-up, and a mark 
   keys: Keys,
 ) {
   choices = ["x", "o", "r", "c", "p", "]]", "\t", "\r", "m", down, "/B\r"]
-  io.save("findings.csv", "pole,status\n")
+  io.save("findings.csv", findings_file(""))
   var viewer = start(survey_of(short_line)), poles = List<Text>()
   _ = viewer.press(each("", "\t"))
   for key in keys {
-    (before, selected) = (saved(), viewer.state.selected)
+    (before, selected) = (saved("findings.csv"), viewer.state.selected)
     _ = viewer.press(choices[key % choices.size])
-    if saved() != before and selected is some(position) {
+    if saved("findings.csv") != before and selected is some(position) {
       poles.push(viewer.survey.ends(viewer.survey.ranked[position]).1.name)
     }
   }
@@ -760,15 +762,15 @@ test "u goes back to each key's span, in the overview or a close-up, and a mark 
     screen = viewer.press("u")
     expect screen.contains("Estimated history") == was_close
 
-    before = saved()
+    before = saved("findings.csv")
     expect viewer.press("x").ends_with("–{pole}") and screen.ends_with("–{pole}")
     expect io.read_text("findings.csv").contains("\n{pole},down\n")
-    if saved() != before { _ = viewer.press("u") }
+    if saved("findings.csv") != before { _ = viewer.press("u") }
   }
 }
 
 test "a close-up stays open if u empties the work list" {
-  io.save("findings.csv", "pole,status\nA,sound\nC,sound\n")
+  io.save("findings.csv", findings_file("A,sound\nC,sound\n"))
   var viewer = start(survey_of(short_line))
   screen = viewer.press("x\t\ru")
   expect screen.contains("#1 B–C") and screen.contains("Found sound")

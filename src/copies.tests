@@ -6,11 +6,11 @@ import ./helpers
 import ./main
 
 fn write_inputs() {
-  write_file("track.csv", "time,lat,lon,wind_kmh,radius_km\n{helpers.westbound}")
-  write_file("profile.csv", "radii,percent\n{helpers.plain_table}")
+  write_file("track.csv", helpers.track_file(helpers.westbound))
+  write_file("profile.csv", helpers.profile_file(helpers.plain_table))
   write_file(
     "poles.csv",
-    "pole,fed_from,lat,lon,rating_kmh,customers\nS,,40,10,,0\nA,S,40.001,10,99,1\nB,A,40.002,10,99,20",
+    helpers.poles_file("S,,40,10,,0\nA,S,40.001,10,99,1\nB,A,40.002,10,99,20"),
   )
 }
 

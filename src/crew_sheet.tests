@@ -2,7 +2,7 @@ import file_details
 import system { FakeDisk }
 import tasks
 import ./findings
-import ./helpers { sample_rows, sample_survey, short_line, survey_of }
+import ./helpers { sample_rows, sample_survey, saved, short_line, survey_of }
 
 with Fs, Disk, FileInfo, FileControl = FakeDisk.new()
 
@@ -62,8 +62,6 @@ test "a name can't put a color code or a line of its own on the sheet" {
   survey = survey_of("S\x1b[31m,,0.599,125,,0\n\"A\nB\tC\",S\x1b[31m,0.601,125,90,1")
   expect first_sheet(survey).contains("\n 1. From S\u{fffd}[31m to A\u{fffd}B\u{fffd}C at ")
 }
-
-fn saved(name: Str) -> Text? { Fs.files.get(name).map(contents => contents.utf8_lossy()) }
 
 fn destination(take path: Path) -> Destination {
   Destination { path, inputs: ["poles.csv", "findings.csv"] }

@@ -1,7 +1,7 @@
 import file_details
 import system { FakeDisk }
 import tasks
-import ./helpers { short_line, survey_of }
+import ./helpers { saved, short_line, survey_of }
 import ./sheet { Mistake }
 
 with Fs, Disk, FileInfo, FileControl = FakeDisk.new()
@@ -30,10 +30,6 @@ test "a row is checked even if its status is empty, and case counts" {
   expect read("pole,status\nA,\n{row}") fails Mistake { line: some(3), .. }
 }
 
-fn saved() -> Text? {
-  Fs.files.get("findings.csv").map(contents => contents.utf8_lossy())
-}
-
 test "whichever step of a save fails, neither the findings nor the file change" {
   (grid, before) = (survey_of(short_line).grid, each<Text?>(none, "pole,status\nB,sound\n"))
   if before is some(text) { io.save("findings.csv", text) }
@@ -41,13 +37,13 @@ test "whichever step of a save fails, neither the findings nor the file change" 
 
   Fs.failing_changes = [Fs.changes_tried + each(0..12)]
   _ = found.mark(grid, 1, :down) catch _ {
-    expect found.by_span[1] == :unchecked and saved() == before
+    expect found.by_span[1] == :unchecked and saved("findings.csv") == before
 
     // The disk works again, and so does the same key.
     expect found.mark(grid, 1, :down)
   }
 
-  expect found.by_span[1] == :down and saved() == "{before else headings}A,down\n"
+  expect found.by_span[1] == :down and saved("findings.csv") == "{before else headings}A,down\n"
 }
 
 test "a file that something else has made, changed or removed is left alone" {
@@ -58,7 +54,7 @@ test "a file that something else has made, changed or removed is left alone" {
   var found = parse("findings.csv", before, grid)
   if now is some(text) { io.save("findings.csv", text) }
   expect found.mark(grid, 3, :down) fails :changed
-  expect found.by_span[3] == :unchecked and saved() == now
+  expect found.by_span[3] == :unchecked and saved("findings.csv") == now
 }
 
 test "colleagues can read a new file" {
@@ -77,5 +73,5 @@ test "of three runs that mark at the same time, exactly one is saved" {
 
   winner = outcomes.find(true) else panic("none was saved")
   expect outcomes.count(is_saved => is_saved) == 1
-  expect saved() == "{headings}{grid.poles[winner + 1].name},down\n"
+  expect saved("findings.csv") == "{headings}{grid.poles[winner + 1].name},down\n"
 }

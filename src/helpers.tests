@@ -1,7 +1,9 @@
-// Storms and lines for the tests, which give only the rows of each file.
+// The tests' files: storms and lines, of which a test gives only the rows, and what has been saved.
+import io
 import ./model
 import ./poles
 import ./profile
+import ./sheet { Mistake }
 import ./storm { Storm }
 import ./survey { Survey }
 import ./track
@@ -12,18 +14,31 @@ pub const plain_table = "0,0\n1,100\n3,50\n10,0"
 // It moves along the equator at 200 km/h strong, and is over 125°E at 03:00.
 pub const westbound = "2026-11-03 00:00,0,128,200,22.239\n2026-11-03 06:00,0,122,200,22.239"
 
+pub fn track_file(rows: Str) -> Text { "time,lat,lon,wind_kmh,radius_km\n{rows}" }
+
+pub fn profile_file(rows: Str) -> Text { "radii,percent\n{rows}" }
+
+pub fn poles_file(rows: Str) -> Text { "pole,fed_from,lat,lon,rating_kmh,customers\n{rows}" }
+
+pub fn findings_file(rows: Str) -> Text { "pole,status\n{rows}" }
+
+// Returns none if the text is accepted.
+pub fn mistake_in<T: Owned>(text: Str, parse: fn(Str) -> T fails Mistake) -> Mistake? {
+  _ = parse(text) catch mistake { return mistake }
+  none
+}
+
+// Returns what a file on the test's fake disk has, or none if it's missing.
+pub fn saved(path: Path) -> Text? {
+  io.read_text(path) catch io.Error { reason: :missing, .. } { return none }
+}
+
 pub fn storm_of(reports: Str, steps: Str = plain_table) -> Storm {
-  Storm.new(
-    track.parse("time,lat,lon,wind_kmh,radius_km\n{reports}"),
-    profile.parse("radii,percent\n{steps}"),
-  )
+  Storm.new(track.parse(track_file(reports)), profile.parse(profile_file(steps)))
 }
 
 pub fn survey_of(rows: Str, reports: Str = westbound, steps: Str = plain_table) -> Survey {
-  Survey.new(
-    storm_of(reports, steps),
-    poles.parse("pole,fed_from,lat,lon,rating_kmh,customers\n{rows}"),
-  )
+  Survey.new(storm_of(reports, steps), poles.parse(poles_file(rows)))
 }
 
 // Three spans in a row lead away from a source, 0.6° north of the track of `westbound`. The wind
@@ -44,7 +59,7 @@ pub fn hours_at(survey: Survey, time: Moment) -> F64 {
   (time - survey.storm.track.start()).float_seconds() / 3600.0
 }
 
-const sample = embed "../sample/"
+pub const sample = embed "../sample/"
 
 // Returns the rows below the headings in one of the sample's files.
 pub fn sample_rows(name: Str) -> List<Text> {

@@ -2,9 +2,7 @@
 import sockets { FakeSignals }
 import system { FakeDisk, FakeEnv, FakeLog, FakeStdin, FakeStdout }
 import unix { FakeTerminal }
-import ./helpers
-
-const sample = embed "../sample/"
+import ./helpers { findings_file, poles_file, profile_file, sample }
 
 fn disk_with_files() -> FakeDisk {
   var disk = FakeDisk.new()
@@ -67,7 +65,7 @@ test "it says so if there's no terminal" {
 }
 
 test "a mistake is reported with its file and line" {
-  Fs.files["profile.csv"] = copy "radii,percent\n1,100\n2,half".bytes
+  io.save("profile.csv", profile_file("1,100\n2,half"))
   expect main() == 1
   expect Log.lines
     == [`swath: profile.csv, line 3: percent should be a number from 0 to 200, but it's "half"`]
@@ -105,7 +103,7 @@ test "a slip in a report's place is refused, with how far and fast the storm wou
 }
 
 test "a table that has 0.87 for 87% is refused" {
-  Fs.files["profile.csv"] = copy "radii,percent\n0,0\n1,1\n1.5,0.87\n20,0".bytes
+  io.save("profile.csv", profile_file("0,0\n1,1\n1.5,0.87\n20,0"))
   Stdin.after(1s, "q")
   expect main() == 1
   expect Log.lines == [
@@ -122,13 +120,13 @@ test "a mistake in the findings is refused with its line" {
     ("A7,broken", `status should be sound, down, repaired or empty, but it's "broken"`),
   )
   Env.arguments += ["--findings", "findings.csv"]
-  Fs.files["findings.csv"] = copy "pole,status\nA6,down\n{row}\n".bytes
+  io.save("findings.csv", findings_file("A6,down\n{row}\n"))
   expect main() == 1 and Log.lines == ["swath: findings.csv, line 3: {words}"]
 }
 
 test "a findings file that can't be read isn't taken for a missing one" {
   Env.arguments += ["--findings", "findings.csv"]
-  Fs.files["findings.csv"] = copy "pole,status\n".bytes
+  io.save("findings.csv", findings_file(""))
   Fs.denied = ["findings.csv"]
   expect main() == 1 and Log.lines == ["swath: findings.csv: access is denied"]
 }
@@ -176,7 +174,7 @@ test "whatever is typed before the first screen, the run is the same as without 
   is_long: Bool,
 ) {
   Env.arguments += ["--findings", "findings.csv", "--sheet", "sheet.txt"]
-  io.save("poles.csv", "pole,fed_from,lat,lon,rating_kmh,customers\n{helpers.short_line}")
+  io.save("poles.csv", poles_file(helpers.short_line))
   typed = keys.flat_map(key => stray_keys[key % stray_keys.size])
   expect outcome_after(concat([" ".repeat(if is_long { 9000 } else { 0 }), typed]))
     == outcome_after("")
@@ -208,7 +206,7 @@ test "it carries on if the sheet's folder doesn't exist" {
 test "a sheet replaces none of the other four files" {
   name = each("track.csv", "profile.csv", "poles.csv", "findings.csv")
   Env.arguments += ["--findings", "findings.csv", "--sheet", "./{name}"]
-  io.save("findings.csv", "pole,status\nA6,down\n")
+  io.save("findings.csv", findings_file("A6,down\n"))
   before = io.read("./{name}")
   expect run_with("e") == 0 and io.read("./{name}") == before
   expect Stdout.out.contains("Couldn't save the sheet: --sheet names a file that the program reads")

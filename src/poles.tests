@@ -1,7 +1,8 @@
+import ./helpers { mistake_in, poles_file }
 import ./model { Branches, Lines }
 import ./sheet { Mistake }
 
-fn read(rows: Str) -> Network { parse("pole,fed_from,lat,lon,rating_kmh,customers\n{rows}") }
+fn read(rows: Str) -> Network { parse(poles_file(rows)) }
 
 test "a pole may be listed before the one that feeds it" {
   grid = read("C,B,1,0.2,160.9,5\nD,A,1,0.3,120,0\nA,,1,0,,2\nB,A,1,0.1,150,3")
@@ -28,12 +29,9 @@ test "a pole that can't be right is refused with its line" {
     ("C,B,1,0.2,150,2.5", "customers should be"),
     ("C,B,1,0.2,150,", "customers should be"),
   )
-  _ = read("A,,1,0,,0\nB,A,1,0.1,150,3\n{row}") catch mistake {
-    expect mistake.line == 4 and mistake.message.contains(words)
-    return
-  }
-
-  panic("it was accepted")
+  mistake =
+    mistake_in(poles_file("A,,1,0,,0\nB,A,1,0.1,150,3\n{row}"), parse) else panic("it was accepted")
+  expect mistake.line == 4 and mistake.message.contains(words)
 }
 
 test "each number is read up to the end of its range, and refused past it" {
@@ -132,12 +130,8 @@ test "a span of 49.9 km is accepted, and one that's any longer than 50 km is ref
     each(("13.451", "50.1"), ("13.45", "50.038"), ("13.449661", "50.001"), ("14", "111"))
   message =
     "the span from S to P is {length} km long, but the limit is 50 km, so check their places"
-  expect mistake_in("S,,13,124,,0\nP,S,{north},124,150,5") == Mistake { line: 3, message }
-}
-
-fn mistake_in(rows: Str) -> Mistake? {
-  _ = read(rows) catch mistake { return mistake }
-  none
+  expect mistake_in(poles_file("S,,13,124,,0\nP,S,{north},124,150,5"), parse)
+    == Mistake { line: 3, message }
 }
 
 test "a span is refused exactly when it's over 50 km, at the line of the pole that it feeds" (
@@ -153,7 +147,7 @@ test "a span is refused exactly when it's over 50 km, at the line of the pole th
   place = (north, east.floor_mod(360.0))
   lines.poles.push(model.Pole { place, feeder, rating: 150, customers: 1, key: last.key })
 
-  found = mistake_in(lines.rows())
+  found = mistake_in(poles_file(lines.rows()), parse)
   expect (found is not none) == (km > 50.0)
   if found is some(mistake) {
     expect mistake.line is some(line) and lines.rows().lines()[line - 2].starts_with("P{fed},")

@@ -1,7 +1,8 @@
+import ./helpers { mistake_in, track_file }
 import ./model
 import ./sheet { Mistake }
 
-const first_rows = "time,lat,lon,wind_kmh,radius_km\n2026-11-03 00:00,10,125,100,20\n"
+const first_rows = track_file("2026-11-03 00:00,10,125,100,20\n")
 
 test "a time with no offset is in UTC" {
   track = parse("{first_rows}2026-11-03T06:00,11,124,200,30")
@@ -10,11 +11,10 @@ test "a time with no offset is in UTC" {
 }
 
 test "times are shown by the first report's clock" {
-  track = parse("""
-    time,lat,lon,wind_kmh,radius_km
+  track = parse(track_file("""
     2026-12-31T20:00-03:30,10,125,100,20
     2027-01-01T06:00Z,11,124,200,30
-    """)
+    """))
   expect track.time_text(track.reports[1].time) == "1 Jan 02:30"
   expect track.clock_name() == "UTC-03:30" and track.end() - track.start() == 390m
 }
@@ -52,19 +52,15 @@ test "each number is read up to the end of its range, and refused past it" {
 }
 
 test "a time with no offset isn't taken for UTC when the first has one" {
-  rows = "time,lat,lon,wind_kmh,radius_km\n2026-11-03T00:00+08:00,10,125,100,20\n"
+  rows = track_file("2026-11-03T00:00+08:00,10,125,100,20\n")
   expect parse("{rows}2026-11-03T06:00,11,124,200,30") fails Mistake { line: some(3), .. }
   expect parse("{rows}2026-11-03T06:00Z,11,124,200,30").clock_name() == "UTC+08:00"
 }
 
-fn mistake_in(rows: Str) -> Mistake? {
-  _ = parse("time,lat,lon,wind_kmh,radius_km\n{rows}") catch mistake { return mistake }
-  none
-}
-
 // The storm starts at 13, 124 at midnight.
 fn mistake_in_move(clock: Str, place: Str) -> Mistake? {
-  mistake_in("2026-11-03 00:00,13.0,124.0,200,20\n2026-11-03 {clock},{place},200,20")
+  rows = "2026-11-03 00:00,13.0,124.0,200,20\n2026-11-03 {clock},{place},200,20"
+  mistake_in(track_file(rows), parse)
 }
 
 test "a move is refused only if it's over both 50 km and 150 km/h, before either is rounded" {
@@ -90,13 +86,12 @@ test "a report that's opposite the one before is refused as that, unless it's al
         + "but the limit is 150 km/h, so check their places and times",
     ),
   )
-  expect mistake_in("2026-11-03 00:00,10,125,100,20\n{moment},-10,-55,200,30")
-    == Mistake { line: 3, message }
+  expect mistake_in("{first_rows}{moment},-10,-55,200,30", parse) == Mistake { line: 3, message }
 }
 
 test "a move over the date line is measured by the shortest way" {
-  expect mistake_in("2026-11-03 00:00,13.0,179.5,200,20\n2026-11-03 01:00,13.0,-179.5,200,20")
-    is none
+  rows = "2026-11-03 00:00,13.0,179.5,200,20\n2026-11-03 01:00,13.0,-179.5,200,20"
+  expect mistake_in(track_file(rows), parse) is none
 }
 
 data Move { km: u8, is_wild: Bool, bearing: u16, minutes: u8 }
@@ -118,11 +113,11 @@ test "a track is refused at its first jump, and otherwise has every report" (mov
   }
 
   (line, km, kmh) = jumps.first() else {
-    expect parse("time,lat,lon,wind_kmh,radius_km\n{rows}").reports.size == moves.size + 1
+    expect parse(track_file("{rows}")).reports.size == moves.size + 1
     return
   }
 
-  mistake = mistake_in(rows) else panic("it was accepted")
+  mistake = mistake_in(track_file(rows), parse) else panic("it was accepted")
   told = mistake.message.replace(",", "").words().filter_map(word => word.to_float())
   expect mistake.line == line and told[0].is_near(km, 0.501) and told[1].is_near(kmh, 0.501)
 }
