@@ -18,27 +18,28 @@ with Env = FakeEnv { vars: Map(), arguments: ["track.csv", "profile.csv", "poles
   Stdout, Console = FakeStdout.new(),
   Terminal = FakeTerminal.new()
 
-test "q quits, and the terminal is put back" {
+// Runs the program with these keys, the later ones after a pause, and then q.
+fn run_with(keys: Str, later: Str = "") -> u8 {
   run_as_written()  // If the q were lost, the program would rightly keep running.
-  Stdin.after(1s, "q")
-  expect main() == 0 and Terminal.mode is :normal
+  Stdin.after(1s, keys)
+  Stdin.after(2s, later)
+  Stdin.after(3s, "q")
+  main()
+}
+
+test "q quits, and the terminal is put back" {
+  expect run_with("") == 0 and Terminal.mode is :normal
   expect Stdout.out.contains("ESTIMATE")
 }
 
 test "End reaches the sample's last span from a close-up" {
-  run_as_written()
-  Stdin.after(1s, "\r")
-  Stdin.after(2s, "\x1b[F")
-  Stdin.after(3s, "q")
-  expect main() == 0 and Stdout.out.contains("#175 ")
+  expect run_with("\r", later: "\x1b[F") == 0 and Stdout.out.contains("#175 ")
 }
 
 test "the map has contours only if the terminal has fewer than 256 colors" {
-  run_as_written()
   (name, has_contours) = each(("xterm-256color", false), ("xterm", true))
   Env.vars["TERM"] = name
-  Stdin.after(1s, "q")
-  expect main() == 0 and Stdout.out.contains("contour") == has_contours
+  expect run_with("") == 0 and Stdout.out.contains("contour") == has_contours
 }
 
 test "a bad command line exits with 2" {
@@ -46,11 +47,7 @@ test "a bad command line exits with 2" {
   expect main() == 2
 }
 
-test "Ctrl-C isn't a success" {
-  run_as_written()
-  Stdin.after(1s, "\x03")
-  expect main() == 130
-}
+test "Ctrl-C isn't a success" { expect run_with("\x03") == 130 }
 
 test "the terminal is put back after SIGTERM" {
   run_as_written()  // If the signal were lost, the program would rightly keep running.
@@ -129,14 +126,6 @@ test "a findings file that can't be read isn't taken for a missing one" {
   io.save("findings.csv", findings_file(""))
   Fs.denied = ["findings.csv"]
   expect main() == 1 and Log.lines == ["swath: findings.csv: access is denied"]
-}
-
-// Runs the program with these keys, and then q.
-fn run_with(keys: Str) -> u8 {
-  run_as_written()
-  Stdin.after(1s, keys)
-  Stdin.after(2s, "q")
-  main()
 }
 
 test "a command that's typed before the first screen does nothing, and an x after it counts" {
