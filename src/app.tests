@@ -6,6 +6,7 @@ import extra/tui
 import ./helpers { findings_file, sample_survey, saved, short_line, survey_of }
 import ./model { Branches, Desk, Lines }
 import ./screens { Viewer, down, end, frame_after, up, words_on }
+import ./spellings { Letter, plainly, spelled }
 
 with Fs, Disk, FileInfo, FileControl = FakeDisk.new()
 
@@ -404,30 +405,7 @@ test "an empty or blank search just cancels" {
   expect viewer.state.selected_row() == 1
 }
 
-// Each of these is drawn in the same way as the first in its list, apart from how wide a blank is.
-const spellings: List<List<Text>> = [
-  ["a", "a\u{200b}", "\u{200e}a", "a\u{ad}"],
-  ["A"],
-  ["ñ", "n\u{303}"],
-  [" ", "\u{a0}", "  ", "\u{3000}", "\u{200b} \u{feff} "],
-]
-
-// A letter of a name, and which way it's written in the file and typed.
-data Letter { kind: u8, written: u8, typed: u8 }
-
 type Letters = List<Letter> where it.size <= 4
-
-fn spelled(letters: [Letter], way: fn(Letter) -> u8) -> Text {
-  letters
-      .map(letter => {
-        ways = spellings[letter.kind % spellings.size]
-        ways[way(letter) % ways.size]
-      })
-      .join("")
-    + "1"
-}
-
-fn plainly(letters: [Letter]) -> Text { spelled(letters, _ => 0).words().list().join(" ") }
 
 // A source feeds each of these poles, and Z, whose span is selected.
 fn start_with_poles(names: [Text]) -> Viewer {
@@ -440,18 +418,21 @@ fn selected_pole(viewer: Viewer) -> Text {
 }
 
 test "however names are written and typed, a search goes by how they look" (
-  drawn: [Letters; 4],
+  any_names: [Letters; 4],
   skipped: u8,
 ) {
+  // With only four kinds of letter, and a 1 after them, names often share an ending.
+  drawn =
+    any_names.map(letters => letters.map(letter => Letter { ..letter, kind: letter.kind % 4 }))
   var poles = Map<Text, Text>()
   for letters in drawn {
-    poles[plainly(letters)] = spelled(letters, letter => letter.written).trim()
+    poles[plainly(letters, "1")] = (spelled(letters, letter => letter.ways.0) + "1").trim()
   }
 
   var viewer = start_with_poles(poles.values())
   for letters in drawn {
     part = letters[skipped % (letters.size + 1)..]
-    (name, typed) = (plainly(part), spelled(part, letter => letter.typed))
+    (name, typed) = (plainly(part, "1"), spelled(part, letter => letter.ways.1) + "1")
     ending = (if spelled(part, _ => 0).starts_with(" ") { " " } else { "" }) + name.lower_ascii()
     found = poles.keys().filter(look => {
       if poles.has(name) { look == name } else { look.lower_ascii().ends_with(ending) }

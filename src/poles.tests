@@ -1,6 +1,7 @@
 import ./helpers { mistake_in, poles_file }
 import ./model { Branches, Lines }
 import ./sheet { Mistake }
+import ./spellings { Letter, plainly, spelled }
 
 fn read(rows: Str) -> Network { parse(poles_file(rows)) }
 
@@ -80,26 +81,6 @@ test "a pole that's pasted in again with a no-break space is still named twice" 
   }
 }
 
-// Each of these is drawn in the same way as the others in its list.
-const look_alikes: List<List<Text>> = [
-  ["A"],
-  ["a"],
-  ["1", "1\u{200b}", "\u{feff}1", "\u{200e}1", "1\u{ad}"],
-  ["ñ", "n\u{303}"],
-  ["n"],
-  ["2"],
-  ["²"],
-  ["x y", "x\u{a0}y", "x\u{202f}y"],
-]
-
-// A letter of a name, and the way that it's written each time.
-data Letter { kind: u8, spellings: (u8, u8) }
-
-fn spelled(letter: Letter, way: u8) -> Text {
-  spellings = look_alikes[letter.kind % look_alikes.size]
-  spellings[way % spellings.size]
-}
-
 test "two rows are one pole named twice exactly when their names look the same" (
   letters: [Letter; 3],
   other_kind: u8?,
@@ -108,13 +89,17 @@ test "two rows are one pole named twice exactly when their names look the same" 
   blanks = ["", " ", "\u{a0}", "\u{3000}", "\u{200b} "]
   var others = letters
   if other_kind is some(kind) { others[1].kind = kind }
-  first = letters.map(letter => spelled(letter, letter.spellings.0)).join("")
+  first = spelled(letters, letter => letter.ways.0)
   second = blanks[padding.0 % blanks.size]
-    + others.map(letter => spelled(letter, letter.spellings.1)).join("")
+    + spelled(others, letter => letter.ways.1)
     + blanks[padding.1 % blanks.size]
 
   rows = "S,,1,0,,0\n{first},S,1,0.1,150,40\n{second},S,1,0.1,150,40"
-  if letters[1].kind % look_alikes.size == others[1].kind % look_alikes.size {
+  if plainly(letters).is_empty() {
+    expect read(rows) fails Mistake { line: some(3), message: "the pole has no name" }
+  } else if plainly(others).is_empty() {
+    expect read(rows) fails Mistake { line: some(4), message: "the pole has no name" }
+  } else if plainly(letters) == plainly(others) {
     expect read(rows) fails Mistake { line: some(4), .. }
   } else {
     expect read(rows).customers() == 80
