@@ -5,13 +5,10 @@ import extra/term_ui as ui
 import extra/tui
 import ./helpers { findings_file, sample_survey, saved, short_line, survey_of }
 import ./model { Branches, Desk, Lines }
-import ./screens { Viewer, down, end, frame_after, up, words_on }
+import ./screens { Viewer, down, end, frame_after, up, with_both_options, with_findings, words_on }
 import ./spellings { Letter, plainly, spelled }
 
 with Fs, Disk, FileInfo, FileControl = FakeDisk.new()
-
-// Starts on the findings that are on the disk.
-fn start(take survey: Survey) -> Viewer { Viewer.new(survey, saved("findings.csv")) }
 
 // Returns the down and suspect spans, and the customers who are out and at risk.
 fn totals_on(screen: Str) -> List<Int> {
@@ -42,7 +39,7 @@ fn selected_in(edit viewer: Viewer) -> Text? {
 }
 
 test "each key marks the selected span and saves it, in the overview or a close-up" {
-  var viewer = start(survey_of(short_line))
+  var viewer = Viewer.new(survey_of(short_line), with_findings)
   expect viewer.press("{each("", "m", "\r")}{down}c").ends_with("\nAlready unchecked: S–A")
   expect saved("findings.csv") is none
   for (key, word, status, totals) in [
@@ -68,7 +65,7 @@ test "with long names, each message still names the pole that the span feeds" {
     ("pux", "Marked down: ", "POLE-C7"),
     ("puxx", "Already down: ", "POLE-C7"),
   )
-  var viewer = start(survey)
+  var viewer = Viewer.new(survey, with_findings)
   message = viewer.press(keys).lines()[23]
   expect message.starts_with(words) and message.ends_with(pole)
 }
@@ -102,7 +99,7 @@ test "any message keeps the end of its span's name, and from 80 columns up, its 
 
 fn messages_after(keys: [u8], survey: Survey, columns: Int) -> List<Text> {
   io.remove("findings.csv")
-  var viewer = Viewer.new(survey, size: (columns, 4))
+  var viewer = Viewer.new(survey, with_findings, (columns, 4))
   keys.map(key => "{viewer.frame_after("{"oxrcpu".char_list()[key % 6]}").text().lines()[3]}")
 }
 
@@ -116,14 +113,14 @@ test "without the option, the keys for findings only say that they need it" {
 
 test "the file keeps its rows' order and its other columns" {
   io.save("findings.csv", "note,status,pole\n\"tree, 2 poles\",down,A6\n,sound,B2\n")
-  var viewer = start(sample_survey())
+  var viewer = Viewer.new(sample_survey(), with_findings)
   expect totals_on(viewer.press("")) == [1, 16, 6109, 5700]
   expect totals_on(viewer.press("{down.repeat(6)}c{up}{up}x")) == [1, 16, 1773, 10_036]
   expect saved("findings.csv") == "note,status,pole\n\"tree, 2 poles\",,A6\n,sound,B2\n,down,D29\n"
 }
 
 test "nothing is saved or marked once something else has changed the file" {
-  var viewer = start(sample_survey())
+  var viewer = Viewer.new(sample_survey(), with_findings)
   _ = viewer.press("{down.repeat(6)}x")
   io.append_lines("findings.csv", "B2,sound\n")
   screen = viewer.press("{up}{up}x")
@@ -133,8 +130,7 @@ test "nothing is saved or marked once something else has changed the file" {
 }
 
 test "nothing is marked if the file's folder doesn't exist" {
-  var viewer = start(sample_survey())
-  viewer.state.findings = findings.parse("gone/findings.csv", none, viewer.survey.grid)
+  var viewer = Viewer.new(sample_survey(), screens.Options { findings: "gone/findings.csv" })
   screen = viewer.press("x")
   expect screen.ends_with("\nCouldn't save, so no finding changed: no such file or folder")
   expect totals_on(screen) == [0, 18, 0, 11_989] and Fs.files.is_empty()
@@ -142,7 +138,7 @@ test "nothing is marked if the file's folder doesn't exist" {
 
 test "if the disk fails again while the old file is put back, the screen doesn't say that it was" {
   io.save("findings.csv", findings_file(""))
-  var viewer = start(survey_of(short_line))
+  var viewer = Viewer.new(survey_of(short_line), with_findings)
   Fs.syncs_before_failure = 1
   screen = viewer.press("x")
   expect screen.contains("\nCouldn't save, though the file may have the change.")
@@ -150,7 +146,10 @@ test "if the disk fails again while the old file is put back, the screen doesn't
 }
 
 test "a patrol marks only the unchecked spans on its way, from the source outward" {
-  var viewer = start(survey_of("{short_line}\nD,A,0.603,125,500,1\nE,C,0.597,125.002,500,1"))
+  var viewer = Viewer.new(
+    survey_of("{short_line}\nD,A,0.603,125,500,1\nE,C,0.597,125.002,500,1"),
+    with_findings,
+  )
   expect viewer.press("{down}{down}x{up}{up}p")
     .ends_with("\nMarked 2 spans sound, on a patrol to B–C")
   expect saved("findings.csv") == "pole,status\nB,down\nA,sound\nC,sound\n"
@@ -158,7 +157,7 @@ test "a patrol marks only the unchecked spans on its way, from the source outwar
 
 test "u puts the file back as it was before each key that changed it, as far as this run's start" {
   io.save("findings.csv", "pole,status,note\nB,,leaning\nC,down,\n")
-  var viewer = start(survey_of(short_line)), past = List<(List<Int>, Text?)>()
+  var viewer = Viewer.new(survey_of(short_line), with_findings), past = List<(List<Int>, Text?)>()
   for key in ["r", "c", "p", "x"] {
     past.push((totals_on(viewer.press("")), saved("findings.csv")))
     _ = viewer.press(key.repeat(2))
@@ -173,7 +172,7 @@ test "u puts the file back as it was before each key that changed it, as far as 
 }
 
 test "a key that couldn't be saved neither adds a step to undo nor uses one up" {
-  var viewer = start(survey_of(short_line))
+  var viewer = Viewer.new(survey_of(short_line), with_findings)
   marked = totals_on(viewer.press("x"))
   room = Fs.free_bytes
   Fs.free_bytes = 0
@@ -186,7 +185,7 @@ test "a key that couldn't be saved neither adds a step to undo nor uses one up" 
 }
 
 test "the selection stays if u can't save, or has nothing to undo" {
-  var viewer = start(survey_of(short_line))
+  var viewer = Viewer.new(survey_of(short_line), with_findings)
   before = viewer.press(each("x", "") + each(end, "\t"))
   Fs.free_bytes = 0
   name = selected_in(edit viewer)
@@ -197,7 +196,7 @@ test "the selection stays if u can't save, or has nothing to undo" {
 const first_work: List<Text> = ["A5–A6 6,109/40", "B1–B2 4,107/180", "D28–D29 1,773/70"]
 
 test "Tab shows the work list, with or without the option" {
-  var viewer = start(sample_survey())
+  var viewer = Viewer.new(sample_survey(), with_findings)
   expect totals_on(viewer.press("")) == [0, 18, 0, 11_989]
   expect work_on(viewer.press("\t")) == first_work and selected_in(edit viewer) == "A5–A6"
   _ = viewer.press("q")
@@ -210,7 +209,7 @@ test "Tab shows the work list, with or without the option" {
 }
 
 test "the work list follows each mark, and is the same in the next run" {
-  var viewer = start(sample_survey()), screen = viewer.press("\tx")
+  var viewer = Viewer.new(sample_survey(), with_findings), screen = viewer.press("\tx")
   expect totals_on(screen) == [1, 17, 6109, 5880] and work_on(screen) == first_work
   expect screen.contains("│A5–A6 down ↖ 197/180 109%x 6,109 40 ")
 
@@ -219,7 +218,7 @@ test "the work list follows each mark, and is the same in the next run" {
   expect selected_in(edit viewer) == "A6–A7"
 
   screen = viewer.press("o")
-  var next_run = start(sample_survey())
+  var next_run = Viewer.new(sample_survey(), with_findings)
   expect next_run.press("").contains("│ 7 A5–A6 repaired ↖ 197/180 ")
   for shown in [screen, next_run.press("\t"), next_run.press("u")] {
     expect totals_on(shown) == [0, 16, 0, 10_115]
@@ -239,13 +238,13 @@ test "Tab keeps the selected span if it can, and a span that leaves the list giv
     ("\t{end}]]]", "C3–C4"),
     ("\tm{end}{down}{up}m", "B1–B2"),
   )
-  var viewer = start(sample_survey())
+  var viewer = Viewer.new(sample_survey(), with_findings)
   _ = viewer.press(keys)
   expect selected_in(edit viewer) == name
 }
 
 test "a mark after u corrects the span that was marked, though the work list had moved on" {
-  var viewer = start(sample_survey())
+  var viewer = Viewer.new(sample_survey(), with_findings)
   screen = viewer.press("\trou")
   expect screen.contains("Work list") and selected_in(edit viewer) == "A6–A7"
   expect screen.ends_with("\nUndid the change to 1 span, at A6–A7")
@@ -258,7 +257,7 @@ test "a mark after u corrects the span that was marked, though the work list had
 }
 
 test "u brings back the ranking for a span that's outside the work list" {
-  var viewer = start(sample_survey())
+  var viewer = Viewer.new(sample_survey(), with_findings)
   screen = viewer.press("p\tu")
   expect not screen.contains("Work list") and selected_in(edit viewer) == "C6–C7"
   expect totals_on(screen) == [0, 18, 0, 11_989]
@@ -266,7 +265,7 @@ test "u brings back the ranking for a span that's outside the work list" {
 }
 
 test "a patrol that marks nothing isn't a step to undo" {
-  var viewer = start_with_sheet(sample_survey())
+  var viewer = Viewer.new(sample_survey(), with_both_options)
   for (key, message) in [
     ("p", "Marked 23 spans sound, on a patrol to C6–C7"),
     ("p", "Marked 0 spans sound, on a patrol to C6–C7"),
@@ -278,7 +277,7 @@ test "a patrol that marks nothing isn't a step to undo" {
 }
 
 test "a close-up follows the work list, and ends when that's empty" {
-  var viewer = start(survey_of(short_line))
+  var viewer = Viewer.new(survey_of(short_line), with_findings)
   expect viewer.press("\t\r").contains("#2 S–A") and viewer.press("o").contains("#1 B–C")
 
   for key in ["o", "\r", "x", "p", "c", down, end] {
@@ -294,13 +293,13 @@ test "a close-up follows the work list, and ends when that's empty" {
 
 test "n brings back the ranking only for a span that's outside the work list" {
   (moves, name, is_listed) = each(("aa", "S–A", true), ("dd", "B–C", false))
-  var viewer = start(survey_of(short_line))
+  var viewer = Viewer.new(survey_of(short_line), with_findings)
   expect viewer.press("\t{moves}n").contains("Work list") == is_listed
   expect selected_in(edit viewer) == name
 }
 
 test "crews report two spans down by name, and then a patrol" {
-  var viewer = start(sample_survey())
+  var viewer = Viewer.new(sample_survey(), with_findings)
   expect totals_on(viewer.press("{end}/c7\rx")) == [1, 17, 1062, 10_927]
   expect totals_on(viewer.press("/C4\rx")) == [2, 16, 1831, 10_158]
 
@@ -317,7 +316,7 @@ test "crews report two spans down by name, and then a patrol" {
 }
 
 test "a span under its rating can be down, at any threshold" {
-  var viewer = start(sample_survey()), screen = viewer.press("\t/G5\r")
+  var viewer = Viewer.new(sample_survey(), with_findings), screen = viewer.press("\t/G5\r")
   expect not screen.contains("Work list") and selected_in(edit viewer) == "G4–G5"
   expect ui.highlighted_text(viewer.frame_after("")).contains(" 95/180 ")
   expect totals_on(viewer.press("x")) == [1, 18, 3214, 11_989]
@@ -336,7 +335,7 @@ test "a search that finds several poles or none says so, and changes nothing els
     ("qx", "No pole matches"),
     ("?/]m+wnptu", "No pole matches"),
   )
-  var viewer = start(sample_survey())
+  var viewer = Viewer.new(sample_survey(), with_findings)
   before = viewer.press(each("{down}", "\t{down}"))
   expect viewer.press("/{typed}\t{down}").contains("\nFind pole: {typed}")
 
@@ -351,7 +350,7 @@ fn start_in_town(first: Str) -> Viewer {
   var rows: List<Text> = ["S,,13.58,124.2,,0"]
   names = [first, "Upper San Jose-1", "Pen\u{303}a-1", "La Pen\u{303}a-1", "Pole 2", "Pole 22"]
   for i, name in names { rows.push("{name},S,13.58{i + 1},124.2,{200 - 20 * i},1") }
-  start(sample_survey(rows: rows))
+  Viewer.new(sample_survey(rows: rows), with_findings)
 }
 
 test "a name that's typed with the space bar finds its pole, whatever blanks the file has" {
@@ -372,13 +371,13 @@ test "the ñ key finds an ñ in two parts, and a leading blank counts in an endi
 }
 
 test "blanks around a whole name are ignored" {
-  var viewer = start(sample_survey())
+  var viewer = Viewer.new(sample_survey(), with_findings)
   _ = viewer.press("/{each("A6 ", " A6", " A6 ")}\r")
   expect selected_in(edit viewer) == "A5–A6"
 }
 
 test "a blank after an ending is ignored, but one before it has to match" {
-  var viewer = start_with_sheet(sample_survey())
+  var viewer = Viewer.new(sample_survey(), with_both_options)
   expect viewer.press("/ a6\r").ends_with("\nNo pole matches \" a6\"")
   _ = viewer.press("/a6 \r")
   expect selected_in(edit viewer) == "A5–A6"
@@ -388,18 +387,18 @@ test "names that only show as what's typed all match, unless a pole really has t
   var rows: List<Text> = [
     "S,,13.58,124.2,,0", "P\x011,S,13.581,124.2,100,1", "P\x021,S,13.582,124.2,150,1",
   ]
-  var viewer = start_with_sheet(sample_survey(rows: rows))
+  var viewer = Viewer.new(sample_survey(rows: rows), with_both_options)
   expect viewer.press("/P?1\r").ends_with("\n2 poles match \"P?1\"")
 
   rows.push("P?1,S,13.583,124.2,200,1")
-  viewer = start_with_sheet(sample_survey(rows: rows))
+  viewer = Viewer.new(sample_survey(rows: rows), with_both_options)
   expect selected_pole(viewer) != "P?1"
   _ = viewer.press("/P?1\r")
   expect selected_pole(viewer) == "P?1"
 }
 
 test "an empty or blank search just cancels" {
-  var viewer = start(sample_survey())
+  var viewer = Viewer.new(sample_survey(), with_findings)
   before = viewer.press(down)
   expect viewer.press("/{each("", " ", "\u{a0}\u{200b} ")}\r") == before
   expect viewer.state.selected_row() == 1
@@ -410,7 +409,11 @@ type Letters = List<Letter> where it.size <= 4
 // A source feeds each of these poles, and Z, whose span is selected.
 fn start_with_poles(names: [Text]) -> Viewer {
   rows = names.map(name => "\"{name}\",S,40.001,10,99,1")
-  Viewer.new(survey_of("S,,40,10,,0\nZ,S,40.002,10,99,2\n{rows.join("\n")}"), size: (200, 12))
+  Viewer.new(
+    survey_of("S,,40,10,,0\nZ,S,40.002,10,99,2\n{rows.join("\n")}"),
+    with_findings,
+    (200, 12),
+  )
 }
 
 fn selected_pole(viewer: Viewer) -> Text {
@@ -464,22 +467,16 @@ test "the end of a name finds a pole that has a utility's prefix, even without t
 }
 
 test "in a search, Backspace edits and Esc cancels, and neither leaves a close-up" {
-  var viewer = start(survey_of(short_line))
+  var viewer = Viewer.new(survey_of(short_line), with_findings)
   before = viewer.press("\r")
   expect viewer.press("/A\x1b") == before
   expect viewer.press("/\x7fAñ\x7f\x7fb\r").contains("#3 A–B")
 }
 
 test "finding a span in the work list keeps that list, and gives it the keys back" {
-  var viewer = start(sample_survey())
+  var viewer = Viewer.new(sample_survey(), with_findings)
   expect work_on(viewer.press("\t/b2\r{down}")) == first_work
     and selected_in(edit viewer) == "D28–D29"
-}
-
-fn start_with_sheet(take survey: Survey) -> Viewer {
-  var viewer = start(survey)
-  viewer.state.sheet = Destination { path: "sheet.txt", inputs: ["findings.csv"] }
-  viewer
 }
 
 fn saved_sheet() -> Text { io.read_text("sheet.txt") }
@@ -505,7 +502,7 @@ const first_sheet: List<Text> = [
 ]
 
 test "e saves the list from the selected span on, in the overview or a close-up" {
-  var viewer = start_with_sheet(sample_survey())
+  var viewer = Viewer.new(sample_survey(), with_both_options)
   expect viewer.press("\te").ends_with("\nSaved 3 spans on the sheet")
   expect facts_on_sheet() == first_sheet and selected_in(edit viewer) == "A5–A6"
 
@@ -515,7 +512,7 @@ test "e saves the list from the selected span on, in the overview or a close-up"
 }
 
 test "a sheet has the findings so far, and u takes back a finding but not the sheet" {
-  var viewer = start_with_sheet(sample_survey())
+  var viewer = Viewer.new(sample_survey(), with_both_options)
   _ = viewer.press("\troxe")
   facts = facts_on_sheet()
   expect facts[4..] == ["4 spans, 10,115 customers beyond them"]
@@ -533,7 +530,7 @@ test "a sheet has the findings so far, and u takes back a finding but not the sh
 }
 
 test "at the end of the ranking, a sheet has one span" {
-  var viewer = start_with_sheet(sample_survey())
+  var viewer = Viewer.new(sample_survey(), with_both_options)
   expect viewer.press("{end}e").ends_with("\nSaved 1 span on the sheet")
   expect facts_on_sheet()
     == ["B6 B7 13.61600 124.07550 36 190 18% unchecked 3,200", "1 span, 3,200 customers beyond it"]
@@ -546,7 +543,7 @@ test "a sheet has ten spans at most, with names that the list has no room for" {
     rows.push("{prefix}{i},S,13.{580 + i},124.2,{100 + 10 * i},{i}")
   }
 
-  var viewer = start_with_sheet(sample_survey(rows: rows))
+  var viewer = Viewer.new(sample_survey(rows: rows), with_both_options)
   for (keys, first, last, total) in [
     ("e", 1, 10, "10 spans, 55 customers beyond them"),
     ("{down.repeat(4)}e", 5, 12, "8 spans, 68 customers beyond them"),
@@ -562,14 +559,14 @@ test "a sheet has ten spans at most, with names that the list has no room for" {
 }
 
 test "an empty work list has nothing to save, and leaves the earlier sheet" {
-  var viewer = start_with_sheet(sample_survey())
+  var viewer = Viewer.new(sample_survey(), with_both_options)
   expect viewer.press("\te{"]".repeat(10)}e")
     .ends_with("\nThe work list is empty, so there's nothing to save")
   expect facts_on_sheet() == first_sheet
 }
 
 test "e saves nothing in a search, in the help or without the option" {
-  var viewer = start_with_sheet(survey_of(short_line))
+  var viewer = Viewer.new(survey_of(short_line), with_both_options)
   expect viewer.press("?e?/e").ends_with("\nFind pole: e")
   expect words_on(frame_after("e", survey_of(short_line)))
     .ends_with("\nThat key needs --sheet FILE on the command line")
@@ -577,7 +574,7 @@ test "e saves nothing in a search, in the help or without the option" {
 }
 
 test "the other keys do nothing while the help is open" {
-  var viewer = start_with_sheet(sample_survey())
+  var viewer = Viewer.new(sample_survey(), with_both_options)
   first = screens.cells_of(viewer.frame_after(""))
   expect screens.cells_of(viewer.frame_after("?xp\t]/?")) == first and Fs.files.is_empty()
 }
@@ -592,7 +589,7 @@ fn message_on(frame: tui.Frame) -> (Text, tui.Color) {
 const empty_the_work_list = "\t]]]]]]]]]]"
 
 test "in an empty work list, a key that needs a span is refused in red, but u isn't" {
-  var viewer = start_with_sheet(sample_survey())
+  var viewer = Viewer.new(sample_survey(), with_both_options)
   _ = viewer.press(empty_the_work_list)
   for key in ["\r", "x", "p"] {
     expect message_on(viewer.frame_after(key))
@@ -614,7 +611,7 @@ test "a key says that it needs its option before it says that the work list is e
 }
 
 test "whether or not it can save, e changes only the screen's last row" {
-  var viewer = start_with_sheet(survey_of(short_line))
+  var viewer = Viewer.new(survey_of(short_line), with_both_options)
   before = viewer.press(each("{down}+dd", "m{end}", "\t\r{screens.left}-w"))
   (room, words) = each((100_000, "Saved "), (0, "Couldn't save the sheet: "))
   Fs.free_bytes = room
@@ -660,7 +657,7 @@ test "whatever is pressed, the totals, the lists, the selection and the file are
   steps: Steps,
 ) {
   (survey, fresh) = survey_and_desk(branches)
-  var viewer = start(survey), desk = fresh
+  var viewer = Viewer.new(survey, with_findings), desk = fresh
   for step in steps {
     expect_to_match(take_step(edit viewer, edit desk, step), desk)
     expect selected_in(edit viewer) == desk.selected.map(span => desk.lines.span_name(span))
@@ -692,7 +689,7 @@ test "after any keys, a sheet has the model's spans and total, and the screen's 
   steps: Steps,
 ) {
   (survey, fresh) = survey_and_desk(branches)
-  var viewer = start_with_sheet(survey), desk = fresh
+  var viewer = Viewer.new(survey, with_both_options), desk = fresh
   _ = viewer.press("e")
   for step in steps {
     (screen, earlier) = (take_step(edit viewer, edit desk, step), saved_sheet())
@@ -728,7 +725,7 @@ test "u goes back to each key's span, in the overview or a close-up, and a mark 
 ) {
   choices = ["x", "o", "r", "c", "p", "]]", "\t", "\r", "m", down, "/B\r"]
   io.save("findings.csv", findings_file(""))
-  var viewer = start(survey_of(short_line)), poles = List<Text>()
+  var viewer = Viewer.new(survey_of(short_line), with_findings), poles = List<Text>()
   _ = viewer.press(each("", "\t"))
   for key in keys {
     (before, selected) = (saved("findings.csv"), viewer.state.selected)
@@ -752,7 +749,7 @@ test "u goes back to each key's span, in the overview or a close-up, and a mark 
 
 test "a close-up stays open if u empties the work list" {
   io.save("findings.csv", findings_file("A,sound\nC,sound\n"))
-  var viewer = start(survey_of(short_line))
+  var viewer = Viewer.new(survey_of(short_line), with_findings)
   screen = viewer.press("x\t\ru")
   expect screen.contains("#1 B–C") and screen.contains("Found sound")
   expect not viewer.press("\x1b").contains("Work list")
@@ -760,7 +757,7 @@ test "a close-up stays open if u empties the work list" {
 
 test "the map that's kept is the one that would be drawn afresh" (keys: Keys) {
   choices = ["x", "o", "p", "u", "]]", "\t", "\r", "\x1b", down, screens.left.repeat(4), "m", "d"]
-  var viewer = start(survey_of(short_line))
+  var viewer = Viewer.new(survey_of(short_line), with_findings)
   _ = viewer.press("++")
   for key in keys {
     kept = screens.cells_of(viewer.frame_after(choices[key % choices.size]))

@@ -2,7 +2,7 @@
 import extra/tui { Color }
 import ./helpers { hours_at, survey_under }
 import ./model
-import ./screens { Cell, down, left, panel_of, play, right, text_of }
+import ./screens { Cell, Viewer, down, frame_after, left, panel_of, right, text_of }
 
 // Returns how many eighths of a cell a character fills.
 fn fill_of(cell: Cell) -> Int {
@@ -13,8 +13,9 @@ test "each bar is the peak crosswind of its time, and is red if that reached the
   weather = model.passing_storm(each(false, true))
   lines = model.crooked_line(weather.home())
   survey = survey_under(weather, lines)
-  (state, frame) = play("\r{down.repeat(each(0, 1, 2))}", survey, (60, 50))
-  span = state.selected_load(survey).span
+  var viewer = Viewer.new(survey, size: (60, 50))
+  frame = viewer.frame_after("\r{down.repeat(each(0, 1, 2))}")
+  span = viewer.state.selected_load(survey).span
   [(middle, bearing)] = lines.pieces(span) else panic("it has one piece")
   rating = F64(lines.poles[span].rating)
 
@@ -62,8 +63,9 @@ test "the mark under the chart, and the line below it, are for the time that's s
   survey = survey_under(weather, lines)
   (steps, keys) =
     each((0, ""), (-2, left.repeat(2)), (1, right), (-9, left.repeat(9)), (9, right.repeat(9)))
-  (state, frame) = play("\r{keys}", survey)
-  load = state.selected_load(survey)
+  var viewer = Viewer.new(survey)
+  frame = viewer.frame_after("\r{keys}")
+  load = viewer.state.selected_load(survey)
   hours = (hours_at(survey, survey.crossing(load).wind.time) + F64(steps) / 4.0).clamp(0.0, 2.0)
 
   panel = panel_of(frame, "Estimated history")
@@ -81,7 +83,7 @@ test "the mark under the chart, and the line below it, are for the time that's s
 test "a bar that just reaches the rating is red" {
   // The crosswind peaks at 98 km/h.
   for (rating, is_red) in [(98, true), (99, false)] {
-    frame = play("\r", helpers.survey_of("S,,0.599,125,,0\nA,S,0.601,125,{rating},1")).1
+    frame = frame_after("\r", helpers.survey_of("S,,0.599,125,,0\nA,S,0.601,125,{rating},1"))
     cells = panel_of(frame, "Estimated history").flat_map(row => copy row)
     expect cells.any(cell => cell.style.color == :red) == is_red
   }
@@ -91,7 +93,7 @@ test "the chart covers the times that are written under it" {
   longer =
     "2026-11-02 18:00,0,134,200,22.239\n{helpers.westbound}\n2026-11-03 18:00,0,116,200,22.239"
   charts = [longer, helpers.westbound].map(reports => {
-    frame = play("\r", helpers.survey_of(helpers.short_line, reports)).1
+    frame = frame_after("\r", helpers.survey_of(helpers.short_line, reports))
     panel_of(frame, "Estimated history").map(row => text_of(row))
   })
 
@@ -102,7 +104,7 @@ test "the chart covers the times that are written under it" {
 test "on a narrow screen, one time isn't written over the other" {
   survey = helpers.survey_of(helpers.short_line)
   for (columns, times) in [(34, "3 Nov 00:00 3 Nov 06:00 UTC"), (33, "3 Nov 06:00 UTC")] {
-    panel = panel_of(play("\r", survey, (columns, 24)).1, "Estimated history")
+    panel = panel_of(frame_after("\r", survey, (columns, 24)), "Estimated history")
     expect text_of(panel[panel.size - 2]).trim() == times
   }
 }
@@ -111,14 +113,14 @@ test "a time that has no room isn't cut down to another day's" {
   reports = "2026-11-13 00:00,0,128,200,22.239\n2026-11-13 06:00,0,122,200,22.239"
   survey = helpers.survey_of(helpers.short_line, reports)
   for (columns, times) in [(18, "13 Nov 06:00 UTC"), (17, "")] {
-    panel = panel_of(play("\r", survey, (columns, 24)).1, "Estimated")
+    panel = panel_of(frame_after("\r", survey, (columns, 24)), "Estimated")
     expect text_of(panel[panel.size - 2]).trim() == times
   }
 }
 
 test "at any width, the times under the chart are whole" {
   reports = "2026-11-13T08:00+08:00,0,128,200,22.239\n2026-11-13T14:00+08:00,0,122,200,22.239"
-  frame = play("\r", helpers.survey_of(helpers.short_line, reports), (each(10..=45), 30)).1
+  frame = frame_after("\r", helpers.survey_of(helpers.short_line, reports), (each(10..=45), 30))
   rows = screens.cells_of(frame)
   bottom = rows.find_last_where(row => row[0].char == '╰') else panic("there's no chart")
   times = text_of(rows[bottom - 2]).replace("│", "").words().list().join(" ")

@@ -1,8 +1,14 @@
 // These read the map off the screen, as a user would, and compare it with a model.
-import ./helpers { hours_at, short_line, survey_of, survey_under }
+import io
+import system { FakeDisk }
+import ./helpers { findings_file, hours_at, short_line, survey_of, survey_under }
 import ./model { Place }
-import ./screens { Cell, Viewer, cells_of, down, left, panel_of, play, right, text_of }
+import ./screens {
+  Cell, Viewer, cells_of, down, frame_after, left, panel_of, right, text_of, with_findings,
+}
 import ./viewport { Projection }
+
+with Fs, Disk, FileInfo, FileControl = FakeDisk.new()
 
 data Chart { cells: List<List<Cell>>, projection: Projection }
 
@@ -55,8 +61,9 @@ fn legend_of(frame: Frame) -> List<(Color, F64)> {
 
 test "each color on the map is the legend's for the peak wind there" {
   keys = each("mtdw", "tsm", "t+aa")
-  (state, frame) = play(keys, survey_of(short_line, strong_storm))
-  (chart, bands) = (Chart.new(state, frame), legend_of(frame))
+  var viewer = Viewer.new(survey_of(short_line, strong_storm))
+  frame = viewer.frame_after(keys)
+  (chart, bands) = (Chart.new(viewer.state, frame), legend_of(frame))
   expect bands.map(band => band.1) == List.filled_by(11, i => 25.0 * F64(i))
 
   var seen = Set<Size>()
@@ -86,8 +93,9 @@ test "each color on the map is the legend's for the peak wind there" {
 }
 
 test "without color, each number is the peak wind there, and contours mark where a band ends" {
-  (state, frame) = play("mtdw", survey_of(short_line, strong_storm), has_color: false)
-  chart = Chart.new(state, frame)
+  var viewer = Viewer.new(survey_of(short_line, strong_storm), has_color: false)
+  frame = viewer.frame_after("mtdw")
+  chart = Chart.new(viewer.state, frame)
   var numbers = 0, contours = 0
   for row in 1..chart.cells.size - 1 {
     cells = chart.cells[row]
@@ -123,8 +131,9 @@ test "without color, each number is the peak wind there, and contours mark where
 }
 
 test "the scale's bar is as long as it says" {
-  (state, frame) = play("m{"-".repeat(each(0..16))}", survey_of(short_line), (40, 12))
-  chart = Chart.new(state, frame)
+  var viewer = Viewer.new(survey_of(short_line), size: (40, 12))
+  frame = viewer.frame_after("m{"-".repeat(each(0..16))}")
+  chart = Chart.new(viewer.state, frame)
   row = chart.cells[chart.cells.size - 1]
   last = row.find_where(cell => cell.char == '┘') else panic("there's no scale")
   (number, some(unit)) = text_of(row[last + 2..]).cut(' ') else panic("it has no unit")
@@ -138,9 +147,10 @@ test "a close-up's field of arrows and its center are for the time that's shown"
   weather = model.passing_storm(each(false, true))
   survey = survey_under(weather, model.crooked_line(weather.home()))
   steps = each("", left.repeat(2), right.repeat(9))
-  (state, frame) = play("\rmt-{steps}", survey, (80, 40))
-  closeup = state.closeup else panic("Enter zooms in")
-  (chart, hours) = (Chart.new(state, frame), hours_at(survey, closeup.time))
+  var viewer = Viewer.new(survey, size: (80, 40))
+  frame = viewer.frame_after("\rmt-{steps}")
+  closeup = viewer.state.closeup else panic("Enter zooms in")
+  (chart, hours) = (Chart.new(viewer.state, frame), hours_at(survey, closeup.time))
   expect frame.text().contains("arrows {survey.storm.track.time_text(closeup.time)}")
   expect chart.cell_at(weather.center_at(hours)).char == '◉'
 
@@ -162,11 +172,12 @@ test "a span's arrow is for its strongest crosswind, or in a close-up, for the t
   weather = model.passing_storm(each(false, true))
   lines = model.crooked_line(weather.home())
   survey = survey_under(weather, lines)
-  (state, frame) = play(each("m++", "\rm---", "\rm---{left.repeat(3)}"), survey, (120, 60))
-  chart = Chart.new(state, frame)
+  var viewer = Viewer.new(survey, size: (120, 60))
+  frame = viewer.frame_after(each("m++", "\rm---", "\rm---{left.repeat(3)}"))
+  chart = Chart.new(viewer.state, frame)
   for span in 1..=3 {
     [(middle, bearing)] = lines.pieces(span) else panic("it has one piece")
-    wind = if state.closeup is some(closeup) {
+    wind = if viewer.state.closeup is some(closeup) {
       weather.wind(middle, hours_at(survey, closeup.time))
     } else {
       weather.most_across(middle, bearing, 0.0, 2.0).1
@@ -178,8 +189,9 @@ test "a span's arrow is for its strongest crosswind, or in a close-up, for the t
 
 // Returns how S–A, A–B and B–C are drawn, a quarter of the way along each.
 fn inks_after(keys: Str) -> List<Text> {
-  (state, frame) = play("m+{keys}", survey_of(short_line), (120, 60))
-  chart = Chart.new(state, frame)
+  var viewer = Viewer.new(survey_of(short_line), size: (120, 60))
+  frame = viewer.frame_after("m+{keys}")
+  chart = Chart.new(viewer.state, frame)
   [(0.5995, 125.0), (0.601, 125.0005), (0.6005, 125.002)].map(place => {
     match chart.cell_at(place).style.color {
       :numbered(231) => "white"
@@ -198,16 +210,17 @@ test "a suspect span is yellow, by the threshold that's chosen, and the selected
 
 test "without color, a suspect span is thick" {
   for (keys, dots) in [("m+", 2), ("m+[[[[", 4)] {
-    (state, frame) = play(keys, survey_of(short_line), (120, 60), has_color: false)
-    braille = Int(Chart.new(state, frame).cell_at((0.601, 125.0005)).char) - 0x2800
+    var viewer = Viewer.new(survey_of(short_line), size: (120, 60), has_color: false)
+    frame = viewer.frame_after(keys)
+    braille = Int(Chart.new(viewer.state, frame).cell_at((0.601, 125.0005)).char) - 0x2800
     expect u8(braille).count_ones() == dots
   }
 }
 
 test "only a down span is drawn in crosses, with or without color, and even if it's selected" {
-  found = "pole,status\nA,{each("sound", "repaired")}\nB,down"
+  io.save("findings.csv", findings_file("A,{each("sound", "repaired")}\nB,down"))
   has_color = each(false, true)
-  var viewer = Viewer.new(survey_of(short_line), found, (120, 60), has_color)
+  var viewer = Viewer.new(survey_of(short_line), with_findings, (120, 60), has_color)
   for (keys, color) in [("m+", Color.numbered(213)), (screens.end, Color.numbered(51))] {
     frame = viewer.frame_after(keys)
     chart = Chart.new(viewer.state, frame)
@@ -225,7 +238,8 @@ test "only a down span is drawn in crosses, with or without color, and even if i
 test "a down span shows however small it's drawn, even at a source" {
   rows = "{short_line}\nT,,1,124,,0\nU,T,1.0001,124,500,1"
   for (status, is_crossed) in [("down", true), ("repaired", false)] {
-    var viewer = Viewer.new(survey_of(rows), "pole,status\nU,{status}", has_color: false)
+    io.save("findings.csv", findings_file("U,{status}"))
+    var viewer = Viewer.new(survey_of(rows), with_findings, has_color: false)
     expect viewer.press("t").contains("×") == is_crossed
     expect viewer.press(screens.end).contains("×") == is_crossed
   }
@@ -237,8 +251,9 @@ test "the track is drawn through each report, and along every leg" {
     2026-11-03 06:00,0,122,200,20
     2026-11-03 12:00,3,122,200,20
     """)
-  (state, frame) = play("mt", survey, (120, 60))
-  chart = Chart.new(state, frame)
+  var viewer = Viewer.new(survey, size: (120, 60))
+  frame = viewer.frame_after("mt")
+  chart = Chart.new(viewer.state, frame)
   for place in [(0.0, 128.0), (0.0, 122.0), (3.0, 122.0)] {
     expect chart.cell_at(place).char == '○'
   }
@@ -255,12 +270,12 @@ test "the track is drawn through each report, and along every leg" {
 test "a pole's name isn't cut down to another pole's" {
   survey =
     survey_of("104,,0.6,125,,0\n104228,104,0.6,125.0007,500,1\n104229,104228,0.6,125.0014,50,1")
-  map = panel_of(play("\r", survey).1, "Est. peak").map(row => text_of(row)).join("\n")
+  map = panel_of(frame_after("\r", survey), "Est. peak").map(row => text_of(row)).join("\n")
   expect map.contains("104228") and map.contains("104229")
 }
 
 test "a scale that has no room isn't cut down to a shorter length" {
-  rows = panel_of(play("t", survey_of(short_line), (61, 24)).1, "Est").map(row => text_of(row))
+  rows = panel_of(frame_after("t", survey_of(short_line), (61, 24)), "Est").map(row => text_of(row))
   expect rows.all(row => not row.contains("└") or row.contains(" km"))
 }
 
@@ -292,14 +307,11 @@ test "whatever the map has room for, each name is whole and at its own pole, and
   names = List.filled_by(lines.poles.size, i => "ABCDEFGHI"[i..i + 1].repeat(lengths[i] % 14 + 1))
   survey = survey_of(lines.rows_named(names), weather.track_rows(), weather.table_rows())
   keys = moves.map(key => ["+", "-", "w", "a", "s", "d", "m", down][key % 8]).join("")
-  (state, frame) = play(
-    if is_closeup { "\r{keys}" } else { keys },
-    survey,
-    (Int(size.0) % 50 + 56, Int(size.1) % 12 + 22),
-    has_color,
-  )
+  (columns, rows) = (Int(size.0) % 50 + 56, Int(size.1) % 12 + 22)
+  var viewer = Viewer.new(survey, size: (columns, rows), has_color: has_color)
+  frame = viewer.frame_after(if is_closeup { "\r{keys}" } else { keys })
 
-  chart = Chart.new(state, frame)
+  chart = Chart.new(viewer.state, frame)
   for row, cells in chart.cells {
     for (column, name) in names_in(cells) {
       pole = names.find(name) else panic("{name} is no pole's name")

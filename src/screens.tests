@@ -2,7 +2,9 @@
 import extra/term_ui as ui
 import extra/tui { Frame, Style }
 import ./app { App }
+import ./crew_sheet { Destination }
 import ./findings { Findings }
+import ./helpers
 import ./survey { Survey }
 import ./view
 
@@ -15,17 +17,32 @@ pub const end = "\x1b[F"
 pub const page_up = "\x1b[5~"
 pub const page_down = "\x1b[6~"
 
+// The files that `--findings` and `--sheet` name.
+pub data Options { findings: Path? = none, sheet: Path? = none }
+
+pub const with_findings = Options { findings: "findings.csv" }
+pub const with_both_options = Options { findings: "findings.csv", sheet: "sheet.txt" }
+
+fn Options.read_findings(self, survey: Survey) -> Findings {
+  path = @findings else return Findings.without_file(survey.grid)
+  findings.parse(path, helpers.saved(path), survey.grid)
+}
+
+fn Options.destination(self) -> Destination? {
+  Destination { path: try @sheet, inputs: if @findings is some(input) { [input] } else { [] } }
+}
+
 // One run of the program, to type into.
 pub data Viewer { survey: Survey, state: App, session: ui.Session }
 
-// Starts as if with `--findings findings.csv`, where that file has this text or is missing.
+// Starts as the program does, on the findings that the test's fake disk has.
 pub fn Viewer.new(
   take survey: Survey,
-  text: Str? = none,
+  options: Options = Options {},
   size: (Int, Int) = (80, 24),
   has_color: Bool = true,
 ) -> Viewer {
-  state = App.new(survey, findings.parse("findings.csv", text, survey.grid), none, has_color)
+  state = App.new(survey, options.read_findings(survey), options.destination(), has_color)
   Viewer { survey, state, session: ui.Session.new(size) }
 }
 
@@ -39,21 +56,10 @@ pub fn Viewer.frame_after(edit self, keys: Str) -> Frame {
 // Returns the words on the screen after these keys.
 pub fn Viewer.press(edit self, keys: Str) -> Text { words_on(@frame_after(keys)) }
 
-// Returns the state and the screen after these keys, without `--findings`.
-pub fn play(
-  keys: Str,
-  survey: Survey,
-  size: (Int, Int) = (80, 24),
-  has_color: Bool = true,
-) -> (App, Frame) {
-  state = App.new(survey, Findings.without_file(survey.grid), none, has_color)
-  var viewer = Viewer { survey, state, session: ui.Session.new(size) }
-  frame = viewer.frame_after(keys)
-  (viewer.state, frame)
-}
-
+// Returns the screen after these keys, in a new run with neither option.
 pub fn frame_after(keys: Str, survey: Survey, size: (Int, Int) = (80, 24)) -> Frame {
-  play(keys, survey, size).1
+  var viewer = Viewer.new(survey, size: size)
+  viewer.frame_after(keys)
 }
 
 // Returns the text on the screen, with each run of spaces made one.

@@ -1,6 +1,10 @@
-import ./helpers { hours_at, survey_of, survey_under }
+import io
+import system { FakeDisk }
+import ./helpers { findings_file, hours_at, survey_of, survey_under }
 import ./model { Branch, Lines, Weather }
-import ./screens { Viewer, frame_after, words_on }
+import ./screens { Viewer, frame_after, with_findings, words_on }
+
+with Fs, Disk, FileInfo, FileControl = FakeDisk.new()
 
 // `span` has the two poles' places. The storm goes west along the equator.
 fn pushed(span: (Str, Str)) -> Text {
@@ -65,7 +69,8 @@ test "a close-up gives the span's finding, and counts the down spans nearer the 
     ("C,sound\nB,down\nA,down", "Found sound", "2 down, 0 suspect spans"),
     ("C,repaired\nA,repaired", "Repaired", "0 down, 0 suspect spans"),
   )
-  var viewer = Viewer.new(survey_of(helpers.short_line), "pole,status\n{rows}")
+  io.save("findings.csv", findings_file("{rows}"))
+  var viewer = Viewer.new(survey_of(helpers.short_line), with_findings)
   screen = viewer.press("\r")
   expect screen.contains("│{verdict}: est. 196% of its rating")
   expect screen.contains("│{upstream} nearer the source")
@@ -85,8 +90,8 @@ test "at 80×24, findings displace no fact and no warning, however little room t
   is_warned = each(false, true)
   if is_warned { rows.add("\nT,,0,122,,0") }
 
-  found = "pole,status\n" + names[11..21].map(name => "{name},down\n").join("")
-  var viewer = Viewer.new(survey_of(rows), found)
+  io.save("findings.csv", findings_file(names[11..21].map(name => "{name},down\n").join("")))
+  var viewer = Viewer.new(survey_of(rows), with_findings)
   screen = viewer.press("\r")
   expect screen.contains("Track ends 0 km from the lines: winds may be too low") == is_warned
   for part in [

@@ -1,11 +1,14 @@
-import ./crew_sheet { Destination }
-import ./findings { Findings }
-import ./helpers { sample_rows, sample_survey, short_line, survey_of }
+import io
+import system { FakeDisk }
+import ./helpers { findings_file, sample_rows, sample_survey, short_line, survey_of }
 import ./model { Branches, Lines, Place }
 import ./screens {
-  Viewer, down, end, frame_after, home, left, page_down, page_up, play, right, up, words_on,
+  Viewer, down, end, frame_after, home, left, page_down, page_up, right, up, with_both_options,
+  with_findings, words_on,
 }
 import ./geo
+
+with Fs, Disk, FileInfo, FileControl = FakeDisk.new()
 
 fn screen_after(keys: Str) -> Text { words_on(frame_after(keys, survey_of(short_line))) }
 
@@ -36,7 +39,8 @@ test "totals hold the most customers that poles can have" {
 }
 
 test "with findings, the total tells who is out from who is at risk, and wraps if need be" {
-  var viewer = Viewer.new(sample_survey(), "pole,status\nA6,down", (each(80, 72), 24))
+  io.save("findings.csv", findings_file("A6,down"))
+  var viewer = Viewer.new(sample_survey(), with_findings, (each(80, 72), 24))
   expect viewer.press("")
     .replace("\n", " ")
     .contains(
@@ -50,7 +54,8 @@ test "only a suspect span's load is red" {
 }
 
 test "the ranking shows each finding, and none changes a wind, a load or the order" {
-  var viewer = Viewer.new(survey_of(short_line), "pole,status\nA,sound\nB,down\nC,repaired")
+  io.save("findings.csv", findings_file("A,sound\nB,down\nC,repaired"))
+  var viewer = Viewer.new(survey_of(short_line), with_findings)
   screen = viewer.press("")
   expect screen.contains("│1 B–C repaired ← 98/50 196%r 4,000")
   expect screen.contains("│2 S–A sound ← 98/90 108%o 4,320")
@@ -61,7 +66,8 @@ test "the ranking shows each finding, and none changes a wind, a load or the ord
 }
 
 test "a finding takes no room from a span's name" {
-  var viewer = Viewer.new(sample_survey(), "pole,status\nD29,repaired")
+  io.save("findings.csv", findings_file("D29,repaired"))
+  var viewer = Viewer.new(sample_survey(), with_findings)
   expect viewer.press("").contains(" 5 D28–D29 ↓ 191/170 112%r 1,773")
 }
 
@@ -73,7 +79,9 @@ test "Down selects the next span" {
 fn rank_after(keys: Str) -> Int {
   spans = List.filled_by(25, i => "P{i + 1},P{i},0.6,125.{(i + 1).zero_pad(3)},{50 + i},1")
   survey = survey_of("P0,,0.6,125,,0\n{spans.join("\n")}")
-  play(keys, survey).0.selected_position() + 1
+  var viewer = Viewer.new(survey)
+  _ = viewer.frame_after(keys)
+  viewer.state.selected_position() + 1
 }
 
 test "the keys that select a span work whether or not the ranking is on the screen" {
@@ -115,8 +123,7 @@ test "m gives the map the whole width, and gives the ranking back" {
 test "= zooms as + does, and in the overview, Left, Right and Esc change nothing" {
   (keys, same_keys) = each(("=", "+"), (left, ""), (right, ""), ("\x1b", ""))
   shown = [keys, same_keys].map(typed => {
-    var viewer = Viewer.new(sample_survey())
-    viewer.state.sheet = Destination { path: "sheet.txt", inputs: [] }
+    var viewer = Viewer.new(sample_survey(), with_both_options)
     screens.cells_of(viewer.frame_after(typed))
   })
 
@@ -205,7 +212,7 @@ test "the help explains the findings, the work list and finding a pole" {
 
 test "the key hints point to Tab, / and the help, and with the option, to the keys that mark" {
   keys = each("", "\r")
-  var viewer = Viewer.new(survey_of(short_line))
+  var viewer = Viewer.new(survey_of(short_line), with_findings)
   expect viewer.press(keys).ends_with(" Tab work list / find oxrcp mark u undo ? help q quit")
   expect viewer.press("\t").contains(" Tab ranking / find ")
 
@@ -218,14 +225,16 @@ test "the help explains the sheet, and with the option, so do the key hints" {
   page = screen_after("?") + screen_after("?{page_down}")
   expect page.contains("--sheet FILE") and page.contains("e save the selected span")
 
-  var viewer = Viewer.new(survey_of(short_line), size: (100, 24))
-  expect not viewer.press(each("", "\r")).contains("e sheet")
-  viewer.state.sheet = Destination { path: "sheet.txt", inputs: [] }
-  expect viewer.press("").contains(" u undo e sheet ")
+  keys = each("", "\r")
+  var viewer = Viewer.new(survey_of(short_line), with_findings, (100, 24))
+  expect not viewer.press(keys).contains("e sheet")
+  viewer = Viewer.new(survey_of(short_line), with_both_options, (100, 24))
+  expect viewer.press(keys).contains(" u undo e sheet ")
 }
 
 test "without color, the map has contours and numbers" {
-  screen = play("mt", survey_of(short_line), has_color: false).1.text()
+  var viewer = Viewer.new(survey_of(short_line), has_color: false)
+  screen = viewer.frame_after("mt").text()
   expect screen.contains("··120··") and not screen.contains("▀")
   expect screen.contains("Est. peak wind in km/h, with a contour every 25")
 
@@ -280,13 +289,10 @@ test "whatever is pressed, on a screen of any size, the winds are labeled as est
 ) {
   survey = survey_of(odd_lines[line % odd_lines.size])
   (columns, rows) = (Int(size.0) % 90 + 1, Int(size.1) % 30 + 1)
-  var state = App.new(survey, Findings.without_file(survey.grid), none, has_color)
-  var session = ui.Session.new((columns, rows))
+  var viewer = Viewer.new(survey, size: (columns, rows), has_color: has_color)
   for (key, repeats) in presses {
-    for _ in 0..=repeats % 3 { session.send_keys(every_key[key % every_key.size]) }
-    frame =
-      session.render((edit provider) => with ui.View = edit provider { show(edit state, survey) })
-    expect is_labeled(frame)
+    for _ in 0..=repeats % 3 { viewer.session.send_keys(every_key[key % every_key.size]) }
+    expect is_labeled(viewer.frame_after(""))
   }
 }
 
@@ -437,8 +443,7 @@ test "the key hints are left out only when the warning needs their row" {
 test "with findings, a short close-up loses the key hints and then the legend, and keeps its facts" {
   (rows, kept) =
     each((20, [true, true, true]), (19, [true, true, false]), (18, [true, false, false]))
-  var viewer = Viewer.new(sample_survey(), size: (80, rows))
-  viewer.state.sheet = Destination { path: "sheet.txt", inputs: [] }
+  var viewer = Viewer.new(sample_survey(), with_both_options, (80, rows))
   expect last_parts_on(viewer.frame_after("\r")) == kept
 }
 
