@@ -86,3 +86,12 @@ pub fn panel_of(frame: Frame, title: Str) -> List<List<Cell>> {
 }
 
 pub fn text_of(cells: [Cell]) -> Text { cells.map(cell => "{cell.char}").join("") }
+
+// Returns the lines in the panel beside the map.
+pub fn side_of(frame: tui.Frame) -> List<Text> {
+  frame.text().lines().filter_map(line => line.cut_text("││").1.map(side => "{side}"))
+}
+
+pub fn warning_on(frame: tui.Frame) -> Text? {
+  frame.text().lines().first_where(line => line.contains("Track ")).map(line => "{line}")
+}

@@ -165,10 +165,3 @@ test "from 80×24 up, a close-up has both names, every fact and the history" (
     expect screen.contains(part)
   }
 }
-
-test "a close-up keeps the ranking once there's room for it below the facts" {
-  for (rows, has_ranking) in [(31, false), (32, true)] {
-    screen = frame_after("\r", survey_of(helpers.short_line), (80, rows)).text()
-    expect screen.contains("Est/rated") == has_ranking
-  }
-}

@@ -6,6 +6,7 @@ import ./app { App, Notice }
 import ./findings { Finding }
 import ./help
 import ./history_view
+import ./layout { Layout, Room }
 import ./map_view
 import ./span_view { Facts }
 import ./survey { Survey }
@@ -13,12 +14,6 @@ import ./survey { Survey }
 const estimate_label = " ESTIMATE "
 const hint_style = Style { dim: true }
 const zoom_step = 1.5
-const least_side_columns = 44
-const least_ranking_rows = 5
-const history_percent = 42
-
-// These are the legend and the key hints.
-const footer_rows = 2
 
 // How many spans Page Up and Page Down move by, while the list isn't on the screen.
 const hidden_page = 10
@@ -102,36 +97,7 @@ fn help_page(edit state: App) {
 }
 
 fn main_page(edit state: App, survey: Survey, screen_rows: Size) {
-  ui.with_size((columns, rows) => {
-    side_columns = max(least_side_columns, columns * 2 / 5)
-    has_facts = state.closeup is not none and not state.is_map_alone
-    facts = if has_facts { some(Facts.new(state, survey, side_columns)) } else { none }
-    ui.with_size((_, panel_rows) => {
-      ui.row(height: :fill, () => {
-        map_view.show(edit state, survey)
-        if not state.is_map_alone { side_panels(edit state, survey, facts, side_columns) }
-      })
-
-      if state.closeup is some(closeup) {
-        spare_rows = panel_rows - (facts?.rows() else 0)
-        history_view.show(state, closeup, survey, history_rows(survey, screen_rows, spare_rows))
-      }
-    })
-
-    // Once the history can't shrink, the warning takes the hints' row, and not a fact's. With
-    // findings, the total and the facts can be longer, so they may take the legend's row too.
-    rows_left = if facts is some(shown) {
-      rows - shown.rows() - history_view.least_rows
-    } else {
-      footer_rows
-    }
-
-    has_findings = state.findings.has_file()
-    if rows_left > 0 or not has_findings { map_view.legend(state) }
-    if rows_left >= footer_rows or (survey.warning is none and not has_findings) {
-      key_hints(state, columns)
-    }
-  })
+  ui.with_size((columns, rows) => panels(edit state, survey, columns, rows, screen_rows))
 
   // On a screen of one row, this would cover the label that calls the winds estimates.
   if screen_rows > 1 { last_row(edit state, survey) }
@@ -140,6 +106,38 @@ fn main_page(edit state: App, survey: Survey, screen_rows: Size) {
   span_keys(edit state, survey)
   finding_keys(edit state, survey)
   map_keys(edit state, survey)
+}
+
+fn panels(edit state: App, survey: Survey, columns: Size, rows: Size, screen_rows: Size) {
+  side_columns = layout.side_columns(columns)
+  has_facts = state.closeup is not none and not state.is_map_alone
+  facts = if has_facts { some(Facts.new(state, survey, side_columns)) } else { none }
+  plan = Layout.new(Room {
+    screen_rows,
+    rows_below_header: rows,
+    facts_rows: facts?.rows(),
+    has_warning: survey.warning is not none,
+    has_findings: state.findings.has_file(),
+  })
+
+  // A plain column would grow to fit its panels' borders, and push the footer off a short screen.
+  ui.with_size((_, _) => {
+    ui.row(height: :fill, () => {
+      map_view.show(edit state, survey)
+      if state.is_map_alone { return }
+      ui.with_size(width: :fixed(side_columns), (_, _) => {
+        if facts is some(shown) { shown.show() }
+        if plan.fits_list { list_panel(edit state, survey) }
+      })
+    })
+
+    if state.closeup is some(closeup) {
+      history_view.show(state, closeup, survey, plan.history_rows)
+    }
+  })
+
+  if plan.fits_legend { map_view.legend(state) }
+  if plan.fits_hints { key_hints(state, columns) }
 }
 
 // This lies over the key hints, so it takes no room from the facts.
@@ -179,14 +177,6 @@ fn search_box(edit state: App, survey: Survey) {
     ui.focus("search")
     if is_entered { state.finish_search(survey) }
   })
-}
-
-// The history gives up a row of its share of the screen to the warning, and more if the facts need
-// it.
-fn history_rows(survey: Survey, screen_rows: Size, spare_rows: Int) -> Size {
-  share = screen_rows * history_percent / 100
-  if share <= history_view.least_rows { return share }
-  spare_rows.clamp(history_view.least_rows, if survey.warning is none { share } else { share - 1 })
 }
 
 fn span_keys(edit state: App, survey: Survey) {
@@ -256,17 +246,6 @@ fn total(state: App, survey: Survey) -> Text {
     "{suspect} of {survey.ranked.size.with_commas()} spans suspect {rule} · "
       + "{at_risk} of {all} customers beyond them"
   }
-}
-
-fn side_panels(edit state: App, survey: Survey, facts: Facts?, columns: Size) {
-  ui.with_size(width: :fixed(columns), (_, rows) => {
-    if facts is some(shown) {
-      shown.show()
-      if rows - shown.rows() < least_ranking_rows { return }
-    }
-
-    list_panel(edit state, survey)
-  })
 }
 
 fn list_panel(edit state: App, survey: Survey) {

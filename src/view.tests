@@ -3,8 +3,8 @@ import system { FakeDisk }
 import ./helpers { findings_file, sample_rows, sample_survey, short_line, survey_of }
 import ./model { Branches, Lines, Place }
 import ./screens {
-  Viewer, down, end, frame_after, home, left, page_down, page_up, right, up, with_both_options,
-  with_findings, words_on,
+  Viewer, down, end, frame_after, home, left, page_down, page_up, right, side_of, up, warning_on,
+  with_both_options, with_findings, words_on,
 }
 import ./geo
 
@@ -330,10 +330,6 @@ test "the map can be zoomed and moved as far as it goes" {
   expect frame_after(keys, survey, (40, 16)).text().contains("+ est. ")
 }
 
-fn warning_on(frame: tui.Frame) -> Text? {
-  frame.text().lines().first_where(line => line.contains("Track ")).map(line => "{line}")
-}
-
 test "the sample's track brings a warning if it's cut off near the lines" {
   (first, last, words, suspects, customers) = each(
     (1, 11, none, 18, "11,989"),
@@ -404,65 +400,6 @@ test "a track's distance is compared with 300 km before it's rounded, and a lone
   reports = "2026-11-03 00:00,{first},125,200,20\n2026-11-03 06:00,{last},125,200,20"
   expect warning_on(frame_after("", survey_of("{short_line}\nT,,10,125,,0", reports)))
     == words.map(ends => "Track {ends} from the lines: winds may be too low")
-}
-
-// These include the line about the time that's shown.
-fn facts_on(frame: tui.Frame) -> List<Text> {
-  side_of(frame)
-    + frame.text().lines().filter(line => line.contains(" across")).map(line => "{line}")
-}
-
-test "the warning displaces no fact of a close-up, however little room the names leave" {
-  (near, far) = each((1, 1), (37, 37), (42, 37), (42, 42), (80, 42), (80, 80))
-  (source, pole) = ("S".repeat(near), "A".repeat(far))
-  rows = "{source},,0.599,125,,0\n{pole},{source},0.601,125,50,{each(1, 1_250_000)}"
-  size = (80, each(24, 25, 32))
-
-  // A lone source under the last report brings the warning, and changes no wind.
-  plain = frame_after("\r", survey_of(rows), size)
-  warned = frame_after("\r", survey_of("{rows}\nT,,0,122,,0"), size)
-  expect warning_on(plain) is none
-  expect warning_on(warned) == "Track ends 0 km from the lines: winds may be too low"
-  expect facts_on(warned) == facts_on(plain) and facts_on(plain).size >= 9
-  expect warned.text().lines()[..2] == plain.text().lines()[..2]
-  for part in ["▲", "3 Nov 06:00 UTC", "+ est. 100 km/h", "Est. peak wind, km/h"] {
-    expect warned.text().contains(part)
-  }
-}
-
-test "the key hints are left out only when the warning needs their row" {
-  (source, pole) = ("S".repeat(42), "A".repeat(42))
-  long_names = "{source},,0.599,125,,0\n{pole},{source},0.601,125,50,1"
-  expect frame_after("\r", survey_of(long_names), (80, each(8, 12, 24))).text().contains("q quit")
-
-  warned = survey_of("{long_names}\nT,,0,122,,0")
-  expect frame_after("\r", warned, (80, 25)).text().contains("q quit")
-  expect not frame_after("\r", warned, (80, 24)).text().contains("q quit")
-}
-
-test "with findings, a short close-up loses the key hints and then the legend, and keeps its facts" {
-  (rows, kept) =
-    each((20, [true, true, true]), (19, [true, true, false]), (18, [true, false, false]))
-  var viewer = Viewer.new(sample_survey(), with_both_options, (80, rows))
-  expect last_parts_on(viewer.frame_after("\r")) == kept
-}
-
-test "without findings, a short close-up loses its last fact, unless there's a warning" {
-  expect last_parts_on(frame_after("\r", sample_survey(), (80, each(19, 18))))
-    == [false, true, true]
-
-  warned = sample_survey(sample_rows("track.csv")[..6])
-  expect last_parts_on(frame_after("\r", warned, (80, 20))) == [true, true, false]
-}
-
-// Returns whether a close-up has its last fact, the legend and the key hints.
-fn last_parts_on(frame: tui.Frame) -> List<Bool> {
-  ["Worst at", "Est. peak wind, km/h", "q quit"].map(part => frame.text().contains(part))
-}
-
-// Returns the lines in the panel beside the map.
-fn side_of(frame: tui.Frame) -> List<Text> {
-  frame.text().lines().filter_map(line => line.cut_text("││").1.map(side => "{side}"))
 }
 
 test "the ranking tells spans apart when every pole has a utility's prefix" {
