@@ -1,4 +1,4 @@
-// When two names are the same pole's, and which poles a search means.
+// When two names are the same pole's, which poles a search means, and how a name is shortened.
 import unicode
 import extra/tui { Frame, Style }
 
@@ -51,4 +51,19 @@ fn positions_where(count: Size, is_wanted: fn(Size) -> Bool) -> List<Size> {
   }
 
   positions
+}
+
+// A span's name that doesn't fit keeps its end, which names the pole that it feeds.
+pub fn end_of(name: Str, columns: Size) -> Text {
+  if tui.display_width(name) <= columns { return name }
+
+  // `unicode.truncate_start` doesn't count the columns that a tab or a control character takes.
+  var start = name.size
+  while start > 0 {
+    earlier = unicode.grapheme_start(name, start - 1)
+    if tui.display_width("…{name[earlier..]}") > columns { break }
+    start = earlier
+  }
+
+  "…{name[start..]}"
 }

@@ -95,3 +95,8 @@ pub fn side_of(frame: tui.Frame) -> List<Text> {
 pub fn warning_on(frame: tui.Frame) -> Text? {
   frame.text().lines().first_where(line => line.contains("Track ")).map(line => "{line}")
 }
+
+// Returns the words on the screen after these keys, on `short_line` and with neither option.
+pub fn screen_after(keys: Str) -> Text {
+  words_on(frame_after(keys, helpers.survey_of(helpers.short_line)))
+}

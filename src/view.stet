@@ -1,5 +1,4 @@
 // What the screen shows, and what each key does.
-import unicode
 import extra/term_ui as ui
 import extra/tui { Style }
 import ./app { App, Notice }
@@ -7,7 +6,9 @@ import ./findings { Finding }
 import ./help
 import ./history_view
 import ./layout { Layout, Room }
+import ./list_view
 import ./map_view
+import ./names
 import ./span_view { Facts }
 import ./survey { Survey }
 
@@ -17,18 +18,6 @@ const zoom_step = 1.5
 
 // How many spans Page Up and Page Down move by, while the list isn't on the screen.
 const hidden_page = 10
-
-table Column | title: Str {
-  rank       | "#"
-  name       | "Span"
-  wind       | "Est/rated"
-  load       | "Load"
-  beyond     | "Beyond"
-  clears     | "Clears"
-}
-
-const ranking_columns: [Column; 5] = [:rank, :name, :wind, :load, :beyond]
-const work_columns: [Column; 5] = [:name, :wind, :load, :beyond, :clears]
 
 // This runs again after every key, so it changes the state only inside a handler.
 pub fn show(edit state: App, survey: Survey) {
@@ -127,7 +116,7 @@ fn panels(edit state: App, survey: Survey, columns: Size, rows: Size, screen_row
       if state.is_map_alone { return }
       ui.with_size(width: :fixed(side_columns), (_, _) => {
         if facts is some(shown) { shown.show() }
-        if plan.fits_list { list_panel(edit state, survey) }
+        if plan.fits_list { list_view.show(edit state, survey) }
       })
     })
 
@@ -155,7 +144,8 @@ fn last_row(edit state: App, survey: Survey) {
 fn message(notice: Notice) {
   style = Style { bold: true, color: if notice.is_refusal { :red } else { :usual } }
   ui.with_size(height: :fixed(1), (columns, _) => {
-    name = end_of(notice.span_name, max(columns - tui.display_width(notice.text), columns / 3))
+    name =
+      names.end_of(notice.span_name, max(columns - tui.display_width(notice.text), columns / 3))
     ui.row(() => {
       ui.label(notice.text, style: style, width: :at_most(columns - tui.display_width(name)))
       ui.label(name, style: style)
@@ -246,69 +236,4 @@ fn total(state: App, survey: Survey) -> Text {
     "{suspect} of {survey.ranked.size.with_commas()} spans suspect {rule} · "
       + "{at_risk} of {all} customers beyond them"
   }
-}
-
-fn list_panel(edit state: App, survey: Survey) {
-  (title, columns) = if state.shows_work_list {
-    ("Work list: est. crosswind, km/h", work_columns)
-  } else {
-    ("Estimated crosswind, km/h", ranking_columns)
-  }
-
-  ui.panel(title, height: :fill, () => {
-    if state.row_count(survey) == 0 { return ui.text("It's empty: no span is down or suspect.") }
-    chosen = ui.table_list(
-      title,
-      columns.map(heading),
-      state.row_count(survey),
-      state.selected_row(),
-      (row, column) => list_cell(state, survey, row, columns[column]),
-    )
-    state.select_row(survey, chosen)
-  })
-}
-
-fn heading(column: Column) -> ui.TableColumn {
-  if column == :name { return ui.TableColumn { title: column.title } }
-  ui.TableColumn { title: column.title, width: :fit, align: :right }
-}
-
-fn list_cell(state: App, survey: Survey, row: Size, column: Column) {
-  load = survey.ranked[state.position_of_row(row)]
-  status = state.status(load)
-  text = match column {
-    :rank => "{row + 1}"
-    :name => return name_cell(survey.name(load), state.finding(load))
-    :wind =>
-      survey.crossing(load).wind.arrow() + "{load.crosswind_kmh}/{load.rating_kmh}".pad_start(8)
-    :load => "{load.percent()}%{status.mark}"
-    :beyond => load.customers_beyond.with_commas()
-    :clears => state.triage.work[row].clears.with_commas()
-  }
-
-  style = Style { color: if status.needs_work and column == :load { :red } else { :usual } }
-  ui.label(text, style: style, align: :right)
-}
-
-// A finding has its mark beside the load, so it's spelled out only where that cuts no name.
-fn name_cell(name: Str, finding: Finding) {
-  ui.with_size(height: :fixed(1), (columns, _) => {
-    both = "{name} {finding.word}"
-    ui.label(if tui.display_width(both) <= columns { both } else { end_of(name, columns) })
-  })
-}
-
-// A span's name that doesn't fit keeps its end, which names the pole that it feeds.
-fn end_of(name: Str, columns: Size) -> Text {
-  if tui.display_width(name) <= columns { return name }
-
-  // `unicode.truncate_start` doesn't count the columns that a tab or a control character takes.
-  var start = name.size
-  while start > 0 {
-    earlier = unicode.grapheme_start(name, start - 1)
-    if tui.display_width("…{name[earlier..]}") > columns { break }
-    start = earlier
-  }
-
-  "…{name[start..]}"
 }

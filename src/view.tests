@@ -1,23 +1,14 @@
 import io
 import system { FakeDisk }
+import ./geo
 import ./helpers { findings_file, sample_rows, sample_survey, short_line, survey_of }
 import ./model { Branches, Lines, Place }
 import ./screens {
-  Viewer, down, end, frame_after, home, left, page_down, page_up, right, side_of, up, warning_on,
-  with_both_options, with_findings, words_on,
+  Viewer, down, end, frame_after, home, left, page_down, page_up, right, screen_after, up,
+  warning_on, with_both_options, with_findings, words_on,
 }
-import ./geo
 
 with Fs, Disk, FileInfo, FileControl = FakeDisk.new()
-
-fn screen_after(keys: Str) -> Text { words_on(frame_after(keys, survey_of(short_line))) }
-
-test "the ranking shows each span's wind, rating, load and customers" {
-  screen = screen_after("")
-  expect screen.contains("1 B–C ← 98/50 196%! 4,000")
-  expect screen.contains("2 S–A ← 98/90 108%! 4,320")
-  expect screen.contains("3 A–B ↙ 75/90 83% 4,300")
-}
 
 test "the total counts each customer once, and follows the threshold" {
   expect screen_after("").contains("2 of 3 spans suspect (load ≥ 100%) · 4,320 of 4,321 customers")
@@ -46,29 +37,6 @@ test "with findings, the total tells who is out from who is at risk, and wraps i
     .contains(
       "measured 1 down, 17 suspect (load ≥ 100%) · 6,109 out, 5,880 at risk of 24,404 customers ╭"
     )
-}
-
-test "only a suspect span's load is red" {
-  cells = screens.cells_of(frame_after("", survey_of(short_line))).flat_map(row => copy row)
-  expect screens.text_of(cells.filter(cell => cell.style.color == :red)) == "196%!108%!"
-}
-
-test "the ranking shows each finding, and none changes a wind, a load or the order" {
-  io.save("findings.csv", findings_file("A,sound\nB,down\nC,repaired"))
-  var viewer = Viewer.new(survey_of(short_line), with_findings)
-  screen = viewer.press("")
-  expect screen.contains("│1 B–C repaired ← 98/50 196%r 4,000")
-  expect screen.contains("│2 S–A sound ← 98/90 108%o 4,320")
-  expect screen.contains("│3 A–B down ↙ 75/90 83%x 4,300")
-
-  cells = screens.cells_of(viewer.frame_after("")).flat_map(row => copy row)
-  expect screens.text_of(cells.filter(cell => cell.style.color == :red)).trim() == "83%x"
-}
-
-test "a finding takes no room from a span's name" {
-  io.save("findings.csv", findings_file("D29,repaired"))
-  var viewer = Viewer.new(sample_survey(), with_findings)
-  expect viewer.press("").contains(" 5 D28–D29 ↓ 191/170 112%r 1,773")
 }
 
 test "Down selects the next span" {
@@ -400,69 +368,4 @@ test "a track's distance is compared with 300 km before it's rounded, and a lone
   reports = "2026-11-03 00:00,{first},125,200,20\n2026-11-03 06:00,{last},125,200,20"
   expect warning_on(frame_after("", survey_of("{short_line}\nT,,10,125,,0", reports)))
     == words.map(ends => "Track {ends} from the lines: winds may be too low")
-}
-
-test "the ranking tells spans apart when every pole has a utility's prefix" {
-  lines = side_of(frame_after("", sample_survey(rows: helpers.prefixed_poles())))
-  for (rank, pole, numbers) in [(1, "VIRAC-C7", "188/130"), (2, "VIRAC-C4", "164/130")] {
-    cells = lines[rank].words().list()
-    expect cells[1].starts_with("…") and cells[1].ends_with(pole) and cells[3] == numbers
-  }
-}
-
-// A letter of a name, how it's drawn, and how many columns that takes.
-type Letter = (Text, Text, Int)
-
-const letters: List<Letter> = [
-  ("A", "A", 1),
-  ("-", "-", 1),
-  ("ñ", "ñ", 1),
-  ("n\u{303}", "n\u{303}", 1),
-  ("風", "風", 2),
-  ("\x01", "?", 1),
-]
-
-fn letters_of(text: Str) -> List<Letter> { text.char_list().map(char => ("{char}", "{char}", 1)) }
-
-fn fitted(name: [Letter], room: Int) -> Text {
-  var first = 0
-  while name[first..].sum(letter => letter.2) + min(first, 1) > room { first += 1 }
-  "…".repeat(min(first, 1)) + name[first..].map(letter => letter.1).join("")
-}
-
-type Prefix = List<u8> where it.size <= 24
-
-test "a name in the ranking is whole if it fits, and otherwise keeps all of its end that does" (
-  prefix: Prefix,
-  customers: u16,
-  extra_columns: u8,
-) {
-  start = prefix.map(kind => letters[kind % letters.size])
-  written = start.map(letter => letter.0).join("")
-
-  // The spans tie, so they're ranked from the source outward.
-  var rows = "{written}0,,40,10,,0"
-  for i in 1..=25 {
-    rows.add("\n{written}{i},{written}{i - 1},40,10.{i.zero_pad(3)},99,{customers}")
-  }
-
-  survey = survey_of(rows)
-
-  for keys in ["", end] {
-    lines = side_of(frame_after(keys, survey, (80 + Int(extra_columns) % 80, 24)))
-    room = lines[0].cut_text(" Est/rated").0.trim_start().trim_prefix("# ").size
-    for line in lines[1..] {
-      cells = line.words().list()
-      rank = cells[0].to_int() else panic("a row starts with its rank")
-      expect cells[1]
-        == fitted(start + letters_of("{rank - 1}–") + start + letters_of("{rank}"), room)
-    }
-  }
-}
-
-test end_of {
-  "\x01AAAAA10–\x01AAAAA11", 16 => "…AAAA10–\x01AAAAA11"
-  "A3–x\ty\tZ1", 15             => "…y\tZ1"
-  "A–B", 3                      => "A–B"
-  "A–B", 1                      => "…"
 }
