@@ -3,6 +3,7 @@ import sockets { FakeSignals }
 import system { FakeDisk, FakeEnv, FakeLog, FakeStdin, FakeStdout }
 import unix { FakeTerminal }
 import ./helpers { findings_file, poles_file, profile_file, sample }
+import ./screens { Keys }
 
 fn disk_with_files() -> FakeDisk {
   var disk = FakeDisk.new()
@@ -147,8 +148,6 @@ const stray_keys: List<List<u8>> = concat([
 ])
   .split(' ')
   .map(key => copy key)
-
-type Keys = List<u8> where it.size <= 8
 
 // Returns all that's drawn and saved when x is pressed after the first screen.
 fn outcome_after(early: [u8]) -> (Text, Text) {

@@ -100,3 +100,6 @@ pub fn warning_on(frame: tui.Frame) -> Text? {
 pub fn screen_after(keys: Str) -> Text {
   words_on(frame_after(keys, helpers.survey_of(helpers.short_line)))
 }
+
+// Generated keys, as positions in a list of choices.
+pub type Keys = List<u8> where it.size <= 10

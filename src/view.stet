@@ -3,16 +3,16 @@ import extra/term_ui as ui
 import extra/tui { Style }
 import ./app { App, Notice }
 import ./findings { Finding }
+import ./header
 import ./help
 import ./history_view
+import ./last_row
 import ./layout { Layout, Room }
 import ./list_view
 import ./map_view
-import ./names
 import ./span_view { Facts }
 import ./survey { Survey }
 
-const estimate_label = " ESTIMATE "
 const hint_style = Style { dim: true }
 const zoom_step = 1.5
 
@@ -28,7 +28,7 @@ pub fn show(edit state: App, survey: Survey) {
 
   // No wind is shown without the label that calls it an estimate.
   ui.with_size((columns, rows) => {
-    if columns < estimate_label.size {
+    if columns < header.estimate_label.size {
       ui.text("Too narrow")
     } else {
       page(edit state, survey, rows)
@@ -40,7 +40,7 @@ pub fn show(edit state: App, survey: Survey) {
 }
 
 fn page(edit state: App, survey: Survey, screen_rows: Size) {
-  header(state, survey)
+  header.show(state, survey)
   if state.is_help_open {
     help_page(edit state)
   } else {
@@ -89,7 +89,7 @@ fn main_page(edit state: App, survey: Survey, screen_rows: Size) {
   ui.with_size((columns, rows) => panels(edit state, survey, columns, rows, screen_rows))
 
   // On a screen of one row, this would cover the label that calls the winds estimates.
-  if screen_rows > 1 { last_row(edit state, survey) }
+  if screen_rows > 1 { last_row.show(edit state, survey) }
   if state.search is not none { return }
 
   span_keys(edit state, survey)
@@ -127,46 +127,6 @@ fn panels(edit state: App, survey: Survey, columns: Size, rows: Size, screen_row
 
   if plan.fits_legend { map_view.legend(state) }
   if plan.fits_hints { key_hints(state, columns) }
-}
-
-// This lies over the key hints, so it takes no room from the facts.
-fn last_row(edit state: App, survey: Survey) {
-  if state.search is not none {
-    return ui.overlay(:bottom_left, width: :fill, () => search_box(edit state, survey))
-  }
-
-  notice = state.notice else return
-  ui.overlay(:bottom_left, width: :fill, () => message(notice))
-}
-
-// The span's name gets the room that the other words leave. On a narrow screen, it may cut those
-// short, to have a third of the row.
-fn message(notice: Notice) {
-  style = Style { bold: true, color: if notice.is_refusal { :red } else { :usual } }
-  ui.with_size(height: :fixed(1), (columns, _) => {
-    name =
-      names.end_of(notice.span_name, max(columns - tui.display_width(notice.text), columns / 3))
-    ui.row(() => {
-      ui.label(notice.text, style: style, width: :at_most(columns - tui.display_width(name)))
-      ui.label(name, style: style)
-    })
-  })
-}
-
-fn search_box(edit state: App, survey: Survey) {
-  ui.row(() => {
-    ui.label("Find pole: ", style: Style { bold: true })
-    edit typed = state.search else return
-    is_entered = ui.text_input(
-      "search",
-      edit typed,
-      placeholder: "its name or its end, then Enter; Esc cancels",
-    )
-
-    // Tab mustn't take the focus to the list.
-    ui.focus("search")
-    if is_entered { state.finish_search(survey) }
-  })
 }
 
 fn span_keys(edit state: App, survey: Survey) {
@@ -213,27 +173,4 @@ fn map_keys(edit state: App, survey: Survey) {
   if ui.is_pressed(:char('l')) { state.show_lines(survey) }
   if ui.is_pressed(:char('t')) { state.show_storm(survey) }
   if ui.is_pressed(:char('m')) { state.is_map_alone = not state.is_map_alone }
-}
-
-fn header(state: App, survey: Survey) {
-  ui.row(() => {
-    ui.label(estimate_label, style: Style { reverse: true, bold: true })
-    ui.label(" Typhoon wind swath: every wind is estimated, none is measured", width: :fill)
-  })
-
-  ui.text(total(state, survey), style: Style { bold: true })
-  if survey.warning is some(warning) { ui.text(warning, style: Style { color: :red, bold: true }) }
-}
-
-fn total(state: App, survey: Survey) -> Text {
-  triage = state.triage
-  (suspect, at_risk) = (triage.suspect.with_commas(), triage.at_risk.with_commas())
-  (rule, all) = ("(load ≥ {state.threshold}%)", survey.grid.customers().with_commas())
-  if state.findings.has_file() {
-    "{triage.down.with_commas()} down, {suspect} suspect {rule} · "
-      + "{triage.out.with_commas()} out, {at_risk} at risk of {all} customers"
-  } else {
-    "{suspect} of {survey.ranked.size.with_commas()} spans suspect {rule} · "
-      + "{at_risk} of {all} customers beyond them"
-  }
 }
