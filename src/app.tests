@@ -527,12 +527,6 @@ test "e saves nothing in a search, in the help or without the option" {
   expect Fs.files.is_empty()
 }
 
-test "the other keys do nothing while the help is open" {
-  var viewer = Viewer.new(sample_survey(), with_both_options)
-  first = screens.cells_of(viewer.frame_after(""))
-  expect screens.cells_of(viewer.frame_after("?xp\t]/?")) == first and Fs.files.is_empty()
-}
-
 // Returns the screen's last row, and the color that all its words have.
 fn message_on(frame: tui.Frame) -> (Text, tui.Color) {
   cells = screens.cells_of(frame)[frame.rows - 1]

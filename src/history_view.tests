@@ -1,8 +1,8 @@
 // These read the chart off the screen, as a user would, and compare it with a model.
 import extra/tui { Color }
-import ./helpers { hours_at, survey_under }
+import ./helpers { hours_at, short_line, survey_of, survey_under }
 import ./model
-import ./screens { Cell, Viewer, down, frame_after, left, panel_of, right, text_of }
+import ./screens { Cell, Viewer, down, frame_after, left, panel_of, right, screen_after, text_of }
 
 // Returns how many eighths of a cell a character fills.
 fn fill_of(cell: Cell) -> Int {
@@ -125,4 +125,39 @@ test "at any width, the times under the chart are whole" {
   bottom = rows.find_last_where(row => row[0].char == '╰') else panic("there's no chart")
   times = text_of(rows[bottom - 2]).replace("│", "").words().list().join(" ")
   expect ["", "13 Nov 14:00 UTC+08:00", "13 Nov 08:00 13 Nov 14:00 UTC+08:00"].has(times)
+}
+
+test "the history starts at the peak, and Left and Right step through the storm" {
+  expect screen_after("\r").contains("3 Nov 03:09 est. 99 km/h ← from the E, 98 km/h across")
+  expect screen_after("\r{left}{right}") == screen_after("\r")
+  expect screen_after("\r{left.repeat(4)}")
+    .contains("3 Nov 02:09 est. 68 km/h ↓ from the N, 18 km/h across")
+  expect screen_after("\r{right.repeat(20)}").contains("3 Nov 06:00 est. 0 km/h, 0 km/h across")
+}
+
+test "the chart shows the rating, and the wind turning as the storm goes by" {
+  screen = screen_after("\r")
+  expect screen.contains("│ 50 ┄┄┄") and screen.contains("3 Nov 00:00 3 Nov 06:00 UTC")
+
+  arrows =
+    screen.lines().first_where(line => line.starts_with("│wind")) else panic("there's no row")
+  var turns = arrows.char_list().filter(char => "↓↙←↖↑↗→↘".char_list().has(char))
+  turns.dedup()
+  expect turns == ['↓', '↙', '←', '↖']
+}
+
+// These last a millisecond, last 10,000 years, stand still over a span, and are as large and as
+// strong as a track may be.
+const odd_tracks = [
+  "2026-11-03 00:00:00,0,125.2,200,20\n2026-11-03 00:00:00.001,0,124.8,200,20",
+  "0000-01-01T23:00+23:00,0,128,200,20\n9999-12-31T23:59Z,0,122,200,20",
+  "2026-11-03 00:00,0.6,125,200,0.1\n2026-11-03 06:00,0.6,125,200,0.1",
+  "2026-11-03 00:00,90,0,1000,10000\n2026-11-09 00:00,-89,0,1000,10000",
+]
+
+test "a history can be stepped to each end under any track" {
+  survey = survey_of(short_line, odd_tracks[each(0..odd_tracks.size)], "0,200\n1,200\n9,10")
+  keys = "\r{each("", left.repeat(30), right.repeat(30))}t"
+  screen = frame_after(keys, survey, (60, 24)).text()
+  expect screen.starts_with(" ESTIMATE") and screen.contains("▲")
 }

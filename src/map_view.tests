@@ -4,7 +4,8 @@ import system { FakeDisk }
 import ./helpers { findings_file, hours_at, short_line, survey_of, survey_under }
 import ./model { Place }
 import ./screens {
-  Cell, Viewer, cells_of, down, frame_after, left, panel_of, right, text_of, with_findings,
+  Cell, Viewer, cells_of, down, frame_after, left, panel_of, right, screen_after, text_of,
+  with_findings, words_on,
 }
 import ./viewport { Projection }
 
@@ -336,4 +337,37 @@ test "whatever the map has room for, each name is whole and at its own pole, and
       expect unit.starts_with("km") or unit.starts_with("m")
     }
   }
+}
+
+test "the map gives the peak wind at its middle, as it moves" {
+  expect screen_after("").contains("+ est. 100 km/h 0.600°N 125.001°E")
+  expect screen_after("tsl") == screen_after("")
+
+  // The table gives 187.51 km/h here.
+  expect screen_after("-".repeat(12) + "sss").contains("+ est. 188 km/h 0.250°N 125.001°E")
+}
+
+test "a source that feeds nothing is left out when the map is fitted" {
+  keys = each("", "t", "tl")
+  rows = each("T,,0,0,,0\n{short_line}", "{short_line}\nT,,0,0,,0")
+  expect words_on(frame_after(keys, survey_of(rows))) == screen_after(keys)
+}
+
+test "the map has the lines, and when it's close enough, the poles and each span's wind" {
+  map = screen_after("m++")
+  for part in ["■S", "●A", "●B", "●C", "←", "↙", "⣿"] { expect map.contains(part) }
+
+  far = screen_after("mt")
+  expect far.contains("○") and far.contains("←") and not far.contains("●")
+}
+
+test "without color, the map has contours and numbers" {
+  var viewer = Viewer.new(survey_of(short_line), has_color: false)
+  screen = viewer.frame_after("mt").text()
+  expect screen.contains("··120··") and not screen.contains("▀")
+  expect screen.contains("Est. peak wind in km/h, with a contour every 25")
+
+  // All along the track the wind is 200 km/h, and the dashes mustn't turn that into 2 or 20.
+  row = screen.lines().first_where(line => line.contains("○")) else panic("there's no track")
+  expect not row.replace("200", "").bytes.any(byte => byte.is_digit())
 }

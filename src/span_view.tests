@@ -2,7 +2,7 @@ import io
 import system { FakeDisk }
 import ./helpers { findings_file, hours_at, survey_of, survey_under }
 import ./model { Branch, Lines, Weather }
-import ./screens { Viewer, frame_after, with_findings, words_on }
+import ./screens { Viewer, frame_after, screen_after, with_findings, words_on }
 
 with Fs, Disk, FileInfo, FileControl = FakeDisk.new()
 
@@ -16,6 +16,22 @@ fn pushed(span: (Str, Str)) -> Text {
 test "the side that a span was pushed toward doesn't depend on which end feeds it" {
   for (one, other, side) in [("0.6,125", "0.601,125", "W"), ("-0.6,125", "-0.601,125", "E")] {
     expect pushed((one, other)) == side and pushed((other, one)) == side
+  }
+}
+
+test "Enter zooms to the span, and says what the wind did and who's beyond it" {
+  screen = screen_after("\r")
+  for line in [
+    "#1 B–C",
+    "Suspect: est. 196% of its rating",
+    "Est. crosswind 98 km/h, rated 50",
+    "at 3 Nov 03:09, pushing it W",
+    "in a wind of 99 km/h ← from the E",
+    "4,000 customers beyond it",
+    "1 suspect span nearer the source",
+    "Runs S for 222 m",
+  ] {
+    expect screen.contains(line)
   }
 }
 
