@@ -1,151 +1,14 @@
 // These type into the view, with the findings and the sheet on a fake disk.
 import system { FakeDisk }
-import extra/term_ui as ui
-import extra/tui
-import ./helpers { findings_file, sample_survey, saved, short_line, survey_of }
+import ./helpers { sample_survey, saved, short_line, survey_of }
 import ./model { Branches, Desk, Lines }
 import ./screens {
-  Keys, Viewer, down, end, frame_after, up, with_both_options, with_findings, words_on,
+  Keys, Viewer, down, end, frame_after, selected_in, totals_on, up, with_both_options,
+  with_findings, words_on, work_on,
 }
 import ./spellings { Letter, plainly, spelled }
 
 with Fs, Disk, FileInfo, FileControl = FakeDisk.new()
-
-// Returns the down and suspect spans, and the customers who are out and at risk.
-fn totals_on(screen: Str) -> List<Int> {
-  words = screen.replace(",", "").words().map(word => "{word}")
-  ["down", "suspect", "out", "at"].map(label => {
-    at = words.find_where(word => word == label) else panic("the total has no {label}")
-    words[at - 1].to_int() else panic("it has no number")
-  })
-}
-
-// Returns the work list's rows, each with its span's name and Beyond/Clears.
-fn work_on(screen: Str) -> List<Text> {
-  expect screen.contains("╭ Work list")
-  rows = screen.lines().filter_map(line => line.cut_text("││").1)
-  rows[1..].filter_map(row => {
-    cells = row.trim_suffix("│").words().list()
-    if cells.is_empty() { return none }
-    some("{cells[0]} {cells[cells.size - 2]}/{cells[cells.size - 1]}")
-  })
-}
-
-// Returns the name in the row that's highlighted. The span's mark on the map is highlighted too,
-// and comes just before that row if they're level.
-fn selected_in(edit viewer: Viewer) -> Text? {
-  var text = ui.highlighted_text(viewer.frame_after(""))
-  for mark in "↑↗→↘↓↙←↖·×".chars { text = text.replace("{mark}", " ") }
-  text.words().first_where(word => word.contains("–")).map(name => "{name}")
-}
-
-test "each key marks the selected span and saves it, in the overview or a close-up" {
-  var viewer = Viewer.new(survey_of(short_line), with_findings)
-  expect viewer.press("{each("", "m", "\r")}{down}c").ends_with("\nAlready unchecked: S–A")
-  expect saved("findings.csv") is none
-  for (key, word, status, totals) in [
-    ("x", "down", "down", [1, 1, 4320, 0]),
-    ("r", "repaired", "repaired", [0, 1, 0, 4000]),
-    ("c", "unchecked", "", [0, 2, 0, 4320]),
-    ("o", "sound", "sound", [0, 1, 0, 4000]),
-  ] {
-    screen = viewer.press(key)
-    expect totals_on(screen) == totals and screen.ends_with("\nMarked {word}: S–A")
-    expect saved("findings.csv") == "pole,status\nA,{status}\n"
-  }
-
-  expect viewer.press(up).ends_with("q quit")
-}
-
-test "without the option, the keys for findings only say that they need it" {
-  (survey, first) = (survey_of(short_line), each("", "\r"))
-  before = words_on(frame_after(first, survey))
-  after = words_on(frame_after(first + each("o", "x", "r", "c", "p", "u"), survey))
-  expect after.lines()[..23] == before.lines()[..23] and Fs.files.is_empty()
-  expect after.ends_with("\nThat key needs --findings FILE on the command line")
-}
-
-test "the file keeps its rows' order and its other columns" {
-  io.save("findings.csv", "note,status,pole\n\"tree, 2 poles\",down,A6\n,sound,B2\n")
-  var viewer = Viewer.new(sample_survey(), with_findings)
-  expect totals_on(viewer.press("")) == [1, 16, 6109, 5700]
-  expect totals_on(viewer.press("{down.repeat(6)}c{up}{up}x")) == [1, 16, 1773, 10_036]
-  expect saved("findings.csv") == "note,status,pole\n\"tree, 2 poles\",,A6\n,sound,B2\n,down,D29\n"
-}
-
-test "nothing is saved or marked once something else has changed the file" {
-  var viewer = Viewer.new(sample_survey(), with_findings)
-  _ = viewer.press("{down.repeat(6)}x")
-  io.append_lines("findings.csv", "B2,sound\n")
-  screen = viewer.press("{up}{up}x")
-  expect screen.contains("\nThe findings file has changed, so nothing was saved.")
-  expect totals_on(screen) == [1, 17, 6109, 5880]
-    and saved("findings.csv") == "pole,status\nA6,down\nB2,sound\n"
-}
-
-test "nothing is marked if the file's folder doesn't exist" {
-  var viewer = Viewer.new(sample_survey(), screens.Options { findings: "gone/findings.csv" })
-  screen = viewer.press("x")
-  expect screen.ends_with("\nCouldn't save, so no finding changed: no such file or folder")
-  expect totals_on(screen) == [0, 18, 0, 11_989] and Fs.files.is_empty()
-}
-
-test "if the disk fails again while the old file is put back, the screen doesn't say that it was" {
-  io.save("findings.csv", findings_file(""))
-  var viewer = Viewer.new(survey_of(short_line), with_findings)
-  Fs.syncs_before_failure = 1
-  screen = viewer.press("x")
-  expect screen.contains("\nCouldn't save, though the file may have the change.")
-  expect totals_on(screen) == [0, 2, 0, 4320] and saved("findings.csv") == "pole,status\nC,down\n"
-}
-
-test "a patrol marks only the unchecked spans on its way, from the source outward" {
-  var viewer = Viewer.new(
-    survey_of("{short_line}\nD,A,0.603,125,500,1\nE,C,0.597,125.002,500,1"),
-    with_findings,
-  )
-  expect viewer.press("{down}{down}x{up}{up}p")
-    .ends_with("\nMarked 2 spans sound, on a patrol to B–C")
-  expect saved("findings.csv") == "pole,status\nB,down\nA,sound\nC,sound\n"
-}
-
-test "u puts the file back as it was before each key that changed it, as far as this run's start" {
-  io.save("findings.csv", "pole,status,note\nB,,leaning\nC,down,\n")
-  var viewer = Viewer.new(survey_of(short_line), with_findings), past = List<(List<Int>, Text?)>()
-  for key in ["r", "c", "p", "x"] {
-    past.push((totals_on(viewer.press("")), saved("findings.csv")))
-    _ = viewer.press(key.repeat(2))
-  }
-
-  while past.pop() is some(before) {
-    expect (totals_on(viewer.press("u")), saved("findings.csv")) == before
-  }
-
-  expect viewer.press("u").ends_with("\nThis run has nothing to undo")
-  expect saved("findings.csv") == "pole,status,note\nB,,leaning\nC,down,\n"
-}
-
-test "a key that couldn't be saved neither adds a step to undo nor uses one up" {
-  var viewer = Viewer.new(survey_of(short_line), with_findings)
-  marked = totals_on(viewer.press("x"))
-  room = Fs.free_bytes
-  Fs.free_bytes = 0
-  screen = viewer.press(each("u", "p", "r"))
-  expect screen.contains("\nCouldn't save") and totals_on(screen) == marked
-
-  Fs.free_bytes = room
-  expect totals_on(viewer.press("u")) == [0, 2, 0, 4320]
-    and saved("findings.csv") == "pole,status\n"
-}
-
-test "the selection stays if u can't save, or has nothing to undo" {
-  var viewer = Viewer.new(survey_of(short_line), with_findings)
-  before = viewer.press(each("x", "") + each(end, "\t"))
-  Fs.free_bytes = 0
-  name = selected_in(edit viewer)
-  expect viewer.press("u").lines()[..23] == before.lines()[..23]
-  expect selected_in(edit viewer) == name and name != "B–C"
-}
 
 const first_work: List<Text> = ["A5–A6 6,109/40", "B1–B2 4,107/180", "D28–D29 1,773/70"]
 
@@ -197,39 +60,6 @@ test "Tab keeps the selected span if it can, and a span that leaves the list giv
   expect selected_in(edit viewer) == name
 }
 
-test "a mark after u corrects the span that was marked, though the work list had moved on" {
-  var viewer = Viewer.new(sample_survey(), with_findings)
-  screen = viewer.press("\trou")
-  expect screen.contains("Work list") and selected_in(edit viewer) == "A6–A7"
-  expect screen.ends_with("\nUndid the change to 1 span, at A6–A7")
-  expect totals_on(viewer.press("x")) == [1, 16, 6069, 5880]
-  expect saved("findings.csv") == "pole,status\nA6,repaired\nA7,down\n"
-
-  for (name, ending) in [("A6–A7", "A6–A7"), ("A5–A6", "A5–A6"), ("A5–A6", "nothing to undo")] {
-    expect viewer.press("u").ends_with(ending) and selected_in(edit viewer) == name
-  }
-}
-
-test "u brings back the ranking for a span that's outside the work list" {
-  var viewer = Viewer.new(sample_survey(), with_findings)
-  screen = viewer.press("p\tu")
-  expect not screen.contains("Work list") and selected_in(edit viewer) == "C6–C7"
-  expect totals_on(screen) == [0, 18, 0, 11_989]
-  expect screen.ends_with("\nUndid the change to 23 spans, at C6–C7")
-}
-
-test "a patrol that marks nothing isn't a step to undo" {
-  var viewer = Viewer.new(sample_survey(), with_both_options)
-  for (key, message) in [
-    ("p", "Marked 23 spans sound, on a patrol to C6–C7"),
-    ("p", "Marked 0 spans sound, on a patrol to C6–C7"),
-    ("u", "Undid the change to 23 spans, at C6–C7"),
-    ("u", "This run has nothing to undo"),
-  ] {
-    expect viewer.press(key).ends_with("\n{message}")
-  }
-}
-
 test "a close-up follows the work list, and ends when that's empty" {
   var viewer = Viewer.new(survey_of(short_line), with_findings)
   expect viewer.press("\t\r").contains("#2 S–A") and viewer.press("o").contains("#1 B–C")
@@ -250,36 +80,6 @@ test "n brings back the ranking only for a span that's outside the work list" {
   var viewer = Viewer.new(survey_of(short_line), with_findings)
   expect viewer.press("\t{moves}n").contains("Work list") == is_listed
   expect selected_in(edit viewer) == name
-}
-
-test "crews report two spans down by name, and then a patrol" {
-  var viewer = Viewer.new(sample_survey(), with_findings)
-  expect totals_on(viewer.press("{end}/c7\rx")) == [1, 17, 1062, 10_927]
-  expect totals_on(viewer.press("/C4\rx")) == [2, 16, 1831, 10_158]
-
-  screen = viewer.press("/C7\rp")
-  expect totals_on(screen) == [2, 13, 1831, 8144] and screen.contains("Marked 21 spans sound")
-  expect work_on(viewer.press("\t"))
-    == ["B1–B2 4,107/180", "A16–A17 2,264/2,264", "C3–C4 1,831/769", "D28–D29 1,773/70"]
-
-  closeup = viewer.press("/C7\r\r")
-  expect closeup.contains("#1 C6–C7") and closeup.contains("Found down")
-  expect closeup.contains("1 down, 0 suspect spans nearer the source")
-  expect totals_on(viewer.press("p")) == [2, 13, 1831, 8144]
-  expect totals_on(viewer.press("u")) == [2, 16, 1831, 10_158]
-}
-
-test "a span under its rating can be down, at any threshold" {
-  var viewer = Viewer.new(sample_survey(), with_findings), screen = viewer.press("\t/G5\r")
-  expect not screen.contains("Work list") and selected_in(edit viewer) == "G4–G5"
-  expect ui.highlighted_text(viewer.frame_after("")).contains(" 95/180 ")
-  expect totals_on(viewer.press("x")) == [1, 18, 3214, 11_989]
-  expect work_on(viewer.press("\t")) is [_, _, "G4–G5 3,214/3,214", _]
-
-  screen = viewer.press("]".repeat(10))
-  expect totals_on(screen) == [1, 0, 3214, 0] and work_on(screen) == ["G4–G5 3,214/3,214"]
-  expect viewer.press("r").contains("It's empty") and totals_on(viewer.press("x")) == [0, 0, 0, 0]
-  expect work_on(viewer.press("u")) == ["G4–G5 3,214/3,214"] and selected_in(edit viewer) == "G4–G5"
 }
 
 test "a search that finds several poles or none says so, and changes nothing else" {
@@ -527,37 +327,6 @@ test "e saves nothing in a search, in the help or without the option" {
   expect Fs.files.is_empty()
 }
 
-// Returns the screen's last row, and the color that all its words have.
-fn message_on(frame: tui.Frame) -> (Text, tui.Color) {
-  cells = screens.cells_of(frame)[frame.rows - 1]
-  expect cells.all(cell => cell.char == ' ' or cell.style.color == cells[0].style.color)
-  (screens.text_of(cells).trim(), cells[0].style.color)
-}
-
-const empty_the_work_list = "\t]]]]]]]]]]"
-
-test "in an empty work list, a key that needs a span is refused in red, but u isn't" {
-  var viewer = Viewer.new(sample_survey(), with_both_options)
-  _ = viewer.press(empty_the_work_list)
-  for key in ["\r", "x", "p"] {
-    expect message_on(viewer.frame_after(key))
-      == ("The work list is empty, so no span is selected", :red)
-  }
-
-  expect message_on(viewer.frame_after("u")) == ("This run has nothing to undo", :usual)
-}
-
-test "a key says that it needs its option before it says that the work list is empty" {
-  (key, words) = each(
-    ("\r", "The work list is empty, so no span is selected"),
-    ("x", "That key needs --findings FILE on the command line"),
-    ("p", "That key needs --findings FILE on the command line"),
-    ("u", "That key needs --findings FILE on the command line"),
-    ("e", "That key needs --sheet FILE on the command line"),
-  )
-  expect message_on(frame_after(empty_the_work_list + key, sample_survey())) == (words, :red)
-}
-
 test "whether or not it can save, e changes only the screen's last row" {
   var viewer = Viewer.new(survey_of(short_line), with_both_options)
   before = viewer.press(each("{down}+dd", "m{end}", "\t\r{screens.left}-w"))
@@ -664,41 +433,6 @@ fn expect_sheet_to_match(screen: Str, desk: Desk) {
   customers = lines.cut_off(spans.map(span => span.0))
   expect facts[spans.size].starts_with("{spans.size} span")
     and facts[spans.size].contains(", {customers.with_commas()} customer")
-}
-
-test "u goes back to each key's span, in the overview or a close-up, and a mark then goes there" (
-  keys: Keys,
-) {
-  choices = ["x", "o", "r", "c", "p", "]]", "\t", "\r", "m", down, "/B\r"]
-  io.save("findings.csv", findings_file(""))
-  var viewer = Viewer.new(survey_of(short_line), with_findings), poles = List<Text>()
-  _ = viewer.press(each("", "\t"))
-  for key in keys {
-    (before, selected) = (saved("findings.csv"), viewer.state.selected)
-    _ = viewer.press(choices[key % choices.size])
-    if saved("findings.csv") != before and selected is some(position) {
-      poles.push(viewer.survey.ends(viewer.survey.ranked[position]).1.name)
-    }
-  }
-
-  while poles.pop() is some(pole) {
-    was_close = viewer.press("").contains("Estimated history")
-    screen = viewer.press("u")
-    expect screen.contains("Estimated history") == was_close
-
-    before = saved("findings.csv")
-    expect viewer.press("x").ends_with("–{pole}") and screen.ends_with("–{pole}")
-    expect io.read_text("findings.csv").contains("\n{pole},down\n")
-    if saved("findings.csv") != before { _ = viewer.press("u") }
-  }
-}
-
-test "a close-up stays open if u empties the work list" {
-  io.save("findings.csv", findings_file("A,sound\nC,sound\n"))
-  var viewer = Viewer.new(survey_of(short_line), with_findings)
-  screen = viewer.press("x\t\ru")
-  expect screen.contains("#1 B–C") and screen.contains("Found sound")
-  expect not viewer.press("\x1b").contains("Work list")
 }
 
 test "the map that's kept is the one that would be drawn afresh" (keys: Keys) {

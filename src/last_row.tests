@@ -1,7 +1,7 @@
 import io
 import system { FakeDisk }
 import ./helpers { sample_survey, survey_of }
-import ./screens { Keys, Viewer, with_findings }
+import ./screens { Keys, Viewer, frame_after, with_both_options, with_findings }
 
 with Fs, Disk, FileInfo, FileControl = FakeDisk.new()
 
@@ -50,4 +50,35 @@ fn messages_after(keys: [u8], survey: Survey, columns: Int) -> List<Text> {
   io.remove("findings.csv")
   var viewer = Viewer.new(survey, with_findings, (columns, 4))
   keys.map(key => "{viewer.frame_after("{"oxrcpu".char_list()[key % 6]}").text().lines()[3]}")
+}
+
+// Returns the screen's last row, and the color that all its words have.
+fn message_on(frame: tui.Frame) -> (Text, tui.Color) {
+  cells = screens.cells_of(frame)[frame.rows - 1]
+  expect cells.all(cell => cell.char == ' ' or cell.style.color == cells[0].style.color)
+  (screens.text_of(cells).trim(), cells[0].style.color)
+}
+
+const empty_the_work_list = "\t]]]]]]]]]]"
+
+test "in an empty work list, a key that needs a span is refused in red, but u isn't" {
+  var viewer = Viewer.new(sample_survey(), with_both_options)
+  _ = viewer.press(empty_the_work_list)
+  for key in ["\r", "x", "p"] {
+    expect message_on(viewer.frame_after(key))
+      == ("The work list is empty, so no span is selected", :red)
+  }
+
+  expect message_on(viewer.frame_after("u")) == ("This run has nothing to undo", :usual)
+}
+
+test "a key says that it needs its option before it says that the work list is empty" {
+  (key, words) = each(
+    ("\r", "The work list is empty, so no span is selected"),
+    ("x", "That key needs --findings FILE on the command line"),
+    ("p", "That key needs --findings FILE on the command line"),
+    ("u", "That key needs --findings FILE on the command line"),
+    ("e", "That key needs --sheet FILE on the command line"),
+  )
+  expect message_on(frame_after(empty_the_work_list + key, sample_survey())) == (words, :red)
 }

@@ -88,11 +88,11 @@ pub fn panel_of(frame: Frame, title: Str) -> List<List<Cell>> {
 pub fn text_of(cells: [Cell]) -> Text { cells.map(cell => "{cell.char}").join("") }
 
 // Returns the lines in the panel beside the map.
-pub fn side_of(frame: tui.Frame) -> List<Text> {
+pub fn side_of(frame: Frame) -> List<Text> {
   frame.text().lines().filter_map(line => line.cut_text("││").1.map(side => "{side}"))
 }
 
-pub fn warning_on(frame: tui.Frame) -> Text? {
+pub fn warning_on(frame: Frame) -> Text? {
   frame.text().lines().first_where(line => line.contains("Track ")).map(line => "{line}")
 }
 
@@ -103,3 +103,31 @@ pub fn screen_after(keys: Str) -> Text {
 
 // Generated keys, as positions in a list of choices.
 pub type Keys = List<u8> where it.size <= 10
+
+// Returns the down and suspect spans, and the customers who are out and at risk.
+pub fn totals_on(screen: Str) -> List<Int> {
+  words = screen.replace(",", "").words().map(word => "{word}")
+  ["down", "suspect", "out", "at"].map(label => {
+    at = words.find_where(word => word == label) else panic("the total has no {label}")
+    words[at - 1].to_int() else panic("it has no number")
+  })
+}
+
+// Returns the work list's rows, each with its span's name and Beyond/Clears.
+pub fn work_on(screen: Str) -> List<Text> {
+  expect screen.contains("╭ Work list")
+  rows = screen.lines().filter_map(line => line.cut_text("││").1)
+  rows[1..].filter_map(row => {
+    cells = row.trim_suffix("│").words().list()
+    if cells.is_empty() { return none }
+    some("{cells[0]} {cells[cells.size - 2]}/{cells[cells.size - 1]}")
+  })
+}
+
+// Returns the name in the row that's highlighted. The span's mark on the map is highlighted too,
+// and comes just before that row if they're level.
+pub fn selected_in(edit viewer: Viewer) -> Text? {
+  var text = ui.highlighted_text(viewer.frame_after(""))
+  for mark in "↑↗→↘↓↙←↖·×".chars { text = text.replace("{mark}", " ") }
+  text.words().first_where(word => word.contains("–")).map(name => "{name}")
+}
