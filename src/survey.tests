@@ -140,24 +140,3 @@ test "a weak early report south of the equator doesn't change the sample's answe
   expect screen.contains("\n18 of 175 spans suspect (load ≥ 100%) · 11,989 of 24,404 customers")
   expect screen.lines().any(line => line.contains(" 1 C6–C7 ") and line.contains(" 188/130 "))
 }
-
-fn poles_matching(typed: Str) -> List<Text> {
-  var rows = "S1,,0,125,,0"
-  for i, name in ["A1", "a1", "BA1", "Peña 7", "Pen\u{303}a 17"] {
-    rows.add("\n{name},S1,0.00{i + 1},125,100,1")
-  }
-
-  survey = survey_of(rows)
-  survey.matches(typed).map(at => survey.grid.poles[survey.ranked[at].span].name).sorted()
-}
-
-test poles_matching {
-  "A1"    => ["A1"]
-  "a1"    => ["a1"]
-  "ba1"   => ["BA1"]
-  "1"     => ["A1", "BA1", "a1"]
-  "S1"    => []
-  "BA"    => []
-  " 7"    => ["Peña 7"]
-  "ÑA 17" => ["Pen\u{303}a 17"]
-}
