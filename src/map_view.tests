@@ -4,7 +4,7 @@ import system { FakeDisk }
 import ./helpers { findings_file, hours_at, short_line, survey_of, survey_under }
 import ./model { Place }
 import ./screens {
-  Cell, Viewer, cells_of, down, frame_after, left, panel_of, right, screen_after, text_of,
+  Cell, Keys, Viewer, cells_of, down, frame_after, left, panel_of, right, screen_after, text_of,
   with_findings, words_on,
 }
 import ./viewport { Projection }
@@ -370,4 +370,15 @@ test "without color, the map has contours and numbers" {
   // All along the track the wind is 200 km/h, and the dashes mustn't turn that into 2 or 20.
   row = screen.lines().first_where(line => line.contains("○")) else panic("there's no track")
   expect not row.replace("200", "").bytes.any(byte => byte.is_digit())
+}
+
+test "the map that's kept is the one that would be drawn afresh" (keys: Keys) {
+  choices = ["x", "o", "p", "u", "]]", "\t", "\r", "\x1b", down, screens.left.repeat(4), "m", "d"]
+  var viewer = Viewer.new(survey_of(short_line), with_findings)
+  _ = viewer.press("++")
+  for key in keys {
+    kept = screens.cells_of(viewer.frame_after(choices[key % choices.size]))
+    viewer.state.picture = none
+    expect screens.cells_of(viewer.frame_after("")) == kept
+  }
 }
