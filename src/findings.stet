@@ -2,7 +2,7 @@
 import file_changes { Snapshot }
 import io
 import ./network { Network }
-import ./sheet
+import ./csv_file
 
 // `word` is what the file's status column has for it, and `key` marks a span with it.
 pub table Finding | word: Str  | key: Char {
@@ -49,7 +49,7 @@ pub fn parse(take path: Path, text: Str?, grid: Network) -> Findings {
 
   var found = Findings { ..Findings.without_file(grid), path, text }
   var line_of_span = Map<Size, Size>()
-  for row in sheet.rows_if_any(text else headings, ["pole", "status"]) {
+  for row in csv_file.rows_if_any(text else headings, ["pole", "status"]) {
     name = row.text("pole")
     span = index_of_name.get(name) else fail row.wrong_cell("pole", "in the file of poles")
     if grid.poles[span].feed is none {
@@ -129,7 +129,7 @@ fn Findings.apply(edit self, grid: Network, changes: [Change]) {
     changes,
     change => ("{grid.poles[change.span].name}", change.finding.map(finding => "{finding.word}")),
   )
-  text = sheet.with_cells(@text else headings, "pole", "status", cells)
+  text = csv_file.with_cells(@text else headings, "pole", "status", cells)
   save(@path else panic("only findings that have a file are changed"), @text, text)
 
   @text = text

@@ -2,7 +2,7 @@ import file_details
 import system { FakeDisk }
 import tasks
 import ./helpers { saved, short_line, survey_of }
-import ./sheet { Mistake }
+import ./csv_file { Mistake }
 
 with Fs, Disk, FileInfo, FileControl = FakeDisk.new()
 

@@ -3,7 +3,7 @@ import io
 import ./model
 import ./poles
 import ./profile
-import ./sheet { Mistake }
+import ./csv_file { Mistake }
 import ./storm { Storm }
 import ./survey { Survey }
 import ./track

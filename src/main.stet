@@ -14,7 +14,7 @@ import ./early_keys
 import ./findings { Findings }
 import ./poles
 import ./profile
-import ./sheet
+import ./csv_file
 import ./storm { Storm }
 import ./survey { Survey }
 import ./track
@@ -44,12 +44,12 @@ type BadFile { message: Text }
 
 fn BadFile.report(self) -> u8 { io.report(1, "swath: {system.unquoted_line(@message)}") }
 
-fn load<T: Owned>(file: cli.File, parse: fn(Str) -> T fails sheet.Mistake) -> T {
+fn load<T: Owned>(file: cli.File, parse: fn(Str) -> T fails csv_file.Mistake) -> T {
   contents = io.read(file.path()) catch e { fail BadFile { message: e.unquoted() } }
-  parse(sheet.text_of(contents)) catch mistake { fail bad_file(file, mistake) }
+  parse(csv_file.text_of(contents)) catch mistake { fail bad_file(file, mistake) }
 }
 
-fn bad_file(file: cli.File, mistake: sheet.Mistake) -> BadFile {
+fn bad_file(file: cli.File, mistake: csv_file.Mistake) -> BadFile {
   place = if mistake.line is some(line) { "{file.text()}, line {line}" } else { file.text() }
   BadFile { message: "{place}: {mistake.message}" }
 }
@@ -63,7 +63,7 @@ fn load_findings(options: Options, survey: Survey) -> Findings {
   file = options.findings else return Findings.without_file(survey.grid)
   saved = file_changes.snapshot(file.path()) catch e { fail BadFile { message: e.unquoted() } }
   {
-    text = if saved.bytes is some(contents) { some(sheet.text_of(contents)) } else { none }
+    text = if saved.bytes is some(contents) { some(csv_file.text_of(contents)) } else { none }
     findings.parse(file.path(), text, survey.grid)
   } catch mistake {
     fail bad_file(file, mistake)

@@ -2,13 +2,13 @@
 import ./geo
 import ./names
 import ./network { Feed, Network, Pole, Rating }
-import ./sheet { Row }
+import ./csv_file { Row }
 
 // Poles within 10 cm are one spot that was written down twice.
 const same_spot_km = 0.0001
 
 pub fn parse(text: Str) -> Network {
-  network_of(sheet.rows(text, ["pole", "fed_from", "lat", "lon", "rating_kmh", "customers"]))
+  network_of(csv_file.rows(text, ["pole", "fed_from", "lat", "lon", "rating_kmh", "customers"]))
 }
 
 fn network_of(rows: [Row]) -> Network {
@@ -22,7 +22,10 @@ fn network_of(rows: [Row]) -> Network {
 
   feeders = find_feeders(rows)
   if feeders.all(feeder => feeder is none) {
-    fail sheet.Mistake { line: none, message: "no pole is fed from another, so there are no spans" }
+    fail csv_file.Mistake {
+      line: none,
+      message: "no pole is fed from another, so there are no spans",
+    }
   }
 
   var grid = Network.new(), index_of_row = Map<Size, Size>()

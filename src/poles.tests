@@ -1,6 +1,6 @@
 import ./helpers { mistake_in, poles_file }
 import ./model { Branches, Lines }
-import ./sheet { Mistake }
+import ./csv_file { Mistake }
 import ./spellings { Letter, plainly, spelled }
 
 fn read(rows: Str) -> Network { parse(poles_file(rows)) }

@@ -1,5 +1,5 @@
 // The table of wind by distance from the storm's center.
-import ./sheet
+import ./csv_file
 
 // A table may pass 100%, to turn a sustained wind into gusts.
 const max_percent = 200.0
@@ -17,7 +17,7 @@ pub type Profile { steps: List<Step> }
   claim any step in @steps { step.share >= 0.1 }
 
 pub fn parse(text: Str) -> Profile {
-  rows = sheet.rows(text, ["radii", "percent"])
+  rows = csv_file.rows(text, ["radii", "percent"])
   var steps = List<Step>(), peak_percent = 0.0, peak_line = rows[0].line
   for row in rows {
     invariant peak_percent < least_peak_percent or any step in steps { step.share >= 0.1 }
@@ -39,7 +39,7 @@ pub fn parse(text: Str) -> Profile {
   if peak_percent < least_peak_percent {
     message = "the largest percent should be at least {least_peak_percent}, "
       + "but it's {peak_percent} (87% is written 87)"
-    fail sheet.Mistake { line: peak_line, message }
+    fail csv_file.Mistake { line: peak_line, message }
   }
 
   if steps[0].radii > 0.0 { steps.insert(0, Step { radii: 0.0, share: 0.0 }) }

@@ -1,5 +1,5 @@
 import ./helpers { profile_file }
-import ./sheet { Mistake }
+import ./csv_file { Mistake }
 
 fn read(rows: Str) -> Profile { parse(profile_file(rows)) }
 

@@ -2,7 +2,7 @@
 import time
 import zone
 import ./geo { Point }
-import ./sheet { Row }
+import ./csv_file { Row }
 
 // This is far above any real storm, so it only catches a slip of the keyboard.
 const max_wind_kmh = 1000.0
@@ -35,7 +35,7 @@ spec fn is_within_reach(from: Fix, to: Fix) -> Bool {
 }
 
 pub fn parse(text: Str) -> Track {
-  rows = sheet.rows(text, ["time", "lat", "lon", "wind_kmh", "radius_km"])
+  rows = csv_file.rows(text, ["time", "lat", "lon", "wind_kmh", "radius_km"])
   (_, first_offset) = read_time(rows[0])
   var reports = List<Fix>()
   for row in rows {

@@ -1,6 +1,6 @@
 import ./helpers { mistake_in, track_file }
 import ./model
-import ./sheet { Mistake }
+import ./csv_file { Mistake }
 
 const first_rows = track_file("2026-11-03 00:00,10,125,100,20\n")
 
