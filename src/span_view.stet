@@ -6,6 +6,7 @@ import ./geo { Heading }
 import ./ranking { Load }
 import ./storm { Wind }
 import ./survey { Survey }
+import ./triage
 
 // The panel's text, which is worked out first so that the screen can make room for it.
 pub type Facts { title: Text, lines: List<Run> }
@@ -57,7 +58,7 @@ fn lines_about(load: Load, state: App, survey: Survey, columns: Size) -> List<Ru
 }
 
 fn upstream_text(load: Load, state: App, survey: Survey, columns: Size) -> Text {
-  upstream = survey.upstream(load, state.findings.by_span, state.threshold)
+  upstream = triage.upstream(survey, load, state.findings.by_span, state.threshold)
   suspects = "{upstream.suspect.with_noun("suspect span", "suspect spans")} nearer the source"
   if not state.findings.has_file() { return suspects }
 

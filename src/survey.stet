@@ -1,10 +1,9 @@
 // What the storm is estimated to have done to every span. It's worked out once, at the start.
 import parallel
-import ./findings { Finding }
 import ./geo { Heading, Point, Site }
 import ./names
 import ./network { Network, Pole }
-import ./ranking { Load, Threshold }
+import ./ranking { Load }
 import ./storm { Storm, Wind }
 import ./track_ends
 
@@ -151,35 +150,4 @@ pub fn Survey.matches(self, typed: Str) -> List<Size> {
 pub fn Survey.name(self, load: Load) -> Text {
   (from, to) = @ends(load)
   "{from.name}–{to.name}"
-}
-
-pub data Upstream { down: Size, suspect: Size }
-
-// Counts the down and the suspect spans between this one and its source. Until those are sound,
-// repairing this one restores nobody's power.
-pub fn Survey.upstream(self, load: Load, found: [Finding], threshold: Threshold) -> Upstream {
-  require load.span < @grid.poles.size
-  require every other in @ranked { other.span < found.size }
-
-  // They're the other such spans that this one's power comes through.
-  claim result.down == @ranked.count(other => {
-    found[other.span] == :down
-      and other.span != load.span
-      and network.is_beyond(@grid.poles, load.span, other.span)
-  })
-
-  claim result.suspect == @ranked.count(other => {
-    other.is_suspect(threshold, found[other.span])
-      and other.span != load.span
-      and network.is_beyond(@grid.poles, load.span, other.span)
-  })
-
-  var upstream = Set.of(@grid.spans_to(load.span))
-  _ = upstream.swap_remove(load.span)
-  Upstream {
-    down: @ranked.count(other => found[other.span] == :down and upstream.has(other.span)),
-    suspect: @ranked.count(other => {
-      other.is_suspect(threshold, found[other.span]) and upstream.has(other.span)
-    }),
-  }
 }

@@ -1,8 +1,6 @@
-import ./findings { Findings }
 import ./helpers { hours_at, sample_rows, sample_survey, short_line, survey_of, survey_under }
 import ./model { Branches, Lines, Weather }
 import ./screens { frame_after, words_on }
-import ./triage { Triage }
 
 fn summary(survey: Survey) -> List<Text> {
   survey.ranked.map(load => "{survey.name(load)} {load.crosswind_kmh} {load.customers_beyond}")
@@ -10,14 +8,6 @@ fn summary(survey: Survey) -> List<Text> {
 
 test "spans are ranked by the wind across them, against their own ratings" {
   expect summary(survey_of(short_line)) == ["B–C 98 4000", "S–A 98 4320", "A–B 75 4300"]
-}
-
-test "customers beyond two suspect spans are at risk once" {
-  survey = survey_of(short_line)
-  found = Findings.without_file(survey.grid).by_span
-  expect Triage.new(survey, found, 100).at_risk == 4320
-  expect Triage.new(survey, found, 150).at_risk == 4000
-  expect Triage.new(survey, found, 200).at_risk == 0
 }
 
 test "the wind that's kept for a span is the one that it had at that moment" {
@@ -40,27 +30,6 @@ test "a long span is judged where it had the most wind, even if its ends and mid
 
 test "a span that the storm never reached is still listed" {
   expect summary(survey_of("S,,40,10,,0\nA,S,40.000001,10,100,7")) == ["S–A 0 7"]
-}
-
-// S ─ A ┬ B ─ C    T ─ U
-//       └ D ─ E
-const forked_lines = """
-  T,,0.599,125.01,,0
-  U,T,0.601,125.01,50,1
-  S,,0.599,125,,0
-  A,S,0.601,125,50,1
-  B,A,0.603,125,50,1
-  C,B,0.605,125,50,1
-  D,A,0.603,125.0001,500,1
-  E,D,0.605,125.0001,50,1
-  """
-
-test "only suspect spans on a span's own way to its source are upstream of it" {
-  survey = survey_of(forked_lines)
-  found = Findings.without_file(survey.grid).by_span
-  counts =
-    survey.ranked.map(load => "{survey.name(load)} {survey.upstream(load, found, 100).suspect}")
-  expect counts.sorted() == ["A–B 1", "A–D 1", "B–C 2", "D–E 1", "S–A 0", "T–U 0"]
 }
 
 // Checks that the model has the crossing's wind at one of the span's pieces, and no more crosswind

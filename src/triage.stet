@@ -164,3 +164,34 @@ spec fn has_its_clears(survey: Survey, needs_work: [Bool], job: Job) -> Bool {
   survey.ranked.get(job.position) is some(load)
     and job.clears == network.customers_only_beyond(survey.grid.poles, load.span, needs_work)
 }
+
+pub data Upstream { down: Size, suspect: Size }
+
+// Counts the down and the suspect spans between this one and its source. Until those are sound,
+// repairing this one restores nobody's power.
+pub fn upstream(survey: Survey, load: Load, found: [Finding], threshold: Threshold) -> Upstream {
+  require load.span < survey.grid.poles.size
+  require every other in survey.ranked { other.span < found.size }
+
+  // They're the other such spans that this one's power comes through.
+  claim result.down == survey.ranked.count(other => {
+    found[other.span] == :down
+      and other.span != load.span
+      and network.is_beyond(survey.grid.poles, load.span, other.span)
+  })
+
+  claim result.suspect == survey.ranked.count(other => {
+    other.is_suspect(threshold, found[other.span])
+      and other.span != load.span
+      and network.is_beyond(survey.grid.poles, load.span, other.span)
+  })
+
+  var on_the_way = Set.of(survey.grid.spans_to(load.span))
+  _ = on_the_way.swap_remove(load.span)
+  Upstream {
+    down: survey.ranked.count(other => found[other.span] == :down and on_the_way.has(other.span)),
+    suspect: survey.ranked.count(other => {
+      other.is_suspect(threshold, found[other.span]) and on_the_way.has(other.span)
+    }),
+  }
+}

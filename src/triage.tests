@@ -1,3 +1,4 @@
+import ./findings { Findings }
 import ./helpers { short_line, survey_of }
 
 // Returns the totals with these findings on S–A, A–B and B–C, of which A–B is under its rating.
@@ -29,4 +30,33 @@ test "the work list has the first span that needs work on each line, by customer
   triage = Triage.new(survey, List.filled(8, Finding.unchecked), 100)
   expect triage.work.map(job => "{survey.name(survey.ranked[job.position])} {job.clears}")
     == ["D–G 32", "D–E 14", "S–A 6", "D–F 0"]
+}
+
+test "customers beyond two suspect spans are at risk once" {
+  survey = survey_of(short_line)
+  found = Findings.without_file(survey.grid).by_span
+  expect Triage.new(survey, found, 100).at_risk == 4320
+  expect Triage.new(survey, found, 150).at_risk == 4000
+  expect Triage.new(survey, found, 200).at_risk == 0
+}
+
+// S ─ A ┬ B ─ C    T ─ U
+//       └ D ─ E
+const forked_lines = """
+  T,,0.599,125.01,,0
+  U,T,0.601,125.01,50,1
+  S,,0.599,125,,0
+  A,S,0.601,125,50,1
+  B,A,0.603,125,50,1
+  C,B,0.605,125,50,1
+  D,A,0.603,125.0001,500,1
+  E,D,0.605,125.0001,50,1
+  """
+
+test "only suspect spans on a span's own way to its source are upstream of it" {
+  survey = survey_of(forked_lines)
+  found = Findings.without_file(survey.grid).by_span
+  counts =
+    survey.ranked.map(load => "{survey.name(load)} {upstream(survey, load, found, 100).suspect}")
+  expect counts.sorted() == ["A–B 1", "A–D 1", "B–C 2", "D–E 1", "S–A 0", "T–U 0"]
 }
