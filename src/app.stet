@@ -41,7 +41,7 @@ pub data Scene {
   selected: Size?,
   time: Moment?,
   threshold: Threshold,
-  found: List<Finding>,
+  span_findings: List<Finding>,
 }
 
 pub data App {
@@ -113,7 +113,7 @@ pub fn App.scene(self, projection: Projection) -> Scene {
     selected: @selected,
     time: @closeup?.time,
     threshold: @threshold,
-    found: @findings.by_span,
+    span_findings: @findings.by_span,
   }
 }
 

@@ -90,10 +90,10 @@ test "a sheet doesn't take the name of findings that have no file yet" {
 
 test "a link to findings that have no file yet isn't noticed, but it loses no finding" {
   grid = survey_of(short_line).grid
-  var found = findings.parse("findings.csv", none, grid)
+  var crew_findings = findings.parse("findings.csv", none, grid)
   file_details.make_symlink("findings.csv", "link")
   destination("link").save("a sheet")
-  expect found.mark(grid, 1, :down) fails :changed
+  expect crew_findings.mark(grid, 1, :down) fails :changed
 }
 
 test "an input that can no longer be reached doesn't stop a save" {

@@ -19,12 +19,12 @@ pub fn text_of(contents: [u8]) -> Str {
 pub fn rows(text: Str, columns: [Str]) -> List<Row> {
   claim if succeeds { result.size > 0 }
 
-  found = rows_if_any(text, columns)
-  if found.is_empty() {
+  all_rows = rows_if_any(text, columns)
+  if all_rows.is_empty() {
     fail Mistake { line: none, message: "it has no rows below its headings" }
   }
 
-  found
+  all_rows
 }
 
 // Like `rows`, for a file that may have only its headings.
@@ -57,7 +57,7 @@ fn read_rows(text: Str, columns: [Str]) -> List<Row> {
   var reader = csv.reader(text, ',')
   positions = read_headings(edit reader, columns)
   width = reader.row.size
-  var found = List<Row>()
+  var all_rows = List<Row>()
   while reader.next() {
     if reader.row.size != width {
       message = "it should have {width} cells, one for each heading, but has {reader.row.size}"
@@ -69,10 +69,10 @@ fn read_rows(text: Str, columns: [Str]) -> List<Row> {
 
     var cells = Map<Text, Text>()
     for index, column in columns { cells[column] = reader.row[positions[index]].trim() }
-    found.push(Row { line: reader.line, cells })
+    all_rows.push(Row { line: reader.line, cells })
   }
 
-  found
+  all_rows
 }
 
 // Sets cells of `column` in a text whose rows have been read without a mistake, and leaves the rest

@@ -2,7 +2,8 @@
 import ./viewport { Spot }
 
 // A cell has one color. If it has dots of several inks, the one that comes later here wins.
-pub type Ink = track | sound | suspect | down | selected
+// `plain` is for poles, sources and the spans that need no work.
+pub type Ink = track | plain | suspect | down | selected
 
 // A cell that has any of a down span shows this in place of its dots, whatever its color.
 pub const cross: Char = '×'

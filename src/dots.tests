@@ -12,13 +12,13 @@ fn drawn(ink: Ink, is_thick: Bool) -> Text {
 }
 
 test drawn {
-  :sound, false  => "⠒⠒⠒⠒"
+  :plain, false  => "⠒⠒⠒⠒"
   :suspect, true => "⠶⠶⠶⠶"
   :track, false  => "⠒ ⠒ "
 }
 
-test "a sound span never hides a suspect one in the same cell" {
+test "a plain span never hides a suspect one in the same cell" {
   var dots = Dots.new(4, 1)
-  for ink in each([Ink.sound, :suspect], [:suspect, :sound]) { dots.line(left, right, ink) }
+  for ink in each([Ink.plain, :suspect], [:suspect, :plain]) { dots.line(left, right, ink) }
   expect dots.glyph(0, 0) is some((_, :suspect))
 }

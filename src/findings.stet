@@ -47,7 +47,7 @@ pub fn parse(take path: Path, text: Str?, grid: Network) -> Findings {
   var index_of_name = Map<Text, Size>()
   for index, pole in grid.poles { index_of_name[pole.name] = index }
 
-  var found = Findings { ..Findings.without_file(grid), path, text }
+  var findings = Findings { ..Findings.without_file(grid), path, text }
   var line_of_span = Map<Size, Size>()
   for row in csv_file.rows_if_any(text else headings, ["pole", "status"]) {
     name = row.text("pole")
@@ -61,12 +61,12 @@ pub fn parse(take path: Path, text: Str?, grid: Network) -> Findings {
     }
 
     line_of_span[span] = row.line
-    found.has_row[span] = true
-    found.by_span[span] = Finding.all.first_where(finding => finding.word == row.text("status"))
+    findings.has_row[span] = true
+    findings.by_span[span] = Finding.all.first_where(finding => finding.word == row.text("status"))
       else fail row.wrong_cell("status", "sound, down, repaired or empty")
   }
 
-  found
+  findings
 }
 
 pub fn Findings.has_file(self) -> Bool { @path is not none }
@@ -147,11 +147,11 @@ fn save(path: Path, old_text: Str?, text: Str) {
 
   // Replacing checks this too. But it may fail sooner, and then the same finding, saved by someone
   // else, would be taken back below.
-  found = file_changes.snapshot(path) catch error { fail Unsaved.failed(error) }
-  if found.bytes != old_text.map(had => copy had.bytes) { fail Unsaved.changed }
+  snapshot = file_changes.snapshot(path) catch error { fail Unsaved.failed(error) }
+  if snapshot.bytes != old_text.map(had => copy had.bytes) { fail Unsaved.changed }
 
   // Without a mode, a new file would be private to this user.
-  found.replace_if_unchanged(path, text.bytes, mode: 0o666) catch error {
+  snapshot.replace_if_unchanged(path, text.bytes, mode: 0o666) catch error {
     if error.reason is :changed { fail Unsaved.changed }
     take_back(path, old_text, text) catch _ { fail Unsaved.in_doubt }
     fail Unsaved.failed(error)
@@ -160,11 +160,11 @@ fn save(path: Path, old_text: Str?, text: Str) {
 
 // A save's last sync can fail after the new file has taken the old one's place.
 fn take_back(path: Path, old_text: Str?, text: Str) {
-  found = file_changes.snapshot(path)
-  if found.bytes != copy text.bytes { return }
+  snapshot = file_changes.snapshot(path)
+  if snapshot.bytes != copy text.bytes { return }
   if old_text is some(had) {
-    found.replace_if_unchanged(path, had.bytes)
+    snapshot.replace_if_unchanged(path, had.bytes)
   } else {
-    found.remove_if_unchanged(path)
+    snapshot.remove_if_unchanged(path)
   }
 }

@@ -18,7 +18,8 @@ test "a finding is for the span that feeds its pole" {
 }
 
 test "every span is unchecked if the file is missing or has no rows" {
-  expect read(each<Str?>(none, "pole,status", "pole,status\n,\n")).all(found => found == :unchecked)
+  expect read(each<Str?>(none, "pole,status", "pole,status\n,\n"))
+    .all(finding => finding == :unchecked)
 }
 
 test "a file without both headings is refused" {
@@ -33,17 +34,17 @@ test "a row is checked even if its status is empty, and case counts" {
 test "whichever step of a save fails, neither the findings nor the file change" {
   (grid, before) = (survey_of(short_line).grid, each<Text?>(none, "pole,status\nB,sound\n"))
   if before is some(text) { io.save("findings.csv", text) }
-  var found = parse("findings.csv", before, grid)
+  var findings = parse("findings.csv", before, grid)
 
   Fs.failing_changes = [Fs.changes_tried + each(0..12)]
-  _ = found.mark(grid, 1, :down) catch _ {
-    expect found.by_span[1] == :unchecked and saved("findings.csv") == before
+  _ = findings.mark(grid, 1, :down) catch _ {
+    expect findings.by_span[1] == :unchecked and saved("findings.csv") == before
 
     // The disk works again, and so does the same key.
-    expect found.mark(grid, 1, :down)
+    expect findings.mark(grid, 1, :down)
   }
 
-  expect found.by_span[1] == :down and saved("findings.csv") == "{before else headings}A,down\n"
+  expect findings.by_span[1] == :down and saved("findings.csv") == "{before else headings}A,down\n"
 }
 
 test "a file that something else has made, changed or removed is left alone" {
@@ -51,24 +52,24 @@ test "a file that something else has made, changed or removed is left alone" {
   (grid, before, now) = (survey_of(short_line).grid, texts[each(0..4)], texts[each(0..4)])
   if before == now { return }
 
-  var found = parse("findings.csv", before, grid)
+  var findings = parse("findings.csv", before, grid)
   if now is some(text) { io.save("findings.csv", text) }
-  expect found.mark(grid, 3, :down) fails :changed
-  expect found.by_span[3] == :unchecked and saved("findings.csv") == now
+  expect findings.mark(grid, 3, :down) fails :changed
+  expect findings.by_span[3] == :unchecked and saved("findings.csv") == now
 }
 
 test "colleagues can read a new file" {
   grid = survey_of(short_line).grid
-  var found = parse("findings.csv", none, grid)
-  expect found.mark(grid, 1, :down)
+  var findings = parse("findings.csv", none, grid)
+  expect findings.mark(grid, 1, :down)
     and file_details.metadata("findings.csv", follow: true)?.mode == 0o644
 }
 
 test "of three runs that mark at the same time, exactly one is saved" {
   grid = survey_of(short_line).grid
   outcomes = simulate(only: [], () => tasks.map_index(3, run => {
-    var found = parse("findings.csv", none, grid)
-    found.mark(grid, run + 1, :down) catch :changed { false }
+    var findings = parse("findings.csv", none, grid)
+    findings.mark(grid, run + 1, :down) catch :changed { false }
   }))
 
   winner = outcomes.find(true) else panic("none was saved")

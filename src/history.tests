@@ -9,15 +9,15 @@ const long_track = """
   """
 
 test "the history leaves out the calm before and after" {
-  found = survey_of(short_line, long_track)
-  period = windy_period(found.storm, found.crossing(found.ranked[0]))
-  start = found.storm.track.start()
+  survey = survey_of(short_line, long_track)
+  period = windy_period(survey.storm, survey.crossing(survey.ranked[0]))
+  start = survey.storm.track.start()
   expect period == Period { start: start + 6h, end: start + 12h }
 }
 
 test "the history keeps a leg that brought only a breath of wind" {
   // At 12:00 the span is just within the storm's reach, and has under 1 km/h.
-  found = survey_of(
+  survey = survey_of(
     "S,,0,125,,0\nA,S,0.001,125,100,7",
     """
       2026-11-03 00:00,0,120,200,22.239
@@ -26,20 +26,21 @@ test "the history keeps a leg that brought only a breath of wind" {
       2026-11-03 18:00,0,125,200,22.239
       """,
   )
-  period = windy_period(found.storm, found.crossing(found.ranked[0]))
-  expect period == Period { start: found.storm.track.start() + 6h, end: found.storm.track.end() }
+  period = windy_period(survey.storm, survey.crossing(survey.ranked[0]))
+  expect period == Period { start: survey.storm.track.start() + 6h, end: survey.storm.track.end() }
 }
 
 test "a span that had no wind has the whole track as its history" {
-  found = survey_of("S,,40,10,,0\nA,S,40.001,10,100,7", long_track)
-  expect windy_period(found.storm, found.crossing(found.ranked[0])) == found.storm.track.period()
+  survey = survey_of("S,,40,10,,0\nA,S,40.001,10,100,7", long_track)
+  expect windy_period(survey.storm, survey.crossing(survey.ranked[0]))
+    == survey.storm.track.period()
 }
 
 test "the bars cover the period, and the tallest is the crosswind that was ranked" {
-  found = survey_of(short_line, long_track)
-  crossing = found.crossing(found.ranked[each(0, 1, 2)])
-  whole = found.storm.track.period()
-  chart = bars(found.storm, crossing, whole, each(1, 2, 7, 70))
+  survey = survey_of(short_line, long_track)
+  crossing = survey.crossing(survey.ranked[each(0, 1, 2)])
+  whole = survey.storm.track.period()
+  chart = bars(survey.storm, crossing, whole, each(1, 2, 7, 70))
 
   expect chart[0].period.start == whole.start and chart[chart.size - 1].period.end == whole.end
   for i in 1..chart.size { expect chart[i].period.start == chart[i - 1].period.end }

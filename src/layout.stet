@@ -3,7 +3,7 @@
 // The map and the panel beside it are at the top, then a close-up's history, and then the footer,
 // which has the legend and the key hints. A close-up's facts are in that panel, above the list.
 // When they need room, the list gives way first, then the history, then the hints and then the
-// legend. If that isn't enough, the last facts are cut off.
+// legend, as far as `least_footer_rows` allows. If that isn't enough, the last facts are cut off.
 import ./history_view
 
 const least_side_columns = 44

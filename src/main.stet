@@ -1,6 +1,7 @@
-// swath TRACK PROFILE POLES
+// swath TRACK PROFILE POLES [--findings FILE] [--sheet FILE]
 //
-// Reads the files, and then shows them on the terminal until the user quits.
+// Reads the files, and then shows them on the terminal until the user quits. With `--findings`, it
+// saves each change to the crews' findings there. With `--sheet`, e saves a sheet for a crew there.
 import cli
 import file_changes
 import io
@@ -80,11 +81,11 @@ fn sheet_destination(options: Options) -> Destination? {
 // Takes over the terminal, runs the view until it ends, and then puts the terminal back.
 fn run_on_screen(
   survey: Survey,
-  take found: Findings,
+  take crew_findings: Findings,
   take destination: Destination?,
 ) -> ui.Ending {
   has_color = terminal.palette(:output) is :ansi256 | :true_color
-  var state = App.new(survey, found, destination, has_color)
+  var state = App.new(survey, crew_findings, destination, has_color)
   (ending, received) = terminal.full_screen(time_to_stop, screen => with ScreenIo = screen.io() {
     // With the mouse off, the terminal lets people select a pole's name and copy it.
     options = ui.Options { uses_mouse: false }
@@ -100,10 +101,10 @@ fn run_on_screen(
 
 pub fn main() -> u8 {
   options = cli.read<Options>("swath") catch e { return cli.report(e) }
-  loaded = load_survey(options) catch e { return e.report() }
-  found = load_findings(options, loaded) catch e { return e.report() }
+  survey = load_survey(options) catch e { return e.report() }
+  crew_findings = load_findings(options, survey) catch e { return e.report() }
 
-  ending = run_on_screen(loaded, found, sheet_destination(options)) catch e {
+  ending = run_on_screen(survey, crew_findings, sheet_destination(options)) catch e {
     return io.report(1, "swath: can't use the terminal: {e}")
   }
 

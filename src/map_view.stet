@@ -20,7 +20,7 @@ const bright: Color = :numbered(231)
 
 table ink_style(ink: Ink) -> Style {
   :track    => Style { color: :numbered(250) }
-  :sound    => Style { color: bright }
+  :plain    => Style { color: bright }
   :suspect  => Style { color: :numbered(226), bold: true }
   :down     => Style { color: :numbered(213), bold: true }
   :selected => Style { color: :numbered(51), bold: true }
@@ -162,7 +162,7 @@ fn Canvas.draw_lines(edit self, state: App, survey: Survey) {
     } else if status == :suspect {
       :suspect
     } else {
-      :sound
+      :plain
     }
 
     dots.line(from, to, ink, is_thick: status == :suspect)
@@ -188,13 +188,13 @@ fn Canvas.mark_storm(edit self, state: App, typhoon: Storm) {
 fn Canvas.mark_spans(edit self, state: App, survey: Survey) {
   for load in survey.ranked {
     if @is_long_enough(survey, load) {
-      @mark_ends(survey, load, ink_style(:sound))
+      @mark_ends(survey, load, ink_style(:plain))
       @mark_wind(state, survey, load, Style { color: bright, bold: true })
     }
   }
 
   for pole in survey.grid.poles {
-    if pole.feed is none { @write_at(pole.place, "■", ink_style(:sound), :pole) }
+    if pole.feed is none { @write_at(pole.place, "■", ink_style(:plain), :pole) }
   }
 
   // A source or another mark could hide the whole of a small span.
@@ -238,7 +238,7 @@ fn Canvas.name_poles(edit self, state: App, survey: Survey) {
     @name_ends(survey, state.selected_load(survey), ink_style(:selected), edit named)
   }
 
-  for load in survey.ranked { @name_ends(survey, load, ink_style(:sound), edit named) }
+  for load in survey.ranked { @name_ends(survey, load, ink_style(:plain), edit named) }
 }
 
 fn Canvas.name_ends(edit self, survey: Survey, load: Load, style: Style, edit named: Set<Text>) {

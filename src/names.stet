@@ -23,7 +23,8 @@ fn visible(name: Str) -> Text {
   text
 }
 
-// Returns the position of the whole name that was typed, or else of those that end so, in any case.
+// Returns the positions from the first of these steps that finds any: the whole name that has the
+// look of what was typed, those that the screen shows that way, and those that end so, in any case.
 pub fn find(names: [Str], typed: Str) -> List<Size> {
   (looks, wanted) = (names.map(look_of), look_of(typed))
   if looks.find(wanted) is some(at) { return [at] }

@@ -119,13 +119,13 @@ test "however names are written and typed, a search goes by how they look" (
     part = letters[skipped % (letters.size + 1)..]
     (name, typed) = (plainly(part, "1"), spelled(part, letter => letter.ways.1) + "1")
     ending = (if spelled(part, _ => 0).starts_with(" ") { " " } else { "" }) + name.lower_ascii()
-    found = poles.keys().filter(look => {
+    matching = poles.keys().filter(look => {
       if poles.has(name) { look == name } else { look.lower_ascii().ends_with(ending) }
     })
 
     screen = viewer.press("/Z\r/{typed}{" ".repeat(letters.size % 2)}\r")
-    expect selected_pole(viewer) == if found is [look] { poles[look] } else { "Z" }
-    if found.size > 1 { expect screen.contains("\n{found.size} poles match") }
+    expect selected_pole(viewer) == if matching is [look] { poles[look] } else { "Z" }
+    if matching.size > 1 { expect screen.contains("\n{matching.size} poles match") }
   }
 }
 

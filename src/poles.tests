@@ -132,9 +132,9 @@ test "a span is refused exactly when it's over 50 km, at the line of the pole th
   place = (north, east.floor_mod(360.0))
   lines.poles.push(model.Pole { place, feeder, rating: 150, customers: 1, key: last.key })
 
-  found = mistake_in(poles_file(lines.rows()), parse)
-  expect (found is not none) == (km > 50.0)
-  if found is some(mistake) {
+  refusal = mistake_in(poles_file(lines.rows()), parse)
+  expect (refusal is not none) == (km > 50.0)
+  if refusal is some(mistake) {
     expect mistake.line is some(line) and lines.rows().lines()[line - 2].starts_with("P{fed},")
     rest = mistake.message.trim_prefix("the span from P{feeder} to P{fed} is ")
     expect rest.cut(' ').0.replace(",", "").to_float() is some(told) and told.is_near(km, 0.02)

@@ -22,64 +22,66 @@ pub type Triage {
   pub readonly work: List<Job>,
 }
 
-// `found` has each span's finding, by its index.
-pub fn Triage.new(survey: Survey, found: [Finding], threshold: Threshold) -> Triage {
-  require found.size == survey.grid.poles.size
+// `span_findings` has each span's finding, by its index.
+pub fn Triage.new(survey: Survey, span_findings: [Finding], threshold: Threshold) -> Triage {
+  require span_findings.size == survey.grid.poles.size
 
   spec poles = survey.grid.poles
   claim result.out == range_list(0, poles.size).sum(pole => {
-    if is_out(poles, found, pole) { Int(poles[pole].customers) } else { 0 }
+    if is_out(poles, span_findings, pole) { Int(poles[pole].customers) } else { 0 }
   })
 
   // Nobody is both out and at risk.
   claim result.at_risk == range_list(0, poles.size).sum(pole => {
-    if is_beyond_suspect(survey, found, threshold, pole) and not is_out(poles, found, pole) {
+    if is_beyond_suspect(survey, span_findings, threshold, pole)
+        and not is_out(poles, span_findings, pole) {
       Int(poles[pole].customers)
     } else {
       0
     }
   })
 
-  claim result.work == work_list(survey, down_or_suspect(survey, found, threshold))
+  claim result.work == work_list(survey, down_or_suspect(survey, span_findings, threshold))
 
   // The work list has each of those customers once, and nobody else.
   claim customers_beyond(survey.ranked, result.work) == result.out + result.at_risk
 
-  is_down = found.map(finding => finding == :down)
-  needs_work = down_or_suspect(survey, found, threshold)
+  is_down = span_findings.map(finding => finding == :down)
+  needs_work = down_or_suspect(survey, span_findings, threshold)
   prove every pole in 0..poles.size {
-    network.is_beyond_any(poles, pole, is_down) == is_out(poles, found, pole)
+    network.is_beyond_any(poles, pole, is_down) == is_out(poles, span_findings, pole)
   }
 
   prove every pole in 0..poles.size {
     network.is_beyond_any(poles, pole, needs_work)
-      == (is_out(poles, found, pole) or is_beyond_suspect(survey, found, threshold, pole))
+      == (is_out(poles, span_findings, pole)
+        or is_beyond_suspect(survey, span_findings, threshold, pole))
   }
 
   out = survey.grid.customers_beyond_any(is_down)
   Triage {
-    down: survey.ranked.count(load => found[load.span] == :down),
-    suspect: survey.ranked.count(load => load.is_suspect(threshold, found[load.span])),
+    down: survey.ranked.count(load => span_findings[load.span] == :down),
+    suspect: survey.ranked.count(load => load.is_suspect(threshold, span_findings[load.span])),
     out,
     at_risk: survey.grid.customers_beyond_any(needs_work) - out,
     work: work_list(survey, needs_work),
   }
 }
 
-spec fn is_out(poles: [Pole], found: [Finding], pole: Int) -> Bool {
-  any span in 0..found.size {
-    found[span] == :down and network.is_beyond(poles, pole, span)
+spec fn is_out(poles: [Pole], span_findings: [Finding], pole: Int) -> Bool {
+  any span in 0..span_findings.size {
+    span_findings[span] == :down and network.is_beyond(poles, pole, span)
   }
 }
 
 spec fn is_beyond_suspect(
   survey: Survey,
-  found: [Finding],
+  span_findings: [Finding],
   threshold: Threshold,
   pole: Int,
 ) -> Bool {
   any load in survey.ranked {
-    found.get(load.span) is some(finding)
+    span_findings.get(load.span) is some(finding)
       and load.is_suspect(threshold, finding)
       and network.is_beyond(survey.grid.poles, pole, load.span)
   }
@@ -89,20 +91,20 @@ spec fn customers_beyond(ranked: [Load], work: [Job]) -> Int {
   work.sum(job => ranked.get(job.position)?.customers_beyond else 0)
 }
 
-fn down_or_suspect(survey: Survey, found: [Finding], threshold: Threshold) -> List<Bool> {
-  require found.size == survey.grid.poles.size
+fn down_or_suspect(survey: Survey, span_findings: [Finding], threshold: Threshold) -> List<Bool> {
+  require span_findings.size == survey.grid.poles.size
 
-  claim result.size == found.size
-  claim every span in 0..found.size {
+  claim result.size == span_findings.size
+  claim every span in 0..span_findings.size {
     result[span]
-      == (found[span] == :down or any load in survey.ranked {
-        load.span == span and load.is_suspect(threshold, found[span])
+      == (span_findings[span] == :down or any load in survey.ranked {
+        load.span == span and load.is_suspect(threshold, span_findings[span])
       })
   }
 
-  var needs_work = found.map(finding => finding == :down)
+  var needs_work = span_findings.map(finding => finding == :down)
   for load in survey.ranked {
-    if load.is_suspect(threshold, found[load.span]) { needs_work[load.span] = true }
+    if load.is_suspect(threshold, span_findings[load.span]) { needs_work[load.span] = true }
   }
 
   needs_work
@@ -169,19 +171,24 @@ pub data Upstream { down: Size, suspect: Size }
 
 // Counts the down and the suspect spans between this one and its source. Until those are sound,
 // repairing this one restores nobody's power.
-pub fn upstream(survey: Survey, load: Load, found: [Finding], threshold: Threshold) -> Upstream {
+pub fn upstream(
+  survey: Survey,
+  load: Load,
+  span_findings: [Finding],
+  threshold: Threshold,
+) -> Upstream {
   require load.span < survey.grid.poles.size
-  require every other in survey.ranked { other.span < found.size }
+  require every other in survey.ranked { other.span < span_findings.size }
 
   // They're the other such spans that this one's power comes through.
   claim result.down == survey.ranked.count(other => {
-    found[other.span] == :down
+    span_findings[other.span] == :down
       and other.span != load.span
       and network.is_beyond(survey.grid.poles, load.span, other.span)
   })
 
   claim result.suspect == survey.ranked.count(other => {
-    other.is_suspect(threshold, found[other.span])
+    other.is_suspect(threshold, span_findings[other.span])
       and other.span != load.span
       and network.is_beyond(survey.grid.poles, load.span, other.span)
   })
@@ -189,9 +196,11 @@ pub fn upstream(survey: Survey, load: Load, found: [Finding], threshold: Thresho
   var on_the_way = Set.of(survey.grid.spans_to(load.span))
   _ = on_the_way.swap_remove(load.span)
   Upstream {
-    down: survey.ranked.count(other => found[other.span] == :down and on_the_way.has(other.span)),
+    down: survey.ranked.count(
+      other => span_findings[other.span] == :down and on_the_way.has(other.span)
+    ),
     suspect: survey.ranked.count(other => {
-      other.is_suspect(threshold, found[other.span]) and on_the_way.has(other.span)
+      other.is_suspect(threshold, span_findings[other.span]) and on_the_way.has(other.span)
     }),
   }
 }

@@ -34,10 +34,10 @@ test "the work list has the first span that needs work on each line, by customer
 
 test "customers beyond two suspect spans are at risk once" {
   survey = survey_of(short_line)
-  found = Findings.without_file(survey.grid).by_span
-  expect Triage.new(survey, found, 100).at_risk == 4320
-  expect Triage.new(survey, found, 150).at_risk == 4000
-  expect Triage.new(survey, found, 200).at_risk == 0
+  span_findings = Findings.without_file(survey.grid).by_span
+  expect Triage.new(survey, span_findings, 100).at_risk == 4320
+  expect Triage.new(survey, span_findings, 150).at_risk == 4000
+  expect Triage.new(survey, span_findings, 200).at_risk == 0
 }
 
 // S ─ A ┬ B ─ C    T ─ U
@@ -55,8 +55,9 @@ const forked_lines = """
 
 test "only suspect spans on a span's own way to its source are upstream of it" {
   survey = survey_of(forked_lines)
-  found = Findings.without_file(survey.grid).by_span
-  counts =
-    survey.ranked.map(load => "{survey.name(load)} {upstream(survey, load, found, 100).suspect}")
+  span_findings = Findings.without_file(survey.grid).by_span
+  counts = survey.ranked.map(
+    load => "{survey.name(load)} {upstream(survey, load, span_findings, 100).suspect}"
+  )
   expect counts.sorted() == ["A–B 1", "A–D 1", "B–C 2", "D–E 1", "S–A 0", "T–U 0"]
 }

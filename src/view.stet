@@ -1,7 +1,7 @@
 // Puts the screen together from its parts.
 import extra/term_ui as ui
 import extra/tui { Style }
-import ./app { App, Notice }
+import ./app { App }
 import ./header
 import ./help
 import ./history_view
