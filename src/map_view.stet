@@ -217,7 +217,7 @@ fn Canvas.mark_spans(edit self, state: App, survey: Survey) {
 }
 
 fn Canvas.is_small_and_down(self, state: App, survey: Survey, load: Load) -> Bool {
-  state.status(load) == :down and not @is_long_enough(survey, load)
+  state.finding(load) == :down and not @is_long_enough(survey, load)
 }
 
 fn Canvas.is_long_enough(self, survey: Survey, load: Load) -> Bool {
