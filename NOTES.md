@@ -25,8 +25,8 @@ None.
    before it's shown, and a change that can't be saved isn't made.
 9. **A sheet is whole, and agrees with the screen.** Each span on it has the numbers and the finding
    that the screen had for it when e was pressed. A failed save never leaves half a sheet.
-10. **A correction goes to the span that it's meant for.** Straight after a successful u, a mark goes
-    to the span that the undone key was pressed on.
+10. **A correction goes to the span that it's meant for.** Straight after a successful u, a mark
+    goes to the span that the undone key was pressed on.
 11. **Keys count from the first screen on.** Those typed before it are dropped, except Ctrl-C, and
     every one after it counts.
 12. **A fed pole's whole name, typed as the screen shows it, selects that pole's span.**
@@ -50,27 +50,30 @@ None.
 
 **Reading the files**
 - These are refused too: a pole named twice, an unknown feeder, a loop, a rating with no feeder, a
-  span under 10 cm, a file of poles with no span, neighboring reports on opposite sides of the Earth,
-  and a track in which only some times have an offset.
+  span under 10 cm, a file of poles with no span, neighboring reports on opposite sides of the
+  Earth, and a track in which only some times have an offset.
 - Two names are the same pole's if they differ only in their blanks' kind or number, in invisible
   marks, or in how an accent is encoded. Case counts. `fed_from`, and the findings' poles and
   statuses, have to match exactly.
 - A findings file may have no rows, but needs its headings.
 - A span that's too long is refused at the line of the pole that it feeds, with both names, its
   length and the limit. A weak profile is refused at the first line that has its largest percent.
-- A refused number never looks like its limit. A span's length is in tenths of a km, or whole km from
-  100 up, or to the meter if need be. A jump's distance and speed are whole, or rounded up to a tenth.
-- The program exits with 1 for a bad file or no terminal, 2 for a bad command line, and 130 at Ctrl-C.
+- A refused number never looks like its limit. A span's length is in tenths of a km, or whole km
+  from 100 up, or to the meter if need be. A jump's distance and speed are whole, or rounded up to a
+  tenth.
+- The program exits with 1 for a bad file or no terminal, 2 for a bad command line, and 130 at
+  Ctrl-C.
 
 **The screen**
 - When a close-up's facts need room, the list goes and the history shrinks. Then, with a warning or
-  `--findings`, the key hints go, and then, with `--findings`, the legend. From 80×24 up, the warning
-  is whole on every screen and displaces no fact.
+  `--findings`, the key hints go, and then, with `--findings`, the legend. From 80×24 up, the
+  warning is whole on every screen and displaces no fact.
 - A span's name that doesn't fit in a list or a message loses its start to an ellipsis. A message's
   other words stay whole from 80 columns up. Under that, they may be cut to give the name a third of
   the row. A close-up gives both poles' names in full.
 - Key hints that don't fit are left out, the map's first, so that those for help and quit show.
-- A message, or the name that's being typed, covers the last row. A message stays until the next key.
+- A message, or the name that's being typed, covers the last row. A message stays until the next
+  key.
 - A list spells out a finding if there's room beside the whole name. A close-up gives it in place of
   "Suspect" or "Not suspect", which only an unchecked span is called.
 - The work list has no # column, to leave room for names. A close-up's # is always the rank.
@@ -81,7 +84,8 @@ None.
   first. A name, the scale or a history's time is left out if there's no room for the whole of it. A
   history with room for one time shows the last.
 - With fewer than 256 colors, the map has contours and numbers in place of colors.
-- A source that feeds nothing is drawn, but is left out when the map is fitted to the lines or track.
+- A source that feeds nothing is drawn, but is left out when the map is fitted to the lines or
+  track.
 - A down span that's too small for its poles to be shown has a cross at its middle, even over a
   source, and in place of its arrow if it's selected.
 
@@ -106,6 +110,6 @@ None.
   in place stays, though the screen says that it couldn't be saved.
 - A sheet doesn't take the name of findings that have no file yet, unless one of the two names is a
   link to the other.
-- A sheet is UTF-8, and its statuses are suspect, down, sound, repaired and unchecked. A span's names
-  and place take a line each if together they'd pass 72 columns, and a name is never broken.
+- A sheet is UTF-8, and its statuses are suspect, down, sound, repaired and unchecked. A span's
+  names and place take a line each if together they'd pass 72 columns, and a name is never broken.
   Longitudes are from -180 to 180, so 181 in the file of poles is -179.00000.

@@ -21,10 +21,10 @@ You'll see the map on the left and the *ranking* on the right, which starts like
     1 C6–C7           ↙ 188/130 144%!  1,062
     2 C3–C4           ↙ 164/130 126%!  1,831
 
-The span from pole C6 to pole C7 had an estimated crosswind of 188 km/h, and is rated for 130, so its
-*load* is 144%. The arrow points the way that the wind blew. The ! calls the span *suspect*, because
-its load reached 100% and nobody has checked it. The 1,062 customers *beyond* it get their power
-through it.
+The span from pole C6 to pole C7 had an estimated crosswind of 188 km/h, and is rated for 130, so
+its *load* is 144%. The arrow points the way that the wind blew. The ! calls the span *suspect*,
+because its load reached 100% and nobody has checked it. The 1,062 customers *beyond* it get their
+power through it.
 
 1. Press Enter for a *close-up* of that span, with its history through the storm. Esc goes back.
 2. Press Tab for the *work list*, which has the three spans to visit first. A5–A6 is at the top.
@@ -37,27 +37,17 @@ through it.
    `Saved 2 spans on the sheet`.
 5. Press q to quit. The next run starts with your finding, unless you remove tmp/findings.csv.
 
-The sheet is in tmp/sheet.txt:
-
-    Spans for a crew
-    ESTIMATE: every wind is estimated, none is measured
+The sheet is in tmp/sheet.txt. It has an entry like this for each span, and ends with
+`2 spans, 5,880 customers beyond them`.
 
      1. From B1 to B2 at 13.58680, 124.16090
         Estimated crosswind 190 km/h, rated 190, load 100%
         Status: suspect, with 4,107 customers beyond it
         Crew found: ________________________________________________________
 
-     2. From D28 to D29 at 13.71750, 123.66320
-        Estimated crosswind 191 km/h, rated 170, load 112%
-        Status: suspect, with 1,773 customers beyond it
-        Crew found: ________________________________________________________
-
-    The total counts each customer once.
-    2 spans, 5,880 customers beyond them
-
 ## The files
-The program reads CSV in UTF-8, with headings. Columns may come in any order, and others are ignored.
-Places are in degrees, with south and west negative.
+The program reads CSV in UTF-8, with headings. Columns may come in any order, and others are
+ignored. Places are in degrees, with south and west negative.
 
 **The track** has two or more reports, oldest first. `wind_kmh` is the storm's strongest wind, and
 `radius_km` is how far from the center that blows. Times with no offset are in UTC.
@@ -76,8 +66,8 @@ sustained winds, multiply the percentages by your gust factor.
     20,0
 
 **The poles** may come in any order. Each names the pole that feeds it, the crosswind that the span
-between them is rated for, and the customers connected right there. A *source*, such as a substation,
-leaves `fed_from` and `rating_kmh` empty.
+between them is rated for, and the customers connected right there. A *source*, such as a
+substation, leaves `fed_from` and `rating_kmh` empty.
 
     pole,fed_from,lat,lon,rating_kmh,customers
     East,,13.580,124.200,,0
@@ -116,15 +106,15 @@ If a save fails, the screen says so, no finding changes, and the program carries
 | ?, q | Explains the screen, and quits |
 
 The keys that mark, patrol and undo need `--findings FILE`, and e needs `--sheet FILE`. You can give
-either option, both or neither. In a list, o, x or r follows a checked span's load, and the map draws
-a down span in crosses. Customers beyond a down span are *out*, whatever its load, and others beyond
-a suspect span are *at risk*.
+either option, both or neither. In a list, o, x or r follows a checked span's load, and the map
+draws a down span in crosses. Customers beyond a down span are *out*, whatever its load, and others
+beyond a suspect span are *at risk*.
 
 **The work list** has the down or suspect spans with no other nearer the source, since repairing any
-other restores nobody yet. *Clears* counts the customers for whom it's the only down or suspect span.
-The list follows each mark and change of threshold. If the selected span leaves it, the row in its
-place is selected, **so a second mark is for that next span.** The last row of the screen names the
-one that was marked. If /, n or u picks a span outside the work list, the ranking comes back.
+other restores nobody yet. *Clears* counts the customers for whom it's the only down or suspect
+span. The list follows each mark and change of threshold. If the selected span leaves it, the row in
+its place is selected, **so a second mark is for that next span.** The last row of the screen names
+the one that was marked. If /, n or u picks a span outside the work list, the ranking comes back.
 
 **To find a pole,** press /, type, and press Enter. That selects the span that feeds the pole with
 that whole name, or else the only pole whose name ends so, ignoring case. Otherwise it says how many
@@ -144,14 +134,14 @@ or blank search.
 - Each pole has one feeder, as the switches stood during the storm.
 
 **What's refused**
-- A report is refused if it's more than 50 km from the one before, and the storm would need more than
-  150 km/h to get there.
+- A report is refused if it's more than 50 km from the one before, and the storm would need more
+  than 150 km/h to get there.
 - A profile that stays under 10% is refused.
 - A span longer than 50 km is refused, since one of its poles must have a wrong place.
 - In the findings, an unknown pole, a source, a pole listed twice or an unknown status is refused.
-- Wind has to be from 0 to 1,000 km/h, radius from 0.1 to 10,000 km, radii from 0 to 100,000, percent
-  from 0 to 200, a rating from 1 to 2,000 km/h, and longitude from -180 to 360. Customers are a whole
-  number below 2^32, and can't be left empty.
+- Wind has to be from 0 to 1,000 km/h, radius from 0.1 to 10,000 km, radii from 0 to 100,000,
+  percent from 0 to 200, a rating from 1 to 2,000 km/h, and longitude from -180 to 360. Customers
+  are a whole number below 2^32, and can't be left empty.
 
 **Mistakes that bring no warning**
 - **Don't give a gale radius** as `radius_km`, unless you write the profile to match. The strongest
@@ -160,14 +150,14 @@ or blank search.
 - A track that's cut off more than 300 km away brings no warning, even if the storm went on to cross
   the lines. Nor does a storm that never comes near, a profile in km or a profile that's cut short.
 - A pole whose feeder and rating are both left out is taken for a source. Its span isn't ranked, and
-  the customers at it and beyond it drop out of the spans that really feed them, so the total at risk
-  may be too low.
+  the customers at it and beyond it drop out of the spans that really feed them, so the total at
+  risk may be too low.
 - A lone `"` as a ditto mark opens a quoted cell, which can swallow rows.
 
 **Findings and sheets**
 - **Only one person can mark at a time.** Once something else has changed the findings file, changes
-  are refused until you restart. An open copy's screen and sheets lack the marks made elsewhere since
-  it started.
+  are refused until you restart. An open copy's screen and sheets lack the marks made elsewhere
+  since it started.
 - An editor that saves the findings in the very instant of a mark isn't noticed, and one that saves
   an older copy later replaces what was marked since.
 - A sheet has ten spans at most. **Each e replaces the earlier sheet,** and u doesn't bring it back.
@@ -204,8 +194,8 @@ works out. The steps before and after those are in the next section.
 - The total out counts the customers beyond a down span, and the total at risk counts the others
   beyond a suspect span. Each counts once, and nobody else does.
 - The work list has just the down or suspect spans with no other nearer the source, once each. The
-  one with the most customers beyond it comes first, and ties go by the ranking. The customers beyond
-  its spans add up to exactly those out and at risk.
+  one with the most customers beyond it comes first, and ties go by the ranking. The customers
+  beyond its spans add up to exactly those out and at risk.
 - *Clears* counts exactly the customers for whom that's the only down or suspect span.
 - Selecting a span leaves it selected, in a list that has it.
 - A close-up's counts of down and suspect spans "nearer the source" are of exactly the other spans
@@ -226,8 +216,8 @@ prove safe is checked as the program runs. These jobs have tests, and no proof:
 
 - **Reading the files** includes splitting them into rows and columns, reading places and findings,
   accepting good files, refusing a pole that's listed twice, and naming a mistake's line. These have
-  examples. Names that look the same, ignored columns, long spans, weak profiles and tracks that jump
-  are generated too.
+  examples. Names that look the same, ignored columns, long spans, weak profiles and tracks that
+  jump are generated too.
 - **Estimating winds** includes measuring distances, choosing a span's points and rounding. On
   generated storms, peaks and crosswinds are compared with a separate model that tries every half
   minute, and the spin is checked across the equator. Examples cover small, fast and stationary
@@ -242,19 +232,19 @@ prove safe is checked as the program runs. These jobs have tests, and no proof:
   spans, the ranking, the total, the warning and a single span's close-up are compared with the
   model. So are the map's colors and arrows and the history's bars, on a few chosen storms. Examples
   show how findings are drawn, and that neither they nor the warning displace a fact at 80×24.
-- **Fitting the screen** is tried on generated keys, names and sizes. The winds are always labeled as
-  estimates. A name on the map is whole and at its own pole, and one in the ranking or a message is
-  whole or keeps its end. From 80×24 up, a close-up has all its facts and both poles' names, if they
-  have up to 37 characters.
+- **Fitting the screen** is tried on generated keys, names and sizes. The winds are always labeled
+  as estimates. A name on the map is whole and at its own pole, and one in the ranking or a message
+  is whole or keeps its end. From 80×24 up, a close-up has all its facts and both poles' names, if
+  they have up to 37 characters.
 - **A sheet's text** is compared with the model and with the list on the screen, after generated
-  keys. Examples cover its layout, long names and the warning, and that it goes to the `--sheet` file
-  and never over an input.
+  keys. Examples cover its layout, long names and the warning, and that it goes to the `--sheet`
+  file and never over an input.
 - **Saving** is simulated under a kill, a power cut and a failing disk, and with several copies at
   once. No finding that was shown is lost, and no half sheet is left.
 - **The largest size** is tried by test/run.stet, with 200,000 poles under 240 reports. Measured by
-  hand on four shared cores, that starts in 2 to 9 seconds and takes 200 MB. A change of threshold or
-  saving a sheet takes up to 0.1 seconds. A close-up, Tab, a search, a mark, a patrol of every pole
-  or an undo takes up to 0.5.
+  hand on four shared cores, that starts in 2 to 9 seconds and takes 200 MB. A change of threshold
+  or saving a sheet takes up to 0.1 seconds. A close-up, Tab, a search, a mark, a patrol of every
+  pole or an undo takes up to 0.5.
 
 ## The code
 | In src/ | What it has |
